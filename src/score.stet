@@ -1,0 +1,168 @@
+// The rules of tennis: who serves, and when a game, a set and the match are won.
+
+pub type Side = first | second
+
+pub fn Side.other(self) -> Side {
+  claim result != self
+
+  if self is :first { :second } else { :first }
+}
+
+// A count for each player.
+pub data Pair { first: Size = 0, second: Size = 0 }
+
+pub fn Pair.of(self, side: Side) -> Size {
+  if side is :first { @first } else { @second }
+}
+
+pub fn Pair.total(self) -> Int { @first + @second }
+
+pub fn Pair.lead(self, side: Side) -> Int { @of(side) - @of(side.other()) }
+
+pub fn Pair.leader(self) -> Side? {
+  if @first > @second { :first } else if @second > @first { :second } else { none }
+}
+
+pub fn Pair.plus_one(self, side: Side) -> Pair {
+  claim result.of(side) == @of(side) + 1 and result.of(side.other()) == @of(side.other())
+
+  match side {
+    :first => Pair { ..self, first: @first + 1 }
+    :second => Pair { ..self, second: @second + 1 }
+  }
+}
+
+// The two counts with this side's first, as in "6-4".
+pub fn Pair.text_for(self, side: Side) -> Text { "{@of(side)}-{@of(side.other())}" }
+
+pub type SetsToWin = Int where 1 <= it <= 3
+
+pub data Format {
+  sets_to_win: SetsToWin = 2,
+  has_short_sets: Bool = false,
+  has_advantage: Bool = true,
+}
+
+pub fn Format.games_to_win(self) -> Int {
+  if @has_short_sets { 4 } else { 6 }
+}
+
+// The largest thing that a point wins.
+pub type Prize = point | game | set | whole_match
+
+pub fn Prize.ends_game(self) -> Bool { self is not :point }
+
+pub fn Prize.ends_set(self) -> Bool { self is :set | :whole_match }
+
+pub type Score {
+  pub readonly format: Format,
+  pub readonly sets: Pair = Pair {},
+  pub readonly games: Pair = Pair {},   // in this set
+  pub readonly points: Pair = Pair {},  // in this game
+  pub readonly opening_server: Side,    // who serves the first point of this game
+}
+  // Play never goes on in a game, a set or a match that someone has already won.
+  claim every side: Side {
+    not has_game(@format, @games, @points.of(side), @points.of(side.other()))
+  }
+  claim every side: Side {
+    not has_set(@format, @games.of(side), @games.of(side.other()))
+  }
+  claim max(@games.first, @games.second) <= @format.games_to_win()
+  claim max(@sets.first, @sets.second) <= @format.sets_to_win
+  claim min(@sets.first, @sets.second) < @format.sets_to_win
+
+// The rule book's words, for the claims.
+spec fn has_game(format: Format, games: Pair, won: Int, lost: Int) -> Bool {
+  all = if format.has_short_sets { 4 } else { 6 }
+  if games.first == all and games.second == all {
+    won >= 7 and won - lost >= 2
+  } else {
+    won >= 4 and won - lost >= if format.has_advantage { 2 } else { 1 }
+  }
+}
+
+spec fn has_set(format: Format, won: Int, lost: Int) -> Bool {
+  all = if format.has_short_sets { 4 } else { 6 }
+  won > all or (won == all and won - lost >= 2)
+}
+
+pub fn Score.new(format: Format, first_server: Side) -> Score {
+  claim result.sets.total() == 0 and result.games.total() == 0 and result.points.total() == 0
+  claim result.format == format and result.opening_server == first_server
+
+  Score { format, opening_server: first_server }
+}
+
+pub fn Score.winner(self) -> Side? {
+  claim every side: Side { (result == side) == (@sets.of(side) == @format.sets_to_win) }
+
+  if max(@sets.first, @sets.second) == @format.sets_to_win { @sets.leader() } else { none }
+}
+
+pub fn Score.is_over(self) -> Bool { @winner() is not none }
+
+pub fn Score.is_tiebreak(self) -> Bool {
+  @games.first == @format.games_to_win() and @games.second == @games.first
+}
+
+pub fn Score.points_to_win(self) -> Int {
+  if @is_tiebreak() { 7 } else { 4 }
+}
+
+pub fn Score.must_win_by_two(self) -> Bool { @is_tiebreak() or @format.has_advantage }
+
+pub fn Score.is_deuce(self) -> Bool {
+  not @is_tiebreak() and @points.first >= 3 and @points.first == @points.second
+}
+
+// In a tiebreak, the serve changes after the first point and then after every second one.
+pub fn Score.server(self) -> Side {
+  has_changed = @is_tiebreak() and @points.total() % 4 is 1 | 2
+  if has_changed { @opening_server.other() } else { @opening_server }
+}
+
+// What this side would win by winning the next point.
+pub fn Score.prize(self, side: Side) -> Prize {
+  spec wins_game = has_game(@format, @games, @points.of(side) + 1, @points.of(side.other()))
+  spec wins_set = wins_game and has_set(@format, @games.of(side) + 1, @games.of(side.other()))
+  claim result.ends_game() == wins_game
+  claim result.ends_set() == wins_set
+  claim (result is :whole_match) == (wins_set and @sets.of(side) + 1 == @format.sets_to_win)
+
+  is_game_point =
+    @points.of(side) + 1 >= @points_to_win() and (@points.lead(side) > 0 or not @must_win_by_two())
+  if not is_game_point { return :point }
+
+  is_set_game = @games.of(side) + 1 >= @format.games_to_win() and @games.lead(side) > 0
+  if not is_set_game and not @is_tiebreak() { return :game }
+
+  if @sets.of(side) + 1 == @format.sets_to_win { :whole_match } else { :set }
+}
+
+pub fn Score.is_break_point(self) -> Bool {
+  not @is_tiebreak() and @prize(@server().other()).ends_game()
+}
+
+// The score once this side has won the next point.
+pub fn Score.after(self, side: Side) -> Score {
+  require not @is_over()
+  spec won = @prize(side)
+  claim result.format == @format
+  claim result.points == if won.ends_game() { Pair {} } else { @points.plus_one(side) }
+  claim if won is :point { result.games == @games }
+  claim if won is :game { result.games == @games.plus_one(side) }
+  claim if won.ends_set() { result.games == Pair {} }
+  claim result.sets == if won.ends_set() { @sets.plus_one(side) } else { @sets }
+  claim (result.opening_server != @opening_server) == won.ends_game()
+
+  // Nobody wins a match by losing a point.
+  claim result.winner() != side.other()
+
+  opening_server = @opening_server.other()
+  match @prize(side) {
+    :point => Score { ..self, points: @points.plus_one(side) }
+    :game => Score { ..self, points: Pair {}, games: @games.plus_one(side), opening_server }
+    :set | :whole_match => Score { format: @format, sets: @sets.plus_one(side), opening_server }
+  }
+}

@@ -1,0 +1,47 @@
+// Plays points that are written as a for the first side and b for the second.
+fn play(points: Str, format: Format = Format {}) -> Score {
+  var score = Score(format, :first)
+  for letter in points.bytes {
+    score = score.after(if letter == 'a' { :first } else { :second })
+  }
+
+  score
+}
+
+test "a game is won by two points" {
+  expect play("aaabbb").is_deuce()
+  expect play("aaabbbb").is_break_point()
+  expect play("aaabbbba").is_deuce()
+  expect play("aaabbbbb").games == Pair { second: 1 }
+  expect play("aaaa").server() == :second
+}
+
+test "without advantage, the point at deuce decides the game" {
+  score = play("aaabbb", Format { has_advantage: false })
+  expect score.prize(each(Side.all)) == :game
+  expect score.is_break_point()
+}
+
+test "a set is won by two games" {
+  five_all = "aaaabbbb".repeat(5)
+  expect play(five_all + "aaaa").sets == Pair {}
+  expect play(five_all + "aaaaaaaa").sets == Pair { first: 1 }
+  expect play("b".repeat(16), Format { has_short_sets: true }).sets == Pair { second: 1 }
+}
+
+test "the serve in a tiebreak, and after it" {
+  six_all = "aaaabbbb".repeat(6)
+  servers = [0, 1, 2, 3, 4, 5, 6].map(count => play(six_all + "abababa"[..count]).server())
+  expect servers == [:first, :second, :second, :first, :first, :second, :second]
+  expect not play(six_all + "bbbbbb").is_break_point()
+  expect play(six_all + "ab".repeat(6) + "a").is_tiebreak()
+
+  next_set = play(six_all + "ab".repeat(6) + "aa")
+  expect next_set.sets == Pair { first: 1 } and next_set.server() == :second
+}
+
+test "the match ends with the deciding set" {
+  expect play("a".repeat(47)).prize(:first) == :whole_match
+  expect play("a".repeat(48)).winner() == :first
+  expect play("a".repeat(48), Format { sets_to_win: 3 }).winner() is none
+}
