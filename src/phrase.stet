@@ -1,0 +1,214 @@
+// Reads a point from a few words, such as "bob backhand into the net". The player who's named hit
+// the last shot. A line that could mean either player's point is refused, and never guessed at.
+import unicode
+import ./point { Ending, Miss, Players, Point, RallyLength, Shot, Stroke, Wing }
+import ./score { Side }
+
+pub table Unclear | advice: Str {
+  no_player       | "Name the player who hit the last shot, as in \"ann backhand out\"."
+  both_players    | "Name only the player who hit the last shot."
+  no_outcome      | "Was that a winner or an error? Add one of those words."
+  mixed           | "That could be read two ways. Say just how the last shot ended."
+  bad_number      | "Give a rally's length as in \"12 shots\", and leave the score to us."
+  not_a_point     | "A let or a single fault isn't a point. Two faults are \"df\"."
+}
+
+type Meaning =
+  | wins
+  | loses
+  | ace
+  | double_fault
+  | winner
+  | error(Miss?)
+  | wing(Wing)
+  | stroke(Stroke)
+  | replayed
+  | doubtful  // a word that can turn the rest of the line around
+  | filler
+
+table meaning_of(words: Str) -> Meaning? {
+  "wins" or "won" or "win" or "beats"          => :wins
+  "loses" or "lost"                            => :loses
+  "ace" or "aces" or "ace wide" or "ace out wide" => :ace
+  "df" or "double fault" or "double faults" or "double faulted" => :double_fault
+  "winner" or "unreturned" or "putaway"        => :winner
+  "error" or "ue" or "miss" or "misses" or "missed" or "shank" => :error(none)
+  "shanks" or "whiff" or "whiffs" or "mishit" or "mishits" => :error(none)
+  "net" or "nets" or "netted"                  => :error(:net)
+  "long"                                       => :error(:long)
+  "wide" or "out wide"                         => :error(:wide)
+  "out"                                        => :error(:out)
+  "forehand" or "fh"                           => :wing(:forehand)
+  "backhand" or "bh"                           => :wing(:backhand)
+  "serve" or "serves" or "served" or "service" => :stroke(:serve)
+  "return" or "returns" or "return of serve" or "service return" => :stroke(:service_return)
+  "volley" or "volleys" or "serve and volley" or "drop volley" => :stroke(:volley)
+  "smash" or "smashes" or "overhead"           => :stroke(:smash)
+  "lob" or "lobs"                              => :stroke(:lob)
+  "drop" or "dropshot" or "dropper"            => :stroke(:drop_shot)
+  "pass" or "passes" or "passing"              => :stroke(:passing_shot)
+  "let" or "fault"                             => :replayed
+  "not" or "no" or "never" or "almost" or "nearly" or "but" => :doubtful
+  "forced" or "forces" or "draws" or "opponent" or "leaves" => :doubtful
+  "a" or "an" or "the" or "it" or "in" or "into" or "to" or "on" or "of" => :filler
+  "with" or "and" or "after" or "by" or "for" or "past" or "over" => :filler
+  "hit" or "hits" or "puts" or "point" or "shot" or "shots" or "rally" => :filler
+  "unforced" or "down the line" or "crosscourt" or "cross court" => :filler
+  "long rally" or "long point" or "at net" or "at the net" or "net cord" => :filler
+  "over the net" or "off the net"              => :filler
+  else                                         => none
+}
+
+const longest_phrase = 3
+
+// The other player may be named at the end of a line after one of these, as in "ann passes bob".
+const words_before_opponent: List<Text> = ["aces", "beats", "passes", "lobs", "past"]
+
+// Splits a line at its spaces and punctuation.
+pub fn words_of(line: Str) -> List<Text> {
+  unicode
+    .split_where(line, c => c.is_space() or c is ',' | '.' | ';' | ':' | '!' | '?' | '(' | ')')
+    .filter(word => not word.is_empty())
+    .map(word => "{word}")
+}
+
+// Whether a player with this name would be mistaken for a part of a point.
+pub fn is_tennis_word(name: Str) -> Bool {
+  meaning_of(unicode.name_key(name).replace("-", " ")) is some(meaning) and meaning is not :filler
+}
+
+fn side_named(word: Str, players: Players) -> Side? {
+  bare = word.trim_suffix("'s").trim_suffix("’s")
+  Side.all.first_where(side => unicode.name_key(players.of(side)) == word)
+    else Side.all.first_where(side => unicode.name_key(players.of(side)) == bare)
+}
+
+fn side_with_initial(word: Str, players: Players) -> Side? {
+  if word.char_count() != 1 { return none }
+  [side] =
+    Side.all.filter(each => unicode.name_key(players.of(each)).starts_with(word)) else return none
+  side
+}
+
+// Takes the names out of the words, and returns whose shot they describe.
+fn take_hitter(edit words: List<Text>, players: Players) -> Side? {
+  if words is [_, .., verb, last]
+      and words_before_opponent.has(verb)
+      and side_named(last, players) is some(opponent)
+      and side_named(words[0], players) == opponent.other() {
+    _ = words.pop()
+  }
+
+  named = words.filter_map(word => side_named(word, players))
+  words.retain(word => side_named(word, players) is none)
+  if named.first() is some(side) {
+    if named.has(side.other()) { fail Unclear.both_players }
+    return side
+  }
+
+  side = try side_with_initial(try words.first(), players)
+  _ = words.remove(0)
+  side
+}
+
+// What the words of one line have said so far.
+type Reading {
+  meanings: List<Meaning> = [],
+  shots: RallyLength? = none,
+  has_unknown_words: Bool = false,
+}
+
+fn rally_length(words: [Text], at: Int) -> RallyLength {
+  is_length = words.get(at + 1) is some("shot" | "shots" | "strokes")
+    or words[..at] is [.., "rally"] | [.., "rally", "of"]
+  if not is_length { fail Unclear.bad_number }
+  RallyLength.of(words[at].to_int() else fail Unclear.bad_number) else fail Unclear.bad_number
+}
+
+// The longest known phrase that the words begin with, and how many words it has.
+fn leading_phrase(words: [Text]) -> (Meaning, Int)? {
+  for size in reverse 1..=min(longest_phrase, words.size) {
+    if meaning_of(words[..size].join(" ")) is some(meaning) { return (meaning, size) }
+  }
+
+  none
+}
+
+fn read_words(words: [Text]) -> Reading {
+  var reading = Reading {}, at = 0
+  while at < words.size {
+    if leading_phrase(words[at..]) is some((meaning, size)) {
+      reading.meanings.push_unique(meaning)
+      at += size
+      continue
+    }
+
+    if words[at].bytes.any(byte => byte.is_digit()) {
+      if reading.shots is not none { fail Unclear.bad_number }
+      reading.shots = rally_length(words, at)
+    } else if words[at].ends_with("n't") or words[at].ends_with("n’t") {
+      reading.meanings.push(:doubtful)
+    } else {
+      reading.has_unknown_words = true
+    }
+
+    at += 1
+  }
+
+  reading
+}
+
+fn Reading.shot(self) -> Shot {
+  wings = Wing.all.filter(wing => @meanings.has(:wing(wing)))
+  strokes = Stroke.all.filter(stroke => @meanings.has(:stroke(stroke)))
+  if wings.size > 1 or strokes.size > 1 { fail Unclear.mixed }
+  Shot { wing: wings.first(), stroke: strokes.first() }
+}
+
+// Whether the last shot won the point for the player who hit it.
+fn Reading.is_success(self) -> Bool {
+  is_good = @meanings.any(meaning => meaning is :wins | :winner | :ace)
+  is_bad = @meanings.any(meaning => meaning is :loses | :error(_) | :double_fault)
+  if (is_good and is_bad) or @meanings.has(:doubtful) { fail Unclear.mixed }
+
+  // "ann volley" is Ann's point, but "ann fluffs volley" isn't.
+  if not is_good and not is_bad and @has_unknown_words { fail Unclear.no_outcome }
+  not is_bad
+}
+
+fn Reading.ending(self) -> Ending {
+  shot = @shot()
+  if @meanings.has(:ace) or @meanings.has(:double_fault) {
+    is_serve = shot.stroke is none | some(:serve) and shot.wing is none and @shots is none | some(1)
+    if not is_serve { fail Unclear.mixed }
+    return if @is_success() { :ace } else { :double_fault }
+  }
+
+  if @is_success() {
+    return if shot != Shot {} or @meanings.has(:winner) { :winner(shot) } else { :untold }
+  }
+
+  if shot.stroke is some(:serve) { fail Unclear.not_a_point }
+  if shot == Shot {} and not @meanings.any(meaning => meaning is :error(_)) { return :untold }
+  :error(shot, Miss.all.first_where(miss => @meanings.has(:error(miss))))
+}
+
+// An ace or a double fault needs no name, since it's the server's.
+pub fn read_point(line: Str, players: Players, server: Side) -> Point {
+  var words = words_of(line).map(word => unicode.name_key(word))
+  named = take_hitter(edit words, players)
+  parts = words.flat_map(word => word.split('-').filter(part => part != "").map(part => "{part}"))
+  reading = read_words(parts)
+  if reading.meanings.has(:replayed) { fail Unclear.not_a_point }
+
+  is_serve = reading.meanings.has(:ace) or reading.meanings.has(:double_fault)
+  if named is none and (not is_serve or reading.has_unknown_words) { fail Unclear.no_player }
+
+  hitter = named else server
+  Point {
+    winner: if reading.is_success() { hitter } else { hitter.other() },
+    ending: reading.ending(),
+    shots: reading.shots,
+    note: if reading.has_unknown_words { "{line.trim()}" } else { none },
+  }
+}

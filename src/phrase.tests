@@ -1,0 +1,56 @@
+// Reads a line with Ann serving to Bob, and says whose point it is and why.
+fn heard(line: Str) -> Text {
+  players = Players { first: "Ann", second: "Bob" }
+  point = read_point(line, players, :first)
+  "{players.of(point.winner)}: {point.story(players)}"
+}
+
+test "the named player hit the last shot" {
+  expect heard("bob") == "Bob: Bob won the point"
+  expect heard("Bob loses") == "Ann: Ann won the point"
+  expect heard("ann forehand winner") == "Ann: Ann won it with a forehand"
+  expect heard("winner, Bob!") == "Bob: Bob hit a winner"
+  expect heard("Bob's backhand into the net") == "Ann: Bob put a backhand into the net"
+  expect heard("b bh volley long") == "Ann: Bob put a backhand volley long"
+  expect heard("ann misses a drop-shot") == "Bob: Ann missed a drop shot"
+  expect heard("ann unforced error") == "Bob: Ann made an error"
+  expect heard("ann passes bob") == "Ann: Ann won it with a passing shot"
+}
+
+test "aces and double faults are the server's" {
+  expect heard(each("ace", "ann aces bob", "an ace out wide")) == "Ann: Ann served an ace"
+  expect heard(each("df", "Ann double-faults")) == "Bob: Ann double-faulted"
+}
+
+test "a rally's length" {
+  expect heard(each("bob wins a 12-shot rally", "bob 12 shots", "bob, rally of 12"))
+    == "Bob: Bob won the point (12 shots)"
+  expect heard(each("bob 15-30", "bob 0 shots", "bob 99999999999999999999 shots")) fails :bad_number
+}
+
+test "long and net aren't always errors" {
+  expect heard("bob wins long rally") == "Bob: Bob won the point"
+  expect heard("bob volley at the net") == "Bob: Bob won it with a volley"
+}
+
+test "other words are kept as a note, once it's clear who won" {
+  point = read_point("zoë winner off the shed", Players { first: "Al", second: "ZOË" }, :first)
+  expect point.winner == :second and point.note == "zoë winner off the shed"
+  expect heard("ann fluffs volley") fails :no_outcome
+}
+
+test "what could be either player's point is refused" {
+  expect heard(each("ann lob, bob misses", "ann lobs bob misses")) fails :both_players
+  expect heard(each("forehand winner", "bbo ace", "")) fails :no_player
+  expect heard(each("ann wins on an error", "ann forced error", "ann didn't miss")) fails :mixed
+  expect heard(each("ace 9 shots", "ann forehand backhand")) fails :mixed
+  expect heard(each("let", "ann fault", "ann serve long")) fails :not_a_point
+}
+
+test "an initial that both players share names neither" {
+  expect read_point("a", Players { first: "Al", second: "Ann" }, :first) fails :no_player
+}
+
+test "any line is read or refused" (line: Text) {
+  _ = heard(line) catch _ { "" }
+}

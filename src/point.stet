@@ -1,0 +1,92 @@
+// One point, as the players reported it.
+import ./score { Side }
+
+pub data Players { first: Text, second: Text }
+
+pub fn Players.of(self, side: Side) -> Str {
+  if side is :first { @first } else { @second }
+}
+
+pub fn Players.text(self) -> Text { "{@first} v {@second}" }
+
+pub type Wing = forehand | backhand
+
+pub table Stroke | label: Str {
+  serve          | "serve"
+  service_return | "return"
+  volley         | "volley"
+  smash          | "smash"
+  lob            | "lob"
+  drop_shot      | "drop shot"
+  passing_shot   | "passing shot"
+}
+
+pub data Shot { wing: Wing? = none, stroke: Stroke? = none }
+
+pub table Miss | label: Str {
+  net          | "into the net"
+  long         | "long"
+  wide         | "wide"
+  out          | "out"
+}
+
+pub type Ending = untold | ace | double_fault | winner(Shot) | error(Shot, Miss?)
+
+pub type RallyLength = Int where it >= 1
+
+pub data Point {
+  winner: Side,
+  ending: Ending = :untold,
+  shots: RallyLength? = none,
+  note: Text? = none,  // the line as it was typed, if it said more than the program understands
+}
+
+pub fn Point.is_mistake(self) -> Bool { @ending is :double_fault | :error(_, _) }
+
+// Who hit the last shot.
+pub fn Point.hitter(self) -> Side {
+  if @is_mistake() { @winner.other() } else { @winner }
+}
+
+pub fn Point.last_shot(self) -> Shot {
+  match @ending {
+    :untold => Shot {}
+    :ace | :double_fault => Shot { stroke: :serve }
+    :winner(shot) | :error(shot, _) => shot
+  }
+}
+
+// Whether the point can have ended this way with this player serving.
+pub fn Point.fits(self, server: Side) -> Bool {
+  match @last_shot().stroke {
+    some(:serve) => @hitter() == server
+    some(:service_return) => @hitter() != server
+    else => true
+  }
+}
+
+fn Shot.label(self) -> Text? {
+  match (@wing, @stroke) {
+    (some(wing), some(stroke)) => "{wing.name} {stroke.label}"
+    (some(wing), none) => "{wing.name}"
+    (none, some(stroke)) => "{stroke.label}"
+    (none, none) => none
+  }
+}
+
+// Says what happened, as in "Ann put a backhand long".
+pub fn Point.story(self, players: Players) -> Text {
+  name = players.of(@hitter())
+  shot = @last_shot().label()
+  action = match @ending {
+    :untold => "won the point"
+    :ace => "served an ace"
+    :double_fault => "double-faulted"
+    :winner(_) => if shot is some(label) { "won it with a {label}" } else { "hit a winner" }
+    :error(_, some(miss)) => "put a {shot else "ball"} {miss.label}"
+    :error(_, none) => if shot is some(label) { "missed a {label}" } else { "made an error" }
+  }
+
+  length = if @shots is some(shots) { " ({shots.with_noun("shot", "shots")})" } else { "" }
+  "{name} {action}{length}"
+}
