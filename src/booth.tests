@@ -1,0 +1,57 @@
+import ./helpers { answer, points }
+
+// The umpire's line for the last of these points.
+fn call_after(letters: Str, format: Str = "") -> Text {
+  last = letters.size - 1
+  answer("Ann v Bob {format};{points(letters[..last])}", letters[last..])[0]
+}
+
+test "starting a match" {
+  expect answer("", "bob vs ann")[0] == "Match 1: Bob v Ann, best of 3 sets. Bob to serve."
+  expect answer("Ann v Bob; a", "ANN v Cy, one short set, no ad")[0]
+    == "Match 2: Ann v Cy, one set, short sets, no-ad. Ann to serve."
+}
+
+test "a match with no points is replaced by the next" {
+  expect answer("Ann v Bob", "Bob v Ann best of 5")[0].starts_with("Match 1: Bob v Ann, best of 5")
+}
+
+test "names that can't be told apart, from each other or from a shot" {
+  expect answer("", "Ann v ann") == ["? The players need different names."]
+  expect answer("", "Ace v Bob") == ["? \"Ace\" already means something here. Try a nickname."]
+  expect answer("", each("Mary Jo v Bob", "Ann v", "7 v Bob", "Ann v Bob twice"))[0]
+    .starts_with("? ")
+}
+
+test "the umpire's calls" {
+  expect call_after("b") == "1. Bob won the point. [love-15, Ann serving.]"
+  expect call_after("abab").ends_with("[30-all, Ann serving.]")
+  expect call_after("aaabbb").ends_with("[deuce, Ann serving.]")
+  expect call_after("aaabbbb").ends_with("[advantage Bob, Ann serving, break point Bob.]")
+  expect call_after("aaaa").ends_with("[Game Ann. 1-0 to Ann in the first set. Bob to serve.]")
+  expect call_after("aaaab").ends_with("[15-love, Bob serving.]")
+  expect call_after("b".repeat(24)).ends_with("[Game and set Bob: 6-0. Ann to serve.]")
+}
+
+test "the calls in a tiebreak" {
+  six_all = "aaaabbbb".repeat(6)
+  expect call_after(six_all).ends_with("6-all in the first set. Tiebreak, Ann to serve.]")
+  expect call_after(six_all + "abbbbbb").ends_with("[6-1 to Bob, Ann serving, set point Bob.]")
+  expect call_after(six_all + "abbbbbbb", "one set").ends_with("match Bob: 7-6 (7-1).]")
+}
+
+test "the whole score" {
+  first_set = "Ann v Bob;{points("a".repeat(24))}"
+  expect answer(first_set + points("bbbbab"), "score")
+    == ["Sets, Ann first: 6-0. 1-0 to Bob in the second set: 15-all, Bob serving."]
+  expect answer(first_set + points("a".repeat(24)), "score") == ["Ann beat Bob 6-0, 6-0."]
+}
+
+test "a point that can't have happened is refused" {
+  expect answer("", "ace") == ["? Start a match first, as in \"Ann v Bob\"."]
+  expect answer("Ann v Bob", each("bob ace", "ann return out"))
+    == ["? That can't be, with Ann serving."]
+  expect answer("Ann v Bob;{points("a".repeat(48))}", "b")[0].starts_with("? This match is over.")
+  expect answer("Ann v Bob", "ann winner \u{1b}[2J")
+    == ["? That line has a control character in it."]
+}

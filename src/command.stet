@@ -1,0 +1,118 @@
+// Tells a command from a point.
+import unicode
+import ./phrase { is_tennis_word, words_of }
+import ./score { Format }
+
+// A line that changes nothing, and why.
+pub data Refusal { reason: Text }
+
+pub fn refuse(reason: Str) -> Refusal { Refusal { reason } }
+
+// The commands that are a single word.
+pub table Request | meaning: Str {
+  score           | "the whole score"
+  help            | "this list"
+  quit            | "leave the box"
+}
+
+pub type Command =
+  | start(server: Text, receiver: Text, format: Format)
+  | point(Text)
+  | request(Request)
+
+pub fn help() -> List<Text> {
+  rows: List<(Text, Text)> = [
+    ("Ann v Bob", "start a match, with Ann serving first. It's best of 3, unless you add"),
+    ("", "one set, best of 5, short sets or no-ad"),
+    ("ann", "Ann won the point. So does \"a\""),
+    ("ace, df", "an ace or a double fault, by the server"),
+    ("bob backhand long", "Bob's error, so Ann's point. Name whoever hit the last shot"),
+    ("ann lob, 14 shots", "Ann's winner, and the length of the rally"),
+  ]
+
+  (rows + Request.all.map(request => ("{request.name}", "{request.meaning}"))).map(
+    ((typed, meaning)) => "  {typed.pad_end(20)}{meaning}"
+  )
+}
+
+fn is_versus(word: Str) -> Bool { word.lower_ascii() is "v" | "vs" | "versus" }
+
+fn is_command_word(word: Str) -> Bool { Request.from_name(word) is not none or is_versus(word) }
+
+fn read_name(word: Str) -> Text {
+  [initial, ..] = word.char_list() else panic("a word isn't empty")
+  if not unicode.is_letter(initial) { fail refuse("A name has to begin with a letter.") }
+  if is_tennis_word(word) or is_command_word(unicode.name_key(word)) {
+    fail refuse("\"{word}\" already means something here. Try a nickname.")
+  }
+
+  "{unicode.title_char(initial)}{word[initial.utf8_size()..]}"
+}
+
+fn read_format(words: [Text]) -> Format {
+  var format = Format {}, rest = words
+  while not rest.is_empty() {
+    match rest {
+      ["one" | "1", ..] => {
+        format.sets_to_win = 1
+        rest = rest[1..]
+      }
+      ["best", "of", "1" | "one", ..] => {
+        format.sets_to_win = 1
+        rest = rest[3..]
+      }
+      ["best", "of", "3" | "three", ..] => {
+        format.sets_to_win = 2
+        rest = rest[3..]
+      }
+      ["best", "of", "5" | "five", ..] => {
+        format.sets_to_win = 3
+        rest = rest[3..]
+      }
+      ["no", "ad", ..] => {
+        format.has_advantage = false
+        rest = rest[2..]
+      }
+      ["no-ad", ..] => {
+        format.has_advantage = false
+        rest = rest[1..]
+      }
+      ["short", ..] => {
+        format.has_short_sets = true
+        rest = rest[1..]
+      }
+      ["set" | "sets", ..] => rest = rest[1..]
+      else =>
+        fail refuse("After the names, say one set, best of 3, best of 5, short sets or no-ad.")
+    }
+  }
+
+  format
+}
+
+fn read_start(words: [Text]) -> Command {
+  if words.size < 3 or not is_versus(words[1]) {
+    fail refuse("Start a match with a one-word name for each player, as in \"Ann v Bob\".")
+  }
+
+  server = read_name(words[0])
+  receiver = read_name(words[2])
+  if unicode.name_key(server) == unicode.name_key(receiver) {
+    fail refuse("The players need different names.")
+  }
+
+  :start(server, receiver, read_format(words[3..].map(word => word.lower_ascii())))
+}
+
+pub fn read_command(line: Str) -> Command {
+  words = words_of(line)
+  if words.any(word => is_versus(word)) and words.size > 1 and not is_versus(words[0]) {
+    return read_start(words)
+  }
+
+  if words is [word] and Request.from_name(word.lower_ascii()) is some(request) {
+    return :request(request)
+  }
+
+  :point(line)
+}

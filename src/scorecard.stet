@@ -1,0 +1,56 @@
+// A match as it was entered. Everything else about it is worked out from its points.
+import time
+import ./point { Players, Point }
+import ./score { Format, Prize, Score, Side }
+
+// The players are in alphabetical order, so a side is the same player in all of a pair's matches.
+pub data Scorecard {
+  date: time.Date,
+  players: Players,
+  format: Format,
+  first_server: Side,
+  points: List<Point> = [],
+}
+
+// A point that counts, with the score on either side of it.
+pub data Played { point: Point, before: Score, after: Score }
+
+pub fn Played.prize(self) -> Prize { @before.prize(@point.winner) }
+
+// The games of the set that this point ends, as in "7-6" or "7-6 (7-4)".
+fn Played.set_text_for(self, side: Side) -> Text {
+  games = @before.games.plus_one(@point.winner).text_for(side)
+  if not @before.is_tiebreak() { return games }
+  "{games} ({@before.points.plus_one(@point.winner).text_for(side)})"
+}
+
+// The finished sets, with this side's games first.
+pub fn sets_text(played: [Played], side: Side) -> Text {
+  played.filter(each => each.prize().ends_set()).map(each => each.set_text_for(side)).join(", ")
+}
+
+pub fn Scorecard.opening_score(self) -> Score { Score(@format, @first_server) }
+
+// Plays the points in order, until they run out or the match is won.
+pub fn Scorecard.played(self) -> List<Played> {
+  claim result.size <= @points.size
+  claim result.size == @points.size or (result.size > 0 and result[result.size - 1].after.is_over())
+  claim every at, each in result {
+    each.point.winner == @points[at].winner
+      and each.before == (if at == 0 { @opening_score() } else { result[at - 1].after })
+      and not each.before.is_over()
+      and each.after == each.before.after(each.point.winner)
+  }
+
+  var played = List<Played>(), before = @opening_score()
+  for point in @points {
+    if before.is_over() { break }
+    after = before.after(point.winner)
+    played.push(Played { point, before, after })
+    before = after
+  }
+
+  played
+}
+
+pub fn Scorecard.score(self) -> Score { @played().last()?.after else @opening_score() }
