@@ -5,7 +5,7 @@ import ./command { Command, Refusal, Request, help, read_command, refuse }
 import ./phrase { Unclear, read_point }
 import ./point { Players, Point }
 import ./score { Format, Side }
-import ./scorecard { Scorecard }
+import ./scorecard { Change, Scorecard }
 import ./umpire
 
 pub type Booth { cards: List<Scorecard> = [], pub readonly is_closed: Bool = false }
@@ -73,9 +73,37 @@ fn Booth.add_point(edit self, line: Str) -> List<Text> {
   ["{card.points.size}. {point.story(card.players)}. [{umpire.call(card)}]"]
 }
 
+fn Booth.index_of(self, number: Int) -> Size {
+  count = @card().points.size
+  if count == 0 { fail refuse("There are no points yet.") }
+  if not 1 <= number <= count { fail refuse("The points are numbered from 1 to {count}.") }
+  number - 1
+}
+
+// Reads a point that's to be played in place of the one at this index, or before it.
+fn Booth.hear_point_at(self, at: Size, line: Str) -> Point {
+  before = @card().played().get(at)?.before
+    else fail refuse("The match was over by then. That point can only be deleted.")
+  hear_point(line, @card().players, before.server())
+}
+
+fn Booth.correct(edit self, change: Change) -> List<Text> {
+  edit card = @cards[@cards.size - 1]
+  summary = match change {
+    :insert(at, point) => "New point {at + 1}: {point.story(card.players)}."
+    :replace(at, point) => "Point {at + 1} is now: {point.story(card.players)}."
+    :delete(at) => "Point {at + 1} is gone: {card.points[at].story(card.players)}."
+  }
+
+  card.apply(change)
+  ["{summary} [{umpire.standing(card)}]"] + umpire.objections(card)
+}
+
 fn Booth.answer(edit self, request: Request) -> List<Text> {
   match request {
     :score => [umpire.standing(@card())]
+    :points => umpire.list_points(@card())
+    :undo => @correct(:delete(@index_of(@card().points.size)))
     :help => help()
     :quit => {
       @is_closed = true
@@ -88,6 +116,15 @@ fn Booth.obey(edit self, command: Command, today: time.Date) -> List<Text> {
   match command {
     :start(server, receiver, format) => @start(server, receiver, format, today)
     :point(line) => @add_point(line)
+    :fix(number, line) => {
+      at = @index_of(number)
+      @correct(:replace(at, @hear_point_at(at, line)))
+    }
+    :insert(number, line) => {
+      at = @index_of(number)
+      @correct(:insert(at, @hear_point_at(at, line)))
+    }
+    :delete(number) => @correct(:delete(@index_of(number)))
     :request(request) => @answer(request)
   }
 }

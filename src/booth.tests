@@ -55,3 +55,39 @@ test "a point that can't have happened is refused" {
   expect answer("Ann v Bob", "ann winner \u{1b}[2J")
     == ["? That line has a control character in it."]
 }
+
+test "undo, fix, insert and delete" {
+  start = "Ann v Bob; a; b; b"
+  expect answer(start, "undo")
+    == ["Point 3 is gone: Bob won the point. [0-all in the first set: 15-all, Ann serving.]"]
+  expect answer(start, "fix 2 ace")
+    == ["Point 2 is now: Ann served an ace. [0-all in the first set: 30-15, Ann serving.]"]
+  expect answer("{start}; insert 1 df; delete 3", "points") == [
+    "0-all in the first set, Ann serving:",
+    "  1. Ann double-faulted, at love-all.",
+    "  2. Ann won the point, at love-15.",
+    "  3. Bob won the point, at 15-all.",
+  ]
+}
+
+test "a correction needs a point to correct" {
+  expect answer("Ann v Bob", "undo") == ["? There are no points yet."]
+  expect answer("Ann v Bob; a", each("fix 0 b", "delete 2", "insert -9223372036854775808 b"))
+    == ["? The points are numbered from 1 to 1."]
+  expect answer("Ann v Bob; a", each("fix", "fix 1", "delete 1 a", "undo 1"))[0].starts_with("? ")
+}
+
+test "a correction that changes who served an ace" {
+  expect answer("Ann v Bob; a; a; a; b; ace", "fix 4 a")[1]
+    == "Check point 5, \"Ann served an ace\": Bob was serving, so it counts just as a point to Ann."
+}
+
+test "points after the end of a corrected match are kept, in case it's corrected again" {
+  start = "Ann v Bob one set;{points("a".repeat(23) + "ba")}"
+  expect answer(start, "fix 24 a")[..2] == [
+    "Point 24 is now: Ann won the point. [Ann beat Bob 6-0.]",
+    "Check point 25, \"Ann won the point\": it comes after the end of the match, and doesn't count.",
+  ]
+  expect answer("{start}fix 24 a; fix 24 b", "score") == ["Ann beat Bob 6-0."]
+  expect answer("{start}fix 24 a", "fix 25 b")[0].starts_with("? The match was over by then.")
+}

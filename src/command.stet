@@ -11,6 +11,8 @@ pub fn refuse(reason: Str) -> Refusal { Refusal { reason } }
 // The commands that are a single word.
 pub table Request | meaning: Str {
   score           | "the whole score"
+  points          | "list this match's points, with their numbers"
+  undo            | "take back the last point"
   help            | "this list"
   quit            | "leave the box"
 }
@@ -18,6 +20,9 @@ pub table Request | meaning: Str {
 pub type Command =
   | start(server: Text, receiver: Text, format: Format)
   | point(Text)
+  | fix(number: Int, Text)
+  | insert(number: Int, Text)
+  | delete(number: Int)
   | request(Request)
 
 pub fn help() -> List<Text> {
@@ -28,6 +33,9 @@ pub fn help() -> List<Text> {
     ("ace, df", "an ace or a double fault, by the server"),
     ("bob backhand long", "Bob's error, so Ann's point. Name whoever hit the last shot"),
     ("ann lob, 14 shots", "Ann's winner, and the length of the rally"),
+    ("fix 12 bob winner", "correct point 12"),
+    ("insert 12 ace", "add a forgotten point before point 12"),
+    ("delete 12", "remove point 12"),
   ]
 
   (rows + Request.all.map(request => ("{request.name}", "{request.meaning}"))).map(
@@ -37,7 +45,11 @@ pub fn help() -> List<Text> {
 
 fn is_versus(word: Str) -> Bool { word.lower_ascii() is "v" | "vs" | "versus" }
 
-fn is_command_word(word: Str) -> Bool { Request.from_name(word) is not none or is_versus(word) }
+const numbered_commands: List<Text> = ["fix", "insert", "delete"]
+
+fn is_command_word(word: Str) -> Bool {
+  Request.from_name(word) is not none or numbered_commands.has(word) or is_versus(word)
+}
 
 fn read_name(word: Str) -> Text {
   [initial, ..] = word.char_list() else panic("a word isn't empty")
@@ -104,15 +116,24 @@ fn read_start(words: [Text]) -> Command {
   :start(server, receiver, read_format(words[3..].map(word => word.lower_ascii())))
 }
 
+fn read_numbered(verb: Str, words: [Text]) -> Command {
+  number = words.first()?.to_int() else fail refuse("\"{verb}\" needs a number. Try \"help\".")
+  rest = words[1..].join(" ")
+  match verb {
+    "fix" => :fix(number, rest)
+    "insert" => :insert(number, rest)
+    "delete" if rest == "" => :delete(number)
+    else => fail refuse("\"{verb}\" takes just a number.")
+  }
+}
+
 pub fn read_command(line: Str) -> Command {
   words = words_of(line)
-  if words.any(word => is_versus(word)) and words.size > 1 and not is_versus(words[0]) {
-    return read_start(words)
-  }
+  verb = words.first()?.lower_ascii() else return :point(line)
+  if words[1..].any(word => is_versus(word)) { return read_start(words) }
+  if numbered_commands.has(verb) { return read_numbered(verb, words[1..]) }
 
-  if words is [word] and Request.from_name(word.lower_ascii()) is some(request) {
-    return :request(request)
-  }
-
-  :point(line)
+  request = Request.from_name(verb) else return :point(line)
+  if words.size > 1 { fail refuse("\"{verb}\" goes on a line by itself.") }
+  :request(request)
 }

@@ -31,12 +31,15 @@ pub fn sets_text(played: [Played], side: Side) -> Text {
 
 pub fn Scorecard.opening_score(self) -> Score { Score(@format, @first_server) }
 
-// Plays the points in order, until they run out or the match is won.
+// Plays the points in order, until they run out or the match is won. A correction can change who
+// served later points. An ace by the receiver is then still that player's point, but not an ace.
 pub fn Scorecard.played(self) -> List<Played> {
   claim result.size <= @points.size
   claim result.size == @points.size or (result.size > 0 and result[result.size - 1].after.is_over())
   claim every at, each in result {
-    each.point.winner == @points[at].winner
+    (each.point == @points[at] or not @points[at].fits(each.before.server()))
+      and each.point.fits(each.before.server())
+      and each.point.winner == @points[at].winner
       and each.before == (if at == 0 { @opening_score() } else { result[at - 1].after })
       and not each.before.is_over()
       and each.after == each.before.after(each.point.winner)
@@ -46,7 +49,8 @@ pub fn Scorecard.played(self) -> List<Played> {
   for point in @points {
     if before.is_over() { break }
     after = before.after(point.winner)
-    played.push(Played { point, before, after })
+    counted = if point.fits(before.server()) { point } else { Point { ..point, ending: :untold } }
+    played.push(Played { point: counted, before, after })
     before = after
   }
 
@@ -54,3 +58,14 @@ pub fn Scorecard.played(self) -> List<Played> {
 }
 
 pub fn Scorecard.score(self) -> Score { @played().last()?.after else @opening_score() }
+
+// A change to the points. Each has the index of the point that it's about.
+pub type Change = insert(Size, Point) | replace(Size, Point) | delete(Size)
+
+pub fn Scorecard.apply(edit self, change: Change) {
+  match change {
+    :insert(at, point) => @points.insert(at, point)
+    :replace(at, point) => @points[at] = point
+    :delete(at) => _ = @points.remove(at)
+  }
+}

@@ -1,7 +1,7 @@
 // Calls the score.
 import ./point { Players }
 import ./score { Format, Score, Side }
-import ./scorecard { Scorecard, sets_text }
+import ./scorecard { Played, Scorecard, sets_text }
 
 const calls = ["love", "15", "30", "40"]
 const ordinals = ["first", "second", "third", "fourth", "fifth"]
@@ -95,4 +95,42 @@ pub fn standing(card: Scorecard) -> Text {
 
   if score.points.total() > 0 { line.add("{games_text(score, players)}: ") }
   line + game_call(score, players)
+}
+
+// What's wrong with a point as it was entered, which only a correction can have caused.
+fn objection(card: Scorecard, played: [Played], at: Size) -> Text? {
+  counted = played.get(at) else return "it comes after the end of the match, and doesn't count"
+  if counted.point == card.points[at] { return none }
+  "{card.players.of(counted.before.server())} was serving, so it counts just as a point to {card.players.of(counted.point.winner)}"
+}
+
+pub fn objections(card: Scorecard) -> List<Text> {
+  played = card.played()
+  var lines = List<Text>()
+  for at, point in card.points {
+    if objection(card, played, at) is some(reason) {
+      lines.push("Check point {at + 1}, \"{point.story(card.players)}\": {reason}.")
+    }
+  }
+
+  lines
+}
+
+pub fn list_points(card: Scorecard) -> List<Text> {
+  if card.points.is_empty() { return ["No points yet."] }
+
+  var lines = List<Text>()
+  for at, each in card.played() {
+    if each.before.points.total() == 0 {
+      lines.push(
+        "{games_text(each.before, card.players)}, {card.players.of(each.before.server())} serving:"
+      )
+    }
+
+    lines.push(
+      "  {at + 1}. {each.point.story(card.players)}, at {points_text(each.before, card.players)}."
+    )
+  }
+
+  lines + objections(card)
 }
