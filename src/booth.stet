@@ -1,6 +1,6 @@
 // The commentary box: takes one line at a time, and answers with lines. It uses no ports.
 import time
-import unicode
+import ./archive { Archive, Match }
 import ./command { Command, Refusal, Request, help, read_command, refuse }
 import ./phrase { Unclear, read_point }
 import ./point { Players, Point }
@@ -8,29 +8,34 @@ import ./score { Format, Side }
 import ./scorecard { Change, Scorecard }
 import ./umpire
 
-pub type Booth { cards: List<Scorecard> = [], pub readonly is_closed: Bool = false }
+pub type Booth {
+  pub readonly archive: Archive,
+  open: Size?,  // the index of the match that points and corrections go to
+  pub readonly is_closed: Bool = false,
+}
 
-pub fn Booth.new() -> Booth { Booth {} }
+pub data Reply { lines: List<Text>, needs_saving: Bool = false }
+
+pub fn Booth.new(take archive: Archive) -> Booth {
+  open = Size.of(archive.matches.size - 1)
+  Booth { archive, open }
+}
+
+fn Booth.heading(self, index: Size) -> Text {
+  card = @archive.matches[index].card
+  "Match {index + 1}, {card.date}, {card.players.text()}. [{umpire.standing(card)}]"
+}
 
 pub fn Booth.greeting(self) -> List<Text> {
-  ["The Backyard Commentary Box. Start a match with \"Ann v Bob\", or type \"help\"."]
+  welcome = "The Backyard Commentary Box. Start a match with \"Ann v Bob\", or type \"help\"."
+  if @open is some(index) { [welcome, @heading(index)] } else { [welcome] }
 }
 
-fn Booth.card(self) -> read Scorecard {
-  @cards.last() else fail refuse("Start a match first, as in \"Ann v Bob\".")
+fn Booth.index(self) -> Size {
+  @open else fail refuse("Start a match first, as in \"Ann v Bob\".")
 }
 
-// A player keeps the spelling that they first had, so that names can be compared as they are.
-fn Booth.spelling(self, name: Str) -> Text {
-  key = unicode.name_key(name)
-  for card in @cards {
-    for side in Side.all {
-      if unicode.name_key(card.players.of(side)) == key { return card.players.of(side) }
-    }
-  }
-
-  name
-}
+fn Booth.card(self) -> read Scorecard { @archive.matches[@index()].card }
 
 fn Booth.start(
   edit self,
@@ -40,16 +45,30 @@ fn Booth.start(
   date: time.Date,
 ) -> List<Text> {
   // A match with no points was a false start.
-  if @cards.last() is some(last) and last.points.is_empty() { _ = @cards.pop() }
+  if @archive.matches.last() is some(last) and last.card.points.is_empty() {
+    _ = @archive.matches.pop()
+  }
 
-  serving = @spelling(server)
-  receiving = @spelling(receiver)
+  serving = @archive.spelling(server)
+  receiving = @archive.spelling(receiver)
   players = Players { first: min(serving, receiving), second: max(serving, receiving) }
   first_server: Side = if players.first == serving { :first } else { :second }
-  @cards.push(Scorecard { date, players, format, first_server })
+  @open = @archive.matches.size
+  @archive.matches.push(Match { card: Scorecard { date, players, format, first_server } })
   [
-    "Match {@cards.size}: {serving} v {receiving}, {umpire.format_text(format)}. {serving} to serve.",
+    "Match {@index() + 1}: {serving} v {receiving}, {umpire.format_text(format)}. {serving} to serve.",
   ]
+}
+
+fn Booth.open_match(edit self, number: Int) -> List<Text> {
+  if not 1 <= number <= @archive.matches.size { fail refuse("There's no match {number}.") }
+  @open = number - 1
+  [@heading(number - 1)]
+}
+
+fn Booth.list_matches(self) -> List<Text> {
+  if @archive.matches.is_empty() { return ["No matches yet."] }
+  List.filled_by(@archive.matches.size, index => @heading(index))
 }
 
 fn hear_point(line: Str, players: Players, server: Side) -> Point {
@@ -68,7 +87,7 @@ fn Booth.add_point(edit self, line: Str) -> List<Text> {
   }
 
   point = hear_point(line, @card().players, score.server())
-  edit card = @cards[@cards.size - 1]
+  edit card = @archive.matches[@index()].card
   card.points.push(point)
   ["{card.points.size}. {point.story(card.players)}. [{umpire.call(card)}]"]
 }
@@ -88,7 +107,7 @@ fn Booth.hear_point_at(self, at: Size, line: Str) -> Point {
 }
 
 fn Booth.correct(edit self, change: Change) -> List<Text> {
-  edit card = @cards[@cards.size - 1]
+  edit card = @archive.matches[@index()].card
   summary = match change {
     :insert(at, point) => "New point {at + 1}: {point.story(card.players)}."
     :replace(at, point) => "Point {at + 1} is now: {point.story(card.players)}."
@@ -104,6 +123,7 @@ fn Booth.answer(edit self, request: Request) -> List<Text> {
     :score => [umpire.standing(@card())]
     :points => umpire.list_points(@card())
     :undo => @correct(:delete(@index_of(@card().points.size)))
+    :matches => @list_matches()
     :help => help()
     :quit => {
       @is_closed = true
@@ -125,16 +145,30 @@ fn Booth.obey(edit self, command: Command, today: time.Date) -> List<Text> {
       @correct(:insert(at, @hear_point_at(at, line)))
     }
     :delete(number) => @correct(:delete(@index_of(number)))
+    :open(number) => @open_match(number)
     :request(request) => @answer(request)
   }
 }
 
-pub fn Booth.respond(edit self, line: [u8], today: time.Date) -> List<Text> {
-  text = line.utf8() else return ["? That line isn't UTF-8."]
-  if text.is_blank() { return [] }
+fn is_change(command: Command) -> Bool {
+  match command {
+    :start(_, _, _) | :point(_) | :fix(_, _) | :insert(_, _) | :delete(_) => true
+    :open(_) => false
+    :request(request) => request is :undo
+  }
+}
+
+fn Booth.reply_to(edit self, line: [u8], today: time.Date) -> Reply {
+  text = line.utf8() else fail refuse("That line isn't UTF-8.")
+  if text.is_blank() { return Reply { lines: [] } }
   if text.char_list().any(c => c != '\t' and c.is_unsafe_to_print()) {
-    return ["? That line has a control character in it."]
+    fail refuse("That line has a control character in it.")
   }
 
-  @obey(read_command(text), today) catch Refusal(refusal) { ["? {refusal.reason}"] }
+  command = read_command(text)
+  Reply { lines: @obey(command, today), needs_saving: is_change(command) }
+}
+
+pub fn Booth.respond(edit self, line: [u8], today: time.Date) -> Reply {
+  @reply_to(line, today) catch Refusal(refusal) { Reply { lines: ["? {refusal.reason}"] } }
 }

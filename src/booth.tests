@@ -91,3 +91,12 @@ test "points after the end of a corrected match are kept, in case it's corrected
   expect answer("{start}fix 24 a; fix 24 b", "score") == ["Ann beat Bob 6-0."]
   expect answer("{start}fix 24 a", "fix 25 b")[0].starts_with("? The match was over by then.")
 }
+
+test "going back to an earlier match" {
+  two = "Ann v Bob; a; Cy v Bob; c"
+  expect answer("{two}; open 1; fix 1 b; b", "matches") == [
+    "Match 1, 2027-01-08, Ann v Bob. [0-all in the first set: love-30, Ann serving.]",
+    "Match 2, 2027-01-08, Bob v Cy. [0-all in the first set: 15-love, Cy serving.]",
+  ]
+  expect answer(two, "open 3") == ["? There's no match 3."]
+}

@@ -13,6 +13,7 @@ pub table Request | meaning: Str {
   score           | "the whole score"
   points          | "list this match's points, with their numbers"
   undo            | "take back the last point"
+  matches         | "list every match"
   help            | "this list"
   quit            | "leave the box"
 }
@@ -23,6 +24,7 @@ pub type Command =
   | fix(number: Int, Text)
   | insert(number: Int, Text)
   | delete(number: Int)
+  | open(number: Int)
   | request(Request)
 
 pub fn help() -> List<Text> {
@@ -36,6 +38,7 @@ pub fn help() -> List<Text> {
     ("fix 12 bob winner", "correct point 12"),
     ("insert 12 ace", "add a forgotten point before point 12"),
     ("delete 12", "remove point 12"),
+    ("open 2", "go back to match 2, to read it, correct it or finish it"),
   ]
 
   (rows + Request.all.map(request => ("{request.name}", "{request.meaning}"))).map(
@@ -45,7 +48,7 @@ pub fn help() -> List<Text> {
 
 fn is_versus(word: Str) -> Bool { word.lower_ascii() is "v" | "vs" | "versus" }
 
-const numbered_commands: List<Text> = ["fix", "insert", "delete"]
+const numbered_commands: List<Text> = ["fix", "insert", "delete", "open"]
 
 fn is_command_word(word: Str) -> Bool {
   Request.from_name(word) is not none or numbered_commands.has(word) or is_versus(word)
@@ -123,6 +126,7 @@ fn read_numbered(verb: Str, words: [Text]) -> Command {
     "fix" => :fix(number, rest)
     "insert" => :insert(number, rest)
     "delete" if rest == "" => :delete(number)
+    "open" if rest == "" => :open(number)
     else => fail refuse("\"{verb}\" takes just a number.")
   }
 }

@@ -1,5 +1,6 @@
 // What the tests of a whole conversation share.
 import time
+import ./archive { Archive }
 import ./booth { Booth }
 
 pub const today = time.Date { year: 2027, month: 1, day: 8 }
@@ -7,12 +8,12 @@ pub const today = time.Date { year: 2027, month: 1, day: 8 }
 // Types lines that are separated by semicolons, and returns all that's said in answer.
 pub fn say(edit booth: Booth, lines: Str) -> List<Text> {
   var said = List<Text>()
-  for line in lines.split(';') { said.append(booth.respond(line, today)) }
+  for line in lines.split(';') { said.append(booth.respond(line, today).lines) }
   said
 }
 
 pub fn booth_after(lines: Str) -> Booth {
-  var booth = Booth()
+  var booth = Booth(Archive {})
   _ = say(edit booth, lines)
   booth
 }

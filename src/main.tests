@@ -1,0 +1,55 @@
+// These tests run the real main on a simulated machine.
+import server/scenarios { becomes_true, check_all_or_nothing, read_file, run_command }
+import server/scenarios { start_command, write_file }
+
+fn with_tool(scene: fn()) { scenarios.run(main, autostart: false, scene) }
+
+test "a match goes on where it was left" with scenarios {
+  with_tool(() => {
+    expect run_command("", input: "Ann v Bob\nace\nquit\nace\n").exit_code == 0
+    expect run_command("", input: "b\n").stdout.contains("2. Bob won the point. [15-all")
+    expect run_command("elsewhere", input: "b\n").stdout.contains("Start a match first")
+  })
+}
+
+test "each line is answered as it's typed, and survives a kill" with scenarios {
+  with_tool(() => {
+    box = start_command("")
+    box.type_text("Ann v Bob\nace\n")
+    expect becomes_true(1s, () => box.stdout().contains("1. Ann served an ace."))
+    box.signal(:kill)
+    _ = box.wait_for_exit(1s)
+    expect run_command("", input: "score\n").stdout.contains("15-love")
+  })
+}
+
+test "a second box can't overwrite the first one's points" with scenarios {
+  with_tool(() => {
+    first = start_command("")
+    first.type_text("Ann v Bob\n")
+    expect becomes_true(1s, () => first.stdout().contains("Match 1"))
+
+    second = run_command("", input: "b\n")
+    expect second.exit_code == 1
+    expect second.stderr == "commentary: another commentary box is using these matches\n"
+
+    first.type_text("a\nquit\n")
+    expect first.wait_for_exit(1s) == 0
+    expect run_command("", input: "score\n").stdout.contains("15-love")
+  })
+}
+
+test "a damaged archive is left alone" with scenarios {
+  with_tool(() => {
+    write_file("tennis/matches.json", "[1, 2")
+    expect run_command("", input: "Ann v Bob\n").exit_code == 1
+    expect read_file("tennis/matches.json") == "[1, 2"
+  })
+}
+
+test "a crash or a failing disk leaves the archive whole" with scenarios {
+  with_tool(() => {
+    _ = run_command("", input: "Ann v Bob\na\nb\n")
+    check_all_or_nothing("", input: "fix 2 ace\n", reads: [""])
+  })
+}
