@@ -2,6 +2,7 @@
 import time
 import ./archive { Archive, Match }
 import ./command { Command, Refusal, Request, help, read_command, refuse }
+import ./odds { chance, percent }
 import ./phrase { Unclear, read_point }
 import ./point { Players, Point }
 import ./score { Format, Side }
@@ -118,9 +119,15 @@ fn Booth.correct(edit self, change: Change) -> List<Text> {
   ["{summary} [{umpire.standing(card)}]"] + umpire.objections(card)
 }
 
+fn odds_text(card: Scorecard) -> Text {
+  score = card.score()
+  Side.all.map(side => "{card.players.of(side)} {percent(chance(score, side))}").join(", ")
+}
+
 fn Booth.answer(edit self, request: Request) -> List<Text> {
   match request {
     :score => [umpire.standing(@card())]
+    :odds => [odds_text(@card())]
     :points => umpire.list_points(@card())
     :undo => @correct(:delete(@index_of(@card().points.size)))
     :matches => @list_matches()

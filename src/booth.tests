@@ -100,3 +100,7 @@ test "going back to an earlier match" {
   ]
   expect answer(two, "open 3") == ["? There's no match 3."]
 }
+
+test "the odds" {
+  expect answer("Ann v Bob;{points("a".repeat(24))}", "odds") == ["Ann 75%, Bob 25%"]
+}

@@ -12,6 +12,7 @@ pub fn refuse(reason: Str) -> Refusal { Refusal { reason } }
 pub table Request | meaning: Str {
   score           | "the whole score"
   points          | "list this match's points, with their numbers"
+  odds            | "who's likely to win, if every point from here is a coin toss"
   undo            | "take back the last point"
   matches         | "list every match"
   help            | "this list"
