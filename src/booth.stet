@@ -1,5 +1,6 @@
 // The commentary box: takes one line at a time, and answers with lines. It uses no ports.
 import time
+import ./almanac { History }
 import ./archive { Archive, Match }
 import ./command { Command, Refusal, Request, help, read_command, refuse }
 import ./odds { chance, percent }
@@ -130,6 +131,7 @@ fn Booth.answer(edit self, request: Request) -> List<Text> {
     :odds => [odds_text(@card())]
     :points => umpire.list_points(@card())
     :undo => @correct(:delete(@index_of(@card().points.size)))
+    :records => History {}.through(@archive.matches).book.lines()
     :matches => @list_matches()
     :help => help()
     :quit => {

@@ -1,0 +1,114 @@
+// All that's known at one moment: what has happened in a match so far, and in those before it.
+import ./archive { Match }
+import ./contest { Contest, Forms, decided_by }
+import ./point { Players, Point }
+import ./records { Book, Category, Entry, Mark }
+import ./score { Pair, Score, Side }
+import ./scorecard { Played, Scorecard }
+
+// What's known between matches.
+pub data History {
+  match_count: Size = 0,
+  rivalries: Map<Players, Forms> = Map(),
+  book: Book = Book(),
+}
+
+pub type Almanac {
+  pub readonly match_number: Int,
+  pub readonly players: Players,
+  pub readonly score: Score,
+  pub readonly book: Book,
+  pub readonly rivalry: Forms,  // all of this pair's matches, including this one
+  pub readonly today: Forms = Forms {},
+  pub readonly aces: Pair = Pair {},
+  pub readonly double_faults: Pair = Pair {},
+  pub readonly latest: Played? = none,
+  pub readonly just_decided: List<Contest> = [],
+  pub readonly new_records: List<Mark> = [],  // those that the latest point set
+}
+
+// The almanac before the first point of the match that follows this history.
+pub fn Almanac.new(history: History, card: Scorecard) -> Almanac {
+  Almanac {
+    match_number: history.match_count + 1,
+    players: card.players,
+    score: card.opening_score(),
+    book: history.book,
+    rivalry: history.rivalries.get(card.players) else Forms {},
+  }
+}
+
+pub fn Almanac.point_count(self) -> Int { @today.of(:points).wins.total() }
+
+fn Almanac.offer(edit self, category: Category, value: Int, side: Side, began: Int) {
+  if value < category.least { return }  // Most points end here, without copying any names.
+
+  holder = @players.of(side)
+  mark = Mark {
+    category,
+    value,
+    holder,
+    opponent: @players.of(side.other()),
+    match_number: @match_number,
+  }
+
+  if @book.offer(Entry { mark, began }) { @new_records.push(mark) }
+}
+
+fn Almanac.offer_run(edit self, category: Category, contest: Contest, side: Side) {
+  form = @today.of(contest)
+  @offer(category, form.run, side, began: form.wins.total() - form.run)
+}
+
+fn Almanac.update_records(edit self, played: Played) {
+  point = played.point
+  @new_records.clear()
+  @offer_run(:point_run, :points, point.winner)
+  if point.shots is some(shots) { @offer(:rally, shots, point.winner, began: @point_count()) }
+  if point.ending is :ace {
+    @offer(:aces, @aces.of(point.hitter()), point.hitter(), began: 0)
+  }
+
+  if point.ending is :double_fault {
+    @offer(:double_faults, @double_faults.of(point.hitter()), point.hitter(), began: 0)
+  }
+
+  if played.prize().ends_game() {
+    @offer_run(:game_run, :games, point.winner)
+    if not played.before.is_tiebreak() {
+      @offer(:long_game, played.before.points.total() + 1, point.winner, began: @point_count())
+    }
+  }
+}
+
+pub fn Almanac.add(edit self, played: Played) {
+  point = played.point
+  @just_decided = decided_by(played, @latest?.point)
+  @today.add(@just_decided, point.winner)
+  @rivalry.add(@just_decided, point.winner)
+  if point.ending is :ace { @aces = @aces.plus_one(point.hitter()) }
+  if point.ending is :double_fault { @double_faults = @double_faults.plus_one(point.hitter()) }
+  @score = played.after
+  @latest = played
+  @update_records(played)
+}
+
+// The almanac after the last point of the match that follows this history.
+pub fn Almanac.at_end(history: History, card: Scorecard) -> Almanac {
+  var almanac = Almanac(history, card)
+  for played in card.played() { almanac.add(played) }
+  almanac
+}
+
+pub fn History.add(edit self, finished: Almanac) {
+  @match_count += 1
+  @rivalries[finished.players] = finished.rivalry
+  @book = finished.book
+}
+
+// This history, carried on through some more matches.
+pub fn History.through(self, matches: [Match]) -> History {
+  var history = self
+  for each in matches { history.add(Almanac.at_end(history, each.card)) }
+  history
+}

@@ -1,0 +1,38 @@
+import ./helpers { answer, booth_after, points }
+
+fn book_after(lines: Str) -> Book { History {}.through(booth_after(lines).archive.matches).book }
+
+test "the record book" {
+  expect answer("Ann v Bob; a 7 shots", "records")
+    == ["Nothing has been worth writing in the record book yet."]
+
+  long_game = points("ab".repeat(5) + "bb")
+  expect answer(
+    "Ann v Bob; ace; ace; ace; b out 9 shots; df; df; df; a; {points("a".repeat(8))}{long_game}",
+    "records",
+  )
+    == [
+      "The record for the longest rally: 9 shots, won by Ann against Bob in match 1.",
+      "The record for the most points in a row: 17 points in a row by Ann against Bob in match 1.",
+      "The record for the most games in a row: 4 games in a row by Ann against Bob in match 1.",
+      "The record for the longest game: 12 points, won by Bob against Ann in match 1.",
+      "The record for the most aces in a match: 3 aces by Ann against Bob in match 1.",
+      "The record for the most double faults in a match: 3 double faults by Bob against Ann in match 1.",
+    ]
+}
+
+test "a record has to be beaten, and not just equaled" {
+  expect book_after("Ann v Bob; a 9 shots; Cy v Bob; c 9 shots").best(:rally)?.holder == "Ann"
+  expect book_after("Ann v Bob; a 9 shots; Cy v Bob; c 10 shots").best(:rally)?.holder == "Cy"
+}
+
+test "a growing streak beats the record from before it began" {
+  book = book_after("Ann v Bob;{points("aaaaaab" + "a".repeat(9))}")
+  expect book.best(:point_run)?.value == 9 and book.beaten(:point_run)?.value == 6
+}
+
+test "a pair's matches add up, whoever served first and whoever played in between" {
+  matches = booth_after("Ann v Bob; a; Ann v Cy; c; Bob v Ann; a").archive.matches
+  almanac = Almanac.at_end(History {}.through(matches[..2]), matches[2].card)
+  expect almanac.today.of(:points).run == 1 and almanac.rivalry.of(:points).run == 2
+}
