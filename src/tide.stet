@@ -1,0 +1,64 @@
+// Spots the turning points of a match as they happen.
+import ./odds { Chance, certain, chance, even }
+import ./score { Pair, Side }
+import ./scorecard { Played }
+
+const big_swing = certain / 10
+const long_odds = certain * 3 / 10
+const big_deficit = 3
+
+pub type Turn =
+  | swing(side: Side, from: Chance, to: Chance)  // the biggest of the match so far
+  | new_favorite(side: Side, lowest: Chance)
+  | comeback(side: Side, from: Pair, level_at: Int)  // in games, within one set
+
+data Trough { chance: Chance = even, games: Pair = Pair {} }
+
+pub type Tide { biggest_swing: Int = 0, first: Trough = Trough {}, second: Trough = Trough {} }
+
+pub fn Tide.new() -> Tide { Tide {} }
+
+fn Tide.trough(self, side: Side) -> edit Trough {
+  if side is :first { @first } else { @second }
+}
+
+// Returns the ways in which this point turned the match. Winning it outright isn't one.
+pub fn Tide.add(edit self, played: Played) -> List<Turn> {
+  if played.after.is_over() { return [] }
+
+  side = played.point.winner
+  from = chance(played.before, side)
+  to = chance(played.after, side)
+  var turns = List<Turn>()
+  if to - from > @biggest_swing {
+    @biggest_swing = to - from
+    if to - from >= big_swing { turns.push(:swing(side, from, to)) }
+  }
+
+  lowest = @trough(side).chance
+  if from <= even < to and lowest <= long_odds { turns.push(:new_favorite(side, lowest)) }
+  edit opponent = @trough(side.other())
+  opponent.chance = min(opponent.chance, certain - to)
+
+  if @follow_games(played) is some(comeback) { turns.push(comeback) }
+  turns
+}
+
+// Keeps each player's worst position since the games were last level.
+fn Tide.follow_games(edit self, played: Played) -> Turn? {
+  if not played.prize().ends_game() { return none }
+
+  side = played.point.winner
+  games = played.after.games
+  if games.leader() is not none {
+    edit opponent = @trough(side.other())
+    if games.lead(side) > opponent.games.lead(side) { opponent.games = games }
+    return none
+  }
+
+  worst = @trough(side).games
+  @first.games = Pair {}
+  @second.games = Pair {}
+  if worst.lead(side.other()) < big_deficit { return none }
+  :comeback(side, worst, games.first)
+}
