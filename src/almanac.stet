@@ -4,12 +4,17 @@ import ./contest { Contest, Forms, decided_by }
 import ./point { Players, Point }
 import ./records { Book, Category, Entry, Mark }
 import ./score { Pair, Score, Side }
-import ./scorecard { Played, Scorecard }
+import ./scorecard { Played, Scorecard, sets_text }
+import ./tide { Tide, Turn }
+
+// The result of a finished match.
+pub data Meeting { match_number: Int, winner: Side, sets: Text }
 
 // What's known between matches.
 pub data History {
   match_count: Size = 0,
   rivalries: Map<Players, Forms> = Map(),
+  last_meetings: Map<Players, Meeting> = Map(),
   book: Book = Book(),
 }
 
@@ -19,12 +24,16 @@ pub type Almanac {
   pub readonly score: Score,
   pub readonly book: Book,
   pub readonly rivalry: Forms,  // all of this pair's matches, including this one
+  pub readonly last_meeting: Meeting?,
   pub readonly today: Forms = Forms {},
   pub readonly aces: Pair = Pair {},
   pub readonly double_faults: Pair = Pair {},
   pub readonly latest: Played? = none,
   pub readonly just_decided: List<Contest> = [],
   pub readonly new_records: List<Mark> = [],  // those that the latest point set
+  pub readonly new_turns: List<Turn> = [],
+  set_ends: List<Played> = [],
+  tide: Tide = Tide(),
 }
 
 // The almanac before the first point of the match that follows this history.
@@ -35,6 +44,7 @@ pub fn Almanac.new(history: History, card: Scorecard) -> Almanac {
     score: card.opening_score(),
     book: history.book,
     rivalry: history.rivalries.get(card.players) else Forms {},
+    last_meeting: history.last_meetings.get(card.players),
   }
 }
 
@@ -88,6 +98,8 @@ pub fn Almanac.add(edit self, played: Played) {
   @rivalry.add(@just_decided, point.winner)
   if point.ending is :ace { @aces = @aces.plus_one(point.hitter()) }
   if point.ending is :double_fault { @double_faults = @double_faults.plus_one(point.hitter()) }
+  if played.prize().ends_set() { @set_ends.push(played) }
+  @new_turns = @tide.add(played)
   @score = played.after
   @latest = played
   @update_records(played)
@@ -104,6 +116,10 @@ pub fn History.add(edit self, finished: Almanac) {
   @match_count += 1
   @rivalries[finished.players] = finished.rivalry
   @book = finished.book
+  if finished.score.winner() is some(winner) {
+    sets = sets_text(finished.set_ends, winner)
+    @last_meetings[finished.players] = Meeting { match_number: finished.match_number, winner, sets }
+  }
 }
 
 // This history, carried on through some more matches.

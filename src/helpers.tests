@@ -1,7 +1,11 @@
 // What the tests of a whole conversation share.
+import random
 import time
 import ./archive { Archive }
 import ./booth { Booth }
+import ./point { Players, Point, Shot, Stroke, Wing }
+import ./score { Format, Side }
+import ./scorecard { Scorecard }
 
 pub const today = time.Date { year: 2027, month: 1, day: 8 }
 
@@ -26,3 +30,40 @@ pub fn answer(earlier: Str, last: Str) -> List<Text> {
 
 // Points that are written as a for Ann's and b for Bob's, as lines for `say`.
 pub fn points(letters: Str) -> Text { letters.char_list().map(letter => "{letter};").join("") }
+
+fn random_point(edit rng: random.Rng, winner: Side) -> Point {
+  shot = Shot { wing: Wing.all.get(rng.below(3)), stroke: Stroke.all.get(rng.below(12)) }
+  shots: Int? = if rng.below(3) == 0 { 2 + rng.below(14) } else { none }
+  match rng.below(8) {
+    0 => Point { winner, ending: :ace }
+    1 => Point { winner, ending: :double_fault }
+    2 | 3 => Point { winner, ending: :winner(shot), shots }
+    4 | 5 => Point { winner, ending: :error(shot, :net), shots }
+    else => Point { winner, shots }
+  }
+}
+
+// A few short matches among three players, with streaks in them. Some are unfinished, and some have
+// spare points or aces by the receiver, as they might after a correction.
+pub fn random_season(seed: u32) -> List<Scorecard> {
+  var rng = random.new(seed), cards = List<Scorecard>()
+  for _ in 0..3 {
+    players = Players { first: "Ann", second: if rng.below(4) == 0 { "Cy" } else { "Bob" } }
+    format = Format {
+      sets_to_win: 1 + rng.below(2),
+      has_short_sets: true,
+      has_advantage: rng.below(3) > 0,
+    }
+
+    var card = Scorecard { date: today, players, format, first_server: Side.all[rng.below(2)] }
+    var winner = Side.first
+    for _ in 0..rng.below(120) {
+      if rng.below(5) < 2 { winner = winner.other() }
+      card.points.push(random_point(edit rng, winner))
+    }
+
+    cards.push(card)
+  }
+
+  cards
+}

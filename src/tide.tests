@@ -18,7 +18,7 @@ test "coming back from three games down, but not from two" {
 }
 
 test "a new favorite, who was once at long odds" {
-  // From 0-3, Ann needs 6 of 8 tosses, or 5 and then the toss from 5-all: 37 in 256.
+  // From 0-3, Ann needs at least 6 of the next 8 games, which is 37 chances in 256.
   expect last_turns("b".repeat(12) + "a".repeat(13)) == [:new_favorite(:first, certain / 256 * 37)]
 }
 
