@@ -13,11 +13,11 @@ test "the record book" {
   )
     == [
       "The record for the longest rally: 9 shots, won by Ann against Bob in match 1.",
-      "The record for the most points in a row: 17 points in a row by Ann against Bob in match 1.",
-      "The record for the most games in a row: 4 games in a row by Ann against Bob in match 1.",
+      "The record for the most points in a row: 17, by Ann against Bob in match 1.",
+      "The record for the most games in a row: 4, by Ann against Bob in match 1.",
       "The record for the longest game: 12 points, won by Bob against Ann in match 1.",
-      "The record for the most aces in a match: 3 aces by Ann against Bob in match 1.",
-      "The record for the most double faults in a match: 3 double faults by Bob against Ann in match 1.",
+      "The record for the most aces in a match: 3, by Ann against Bob in match 1.",
+      "The record for the most double faults in a match: 3, by Bob against Ann in match 1.",
     ]
 }
 

@@ -12,18 +12,15 @@ pub table Category | title: Str                          | least: Int {
 
 pub data Mark { category: Category, value: Int, holder: Text, opponent: Text, match_number: Int }
 
-pub fn Mark.text(self) -> Text {
-  feat = match @category {
+pub fn Mark.feat(self) -> Text {
+  match @category {
     :rally => "{@value} shots, won by {@holder}"
-    :point_run => "{@value} points in a row by {@holder}"
-    :game_run => "{@value} games in a row by {@holder}"
     :long_game => "{@value} points, won by {@holder}"
-    :aces => "{@value} aces by {@holder}"
-    :double_faults => "{@value} double faults by {@holder}"
+    :point_run | :game_run | :aces | :double_faults => "{@value}, by {@holder}"
   }
-
-  "{feat} against {@opponent} in match {@match_number}"
 }
+
+pub fn Mark.text(self) -> Text { "{@feat()} against {@opponent} in match {@match_number}" }
 
 // A streak sets a mark each time it grows. `began` is the same for all of those.
 pub data Entry { mark: Mark, began: Int }
