@@ -1,11 +1,12 @@
 // All that's saved between runs.
 import json { Json }
 import unicode
+import ./remarks { Remarks }
 import ./score { Side }
 import ./scorecard { Scorecard }
 
 // A match's number is its place in the archive, counted from 1.
-pub data Match { card: Scorecard }
+pub data Match { card: Scorecard, said: Remarks = Remarks() }
 
 pub data Archive { matches: List<Match> = [] }
 

@@ -1,8 +1,9 @@
 // The commentary box: takes one line at a time, and answers with lines. It uses no ports.
 import time
-import ./almanac { History }
+import ./almanac { Almanac, History }
 import ./archive { Archive, Match }
 import ./command { Command, Refusal, Request, help, read_command, refuse }
+import ./ida
 import ./odds { chance, percent }
 import ./phrase { Unclear, read_point }
 import ./point { Players, Point }
@@ -12,15 +13,22 @@ import ./umpire
 
 pub type Booth {
   pub readonly archive: Archive,
-  open: Size?,  // the index of the match that points and corrections go to
+  open: Size?,                    // the index of the match that points and corrections go to
+  earlier: History = History {},  // the matches before that one, which can't change while it's open
   pub readonly is_closed: Bool = false,
 }
 
 pub data Reply { lines: List<Text>, needs_saving: Bool = false }
 
 pub fn Booth.new(take archive: Archive) -> Booth {
-  open = Size.of(archive.matches.size - 1)
-  Booth { archive, open }
+  var booth = Booth { archive, open: none }
+  if Size.of(booth.archive.matches.size - 1) is some(last) { booth.turn_to(last) }
+  booth
+}
+
+fn Booth.turn_to(edit self, index: Size) {
+  @open = index
+  @earlier = History {}.through(@archive.matches[..index])
 }
 
 fn Booth.heading(self, index: Size) -> Text {
@@ -39,6 +47,12 @@ fn Booth.index(self) -> Size {
 
 fn Booth.card(self) -> read Scorecard { @archive.matches[@index()].card }
 
+// What the commentators say about the latest point, or before the first.
+fn Booth.commentary(edit self) -> List<Text> {
+  edit current = @archive.matches[@index()]
+  ida.comment(Almanac.at_end(@earlier, current.card), edit current.said)
+}
+
 fn Booth.start(
   edit self,
   server: Str,
@@ -55,16 +69,16 @@ fn Booth.start(
   receiving = @archive.spelling(receiver)
   players = Players { first: min(serving, receiving), second: max(serving, receiving) }
   first_server: Side = if players.first == serving { :first } else { :second }
-  @open = @archive.matches.size
+  @turn_to(@archive.matches.size)
   @archive.matches.push(Match { card: Scorecard { date, players, format, first_server } })
   [
     "Match {@index() + 1}: {serving} v {receiving}, {umpire.format_text(format)}. {serving} to serve.",
-  ]
+  ] + @commentary()
 }
 
 fn Booth.open_match(edit self, number: Int) -> List<Text> {
   if not 1 <= number <= @archive.matches.size { fail refuse("There's no match {number}.") }
-  @open = number - 1
+  @turn_to(number - 1)
   [@heading(number - 1)]
 }
 
@@ -91,7 +105,7 @@ fn Booth.add_point(edit self, line: Str) -> List<Text> {
   point = hear_point(line, @card().players, score.server())
   edit card = @archive.matches[@index()].card
   card.points.push(point)
-  ["{card.points.size}. {point.story(card.players)}. [{umpire.call(card)}]"]
+  ["{card.points.size}. {point.story(card.players)}. [{umpire.call(card)}]"] + @commentary()
 }
 
 fn Booth.index_of(self, number: Int) -> Size {

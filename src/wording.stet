@@ -26,7 +26,7 @@ pub fn deed(contest: Contest, winner: Side, players: Players) -> Deed {
     :break_points(server) => chance_deed(server.other(), winner, "break points")
     :set_points(holder) => chance_deed(holder, winner, "set points")
     :points_after_error(side) =>
-      own_deed(side, winner, "won", "lost", "points right after making an error")
+      own_deed(side, winner, "won", "lost", "points following their own errors")
     :forehands(side) => own_deed(side, winner, "made", "missed", "point-ending forehands")
     :backhands(side) => own_deed(side, winner, "made", "missed", "point-ending backhands")
     :net_shots(side) => own_deed(side, winner, "made", "missed", "point-ending volleys and smashes")

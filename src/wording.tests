@@ -28,7 +28,7 @@ test "a tally is credited to the right player, from either end" {
   expect tally(:set_points(:first)) == "Bob has saved 3 of 4 set points"
   expect tally(:set_points(:second)) == "Bob has converted 3 of 4 set points"
   expect tally(:points_after_error(:first))
-    == "Ann has lost 3 of 4 points right after making an error"
+    == "Ann has lost 3 of 4 points following their own errors"
   expect tally(:forehands(:first)) == "Ann has missed 3 of 4 point-ending forehands"
   expect tally(:backhands(:second)) == "Bob has made 3 of 4 point-ending backhands"
   expect tally(:net_shots(:first)) == "Ann has missed 3 of 4 point-ending volleys and smashes"

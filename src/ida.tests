@@ -1,0 +1,35 @@
+import ./helpers { answer, booth_after, points, say }
+
+fn from_ida(lines: [Text]) -> List<Text> {
+  lines.filter_map(text => "{try text.strip_prefix("  IDA: ")}")
+}
+
+const short_match = "Ann v Bob one short set;"
+
+test "Ida keeps quiet when nothing is surprising" {
+  expect from_ida(answer("", "Ann v Bob;{points("ababab")}")) == []
+}
+
+test "a record beats the streak and the tally that come with it" {
+  expect from_ida(answer("Ann v Bob; a 9 shots; Ann v Bob;{points("baaaa")}", "a 12 shots")) == [
+    "A record for the longest rally: 12 shots, won by Ann. The old mark was 9 shots, won by Ann against Bob in match 1.",
+  ]
+}
+
+test "a match opens with the rivalry" {
+  earlier = "{short_match}{points("a".repeat(16))}".repeat(2)
+  expect from_ida(answer(earlier, "Bob v Ann")) == [
+    "Ann won the last one they finished, 4-0, in match 2.",
+    "Ann has won both matches in this rivalry.",
+  ]
+  expect from_ida(answer(earlier, "Cy v Ann")) == []
+}
+
+test "an unchanged statistic comes back once, when the match hangs on it" {
+  earlier = "{short_match}{points("a".repeat(16))}".repeat(3)
+  said = from_ida(answer(earlier, short_match + points("aaaabbbb".repeat(3) + "bbbbabbbaa")))
+  expect said.filter(text => text.contains("all 3 matches")) == [
+    "Ann has won all 3 matches in this rivalry.",
+    "With the match on the line: Ann has won all 3 matches in this rivalry.",
+  ]
+}

@@ -1,0 +1,41 @@
+// The statistics that have been given in a match, and the rule against repeating them.
+import json { Json }
+import ./fact { Fact }
+
+// What hangs on a statistic when it's given.
+pub type Stake = new_match | tiebreak | break_point | set_point | match_point
+
+// `at` is how many points had been played.
+pub data Remark { at: Size, fact: Fact, stake: Stake? = none }
+
+pub type Remarks { pub readonly all: List<Remark> = [] }
+  // The same figure is only given again if something hangs on it that never did before.
+  // allow(slow-guard): a match has only a few dozen remarks.
+  claim every later, remark in @all {
+    every earlier in @all[..later] {
+      if earlier.fact == remark.fact { remark.stake is not none and remark.stake != earlier.stake }
+    }
+  }
+
+pub Remarks is Json
+
+pub fn Remarks.new() -> Remarks { Remarks {} }
+
+pub fn Remarks.is_news(self, remark: Remark) -> Bool {
+  // A statistic that has changed is never held back.
+  claim if @all.all(earlier => earlier.fact != remark.fact) { result }
+
+  not @all.any(earlier => {
+    earlier.fact == remark.fact and (remark.stake is none or remark.stake == earlier.stake)
+  })
+}
+
+// Returns false for a repeat, which mustn't be said.
+pub fn Remarks.add(edit self, remark: Remark) -> Bool {
+  claim result == (old self).is_news(remark)
+  claim @all == if result { old @all + [remark] } else { old @all }
+
+  if not @is_news(remark) { return false }
+  @all.push(remark)
+  true
+}
