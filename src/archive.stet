@@ -3,10 +3,15 @@ import json { Json }
 import unicode
 import ./remarks { Remarks }
 import ./score { Side }
-import ./scorecard { Scorecard }
+import ./scorecard { Change, Scorecard }
 
 // A match's number is its place in the archive, counted from 1.
 pub data Match { card: Scorecard, said: Remarks = Remarks() }
+
+pub fn Match.apply(edit self, change: Change) {
+  @card.apply(change)
+  @said.renumber(change)
+}
 
 pub data Archive { matches: List<Match> = [] }
 

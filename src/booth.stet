@@ -7,6 +7,7 @@ import ./ida
 import ./odds { chance, percent }
 import ./phrase { Unclear, read_point }
 import ./point { Players, Point }
+import ./revision { revise }
 import ./score { Format, Side }
 import ./scorecard { Change, Scorecard }
 import ./umpire
@@ -96,6 +97,11 @@ fn hear_point(line: Str, players: Players, server: Side) -> Point {
   point
 }
 
+fn Booth.revise(edit self, change: Change) -> List<Text> {
+  index = @index()
+  revise(@earlier, edit @archive.matches[index..], change)
+}
+
 fn Booth.add_point(edit self, line: Str) -> List<Text> {
   score = @card().score()
   if score.is_over() {
@@ -103,9 +109,18 @@ fn Booth.add_point(edit self, line: Str) -> List<Text> {
   }
 
   point = hear_point(line, @card().players, score.server())
-  edit card = @archive.matches[@index()].card
-  card.points.push(point)
-  ["{card.points.size}. {point.story(card.players)}. [{umpire.call(card)}]"] + @commentary()
+  change = Change.insert(@card().points.size, point)
+
+  // A new point can't undo what was said in its own match, but it can in a later one.
+  var withdrawn = List<Text>()
+  if @index() + 1 < @archive.matches.size {
+    withdrawn = @revise(change)
+  } else {
+    @archive.matches[@index()].apply(change)
+  }
+
+  call = "{@card().points.size}. {point.story(@card().players)}. [{umpire.call(@card())}]"
+  [call] + @commentary() + withdrawn
 }
 
 fn Booth.index_of(self, number: Int) -> Size {
@@ -123,15 +138,15 @@ fn Booth.hear_point_at(self, at: Size, line: Str) -> Point {
 }
 
 fn Booth.correct(edit self, change: Change) -> List<Text> {
-  edit card = @archive.matches[@index()].card
+  card = @card()
   summary = match change {
     :insert(at, point) => "New point {at + 1}: {point.story(card.players)}."
     :replace(at, point) => "Point {at + 1} is now: {point.story(card.players)}."
     :delete(at) => "Point {at + 1} is gone: {card.points[at].story(card.players)}."
   }
 
-  card.apply(change)
-  ["{summary} [{umpire.standing(card)}]"] + umpire.objections(card)
+  withdrawn = @revise(change)
+  ["{summary} [{umpire.standing(@card())}]"] + umpire.objections(@card()) + withdrawn
 }
 
 fn odds_text(card: Scorecard) -> Text {

@@ -67,3 +67,30 @@ pub fn random_season(seed: u32) -> List<Scorecard> {
 
   cards
 }
+
+const point_lines: List<Text> = [
+  "a",
+  "a",
+  "b",
+  "b",
+  "ace",
+  "df",
+  "a forehand",
+  "b backhand net",
+  "b backhand long 9 shots",
+  "a volley 12 shots",
+]
+
+// Mostly points, with some corrections, new matches and visits to old ones.
+pub fn random_line(edit rng: random.Rng) -> Text {
+  point = point_lines[rng.below(point_lines.size)]
+  match rng.below(50) {
+    0 => "undo"
+    1 | 2 => "fix {rng.below(20)} {point}"
+    3 => "insert {rng.below(20)} {point}"
+    4 => "delete {rng.below(20)}"
+    5 => "open {rng.below(4)}"
+    6 | 7 => "Bob v Ann one short set"
+    else => point
+  }
+}

@@ -25,7 +25,7 @@ pub fn Mark.text(self) -> Text { "{@feat()} against {@opponent} in match {@match
 // A streak sets a mark each time it grows. `began` is the same for all of those.
 pub data Entry { mark: Mark, began: Int }
 
-fn Entry.is_same_feat(self, other: Entry) -> Bool {
+pub fn Entry.is_same_feat(self, other: Entry) -> Bool {
   @began == other.began and Mark { ..@mark, value: other.mark.value } == other.mark
 }
 
@@ -75,6 +75,15 @@ pub fn Book.beaten(self, category: Category) -> Mark? {
   @entries.last_where(
     entry => entry.mark.category == category and not entry.is_same_feat(best)
   )?.mark
+}
+
+// The records in this book that were never set according to the other.
+pub fn Book.missing_from(self, other: Book) -> List<Entry> {
+  claim every entry in @entries {
+    result.has(entry) == other.entries.all(kept => kept.mark != entry.mark)
+  }
+
+  @entries.filter(entry => not other.entries.any(kept => kept.mark == entry.mark))
 }
 
 pub fn Book.lines(self) -> List<Text> {

@@ -1,6 +1,7 @@
 // The statistics that have been given in a match, and the rule against repeating them.
 import json { Json }
 import ./fact { Fact }
+import ./scorecard { Change }
 
 // What hangs on a statistic when it's given.
 pub type Stake = new_match | tiebreak | break_point | set_point | match_point
@@ -38,4 +39,21 @@ pub fn Remarks.add(edit self, remark: Remark) -> Bool {
   if not @is_news(remark) { return false }
   @all.push(remark)
   true
+}
+
+// Keeps each remark with the point that it followed.
+pub fn Remarks.renumber(edit self, change: Change) {
+  for edit remark in @all { remark.at = change.moved(remark.at) }
+}
+
+// Forgets the other remarks, and returns them.
+pub fn Remarks.keep_only(edit self, still_true: [Remark]) -> List<Remark> {
+  claim @all.all(remark => still_true.has(remark))
+  claim every remark in old @all {
+    if still_true.has(remark) { @all.has(remark) } else { result.has(remark) }
+  }
+
+  withdrawn = @all.filter(remark => not still_true.has(remark))
+  @all.retain(remark => still_true.has(remark))
+  withdrawn
 }

@@ -62,6 +62,15 @@ pub fn Scorecard.score(self) -> Score { @played().last()?.after else @opening_sc
 // A change to the points. Each has the index of the point that it's about.
 pub type Change = insert(Size, Point) | replace(Size, Point) | delete(Size)
 
+// Where the moment after this many points is, once the change has been made.
+pub fn Change.moved(self, count: Size) -> Size {
+  match self {
+    :insert(at, _) if at < count => count + 1
+    :delete(at) if at < count => count - 1
+    else => count
+  }
+}
+
 pub fn Scorecard.apply(edit self, change: Change) {
   match change {
     :insert(at, point) => @points.insert(at, point)

@@ -1,0 +1,98 @@
+// Changes a point, and withdraws whatever that makes untrue, in its own match and in later ones.
+import ./almanac { Almanac, History }
+import ./archive { Match }
+import ./fact { Fact, true_facts }
+import ./ida
+import ./point { Players }
+import ./records { Book, Category, Entry }
+import ./remarks { Remark }
+import ./scorecard { Change }
+import ./wording { sentence }
+
+// One early point can put dozens of totals out by one. Beyond this many, Ida just counts them.
+const most_listed = 5
+
+data Retraction { match_number: Int, players: Players, fact: Fact }
+
+// The remarks about the latest point that are true of it.
+fn confirmed(almanac: Almanac, remarks: [Remark]) -> List<Remark> {
+  count = almanac.point_count()
+  due = remarks.filter(remark => remark.at == count)
+  if due.is_empty() { return [] }
+
+  facts = true_facts(almanac)
+  due.filter(remark => facts.has(remark.fact))
+}
+
+// Replays a match into the history, and checks each remark at the moment when it was made.
+fn recheck(edit history: History, edit current: Match) -> List<Retraction> {
+  var almanac = Almanac(history, current.card), still_true = confirmed(almanac, current.said.all)
+  for played in current.card.played() {
+    almanac.add(played)
+    still_true.append(confirmed(almanac, current.said.all))
+  }
+
+  history.add(almanac)
+  current.said.keep_only(still_true).map(remark => {
+    Retraction { match_number: almanac.match_number, players: almanac.players, fact: remark.fact }
+  })
+}
+
+fn record_lines(
+  category: Category,
+  before: Book,
+  after: Book,
+  retractions: [Retraction],
+) -> List<Text> {
+  lost = before.missing_from(after).filter(entry => entry.mark.category == category)
+  is_misquoted =
+    retractions.any(each => each.fact is :record(mark, _) and mark.category == category)
+  if lost.is_empty() and not is_misquoted and before.best(category) == after.best(category) {
+    return []
+  }
+
+  // A streak that set a mark at each point is withdrawn once, at its full length.
+  full_length = lost.filter(entry => {
+    not lost.any(other => other.is_same_feat(entry) and other.mark.value > entry.mark.value)
+  })
+
+  full_length.map(entry => "Record withdrawn, for {category.title}: {entry.mark.text()}.") + [
+    if after.best(category) is some(best) {
+      "The record for {category.title} stands at {best.text()}."
+    } else {
+      "That leaves no record for {category.title}."
+    },
+  ]
+}
+
+fn retraction_lines(retractions: [Retraction], lost: [Entry]) -> List<Text> {
+  others = retractions.filter(each => {
+    not (each.fact is :record(mark, _) and lost.any(entry => entry.mark == mark))
+  })
+
+  var lines = others.first_items(most_listed).map(each => {
+    "I take this back, from match {each.match_number}: \"{sentence(each.fact, each.players)}\""
+  })
+
+  if others.size > most_listed {
+    lines.push(
+      "That also undoes {(others.size - most_listed).with_noun("later figure", "later figures")} of mine."
+    )
+  }
+
+  lines
+}
+
+// Applies the change to the first of these matches. `earlier` covers all the matches before them.
+pub fn revise(earlier: History, edit matches: [Match], change: Change) -> List<Text> {
+  before = earlier.through(matches).book
+  matches[0].apply(change)
+
+  var history = copy earlier, retractions = List<Retraction>()
+  for edit each in matches { retractions.append(recheck(edit history, edit each)) }
+
+  lines = Category.all.flat_map(
+    category => record_lines(category, before, history.book, retractions)
+  ) + retraction_lines(retractions, before.missing_from(history.book))
+  lines.map(text => ida.line(text))
+}
