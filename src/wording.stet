@@ -6,12 +6,22 @@ import ./point { Players }
 import ./score { Side }
 import ./tide { Turn }
 
+pub table Verb | past: Str {
+  win          | "won"
+  lose         | "lost"
+  hold         | "held"
+  make         | "made"
+  miss         | "missed"
+  convert      | "converted"
+  save         | "saved"
+}
+
 // The parts of "Ann has saved 3 of 4 break points".
-pub data Deed { subject: Side, verb: Text, things: Text }
+pub data Deed { subject: Side, verb: Verb, things: Text }
 
 // How to say that this side won some of a contest.
 pub fn deed(contest: Contest, winner: Side, players: Players) -> Deed {
-  won = Deed { subject: winner, verb: "won", things: "" }
+  won = Deed { subject: winner, verb: :win, things: "" }
   match contest {
     :points => Deed { ..won, things: "points" }
     :long_rallies => Deed { ..won, things: "rallies of {long_rally} shots or more" }
@@ -22,24 +32,24 @@ pub fn deed(contest: Contest, winner: Side, players: Players) -> Deed {
     :matches => Deed { ..won, things: "matches" }
     :service_points(server) if server == winner => Deed { ..won, things: "points on serve" }
     :service_points(server) => Deed { ..won, things: "points on {players.of(server)}'s serve" }
-    :service_games(server) => own_deed(server, winner, "held", "lost", "service games")
+    :service_games(server) => own_deed(server, winner, :hold, :lose, "service games")
     :break_points(server) => chance_deed(server.other(), winner, "break points")
     :set_points(holder) => chance_deed(holder, winner, "set points")
     :points_after_error(side) =>
-      own_deed(side, winner, "won", "lost", "points following their own errors")
-    :forehands(side) => own_deed(side, winner, "made", "missed", "point-ending forehands")
-    :backhands(side) => own_deed(side, winner, "made", "missed", "point-ending backhands")
-    :net_shots(side) => own_deed(side, winner, "made", "missed", "point-ending volleys and smashes")
-    :drop_shots(side) => own_deed(side, winner, "made", "missed", "point-ending drop shots")
+      own_deed(side, winner, :win, :lose, "points following their own errors")
+    :forehands(side) => own_deed(side, winner, :make, :miss, "point-ending forehands")
+    :backhands(side) => own_deed(side, winner, :make, :miss, "point-ending backhands")
+    :net_shots(side) => own_deed(side, winner, :make, :miss, "point-ending volleys and smashes")
+    :drop_shots(side) => own_deed(side, winner, :make, :miss, "point-ending drop shots")
   }
 }
 
-fn own_deed(owner: Side, winner: Side, if_won: Str, if_lost: Str, things: Str) -> Deed {
+fn own_deed(owner: Side, winner: Side, if_won: Verb, if_lost: Verb, things: Str) -> Deed {
   Deed { subject: owner, verb: if owner == winner { if_won } else { if_lost }, things }
 }
 
 fn chance_deed(holder: Side, winner: Side, things: Str) -> Deed {
-  Deed { subject: winner, verb: if holder == winner { "converted" } else { "saved" }, things }
+  Deed { subject: winner, verb: if holder == winner { :convert } else { :save }, things }
 }
 
 fn share(part: Int, whole: Int) -> Text {
@@ -66,17 +76,17 @@ pub fn sentence(fact: Fact, players: Players) -> Text {
     :tally(series, wins) => {
       side = wins.leader() else :first
       Deed { subject, verb, things } = deed(series.contest, side, players)
-      "{players.of(subject)} has {verb} {share(wins.of(side), wins.total())} {things} {span(series.scope)}."
+      "{players.of(subject)} has {verb.past} {share(wins.of(side), wins.total())} {things} {span(series.scope)}."
     }
     :run(series, side, length) => {
       Deed { subject, verb, things } = deed(series.contest, side, players)
       reach = if series.scope is :rivalry { " in this rivalry" } else { "" }
-      "{players.of(subject)} has {verb} the last {length} {things}{reach}."
+      "{players.of(subject)} has {verb.past} the last {length} {things}{reach}."
     }
     :run_ended(series, side, length) => {
       Deed { subject, verb, things } = deed(series.contest, side, players)
       reach = if series.scope is :rivalry { " in this rivalry" } else { "" }
-      "That ends a streak: {players.of(subject)} had {verb} {length} straight {things}{reach}."
+      "That ends a streak: {players.of(subject)} had {verb.past} {length} straight {things}{reach}."
     }
     :aces(side, count) => "That's {count.with_noun("ace", "aces")} for {players.of(side)}."
     :double_faults(side, count) =>

@@ -1,0 +1,73 @@
+// A theory comes with a prediction, which the points then bear out or don't.
+import ./character { Character }
+import ./contest { Contest, decided_by }
+import ./fact { Fact }
+import ./point { Players }
+import ./score { Side }
+import ./scorecard { Played }
+import ./wording { deed }
+
+pub type Verdict = untested | held | failed
+
+pub data Theory {
+  at: Size,  // how many points had been played
+  character: Character,
+  about: Side,
+  evidence: Fact?,  // the remark of Ida's that it rests on
+  announced: Verdict = :untested,
+}
+
+pub fn Theory.contest(self) -> Contest { @character.contest(@about) }
+
+pub fn Theory.expected_winner(self) -> Side {
+  if @character.is_praise { @about } else { @about.other() }
+}
+
+// A pick for the match has one trial, and any other theory is decided by the best of three.
+fn Theory.trials(self) -> Size {
+  if @contest() is :matches { 1 } else { 3 }
+}
+
+// Whether each of its trials so far went as predicted.
+pub fn Theory.results(self, played: [Played]) -> List<Bool> {
+  var results = List<Bool>()
+  for at in @at..played.size {
+    if results.size == @trials() { break }
+    if decided_by(played[at], played.get(at - 1)?.point).has(@contest()) {
+      results.push(played[at].point.winner == @expected_winner())
+    }
+  }
+
+  results
+}
+
+fn judge(results: [Bool], trials: Size) -> Verdict {
+  require results.size <= trials
+  spec hits = results.count(hit => hit)
+  spec most_hits_possible = hits + trials - results.size
+
+  // He's wrong exactly when the trials that are left can't save him, and never sooner.
+  claim if trials % 2 == 1 { (result is :failed) == (2 * most_hits_possible < trials) }
+  claim (result is :held) == (2 * hits > trials)
+
+  right = results.count(hit => hit)
+  wrong = results.size - right
+  if right > trials / 2 { :held } else if wrong > trials / 2 { :failed } else { :untested }
+}
+
+pub fn Theory.verdict(self, played: [Played]) -> Verdict { judge(@results(played), @trials()) }
+
+// As in "Bob is a brooder".
+pub fn Theory.thesis(self, players: Players) -> Text {
+  "{players.of(@about)} is {@character.label}"
+}
+
+// As in "Ann will save at least 2 of the next 3 break points".
+pub fn Theory.prediction(self, players: Players) -> Text {
+  if @contest() is :matches {
+    return "{players.of(@expected_winner())} will win this match"
+  }
+
+  predicted = deed(@contest(), @expected_winner(), players)
+  "{players.of(predicted.subject)} will {predicted.verb.name} at least 2 of the next 3 {predicted.things}"
+}
