@@ -4,13 +4,15 @@ import unicode
 import ./remarks { Remarks }
 import ./score { Side }
 import ./scorecard { Change, Scorecard }
+import ./theory { Theory }
 
 // A match's number is its place in the archive, counted from 1.
-pub data Match { card: Scorecard, said: Remarks = Remarks() }
+pub data Match { card: Scorecard, said: Remarks = Remarks(), theories: List<Theory> = [] }
 
 pub fn Match.apply(edit self, change: Change) {
   @card.apply(change)
   @said.renumber(change)
+  for edit theory in @theories { theory.at = change.moved(theory.at) }
 }
 
 pub data Archive { matches: List<Match> = [] }

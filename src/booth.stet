@@ -4,6 +4,7 @@ import ./almanac { Almanac, History }
 import ./archive { Archive, Match }
 import ./command { Command, Refusal, Request, help, read_command, refuse }
 import ./ida
+import ./monty
 import ./odds { chance, percent }
 import ./phrase { Unclear, read_point }
 import ./point { Players, Point }
@@ -50,8 +51,12 @@ fn Booth.card(self) -> read Scorecard { @archive.matches[@index()].card }
 
 // What the commentators say about the latest point, or before the first.
 fn Booth.commentary(edit self) -> List<Text> {
-  edit current = @archive.matches[@index()]
-  ida.comment(Almanac.at_end(@earlier, current.card), edit current.said)
+  index = @index()
+  almanac = Almanac.at_end(@earlier, @card())
+  from_ida = ida.comment(almanac, edit @archive.matches[index].said)
+  verdicts = monty.settle(edit @archive.matches[index], almanac.match_number)
+  if not verdicts.is_empty() { return from_ida + verdicts }
+  from_ida + monty.theorize(almanac, edit @archive.matches[index], @archive.matches[..index])
 }
 
 fn Booth.start(
@@ -160,6 +165,7 @@ fn Booth.answer(edit self, request: Request) -> List<Text> {
     :odds => [odds_text(@card())]
     :points => umpire.list_points(@card())
     :undo => @correct(:delete(@index_of(@card().points.size)))
+    :theories => monty.list_theories(@archive.matches[@index()], @archive.matches)
     :records => History {}.through(@archive.matches).book.lines()
     :matches => @list_matches()
     :help => help()

@@ -134,6 +134,7 @@ table lead_in(stake: Stake?) -> Str {
   some(:break_point)       => "With a break point coming: "
   some(:set_point)         => "With the set on the line: "
   some(:match_point)       => "With the match on the line: "
+  some(:theory)            => "The evidence, such as it is: "
 }
 
 pub fn line(text: Str) -> Text { "  IDA: {text}" }
@@ -153,4 +154,12 @@ pub fn comment(almanac: Almanac, edit said: Remarks) -> List<Text> {
   }
 
   lines
+}
+
+// Gives the figure that a new theory rests on, unless she has only just given it. Returns none if
+// she has already given it for another theory.
+pub fn give_evidence(almanac: Almanac, edit said: Remarks, fact: Fact) -> List<Text>? {
+  at = almanac.point_count()
+  if said.all.any(remark => remark.at == at and remark.fact == fact) { return [] }
+  [line(try air(almanac, edit said, Remark { at, fact, stake: :theory }))]
 }

@@ -4,7 +4,7 @@ import ./fact { Fact }
 import ./scorecard { Change }
 
 // What hangs on a statistic when it's given.
-pub type Stake = new_match | tiebreak | break_point | set_point | match_point
+pub type Stake = new_match | tiebreak | break_point | set_point | match_point | theory
 
 // `at` is how many points had been played.
 pub data Remark { at: Size, fact: Fact, stake: Stake? = none }

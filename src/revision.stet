@@ -3,6 +3,7 @@ import ./almanac { Almanac, History }
 import ./archive { Match }
 import ./fact { Fact, true_facts }
 import ./ida
+import ./monty
 import ./point { Players }
 import ./records { Book, Category, Entry }
 import ./remarks { Remark }
@@ -88,11 +89,16 @@ pub fn revise(earlier: History, edit matches: [Match], change: Change) -> List<T
   before = earlier.through(matches).book
   matches[0].apply(change)
 
-  var history = copy earlier, retractions = List<Retraction>()
-  for edit each in matches { retractions.append(recheck(edit history, edit each)) }
+  var history = copy earlier, retractions = List<Retraction>(), from_monty = List<Text>()
+  for edit each in matches {
+    retractions.append(recheck(edit history, edit each))
+    from_monty.append(monty.drop_unfounded(edit each, history.match_count))
+  }
+
+  from_monty.append(monty.settle(edit matches[0], earlier.match_count + 1))
 
   lines = Category.all.flat_map(
     category => record_lines(category, before, history.book, retractions)
   ) + retraction_lines(retractions, before.missing_from(history.book))
-  lines.map(text => ida.line(text))
+  lines.map(text => ida.line(text)) + from_monty
 }

@@ -57,6 +57,11 @@ fn expect_all_true(booth: Booth) {
       expect true_facts(almanac).has(remark.fact)
     }
 
+    for theory in each.theories {
+      expect theory.announced == theory.verdict(played)
+      expect theory.evidence is none or each.said.all.any(remark => remark.fact == theory.evidence)
+    }
+
     history.add(Almanac.at_end(history, each.card))
   }
 }

@@ -1,0 +1,53 @@
+import ./helpers { answer, points }
+
+fn from_monty(lines: [Text]) -> List<Text> {
+  lines.filter_map(text => "{try text.strip_prefix("  MONTY: ")}")
+}
+
+// By its end, Bob has missed three backhands, and Monty has a theory about it.
+fn haunting() -> Text {
+  "Ann v Bob;{points("ababaaabab")}b bh out; b; b bh out; b; b bh out"
+}
+
+test "he commits to a theory, and Ida gives the evidence" {
+  expect answer("", haunting()).last_items(3) == [
+    "  MONTY: Bob is haunted. The backhand is where we keep our childhood, and Bob's is rattling the door.",
+    "  MONTY: I'll stake my blazer on it: Bob will miss at least 2 of the next 3 point-ending backhands.",
+    "  IDA: The evidence, such as it is: Bob has missed all 3 point-ending backhands in this match.",
+  ]
+}
+
+test "he eats his words once, when the prediction fails" {
+  eaten = "I said \"Bob is haunted\", and I was wrong. It was just the pipes. I'm eating those words, without sauce."
+  expect from_monty(answer("{haunting()}; b bh winner", "b bh winner")) == [eaten]
+  expect not from_monty(answer("{haunting()}; b bh winner; b bh winner", "b bh winner")).has(eaten)
+}
+
+test "he gloats when it holds" {
+  expect from_monty(answer("{haunting()}; b bh out", "b bh out"))
+    == ["What did I tell you? Bob is haunted. Put that in your spreadsheet, Ida."]
+}
+
+test "a correction can overturn a verdict, either way" {
+  expect from_monty(answer("{haunting()}; b bh winner; b bh winner", "undo"))
+    == ["I want my words back! It may yet be true that Bob is haunted."]
+  expect from_monty(
+    answer("{haunting()}; b bh out; b bh winner; b bh out", "fix 16 b bh winner")
+  )[0].starts_with("I said \"Bob is haunted\", and I was wrong.")
+}
+
+test "a theory goes with its evidence" {
+  expect from_monty(answer(haunting(), "fix 11 b fh out"))
+    == ["Then strike \"Bob is haunted\" from match 1. I was given bad figures."]
+}
+
+test "his pick is judged by the result, and remembered" {
+  lost = "Ann v Bob one short set;{points("b".repeat(16))}"
+  expect from_monty(answer(lost, "Ann v Cy"))[0]
+    .ends_with("I ate these words in match 1. I was merely early.")
+  expect from_monty(answer(lost, "Ann v Bob"))[0].starts_with("Ann is a person with a grudge.")
+  expect answer(lost, "theories") == [
+    "Before play: Ann is a born winner, so Ann will win this match. Eaten.",
+    "Monty's career: 0 right, 1 eaten, 0 untested.",
+  ]
+}
