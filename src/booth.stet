@@ -3,7 +3,7 @@ import time
 import ./almanac { Almanac, History }
 import ./archive { Archive, Match }
 import ./command { Command, Refusal, Request, help, read_command, refuse }
-import ./ida
+import ./commentary { commentary }
 import ./monty
 import ./odds { chance, percent }
 import ./phrase { Unclear, read_point }
@@ -49,14 +49,9 @@ fn Booth.index(self) -> Size {
 
 fn Booth.card(self) -> read Scorecard { @archive.matches[@index()].card }
 
-// What the commentators say about the latest point, or before the first.
 fn Booth.commentary(edit self) -> List<Text> {
   index = @index()
-  almanac = Almanac.at_end(@earlier, @card())
-  from_ida = ida.comment(almanac, edit @archive.matches[index].said)
-  verdicts = monty.settle(edit @archive.matches[index], almanac.match_number)
-  if not verdicts.is_empty() { return from_ida + verdicts }
-  from_ida + monty.theorize(almanac, edit @archive.matches[index], @archive.matches[..index])
+  commentary(edit @archive.matches[index], @archive.matches[..index], @earlier)
 }
 
 fn Booth.start(
