@@ -8,6 +8,6 @@ test "Monty fills a silence, without repeating himself" {
 }
 
 test "Ida enjoys a failed theory" {
-  expect answer("Ann v Bob one short set;{points("b".repeat(15))}", "b").last()
-    == "  IDA: A sample is not a personality."
+  expect answer("Ann v Bob one short set;{points("b".repeat(15))}", "b")
+    .has("  IDA: A sample is not a personality.")
 }

@@ -8,6 +8,7 @@ import ./monty
 import ./odds { chance, percent }
 import ./phrase { Unclear, read_point }
 import ./point { Players, Point }
+import ./report { report }
 import ./revision { revise }
 import ./score { Format, Side }
 import ./scorecard { Change, Scorecard }
@@ -53,6 +54,8 @@ fn Booth.commentary(edit self) -> List<Text> {
   index = @index()
   commentary(edit @archive.matches[index], @archive.matches[..index], @earlier)
 }
+
+fn Booth.report(self) -> List<Text> { report(@archive.matches[@index()], @earlier) }
 
 fn Booth.start(
   edit self,
@@ -120,7 +123,8 @@ fn Booth.add_point(edit self, line: Str) -> List<Text> {
   }
 
   call = "{@card().points.size}. {point.story(@card().players)}. [{umpire.call(@card())}]"
-  [call] + @commentary() + withdrawn
+  lines = [call] + @commentary() + withdrawn
+  if @card().score().is_over() { lines + [""] + @report() } else { lines }
 }
 
 fn Booth.index_of(self, number: Int) -> Size {
@@ -146,7 +150,12 @@ fn Booth.correct(edit self, change: Change) -> List<Text> {
   }
 
   withdrawn = @revise(change)
-  ["{summary} [{umpire.standing(@card())}]"] + umpire.objections(@card()) + withdrawn
+  var lines = ["{summary} [{umpire.standing(@card())}]"] + umpire.objections(@card()) + withdrawn
+  if @card().score().is_over() {
+    lines.push("Type \"report\" for the Gazette's corrected edition.")
+  }
+
+  lines
 }
 
 fn odds_text(card: Scorecard) -> Text {
@@ -161,6 +170,7 @@ fn Booth.answer(edit self, request: Request) -> List<Text> {
     :points => umpire.list_points(@card())
     :undo => @correct(:delete(@index_of(@card().points.size)))
     :theories => monty.list_theories(@archive.matches[@index()], @archive.matches)
+    :report => @report()
     :records => History {}.through(@archive.matches).book.lines()
     :matches => @list_matches()
     :help => help()

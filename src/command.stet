@@ -14,6 +14,7 @@ pub table Request | meaning: Str {
   points          | "list this match's points, with their numbers"
   odds            | "who's likely to win, if every point from here is a coin toss"
   undo            | "take back the last point"
+  report          | "the newspaper report, which also comes out when the match ends"
   theories        | "Monty's theories about this match, and how they've fared"
   records         | "the record book"
   matches         | "list every match"

@@ -1,0 +1,75 @@
+import ./helpers { answer, points }
+
+// Ann trails 0-3 and 2-3, and saves two match points, the second with a lob.
+fn comeback() -> Text {
+  opening = points("b".repeat(12) + "a".repeat(8) + "abbba")
+  "Ann v Bob one short set;{opening}ann lob winner off the shed, 14 shots;{points("a".repeat(10))}"
+}
+
+fn report_after(lines: Str) -> Text { answer(lines, "report").join(" ") }
+
+test "the whole report, which comes out when the match ends" {
+  expected = """
+    ========================================================================
+    THE BACKYARD GAZETTE, Friday 8 January 2027
+    ========================================================================
+
+    ANN CHEATS THE HANGMAN, AND BOB
+    By Ida and Monty
+
+    Ann beat Bob 5-3, saving 2 match points on the way, and won 21 of the 36
+    points.
+
+    The plot thickened at 3-2 to Bob in the set. On point 26, at 40-30 with
+    Bob serving and match point for Bob, Ann won it with a lob (14 shots).
+    The scorebook says "ann lob winner off the shed, 14 shots". Ann's
+    chances went from 12% to 25%. On point 27, at deuce with Bob serving,
+    Ann won the point. Ann's chances went from 25% to 38%. On point 28, at
+    advantage Ann with Bob serving and break point for Ann, Ann won the
+    point. That was the break, and Ann's chances went from 38% to 50%. No
+    point mattered more.
+
+    The next twist came at 3-all in the set. On point 30, at 15-love with
+    Ann serving, Ann won the point. Ann's chances went from 58% to 66%.
+
+    Then came the game at 4-3 to Ann in the set. On point 34, at love-15
+    with Bob serving, Ann won the point. Ann's chances went from 83% to 91%.
+
+    BY THE NUMBERS, from Ida. The match set the record for the longest rally
+    (14 shots, won by Ann), the most points in a row (12, by Bob) and the
+    most games in a row (5, by Ann). Ann has converted all 3 break points in
+    this match.
+
+    THE HUMAN STORY, from Monty. Events proved, as I said they would, that
+    Ann is a born winner.
+    ========================================================================
+    """
+  expect answer(comeback(), "report").join("\n") == expected
+  expect answer("", comeback()).join("\n").ends_with(expected)
+}
+
+test "a corrected report has lost the record that depended on the point" {
+  expect answer(comeback(), "fix 26 a").last()
+    == "Type \"report\" for the Gazette's corrected edition."
+  expect not report_after("{comeback()}fix 26 a").contains("longest rally")
+}
+
+test "a failed theory gets a printed correction" {
+  text = report_after("Ann v Bob one short set;{points("b".repeat(16))}")
+  expect text.contains("BOB LEAVES ANN WITH NOTHING")
+  expect text.contains("CORRECTIONS. Our correspondent stated that Ann is a born winner.")
+}
+
+test "a winner with fewer points" {
+  expect report_after(
+    "Ann v Bob one short set;{points("bbbbababaa".repeat(3) + "ababaa".repeat(2))}"
+  )
+    .contains(
+      "5-3, from a position where the chance of doing so was 25%, despite winning only 20 of the 42 points."
+    )
+}
+
+test "an unfinished match" {
+  expect report_after("Ann v Bob") == "There's nothing to report until a point has been played."
+  expect report_after("Ann v Bob; ace").contains("The match is unfinished after 1 point.")
+}
