@@ -92,6 +92,10 @@ fn interest(almanac: Almanac, said: Remarks, remark: Remark) -> Int {
     boredom += 0.3 + 3.5 * F64(recency) / F64(attention_span)
   }
 
+  // However much she has said about a remarkable streak, its end is news.
+  bits = surprise(almanac, remark.fact)
+  if remark.fact is :run_ended(_, _, _) { boredom = min(boredom, bits / 2.0) }
+
   is_result = almanac.score.is_over() and subject(remark.fact) == :contest(:matches)
   timeliness = if is_result or remark.stake is some(:new_match) {
     4.0
@@ -101,8 +105,7 @@ fn interest(almanac: Almanac, said: Remarks, remark: Remark) -> Int {
     1.5
   }
 
-  (100.0 * (surprise(almanac, remark.fact) + timeliness - boredom)).to_int()
-    else panic("surprise is finite")
+  (100.0 * (bits + timeliness - boredom)).to_int() else panic("surprise is finite")
 }
 
 data Candidate { remark: Remark, interest: Int }

@@ -33,3 +33,8 @@ test "an unchanged statistic comes back once, when the match hangs on it" {
     "With the match on the line: Ann has won all 3 matches in this rivalry.",
   ]
 }
+
+test "the end of a streak is news, even straight after the streak was" {
+  expect from_ida(answer("Ann v Bob;{points("b".repeat(12))}", "a"))
+    == ["That ends a streak: Bob had won 12 straight points."]
+}

@@ -17,7 +17,10 @@ fn usual_share(almanac: Almanac, series: Series, side: Side) -> F64 {
 
   all = almanac.rivalry.of(series.contest).wins
   today = almanac.today.of(series.contest).wins
-  F64(all.of(side) - today.of(side) + 8) / F64(all.total() - today.total() + 16)
+  share = F64(all.of(side) - today.of(side) + 8) / F64(all.total() - today.total() + 16)
+
+  // Even after a string of routs, "14 of 26 points" doesn't sound surprising.
+  share.clamp(0.35, 0.65)
 }
 
 // How much better the leader's own share explains the results than the usual one does.
