@@ -185,6 +185,11 @@ fn Reading.ending(self) -> Ending {
   }
 
   if @is_success() {
+    // "ann serves" may only mean that it's her turn.
+    if shot.stroke is some(:serve) and not @meanings.any(meaning => meaning is :wins | :winner) {
+      fail Unclear.no_outcome
+    }
+
     return if shot != Shot {} or @meanings.has(:winner) { :winner(shot) } else { :untold }
   }
 

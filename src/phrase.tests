@@ -47,6 +47,11 @@ test "what could be either player's point is refused" {
   expect heard(each("let", "ann fault", "ann serve long")) fails :not_a_point
 }
 
+test "saying who serves doesn't give them a point" {
+  expect heard("ann serves") fails :no_outcome
+  expect heard("ann service winner") == "Ann: Ann won it with a serve"
+}
+
 test "an initial that both players share names neither" {
   expect read_point("a", Players { first: "Al", second: "Ann" }, :first) fails :no_player
 }
