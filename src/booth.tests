@@ -1,4 +1,6 @@
-import ./helpers { answer, points }
+import json
+import random
+import ./helpers { answer, booth_after, points, random_line, today }
 
 // The umpire's line for the last of these points.
 fn call_after(letters: Str, format: Str = "") -> Text {
@@ -103,4 +105,30 @@ test "going back to an earlier match" {
 
 test "the odds" {
   expect answer("Ann v Bob;{points("a".repeat(24))}", "odds") == ["Ann 75%, Bob 25%"]
+}
+
+test "a box that's restarted before every line says just what one left running does" (seed: u32) {
+  set_time_limit(120s)
+  var running = booth_after(""), saved = json.encode(running.archive), rng = random.new(seed)
+  var open = ""
+  for _ in 0..100 {
+    line = random_line(edit rng)
+    var restarted = Booth(json.decode_saved<Archive>(saved))
+    _ = restarted.respond(open, today)
+    reply = restarted.respond(line, today)
+    expect reply == running.respond(line, today)
+
+    if reply.needs_saving { saved = json.encode(restarted.archive) }
+    if running.open is some(index) { open = "open {index + 1}" }
+  }
+}
+
+test "no line brings the box down" (lines: List<List<u8>>, words: Text) {
+  var booth = booth_after("Ann v Bob; a; b")
+  for line in lines { _ = booth.respond(line, today) }
+  for prefix in ["", "ann winner ", "fix 1 ", "Cy v "] {
+    _ = booth.respond("{prefix}{words}", today)
+  }
+
+  expect not booth.respond("report", today).lines.is_empty()
 }
