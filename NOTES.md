@@ -3,6 +3,9 @@
 ## Open questions
 - The spec doesn't say how to judge "the likely winner". The program treats every point still to
   play as a coin toss, so the odds depend on the score alone, and not on who the players are.
+- Does the rule against repeating a statistic cover the report? The program applies it to the
+  commentary within each match. The report, a correction and the answer to a question may restate a
+  figure.
 - The spec doesn't mention doubles. A match has two names, so a pair needs one, such as `Ann&Cy`.
 
 ## Rules that must always hold
@@ -13,3 +16,36 @@
 5. A theory that fails is eaten, and one that hasn't failed isn't.
 6. The report tells the points that most changed the likely winner.
 7. A point that the program has acknowledged is never lost.
+
+## Other rules
+Entering
+- A name is one word that begins with a letter, in any case, and isn't a command or a tennis word.
+- A player's initial works as a line's first word, if no name is in the line and the initials differ.
+- A line that could be either player's point is refused, as is an ace by the receiver.
+- Unknown words are allowed once the outcome is clear. The report may quote that line.
+- Starting a match leaves the last one unfinished, or replaces it if it has no points. An unfinished
+  match's points, games and sets count toward records and rivalries.
+
+Commentary
+- Ida gives at most one statistic a point, and two before play, besides the evidence for a theory.
+  She marks a subject down if she has used it lately, and keeps quiet if nothing is surprising.
+- What can newly hang on an unchanged statistic is a break point, a set point, a match point, a
+  tiebreak, the start of a match or a theory, each once in a match.
+- A record has to be beaten, not equaled. It takes at least 8 shots, 6 points or 4 games in a row, a
+  game of 12 points, 3 aces or 3 double faults. A record streak is within one match.
+- The commentary and report of an earlier match know only the matches up to that one.
+- Monty picks a winner before play. His other theories are settled by the best of their next three
+  trials, and stay untested if the match ends first.
+- The report tells the three biggest swings, and adds the biggest from other games until it covers
+  three games.
+
+Corrections
+- Later points keep their winners, and are scored again. An ace, a double fault, a serve or a return
+  that then belongs to the wrong player counts as a plain point, and is flagged.
+- Points that then fall after the end of the match are kept and flagged, but don't count.
+- Every record that's lost is named. Of other withdrawn figures, five are quoted and the rest counted.
+- A theory whose evidence is withdrawn is struck out, and a verdict that changes is announced.
+
+Saving
+- Only one copy of the program can use a folder at a time. It exits with 1 if another has it, if
+  the archive can't be read, or if a line can't be saved.
