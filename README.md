@@ -53,7 +53,7 @@ Proved for every input:
   picks the highest-rated candidate that isn't a repeat. Finding and rating the candidates, and that
   she logs each figure that she gives, are only tested.
 - After a correction, each logged figure is either among those confirmed as true, or is withdrawn.
-  Confirming them is only tested.
+  Confirming them, and doing so in every later match, is only tested.
 - A theory fails exactly when its remaining trials can't save it. Finding its trials is only tested.
 - No point that's left out of the report has a bigger swing than its top three. The odds that give
   the swings are only tested.
