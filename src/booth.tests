@@ -72,6 +72,14 @@ test "undo, fix, insert and delete" {
   ]
 }
 
+test "a correction doesn't take a good shot for a miss" {
+  start = "Ann v Bob; bob"
+  expect answer(start, each("fix 1 ann smash near the net", "insert 1 ann forehand out of nowhere"))
+    == ["? Was that a winner or an error? Add one of those words."]
+  expect answer(start, "fix 1 ann smash winner near the net")
+    == ["Point 1 is now: Ann won it with a smash. [0-all in the first set: 15-love, Ann serving.]"]
+}
+
 test "a correction needs a point to correct" {
   expect answer("Ann v Bob", "undo") == ["? There are no points yet."]
   expect answer("Ann v Bob; a", each("fix 0 b", "delete 2", "insert -9223372036854775808 b"))

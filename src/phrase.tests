@@ -33,6 +33,32 @@ test "long and net aren't always errors" {
   expect heard("bob volley at the net") == "Bob: Bob won it with a volley"
 }
 
+test "a good shot isn't taken for a miss" {
+  line = each(
+    "ann lob out of reach",
+    "ann volley from the net",
+    "ann comes to the net and volleys",
+    "ann drop shot clips the net",
+    "ann net volley",
+    "ann long 20 shot rally",
+    "bob wide forehand",
+  )
+
+  expect heard(line) fails :no_outcome
+}
+
+test heard {
+  "ann lob out of reach, winner"   => "Ann: Ann won it with a lob"
+  "ann volley winner from the net" => "Ann: Ann won it with a volley"
+  "bob misses a wide forehand"     => "Ann: Bob missed a forehand"
+  "bob backhand long 6 shots"      => "Ann: Bob put a backhand long (6 shots)"
+  "ann lob out, into the hedge"    => "Bob: Ann put a lob out"
+  "ann forehand out wide"          => "Bob: Ann put a forehand wide"
+  "b net"                          => "Ann: Bob put a ball into the net"
+  "ann drop shot net"              => "Bob: Ann put a drop shot into the net"
+  "bob dumps a volley in the net!" => "Ann: Bob put a volley into the net"
+}
+
 test "other words are kept as a note, once it's clear who won" {
   point = read_point("zoë winner off the shed", Players { first: "Al", second: "ZOË" }, :first)
   expect point.winner == :second and point.note == "zoë winner off the shed"
