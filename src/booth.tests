@@ -1,6 +1,6 @@
 import json
 import random
-import ./helpers { answer, booth_after, points, random_line, today }
+import ./helpers { answer, booth_after, points, random_description, random_line, today }
 
 // The umpire's line for the last of these points.
 fn call_after(letters: Str, format: Str = "") -> Text {
@@ -21,6 +21,9 @@ test "a match with no points is replaced by the next" {
 test "names that can't be told apart, from each other or from a shot" {
   expect answer("", "Ann v ann") == ["? The players need different names."]
   expect answer("", "Ace v Bob") == ["? \"Ace\" already means something here. Try a nickname."]
+  word = each("Net", "Long", "Wide", "Out")
+  expect answer("", "{word} v Bob")
+    == ["? \"{word}\" already means something here. Try a nickname."]
   expect answer("", each("Mary Jo v Bob", "Ann v", "7 v Bob", "Ann v Bob twice"))[0]
     .starts_with("? ")
 }
@@ -78,6 +81,33 @@ test "a correction doesn't take a good shot for a miss" {
     == ["? Was that a winner or an error? Add one of those words."]
   expect answer(start, "fix 1 ann smash winner near the net")
     == ["Point 1 is now: Ann won it with a smash. [0-all in the first set: 15-love, Ann serving.]"]
+}
+
+test "fix and insert read a point just as a new one is read, or change nothing" (seed: u32) {
+  var rng = random.new(seed)
+  before = booth_after("Ann v Bob; ace")
+  for _ in 0..10 {
+    line = random_description(edit rng)
+    var typed = copy before
+    reply = typed.respond(line, today)
+    for command in ["fix 1 ", "insert 1 ", " Fix, 01: "] {
+      var corrected = copy before
+      correction = corrected.respond(command + line, today)
+      if typed.card().points is [_, point] {
+        expect Point { ..corrected.card().points[0], note: point.note } == point
+      } else {
+        expect correction == reply and not reply.needs_saving
+        expect [typed, corrected].all(
+          booth => json.encode(booth.archive) == json.encode(before.archive)
+        )
+      }
+    }
+  }
+}
+
+test "a correction's note is its words alone" {
+  expect booth_after("Ann v Bob; b; fix 1: (Ann winner, off the shed)").card().points[0].note
+    == "Ann winner off the shed"
 }
 
 test "a correction needs a point to correct" {

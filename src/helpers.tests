@@ -94,3 +94,28 @@ pub fn random_line(edit rng: random.Rng) -> Text {
     else => point
   }
 }
+
+// Ann's name among a few words for a shot and where it went, with spaces, commas or hyphens
+// between.
+pub fn random_description(edit rng: random.Rng) -> Text {
+  pieces: List<Text> = [
+    "net", "net", "long", "wide", "out", "lob", "backhand", "drop", "shot", "in", "into", "the",
+    "at", "off", "of", "rally", "reach", "9 shots",
+  ]
+  gaps = [" ", " ", " ", ", ", "-"]
+  count = 1 + rng.below(5)
+  name_at = if rng.below(2) == 0 { 0 } else { rng.below(count + 1) }
+  var line = ""
+  for at in 0..=count {
+    gap = gaps[rng.below(gaps.size)]
+
+    // A hyphen would make the name a part of a longer word.
+    if at > 0 {
+      line.add(if gap == "-" and name_at <= at <= name_at + 1 { " " } else { gap })
+    }
+
+    line.add(if at == name_at { "ann" } else { pieces[rng.below(pieces.size)] })
+  }
+
+  line
+}

@@ -1,3 +1,6 @@
+import random
+import ./helpers { random_description }
+
 // Reads a line with Ann serving to Bob, and says whose point it is and why.
 fn heard(line: Str) -> Text {
   players = Players { first: "Ann", second: "Bob" }
@@ -84,4 +87,91 @@ test "an initial that both players share names neither" {
 
 test "any line is read or refused" (line: Text) {
   _ = heard(line) catch _ { "" }
+}
+
+fn heard_or_refused(line: Str) -> Text {
+  heard(line) catch unclear { "? {unclear.name}" }
+}
+
+const miss_words: List<(Text, Miss)> = [
+  ("net", :net),
+  ("long", :long),
+  ("wide", :wide),
+  ("out", :out),
+  ("out wide", :wide),
+]
+
+test "a word is a miss where the rule says so, and anywhere else it's like an unknown word" {
+  net_starts: List<Text> = [
+    "ann ",
+    "A ",
+    "Ann's ",
+    "volley by ann ",
+    "ann fh ",
+    "ann lob, ",
+    "ann drop shot ",
+    "ann passing-shot ",
+    "ann in ",
+    "ann lob into ",
+    "ann dumps it in the ",
+    "a lob into-the-",
+  ]
+  other_starts: List<Text> = [
+    "ann lob from the ", "ann hits a ", "ann hits the ", "ann shot ", "ann lob just ",
+    "in ann the ", "ann 9 shots ",
+  ]
+  miss_ends: List<Text> = [
+    "", " ", ".", "!", "?", ", sadly", " ; sadly", ": sadly", " (9 shots)", ") sadly", " — sadly",
+    " – sadly", " … sadly", " 9 shots", " 9 Shots sadly", ", rally of 9", ". point over",
+  ]
+  other_ends: List<Text> = [
+    " of reach", "-range", " - sadly", "-", " ann", " ann 9 shots", " shot", " & deep",
+    " 9 shot rally", " 9-shot rally", " after 9 shots", " winner", " error", " of reach, lost",
+  ]
+
+  players = Players { first: "Ann", second: "Bob" }
+  (word, miss) = each(miss_words)
+  for start in net_starts + other_starts {
+    for end in miss_ends + other_ends {
+      line = "{start}{word}{end}"
+      if start.has('9') and end.has('9') {
+        expect heard(line) fails :bad_number
+      } else if miss_ends.has(end) and (miss != :net or net_starts.has(start)) {
+        point = read_point(line, players, :first)
+        expect (line, point.winner, point.ending)
+          == (line, :second, :error(point.last_shot(), miss))
+      } else {
+        expect (line, heard_or_refused(line)) == (line, heard_or_refused("{start}zonk{end}"))
+      }
+    }
+  }
+}
+
+// The rule for a miss, worked out from the characters of one of `random_description`'s lines.
+fn has_miss(line: Str) -> Bool {
+  before_net: List<Text> = [
+    "ann", "lob", "backhand", "drop", "drop shot", "lob shot", "backhand shot", "in", "into",
+    "in the", "into the",
+  ]
+  for at in 0..=line.size {
+    before = " " + line[..at].replace("-", " ").replace(",", "")
+    after = line[at..]
+    is_word = ["long", "wide", "out"].any(word => before.ends_with(" {word}"))
+      or before_net.any(words => before.ends_with(" {words} net"))
+    is_last =
+      after == "" or after.starts_with(",") or after.replace("-", " ").starts_with(" 9 shots")
+    if is_word and is_last { return true }
+  }
+
+  false
+}
+
+test "no jumble of words costs the hitter the point, unless it has a miss" (seed: u32) {
+  var rng = random.new(seed)
+  for _ in 0..50 {
+    line = random_description(edit rng)
+    if not has_miss(line) {
+      expect not "{heard_or_refused(line)} from {line}".starts_with("Bob")
+    }
+  }
 }
