@@ -1,6 +1,10 @@
 # Notes
 
 ## Open questions
+- Is `bob backhand long, rally of 12` a miss, or the set phrase `long rally`? The program takes it
+  for a miss, since `long` comes just before punctuation.
+- Should `inside-out` be a set phrase? It isn't one, so `ann forehand inside-out` ends in `out`, and
+  is a miss.
 - The spec doesn't say how to judge "the likely winner". The program treats every point still to
   play as a coin toss, so the odds depend on the score alone, and not on who the players are.
 - Does the rule against repeating a statistic cover the report? The program applies it to the
@@ -16,13 +20,20 @@
 5. A theory that fails is eaten, and one that hasn't failed isn't.
 6. The report tells the points that most changed the likely winner.
 7. A point that the program has acknowledged is never lost.
+8. "Net", "long", "wide" and "out" cost a player the point only where README.md's rule for a miss
+   says so.
+9. A refused line changes nothing.
 
 ## Other rules
 Entering
 - A name is one word that begins with a letter, in any case, and isn't a command or a tennis word.
 - A player's initial works as a line's first word, if no name is in the line and the initials differ.
 - A line that could be either player's point is refused, as is an ace by the receiver.
-- Unknown words are allowed once the outcome is clear. The report may quote that line.
+- Unknown words are allowed once the outcome is clear. The report may quote that line. An ace or a
+  double fault with an unknown word needs the server's name, so `wide ace` and `df net` do too.
+- The punctuation after a miss is any of `, . ; : ! ? ( )`, or a space and then `–`, `—` or `…`. The
+  length after one is a number and `shots`, and not `shot` or `strokes`.
+- Punctuation before `net` is ignored, so `bob backhand, net` is a miss.
 - Starting a match leaves the last one unfinished, or replaces it if it has no points. An unfinished
   match's points, games and sets count toward records and rivalries.
 

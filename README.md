@@ -41,6 +41,24 @@ The lines after `>` are typed:
 
 A line that's refused is answered with `?`, and changes nothing.
 
+In a line with no name, an opening `a` is taken for the initial of a player such as Ann. So
+`a lob winner` is Ann's lob.
+
+### What counts as a miss
+In a new point, a `fix` or an `insert`:
+- `net`, `long`, `wide` or `out` says that the shot missed only if it ends the line, or comes just
+  before punctuation (not a hyphen), or just before a length written like `12 shots`. `out wide`
+  counts as one such word.
+- `net` must also come straight after the player's name or initial, the name of a shot, `in`,
+  `into`, `in the` or `into the`.
+- Anywhere else, it's like any word that the box doesn't know. `ann lob out of reach` is refused,
+  and `ann lob out of reach, winner` is Ann's point.
+- Set phrases such as `long rally`, `at the net` and `ace out wide` aren't misses. `nets` and
+  `netted` are misses wherever they stand.
+
+The rule goes by where a word stands, so `ann forehand out wide` is a miss even if you meant a
+winner. For that, type `ann forehand winner`.
+
 ## What's proved, and what's tested
 Proved for every input:
 - Games, tiebreaks, sets and matches are won by the rules of tennis, and the score follows the

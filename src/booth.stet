@@ -6,7 +6,7 @@ import ./command { Command, Refusal, Request, help, read_command, refuse }
 import ./commentary { commentary }
 import ./monty
 import ./odds { chance, percent }
-import ./phrase { Unclear, read_point }
+import ./phrase { Unclear, read_point, words_of }
 import ./point { Players, Point }
 import ./report { report }
 import ./revision { revise }
@@ -138,7 +138,10 @@ fn Booth.index_of(self, number: Int) -> Size {
 fn Booth.hear_point_at(self, at: Size, line: Str) -> Point {
   before = @card().played().get(at)?.before
     else fail refuse("The match was over by then. That point can only be deleted.")
-  hear_point(line, @card().players, before.server())
+  point = hear_point(line, @card().players, before.server())
+
+  // The punctuation stays out of the note, since it may be the command's, as in "fix 3: ann".
+  Point { ..point, note: point.note.map(note => words_of(note).join(" ")) }
 }
 
 fn Booth.correct(edit self, change: Change) -> List<Text> {

@@ -1,6 +1,6 @@
 // Tells a command from a point.
 import unicode
-import ./phrase { is_tennis_word, words_of }
+import ./phrase { after_first_word, is_tennis_word, words_of }
 import ./score { Format }
 
 // A line that changes nothing, and why.
@@ -123,14 +123,15 @@ fn read_start(words: [Text]) -> Command {
   :start(server, receiver, read_format(words[3..].map(word => word.lower_ascii())))
 }
 
-fn read_numbered(verb: Str, words: [Text]) -> Command {
+fn read_numbered(verb: Str, after_verb: Str) -> Command {
+  words = words_of(after_verb)
   number = words.first()?.to_int() else fail refuse("\"{verb}\" needs a number. Try \"help\".")
-  rest = words[1..].join(" ")
+  rest = after_first_word(after_verb, words[0])
   match verb {
     "fix" => :fix(number, rest)
     "insert" => :insert(number, rest)
-    "delete" if rest == "" => :delete(number)
-    "open" if rest == "" => :open(number)
+    "delete" if words.size == 1 => :delete(number)
+    "open" if words.size == 1 => :open(number)
     else => fail refuse("\"{verb}\" takes just a number.")
   }
 }
@@ -139,7 +140,7 @@ pub fn read_command(line: Str) -> Command {
   words = words_of(line)
   verb = words.first()?.lower_ascii() else return :point(line)
   if words[1..].any(word => is_versus(word)) { return read_start(words) }
-  if numbered_commands.has(verb) { return read_numbered(verb, words[1..]) }
+  if numbered_commands.has(verb) { return read_numbered(verb, after_first_word(line, words[0])) }
 
   request = Request.from_name(verb) else return :point(line)
   if words.size > 1 { fail refuse("\"{verb}\" goes on a line by itself.") }

@@ -20,6 +20,7 @@ type Meaning =
   | double_fault
   | winner
   | error(Miss?)
+  | maybe_miss(Miss)  // depending on where it stands
   | wing(Wing)
   | stroke(Stroke)
   | replayed
@@ -34,10 +35,11 @@ table meaning_of(words: Str) -> Meaning? {
   "winner" or "unreturned" or "putaway"        => :winner
   "error" or "ue" or "miss" or "misses" or "missed" or "shank" => :error(none)
   "shanks" or "whiff" or "whiffs" or "mishit" or "mishits" => :error(none)
-  "net" or "nets" or "netted"                  => :error(:net)
-  "long"                                       => :error(:long)
-  "wide" or "out wide"                         => :error(:wide)
-  "out"                                        => :error(:out)
+  "nets" or "netted"                           => :error(:net)
+  "net"                                        => :maybe_miss(:net)
+  "long"                                       => :maybe_miss(:long)
+  "wide" or "out wide"                         => :maybe_miss(:wide)
+  "out"                                        => :maybe_miss(:out)
   "forehand" or "fh"                           => :wing(:forehand)
   "backhand" or "bh"                           => :wing(:backhand)
   "serve" or "serves" or "served" or "service" => :stroke(:serve)
@@ -64,12 +66,52 @@ const longest_phrase = 3
 // The other player may be named at the end of a line after one of these, as in "ann passes bob".
 const words_before_opponent: List<Text> = ["aces", "beats", "passes", "lobs", "past"]
 
+fn is_separator(c: Char) -> Bool { c is ',' | '.' | ';' | ':' | '!' | '?' | '(' | ')' }
+
 // Splits a line at its spaces and punctuation.
 pub fn words_of(line: Str) -> List<Text> {
   unicode
-    .split_where(line, c => c.is_space() or c is ',' | '.' | ';' | ':' | '!' | '?' | '(' | ')')
+    .split_where(line, c => c.is_space() or is_separator(c))
     .filter(word => not word.is_empty())
     .map(word => "{word}")
+}
+
+// What follows a line's first word, with its punctuation.
+pub fn after_first_word(line: Str, word: Str) -> Str {
+  line.cut_text(word).1 else panic("the word came from this line")
+}
+
+type Word {
+  text: Text,
+  ends_clause: Bool,      // whether it ends the line, or comes just before punctuation
+  is_name: Bool = false,  // or an initial
+  is_miss: Bool = false,
+}
+
+fn split_point(line: Str) -> List<Word> {
+  var words = List<Word>(), rest = line
+  for word in words_of(line) {
+    rest = after_first_word(rest, word)
+    ends_clause = match rest.chars.first_where(c => not c.is_space()) {
+      none | some('–' | '—' | '…') => true
+      some(next) => is_separator(next)
+    }
+
+    words.push(Word { text: unicode.name_key(word), ends_clause })
+  }
+
+  words
+}
+
+fn Word.split_at_hyphens(self) -> List<Word> {
+  parts = @text.split('-').list()
+  List
+    .filled_by(parts.size, at => Word {
+      text: parts[at],
+      ends_clause: @ends_clause and at == parts.size - 1,
+      is_name: @is_name,
+    })
+    .filter(part => part.text != "")
 }
 
 // Whether a player with this name would be mistaken for a part of a point.
@@ -90,25 +132,48 @@ fn side_with_initial(word: Str, players: Players) -> Side? {
   side
 }
 
-// Takes the names out of the words, and returns whose shot they describe.
-fn take_hitter(edit words: List<Text>, players: Players) -> Side? {
+// Marks the names among the words, and returns whose shot they describe.
+fn mark_hitter(edit words: List<Word>, players: Players) -> Side? {
   if words is [_, .., verb, last]
-      and words_before_opponent.has(verb)
-      and side_named(last, players) is some(opponent)
-      and side_named(words[0], players) == opponent.other() {
+      and words_before_opponent.has(verb.text)
+      and side_named(last.text, players) is some(opponent)
+      and side_named(words[0].text, players) == opponent.other() {
     _ = words.pop()
   }
 
-  named = words.filter_map(word => side_named(word, players))
-  words.retain(word => side_named(word, players) is none)
+  named = words.filter_map(word => side_named(word.text, players))
+  for edit word in words { word.is_name = side_named(word.text, players) is not none }
   if named.first() is some(side) {
     if named.has(side.other()) { fail Unclear.both_players }
     return side
   }
 
-  side = try side_with_initial(try words.first(), players)
-  _ = words.remove(0)
+  side = try side_with_initial(try words.first()?.text, players)
+  words[0].is_name = true
   side
+}
+
+fn is_shot_name(word: Str) -> Bool { meaning_of(word) is some(:wing(_) | :stroke(_)) }
+
+// Whether a "net" after these words can be where the ball went.
+fn leads_into_net(words: [Word]) -> Bool {
+  if words.last() is some(last) and last.is_name { return true }
+  match words.last_items(2).map(word => word.text) {
+    [.., "in" | "into"] | ["in" | "into", "the"] => true
+    [name, "shot"] | [.., name] => is_shot_name(name)
+    [] => false
+  }
+}
+
+fn begins_with_length(words: [Word]) -> Bool {
+  words is [count, unit, ..] and count.text.to_int() is not none and unit.text == "shots"
+}
+
+// Whether this is a "net", "long", "wide" or "out" that says that the shot missed.
+fn says_miss(words: [Word], at: Int) -> Bool {
+  some(:maybe_miss(miss)) = meaning_of(words[at].text) else return false
+  (words[at].ends_clause or begins_with_length(words[at + 1..]))
+    and (miss is not :net or leads_into_net(words[..at]))
 }
 
 // What the words of one line have said so far.
@@ -134,12 +199,20 @@ fn leading_phrase(words: [Text]) -> (Meaning, Int)? {
   none
 }
 
-fn read_words(words: [Text]) -> Reading {
+fn read_words(marked: [Word]) -> Reading {
+  words: List<Text> = marked.map(word => word.text)
   var reading = Reading {}, at = 0
   while at < words.size {
-    if leading_phrase(words[at..]) is some((meaning, size)) {
-      reading.meanings.push_unique(meaning)
+    // A miss doesn't begin a set phrase: "long, rally of 12" isn't a "long rally".
+    end = if marked[at].is_miss { at + 1 } else { words.size }
+    if leading_phrase(words[at..end]) is some((meaning, size)) {
       at += size
+      match meaning {
+        :maybe_miss(miss) if marked[at - 1].is_miss => reading.meanings.push_unique(:error(miss))
+        :maybe_miss(_) => reading.has_unknown_words = true
+        else => reading.meanings.push_unique(meaning)
+      }
+
       continue
     }
 
@@ -200,10 +273,11 @@ fn Reading.ending(self) -> Ending {
 
 // An ace or a double fault needs no name, since it's the server's.
 pub fn read_point(line: Str, players: Players, server: Side) -> Point {
-  var words = words_of(line).map(word => unicode.name_key(word))
-  named = take_hitter(edit words, players)
-  parts = words.flat_map(word => word.split('-').filter(part => part != "").map(part => "{part}"))
-  reading = read_words(parts)
+  var words = split_point(line)
+  named = mark_hitter(edit words, players)
+  var parts = words.flat_map(word => word.split_at_hyphens())
+  for at in 0..parts.size { parts[at].is_miss = says_miss(parts, at) }
+  reading = read_words(parts.filter(part => not part.is_name))
   if reading.meanings.has(:replayed) { fail Unclear.not_a_point }
 
   is_serve = reading.meanings.has(:ace) or reading.meanings.has(:double_fault)

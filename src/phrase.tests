@@ -34,6 +34,13 @@ test "a rally's length" {
 test "long and net aren't always errors" {
   expect heard("bob wins long rally") == "Bob: Bob won the point"
   expect heard("bob volley at the net") == "Bob: Bob won it with a volley"
+  phrase = each("long point", "at net", "net cord", "over the net", "off the net", "long-rally")
+  expect heard("bob lob {phrase}") == "Bob: Bob won it with a lob"
+  expect heard(each("ace wide", "ace, out wide", "ace ann out wide")) == "Ann: Ann served an ace"
+}
+
+test "nets and netted are misses wherever they stand" {
+  expect heard(each("bob nets a lob", "netted lob by bob")) == "Ann: Bob put a lob into the net"
 }
 
 test "a good shot isn't taken for a miss" {
