@@ -69,6 +69,12 @@ test heard {
   "bob dumps a volley in the net!" => "Ann: Bob put a volley into the net"
 }
 
+test "the loser isn't charged with the winner's shot" {
+  expect heard("bob loses to a drop shot") == "Ann: Ann won the point"
+  expect heard("ann lost to a forehand, 5 shots") == "Bob: Bob won the point (5 shots)"
+  expect heard("bob loses with a backhand into the net") == "Ann: Bob put a backhand into the net"
+}
+
 test "other words are kept as a note, once it's clear who won" {
   point = read_point("zoë winner off the shed", Players { first: "Al", second: "ZOË" }, :first)
   expect point.winner == :second and point.note == "zoë winner off the shed"
