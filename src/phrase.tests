@@ -188,3 +188,29 @@ test "no jumble of words costs the hitter the point, unless it has a miss" (seed
     }
   }
 }
+
+test "whatever shots are named, a line that only says who lost gives a plain point" {
+  shots = [
+    "", "forehand", "bh", "serve", "return", "volley", "smash", "lob", "drop shot", "pass",
+    "tweener",
+  ]
+  players = Players { first: "Ann", second: "Bob" }
+  loser = each(Side.all)
+  start = "{players.of(loser)} {each("loses to a", "lost with a long")}"
+  for first in shots {
+    for second in shots {
+      line = "{start} {first} and a {second}"
+      point = read_point(line, players, :first)
+      expect point == Point { winner: loser.other(), note: point.note }
+
+      rally = read_point("{line}, 7 shots", players, :first)
+      expect rally == Point { winner: loser.other(), shots: 7, note: rally.note }
+    }
+  }
+}
+
+test "a line that says more than who lost isn't a plain point" {
+  expect heard("ann loses, df") == "Bob: Ann double-faulted"
+  expect heard("ann lost on a missed lob") == "Bob: Ann missed a lob"
+  expect heard(each("bob loses to an ace", "bob lost to a winner", "bob nearly lost")) fails :mixed
+}
