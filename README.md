@@ -55,6 +55,8 @@ In a new point, a `fix` or an `insert`:
   and `ann lob out of reach, winner` is Ann's point.
 - Set phrases such as `long rally`, `at the net` and `ace out wide` aren't misses. `nets` and
   `netted` are misses wherever they stand.
+- If `loses` or `lost` is all that gives the outcome, as in `bob loses to a drop shot`, the other
+  player gets a plain point. No shot is counted for anyone, but a rally's length is.
 
 The rule goes by where a word stands, so `ann forehand out wide` is a miss even if you meant a
 winner. For that, type `ann forehand winner`.

@@ -250,6 +250,10 @@ fn Reading.is_success(self) -> Bool {
 }
 
 fn Reading.ending(self) -> Ending {
+  // "bob loses to a drop shot" says who lost, and not whose shot it was.
+  is_mistake = @meanings.any(meaning => meaning is :error(_) | :double_fault)
+  if not @is_success() and not is_mistake { return :untold }
+
   shot = @shot()
   if @meanings.has(:ace) or @meanings.has(:double_fault) {
     is_serve = shot.stroke is none | some(:serve) and shot.wing is none and @shots is none | some(1)
@@ -267,7 +271,6 @@ fn Reading.ending(self) -> Ending {
   }
 
   if shot.stroke is some(:serve) { fail Unclear.not_a_point }
-  if shot == Shot {} and not @meanings.any(meaning => meaning is :error(_)) { return :untold }
   :error(shot, Miss.all.first_where(miss => @meanings.has(:error(miss))))
 }
 
