@@ -5,12 +5,6 @@
   for a miss, since `long` comes just before punctuation.
 - Should `inside-out` be a set phrase? It isn't one, so `ann forehand inside-out` ends in `out`, and
   is a miss.
-- The spec doesn't say how to judge "the likely winner". The program treats every point still to
-  play as a coin toss, so the odds depend on the score alone, and not on who the players are.
-- Does the rule against repeating a statistic cover the report? The program applies it to the
-  commentary within each match. The report, a correction and the answer to a question may restate a
-  figure.
-- The spec doesn't mention doubles. A match has two names, so a pair needs one, such as `Ann&Cy`.
 
 ## Rules that must always hold
 1. The score is the one that the rules of tennis give for the points we entered.
@@ -27,6 +21,7 @@
 ## Other rules
 Entering
 - A name is one word that begins with a letter, in any case, and isn't a command or a tennis word.
+- A doubles pair plays under one name, such as `Ann&Cy`.
 - A player's initial works as a line's first word, if no name is in the line and the initials differ.
 - A line that could be either player's point is refused, as is an ace by the receiver.
 - Unknown words are allowed once the outcome is clear. The report may quote that line. An ace or a
@@ -42,6 +37,9 @@ Commentary
   She marks a subject down if she has used it lately, and keeps quiet if nothing is surprising.
 - What can newly hang on an unchanged statistic is a break point, a set point, a match point, a
   tiebreak, the start of a match or a theory, each once in a match.
+- The rule against repeats covers the commentary within a match. The report, a correction and an
+  answer may restate a figure.
+- The odds treat each point still to play as a coin toss, whoever the players are.
 - A record has to be beaten, not equaled. It takes at least 8 shots, 6 points or 4 games in a row, a
   game of 12 points, 3 aces or 3 double faults. A record streak is within one match.
 - The commentary and report of an earlier match know only the matches up to that one.
