@@ -77,6 +77,8 @@ Proved for every input:
 - A theory fails exactly when its remaining trials can't save it. Finding its trials is only tested.
 - No point that's left out of the report has a bigger swing than its top three. The odds that give
   the swings are only tested.
+- A refused line changes nothing that the box holds. Which lines are refused, including by the rule
+  for a miss, and that a refused point isn't saved, are only tested.
 
 Tested: every kind of fact against a slow recount of random seasons, random corrections, a season's
 printed calls and commonest figures against a separate scorer, the reading of points, the wording,

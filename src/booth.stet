@@ -211,6 +211,9 @@ fn is_change(command: Command) -> Bool {
 }
 
 fn Booth.reply_to(edit self, line: [u8], today: time.Date) -> Reply {
+  // A refused line changes nothing.
+  claim if fails { identical(self, old self) }
+
   text = line.utf8() else fail refuse("That line isn't UTF-8.")
   if text.is_blank() { return Reply { lines: [] } }
   if text.char_list().any(c => c != '\t' and c.is_unsafe_to_print()) {
