@@ -122,6 +122,11 @@ test "a correction that changes who served an ace" {
     == "Check point 5, \"Ann served an ace\": Bob was serving, so it counts just as a point to Ann."
 }
 
+test "a point that no longer fits its server keeps its rally length" {
+  start = "Ann v Bob; a; a; a; b; bob return winner, 2 shots; fix 4 a"
+  expect answer(start, "points").has("  5. Bob won the point (2 shots), at love-all.")
+}
+
 test "points after the end of a corrected match are kept, in case it's corrected again" {
   start = "Ann v Bob one set;{points("a".repeat(23) + "ba")}"
   expect answer(start, "fix 24 a")[..2] == [

@@ -58,6 +58,15 @@ pub fn Point.last_shot(self) -> Shot {
 
 // Whether the point can have ended this way with this player serving.
 pub fn Point.fits(self, server: Side) -> Bool {
+  spec is_held = @winner == server
+  claim result == match @ending {
+    :untold => true
+    :ace => is_held
+    :double_fault => not is_held
+    :winner(shot) => shot.stroke != if is_held { Stroke.service_return } else { Stroke.serve }
+    :error(shot, _) => shot.stroke != if is_held { Stroke.serve } else { Stroke.service_return }
+  }
+
   match @last_shot().stroke {
     some(:serve) => @hitter() == server
     some(:service_return) => @hitter() != server

@@ -31,15 +31,20 @@ pub fn sets_text(played: [Played], side: Side) -> Text {
 
 pub fn Scorecard.opening_score(self) -> Score { Score(@format, @first_server) }
 
+// A point counts just as it was entered, or loses its ending and nothing else.
+spec fn counts_as(entered: Point, counted: Point, server: Side) -> Bool {
+  counted == Point { ..entered, ending: counted.ending }
+    and counted.ending == if entered.fits(server) { entered.ending } else { :untold }
+}
+
 // Plays the points in order, until they run out or the match is won. A correction can change who
 // served later points. An ace by the receiver is then still that player's point, but not an ace.
 pub fn Scorecard.played(self) -> List<Played> {
   claim result.size <= @points.size
   claim result.size == @points.size or (result.size > 0 and result[result.size - 1].after.is_over())
   claim every at, each in result {
-    (each.point == @points[at] or not @points[at].fits(each.before.server()))
+    counts_as(@points[at], each.point, each.before.server())
       and each.point.fits(each.before.server())
-      and each.point.winner == @points[at].winner
       and each.before == (if at == 0 { @opening_score() } else { result[at - 1].after })
       and not each.before.is_over()
       and each.after == each.before.after(each.point.winner)
@@ -72,6 +77,15 @@ pub fn Change.moved(self, count: Size) -> Size {
 }
 
 pub fn Scorecard.apply(edit self, change: Change) {
+  // A correction touches only the point that it names.
+  spec had = old @points
+  claim self == Scorecard { ..old self, points: @points }
+  claim match change {
+    :insert(at, point) => at <= had.size and @points == had[..at] + [point] + had[at..]
+    :replace(at, point) => at < had.size and @points == had.with_item_at(at, point)
+    :delete(at) => at < had.size and @points == had.without(at)
+  }
+
   match change {
     :insert(at, point) => @points.insert(at, point)
     :replace(at, point) => @points[at] = point
