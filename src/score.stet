@@ -73,9 +73,13 @@ pub type Score {
   claim min(@sets.first, @sets.second) < @format.sets_to_win
 
 // The rule book's words, for the claims.
-spec fn has_game(format: Format, games: Pair, won: Int, lost: Int) -> Bool {
+spec fn calls_for_tiebreak(format: Format, games: Pair) -> Bool {
   all = if format.has_short_sets { 4 } else { 6 }
-  if games.first == all and games.second == all {
+  games.first == all and games.second == all
+}
+
+spec fn has_game(format: Format, games: Pair, won: Int, lost: Int) -> Bool {
+  if calls_for_tiebreak(format, games) {
     won >= 7 and won - lost >= 2
   } else {
     won >= 4 and won - lost >= if format.has_advantage { 2 } else { 1 }
@@ -103,6 +107,8 @@ pub fn Score.winner(self) -> Side? {
 pub fn Score.is_over(self) -> Bool { @winner() is not none }
 
 pub fn Score.is_tiebreak(self) -> Bool {
+  claim result == calls_for_tiebreak(@format, @games)
+
   @games.first == @format.games_to_win() and @games.second == @games.first
 }
 
@@ -118,6 +124,8 @@ pub fn Score.is_deuce(self) -> Bool {
 
 // In a tiebreak, the serve changes after the first point and then after every second one.
 pub fn Score.server(self) -> Side {
+  claim if @points.total() == 0 { result == @opening_server }
+
   has_changed = @is_tiebreak() and @points.total() % 4 is 1 | 2
   if has_changed { @opening_server.other() } else { @opening_server }
 }
@@ -155,6 +163,15 @@ pub fn Score.after(self, side: Side) -> Score {
   claim if won.ends_set() { result.games == Pair {} }
   claim result.sets == if won.ends_set() { @sets.plus_one(side) } else { @sets }
   claim (result.opening_server != @opening_server) == won.ends_game()
+
+  // The serve changes within a game only in a tiebreak, after each odd-numbered point. Whoever
+  // received a game's first point, or a tiebreak's, serves the next game.
+  claim if won is :point {
+    (result.server() != @server())
+      == (calls_for_tiebreak(@format, @games) and result.points.total() % 2 == 1)
+  }
+
+  claim if won.ends_game() { result.server() == @opening_server.other() }
 
   // Nobody wins a match by losing a point.
   claim result.winner() != side.other()

@@ -29,7 +29,12 @@ pub fn sets_text(played: [Played], side: Side) -> Text {
   played.filter(each => each.prize().ends_set()).map(each => each.set_text_for(side)).join(", ")
 }
 
-pub fn Scorecard.opening_score(self) -> Score { Score(@format, @first_server) }
+pub fn Scorecard.opening_score(self) -> Score {
+  claim result.server() == @first_server and result.format == @format
+  claim result.sets.total() + result.games.total() + result.points.total() == 0
+
+  Score(@format, @first_server)
+}
 
 // A point counts just as it was entered, or loses its ending and nothing else.
 spec fn counts_as(entered: Point, counted: Point, server: Side) -> Bool {
