@@ -1,6 +1,6 @@
 // All that's known at one moment: what has happened in a match so far, and in those before it.
 import ./archive { Match }
-import ./contest { Contest, Forms, decided_by }
+import ./contest { Contest, Forms, decided_by, result_in, winners_of }
 import ./point { Players, Point }
 import ./records { Book, Category, Entry, Mark }
 import ./score { Pair, Score, Side }
@@ -17,6 +17,8 @@ pub data History {
   last_meetings: Map<Players, Meeting> = Map(),
   book: Book = Book(),
 }
+
+fn History.rivalry_of(self, players: Players) -> Forms { @rivalries.get(players) else Forms {} }
 
 pub type Almanac {
   pub readonly match_number: Int,
@@ -43,7 +45,7 @@ pub fn Almanac.new(history: History, card: Scorecard) -> Almanac {
     players: card.players,
     score: card.opening_score(),
     book: history.book,
-    rivalry: history.rivalries.get(card.players) else Forms {},
+    rivalry: history.rivalry_of(card.players),
     last_meeting: history.last_meetings.get(card.players),
   }
 }
@@ -91,7 +93,28 @@ fn Almanac.update_records(edit self, played: Played) {
   }
 }
 
+spec fn is_ace_by(side: Side, played: Played) -> Bool {
+  played.point.ending is :ace and played.point.winner == side
+}
+
+spec fn is_double_fault_by(side: Side, played: Played) -> Bool {
+  played.point.ending is :double_fault and played.point.winner != side
+}
+
 pub fn Almanac.add(edit self, played: Played) {
+  claim @latest == played and @score == played.after
+  claim every contest: Contest {
+    won = result_in(contest, played, (old @latest)?.point)
+    @today.of(contest).winners == (old @today).of(contest).winners + won
+      and @rivalry.of(contest).winners == (old @rivalry).of(contest).winners + won
+  }
+
+  claim every side: Side {
+    @aces.of(side) == (old @aces).of(side) + (if is_ace_by(side, played) { 1 } else { 0 })
+      and @double_faults.of(side)
+        == (old @double_faults).of(side) + (if is_double_fault_by(side, played) { 1 } else { 0 })
+  }
+
   point = played.point
   @just_decided = decided_by(played, @latest?.point)
   @today.add(@just_decided, point.winner)
@@ -105,14 +128,44 @@ pub fn Almanac.add(edit self, played: Played) {
   @update_records(played)
 }
 
+// Whether the counts are exactly those of these points, with the rivalry going on from `earlier`.
+spec fn Almanac.has_counted(self, earlier: Forms, played: [Played]) -> Bool {
+  @latest == played.last()
+    and (every contest: Contest {
+      @today.of(contest).winners == winners_of(contest, played)
+        and @rivalry.of(contest).winners
+          == earlier.of(contest).winners + winners_of(contest, played)
+    })
+    and every side: Side {
+      @aces.of(side) == played.count(each => is_ace_by(side, each))
+        and @double_faults.of(side) == played.count(each => is_double_fault_by(side, each))
+    }
+}
+
 // The almanac after the last point of the match that follows this history.
 pub fn Almanac.at_end(history: History, card: Scorecard) -> Almanac {
+  claim result.has_counted(history.rivalry_of(card.players), card.played())
+
   var almanac = Almanac(history, card)
-  for played in card.played() { almanac.add(played) }
+  played = card.played()
+  for at, each in played {
+    invariant almanac.has_counted(history.rivalry_of(card.players), played[..at])
+
+    almanac.add(each)
+  }
+
   almanac
 }
 
 pub fn History.add(edit self, finished: Almanac) {
+  // A match counts toward its own pair's rivalry, and no other.
+  claim every pair: Players {
+    identical(
+      @rivalry_of(pair),
+      if pair == finished.players { finished.rivalry } else { (old self).rivalry_of(pair) },
+    )
+  }
+
   @match_count += 1
   @rivalries[finished.players] = finished.rivalry
   @book = finished.book

@@ -6,7 +6,7 @@ pub type Form {
   pub readonly latest: Side? = none,
   pub readonly run: Size = 0,           // how many in a row the latest winner has won
   pub readonly previous_run: Size = 0,  // the other player's streak, which that one ended
-  winners: ProofOnly<List<Side>> = proof_only([]),
+  pub readonly winners: ProofOnly<List<Side>> = proof_only([]),
 }
   claim @wins.first == @winners.count(side => side == :first)
   claim @wins.second == @winners.count(side => side == :second)
