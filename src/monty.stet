@@ -157,6 +157,16 @@ fn announcement(
 
 // Owns up to each verdict that has changed, through a new point or a corrected one.
 pub fn settle(edit current: Match, match_number: Int) -> List<Text> {
+  // Each theory ends up with the verdict that the points give, and each change gets a line.
+  spec had = (old current).theories
+  claim current == Match { ..old current, theories: current.theories }
+  claim current.theories.size == had.size
+  claim every at, theory in had {
+    current.theories[at] == Theory { ..theory, announced: theory.verdict(current.card.played()) }
+  }
+
+  claim result.size == range_list(0, had.size).count(at => current.theories[at] != had[at])
+
   played = current.card.played()
   var lines = List<Text>()
   for at in 0..current.theories.size {

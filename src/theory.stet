@@ -1,6 +1,6 @@
 // A theory comes with a prediction, which the points then bear out or don't.
 import ./character { Character }
-import ./contest { Contest, decided_by }
+import ./contest { Contest, counts_toward, decided_by }
 import ./fact { Fact }
 import ./point { Players }
 import ./score { Side }
@@ -28,12 +28,26 @@ fn Theory.trials(self) -> Size {
   if @contest() is :matches { 1 } else { 3 }
 }
 
+// For each point since the theory that counts toward its contest, whether it went as predicted.
+spec fn Theory.outcomes(self, played: [Played]) -> [Bool] {
+  if played.size <= @at { return [] }
+  last = played[played.size - 1]
+  earlier = played[..played.size - 1]
+  is_trial = counts_toward(@contest(), last, earlier.last()?.point)
+  @outcomes(earlier)
+    + if is_trial { [(last.point.winner == @about) == @character.is_praise] } else { [] }
+}
+
 // Whether each of its trials so far went as predicted.
 pub fn Theory.results(self, played: [Played]) -> List<Bool> {
+  claim result == @outcomes(played).first_items(@trials())
+
   var results = List<Bool>()
   for at in @at..played.size {
-    if results.size == @trials() { break }
-    if decided_by(played[at], played.get(at - 1)?.point).has(@contest()) {
+    invariant results == @outcomes(played.first_items(at)).first_items(@trials())
+
+    if results.size < @trials()
+        and decided_by(played[at], played.get(at - 1)?.point).has(@contest()) {
       results.push(played[at].point.winner == @expected_winner())
     }
   }
@@ -55,7 +69,15 @@ fn judge(results: [Bool], trials: Size) -> Verdict {
   if right > trials / 2 { :held } else if wrong > trials / 2 { :failed } else { :untested }
 }
 
-pub fn Theory.verdict(self, played: [Played]) -> Verdict { judge(@results(played), @trials()) }
+pub fn Theory.verdict(self, played: [Played]) -> Verdict {
+  // He picks the match, or says "at least 2 of the next 3".
+  spec is_pick = @contest() is :matches
+  spec trials = @outcomes(played).first_items(if is_pick { 1 } else { 3 })
+  claim (result is :held) == (trials.count(hit => hit) >= if is_pick { 1 } else { 2 })
+  claim (result is :failed) == (trials.count(hit => not hit) >= if is_pick { 1 } else { 2 })
+
+  judge(@results(played), @trials())
+}
 
 // As in "Bob is a brooder".
 pub fn Theory.thesis(self, players: Players) -> Text {
