@@ -43,6 +43,11 @@ pub fn Remarks.add(edit self, remark: Remark) -> Bool {
 
 // Keeps each remark with the point that it followed.
 pub fn Remarks.renumber(edit self, change: Change) {
+  claim @all.size == (old @all).size
+  claim every index, remark in old @all {
+    @all[index] == Remark { ..remark, at: change.moved(remark.at) }
+  }
+
   for edit remark in @all { remark.at = change.moved(remark.at) }
 }
 
@@ -52,6 +57,10 @@ pub fn Remarks.keep_only(edit self, still_true: [Remark]) -> List<Remark> {
   claim every remark in old @all {
     if still_true.has(remark) { @all.has(remark) } else { result.has(remark) }
   }
+
+  // Nothing is withdrawn that's still true or was never said, and nothing is made up or doubled.
+  claim every remark in result { (old @all).has(remark) and not still_true.has(remark) }
+  claim is_permutation(@all + result, old @all)
 
   withdrawn = @all.filter(remark => not still_true.has(remark))
   @all.retain(remark => still_true.has(remark))

@@ -91,6 +91,12 @@ pub fn Scorecard.apply(edit self, change: Change) {
     :delete(at) => at < had.size and @points == had.without(at)
   }
 
+  // Every other point is where `moved` says that it is.
+  claim every index, point in had {
+    (change is :replace(at, _) | :delete(at) and at == index)
+      or @points[change.moved(index + 1) - 1] == point
+  }
+
   match change {
     :insert(at, point) => @points.insert(at, point)
     :replace(at, point) => @points[at] = point
