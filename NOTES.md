@@ -53,6 +53,8 @@ Corrections
   that then belongs to the wrong player counts as a plain point, and is flagged.
 - Points that then fall after the end of the match are kept and flagged, but don't count.
 - Every record that's lost is named. Of other withdrawn figures, five are quoted and the rest counted.
+- A figure is withdrawn only if it's no longer true of the moment when it was given. A turning point
+  also has to be one still, and a comeback runs from the first of the player's worst positions.
 - A theory whose evidence is withdrawn is struck out, and a verdict that changes is announced.
 
 Saving

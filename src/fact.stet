@@ -21,6 +21,36 @@ pub type Fact =
   | last_meeting(Meeting)
   | turn(Turn)
 
+fn Series.form(self, almanac: Almanac) -> Form {
+  if @scope is :today { almanac.today.of(@contest) } else { almanac.rivalry.of(@contest) }
+}
+
+// Whether a fact is true at this moment, whether or not it's worth saying.
+pub fn Fact.is_true(self, almanac: Almanac) -> Bool {
+  match self {
+    :tally(series, wins) => series.form(almanac).wins == wins
+    :run(series, side, length) => {
+      form = series.form(almanac)
+      form.latest == side and form.run == length
+    }
+    :run_ended(series, side, length) => {
+      form = series.form(almanac)
+      almanac.just_decided.has(series.contest)
+        and form.latest == side.other()
+        and form.run == 1
+        and form.previous_run == length
+    }
+    :aces(side, count) => almanac.aces.of(side) == count
+    :double_faults(side, count) => almanac.double_faults.of(side) == count
+
+    // A record that's given without an old mark doesn't say that there was none.
+    :record(mark, beaten) => almanac.book.best(mark.category) == mark
+      and (beaten is none or beaten == almanac.book.beaten(mark.category))
+    :last_meeting(meeting) => almanac.last_meeting == meeting
+    :turn(turn) => almanac.new_turns.has(turn)
+  }
+}
+
 // `shown` is the part of this form that another series covers. A fact is left out if it would be
 // that one's over again, and so is a streak that's the whole of its tally.
 fn form_facts(series: Series, form: Form, shown: Form, is_just_decided: Bool) -> List<Fact> {
@@ -38,7 +68,7 @@ fn form_facts(series: Series, form: Form, shown: Form, is_just_decided: Bool) ->
   facts
 }
 
-// All that could truthfully be said at this moment.
+// The true facts that are worth saying at this moment.
 pub fn true_facts(almanac: Almanac) -> List<Fact> {
   var facts = List<Fact>()
   for contest, rivalry in almanac.rivalry.by_contest {

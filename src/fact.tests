@@ -12,7 +12,7 @@ test "every fact agrees with a slow count of the points" (seed: u32) {
     for played in card.played() {
       almanac.add(played)
       tapes[tapes.size - 1].played.push(played)
-      for fact in true_facts(almanac) { expect agrees(fact, tapes) }
+      for fact in true_facts(almanac) { expect agrees(fact, tapes) and fact.is_true(almanac) }
       expect almanac.new_turns == turns(tapes[tapes.size - 1].played)
     }
 

@@ -1,7 +1,7 @@
 // Changes a point, and withdraws whatever that makes untrue, in its own match and in later ones.
 import ./almanac { Almanac, History }
 import ./archive { Match }
-import ./fact { Fact, true_facts }
+import ./fact { Fact }
 import ./ida
 import ./monty
 import ./point { Players }
@@ -18,11 +18,7 @@ data Retraction { match_number: Int, players: Players, fact: Fact }
 // The remarks about the latest point that are true of it.
 fn confirmed(almanac: Almanac, remarks: [Remark]) -> List<Remark> {
   count = almanac.point_count()
-  due = remarks.filter(remark => remark.at == count)
-  if due.is_empty() { return [] }
-
-  facts = true_facts(almanac)
-  due.filter(remark => facts.has(remark.fact))
+  remarks.filter(remark => remark.at == count and remark.fact.is_true(almanac))
 }
 
 // Replays a match into the history, and checks each remark at the moment when it was made.

@@ -1,6 +1,7 @@
 import random
 import ./booth { Booth }
 import ./helpers { answer, booth_after, points, random_line, say }
+import ./recount { Tape, agrees }
 
 test "correcting a point withdraws its record, and gives it back to the last holder" {
   start = "Ann v Bob; a 9 shots; b 20 shots; a"
@@ -43,26 +44,47 @@ test "what a correction leaves true isn't withdrawn, even if its point is renumb
   expect answer("Ann v Bob; a; b; a 20 shots", each("fix 1 b", "delete 1", "insert 1 b")).size == 1
 }
 
+test "a streak that stands isn't withdrawn when it turns out to be the whole match" {
+  start = "Ann v Bob;{points("baaaaa")}"
+  expect answer("", start).has("  IDA: Ann has won the last 5 points.")
+  expect answer(start, "delete 1").size == 1
+}
+
+test "a first record that stands isn't withdrawn when it turns out to have beaten another" {
+  expect answer("Ann v Bob; a; Cy v Di; c 12 shots; open 1", "fix 1 a 9 shots").size == 1
+}
+
+test "a record that stands isn't withdrawn when it turns out to have been set sooner" {
+  expect answer("Ann v Bob; a; b; a 20 shots", "fix 1 a 20 shots").size == 1
+}
+
 test "a figure that was withdrawn can be given again" {
   expect answer("Ann v Bob; a 20 shots; undo", "a 20 shots")[1].contains("A record")
 }
 
+// The matches up to the moment when this many points of one of them had been played.
+fn tapes_until(matches: [Match], index: Size, count: Size) -> List<Tape> {
+  var tapes =
+    matches[..=index].map(each => Tape { players: each.card.players, played: each.card.played() })
+  tapes[index].played.truncate(count)
+  tapes
+}
+
+fn is_true_at(matches: [Match], index: Size, remark: Remark) -> Bool {
+  remark.at <= matches[index].card.played().size
+    and agrees(remark.fact, tapes_until(matches, index, remark.at))
+}
+
 fn expect_all_true(booth: Booth) {
-  var history = History {}
-  for each in booth.archive.matches {
+  matches = booth.archive.matches
+  for index, each in matches {
     played = each.card.played()
-    for remark in each.said.all {
-      var almanac = Almanac(history, each.card)
-      for one in played[..remark.at] { almanac.add(one) }
-      expect true_facts(almanac).has(remark.fact)
-    }
+    for remark in each.said.all { expect is_true_at(matches, index, remark) }
 
     for theory in each.theories {
       expect theory.announced == theory.verdict(played)
       expect theory.evidence is none or each.said.all.any(remark => remark.fact == theory.evidence)
     }
-
-    history.add(Almanac.at_end(history, each.card))
   }
 }
 
