@@ -37,6 +37,7 @@ Commentary
   She marks a subject down if she has used it lately, and keeps quiet if nothing is surprising.
 - What can newly hang on an unchanged statistic is a break point, a set point, a match point, a
   tiebreak, the start of a match or a theory, each once in a match.
+- Two chances that round to the same percentage are the same figure.
 - The rule against repeats covers the commentary within a match. The report, a correction and an
   answer may restate a figure.
 - The odds treat each point still to play as a coin toss, whoever the players are.

@@ -3,6 +3,7 @@
 import ./almanac { Almanac, Meeting }
 import ./contest { Contest }
 import ./form { Form }
+import ./odds { rounded }
 import ./records { Mark }
 import ./score { Pair, Side }
 import ./tide { Turn }
@@ -20,6 +21,22 @@ pub type Fact =
   | record(Mark, beaten: Mark?)
   | last_meeting(Meeting)
   | turn(Turn)
+
+// Whether a listener would hear these as one figure. Chances are only given to the nearest percent.
+pub fn Fact.is_same_figure(self, other: Fact) -> Bool {
+  claim if self == other { result }
+  claim if self is not :turn(_) { result == (self == other) }
+
+  match (self, other) {
+    (:turn(:swing(side, from, to)), :turn(:swing(other_side, other_from, other_to))) => side
+        == other_side
+      and rounded(from) == rounded(other_from)
+      and rounded(to) == rounded(other_to)
+    (:turn(:new_favorite(side, lowest)), :turn(:new_favorite(other_side, other_lowest))) =>
+      side == other_side and rounded(lowest) == rounded(other_lowest)
+    else => self == other
+  }
+}
 
 fn Series.form(self, almanac: Almanac) -> Form {
   if @scope is :today { almanac.today.of(@contest) } else { almanac.rivalry.of(@contest) }
@@ -47,7 +64,7 @@ pub fn Fact.is_true(self, almanac: Almanac) -> Bool {
     :record(mark, beaten) => almanac.book.best(mark.category) == mark
       and (beaten is none or beaten == almanac.book.beaten(mark.category))
     :last_meeting(meeting) => almanac.last_meeting == meeting
-    :turn(turn) => almanac.new_turns.has(turn)
+    :turn(_) => almanac.new_turns.any(turn => @is_same_figure(:turn(turn)))
   }
 }
 

@@ -2,6 +2,7 @@ import ./almanac { History }
 import ./helpers { random_season }
 import ./records { Category }
 import ./recount { Tape, agrees, record_breakers, turns }
+import ./wording { sentence }
 
 test "every fact agrees with a slow count of the points" (seed: u32) {
   set_time_limit(120s)
@@ -24,5 +25,21 @@ test "every fact agrees with a slow count of the points" (seed: u32) {
     expect history.book.best(category) == breakers.last()?.mark
     expect history.book.entries.map(entry => entry.mark).filter(mark => mark.category == category)
       == breakers.map(each => each.mark)
+  }
+}
+
+test "two facts are the same figure exactly when they're given in the same words" (seed: u32) {
+  card = random_season(seed)[0]
+  var almanac = Almanac(History {}, card), heard = Map<Text, Fact>()
+  for played in card.played() {
+    almanac.add(played)
+    for fact in true_facts(almanac) {
+      expect heard.get_or_insert(sentence(fact, card.players), fact).is_same_figure(fact)
+    }
+  }
+
+  turning_points = heard.values().filter(fact => fact is :turn(_))
+  for fact in turning_points {
+    expect turning_points.count(other => other.is_same_figure(fact)) == 1
   }
 }

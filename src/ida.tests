@@ -34,6 +34,12 @@ test "an unchanged statistic comes back once, when the match hangs on it" {
   ]
 }
 
+test "two chances that round to the same percentage are the same figure" {
+  letters = "abbaabaaabaababababbaabbbbaaaaabbbaabaaaabbbbaaababbabaabb"
+  said = from_ida(answer("Ann v Bob one set no-ad", points(letters)))
+  expect said.count(text => text == "Bob is now the favorite, after being down to 25%.") == 1
+}
+
 test "the end of a streak is news, even straight after the streak was" {
   expect from_ida(answer("Ann v Bob;{points("b".repeat(12))}", "a"))
     == ["That ends a streak: Bob had won 12 straight points."]

@@ -71,10 +71,20 @@ pub fn swing(played: Played) -> Int {
   chance(played.after, played.point.winner) - chance(played.before, played.point.winner)
 }
 
+pub type Percent = about(Int) | under_1 | over_99
+
 // Only a finished match is ever given as 0% or 100%.
+pub fn rounded(share: Chance) -> Percent {
+  whole = share.mul_div(100, certain, :half_even) else panic("a percentage fits in an Int")
+  if whole == 0 and share > 0 { return :under_1 }
+  if whole == 100 and share < certain { return :over_99 }
+  :about(whole)
+}
+
 pub fn percent(share: Chance) -> Text {
-  rounded = share.mul_div(100, certain, :half_even) else panic("a percentage fits in an Int")
-  if rounded == 0 and share > 0 { return "under 1%" }
-  if rounded == 100 and share < certain { return "over 99%" }
-  "{rounded}%"
+  match rounded(share) {
+    :about(whole) => "{whole}%"
+    :under_1 => "under 1%"
+    :over_99 => "over 99%"
+  }
 }

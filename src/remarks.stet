@@ -24,10 +24,18 @@ pub fn Remarks.new() -> Remarks { Remarks {} }
 
 pub fn Remarks.is_news(self, remark: Remark) -> Bool {
   // A statistic that has changed is never held back.
-  claim if @all.all(earlier => earlier.fact != remark.fact) { result }
+  claim if @all.all(earlier => not earlier.fact.is_same_figure(remark.fact)) { result }
+
+  // One that sounds the same always is, unless something new hangs on it.
+  claim every earlier in @all {
+    if result and earlier.fact.is_same_figure(remark.fact) {
+      remark.stake is not none and remark.stake != earlier.stake
+    }
+  }
 
   not @all.any(earlier => {
-    earlier.fact == remark.fact and (remark.stake is none or remark.stake == earlier.stake)
+    earlier.fact.is_same_figure(remark.fact)
+      and (remark.stake is none or remark.stake == earlier.stake)
   })
 }
 

@@ -1,7 +1,7 @@
 import random
 import ./booth { Booth }
 import ./helpers { answer, booth_after, points, random_line, say }
-import ./recount { Tape, agrees }
+import ./recount { Tape, agrees, turns }
 
 test "correcting a point withdraws its record, and gives it back to the last holder" {
   start = "Ann v Bob; a 9 shots; b 20 shots; a"
@@ -71,8 +71,14 @@ fn tapes_until(matches: [Match], index: Size, count: Size) -> List<Tape> {
 }
 
 fn is_true_at(matches: [Match], index: Size, remark: Remark) -> Bool {
-  remark.at <= matches[index].card.played().size
-    and agrees(remark.fact, tapes_until(matches, index, remark.at))
+  if remark.at > matches[index].card.played().size { return false }
+
+  tapes = tapes_until(matches, index, remark.at)
+  if remark.fact is not :turn(_) { return agrees(remark.fact, tapes) }
+
+  // A chance is quoted to the nearest percent, and stays true while that does.
+  Tape { players, played } = tapes[index]
+  turns(played).any(turn => sentence(:turn(turn), players) == sentence(remark.fact, players))
 }
 
 fn expect_all_true(booth: Booth) {
