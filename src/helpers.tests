@@ -81,9 +81,11 @@ const point_lines: List<Text> = [
   "a volley 12 shots",
 ]
 
+pub fn random_point_line(edit rng: random.Rng) -> Text { point_lines[rng.below(point_lines.size)] }
+
 // Mostly points, with some corrections, new matches and visits to old ones.
 pub fn random_line(edit rng: random.Rng) -> Text {
-  point = point_lines[rng.below(point_lines.size)]
+  point = random_point_line(edit rng)
   match rng.below(50) {
     0 => "undo"
     1 | 2 => "fix {rng.below(20)} {point}"

@@ -81,8 +81,8 @@ fn feat(category: Category, players: Players, played: [Played]) -> (Int, Side) {
   }
 }
 
-// `grew_from` is the mark that the same streak, or the same player's count, had set just before.
-pub data Breaker { mark: Mark, grew_from: Mark? }
+// `began_as` is the first mark that the same streak, or the same player's count, set.
+pub data Breaker { mark: Mark, began_as: Mark }
 
 // Whether a feat with this value carries on from the one that ended with an earlier point.
 fn carries_on(category: Category, played: [Played], earlier_count: Int, value: Int) -> Bool {
@@ -98,7 +98,7 @@ fn carries_on(category: Category, played: [Played], earlier_count: Int, value: I
 pub fn record_breakers(category: Category, tapes: [Tape]) -> List<Breaker> {
   var found = List<Breaker>()
   for index, tape in tapes {
-    var own = List<(Mark, Int)>()
+    var own = List<(Breaker, Int)>()
     for count in 1..=tape.played.size {
       played = tape.played[..count]
       (value, side) = feat(category, tape.players, played)
@@ -108,11 +108,12 @@ pub fn record_breakers(category: Category, tapes: [Tape]) -> List<Breaker> {
       opponent = tape.players.of(side.other())
       mark = Mark { category, value, holder, opponent, match_number: index + 1 }
       grew_from = own.last_where(((earlier, at)) => {
-        earlier.holder == holder and carries_on(category, played, at, value)
+        earlier.mark.holder == holder and carries_on(category, played, at, value)
       })
 
-      found.push(Breaker { mark, grew_from: grew_from.map(each => each.0) })
-      own.push((mark, count))
+      breaker = Breaker { mark, began_as: grew_from.map(each => each.0.began_as) else mark }
+      found.push(breaker)
+      own.push((breaker, count))
     }
   }
 
@@ -121,12 +122,8 @@ pub fn record_breakers(category: Category, tapes: [Tape]) -> List<Breaker> {
 
 // The record that stood when the last of these feats began.
 pub fn old_mark(breakers: [Breaker]) -> Mark? {
-  [.., previous, last] = breakers else return none
-  if last.grew_from == previous.mark {
-    old_mark(breakers[..breakers.size - 1])
-  } else {
-    previous.mark
-  }
+  last = try breakers.last()
+  breakers.last_where(each => each.began_as != last.began_as)?.mark
 }
 
 // The turning points that the last of these points made.

@@ -1,7 +1,9 @@
 import random
 import ./booth { Booth }
-import ./helpers { answer, booth_after, points, random_line, say }
-import ./recount { Tape, agrees, turns }
+import ./helpers { answer, booth_after, points, random_line, random_point_line, say }
+import ./records { Mark }
+import ./recount { Breaker, Tape, agrees, record_breakers, turns }
+import ./theory { Theory }
 
 test "correcting a point withdraws its record, and gives it back to the last holder" {
   start = "Ann v Bob; a 9 shots; b 20 shots; a"
@@ -62,10 +64,13 @@ test "a figure that was withdrawn can be given again" {
   expect answer("Ann v Bob; a 20 shots; undo", "a 20 shots")[1].contains("A record")
 }
 
+fn tape_of(each: Match) -> Tape {
+  Tape { players: each.card.players, played: each.card.played() }
+}
+
 // The matches up to the moment when this many points of one of them had been played.
 fn tapes_until(matches: [Match], index: Size, count: Size) -> List<Tape> {
-  var tapes =
-    matches[..=index].map(each => Tape { players: each.card.players, played: each.card.played() })
+  var tapes = matches[..=index].map(each => tape_of(each))
   tapes[index].played.truncate(count)
   tapes
 }
@@ -90,6 +95,152 @@ fn expect_all_true(booth: Booth) {
     for theory in each.theories {
       expect theory.announced == theory.verdict(played)
       expect theory.evidence is none or each.said.all.any(remark => remark.fact == theory.evidence)
+    }
+  }
+}
+
+// How many points come before a moment, once this correction has been typed.
+fn moved(count: Size, line: Str) -> Size {
+  match line.words().list() {
+    ["insert", number, ..] if number.to_int() is some(at) and at <= count => count + 1
+    ["delete", number] if number.to_int() is some(at) and at <= count => count - 1
+    else => count
+  }
+}
+
+fn breakers_in(category: Category, matches: [Match]) -> List<Breaker> {
+  record_breakers(category, matches.map(each => tape_of(each)))
+}
+
+// Checks what's said about the record book, and returns the marks that it has lost.
+fn check_records(before: [Match], after: [Match], said: [Text]) -> List<Mark> {
+  var all_lost = List<Mark>(), named = List<Text>()
+  for category in Category.all {
+    had = breakers_in(category, before)
+    has = breakers_in(category, after).map(each => each.mark)
+    lost = had.filter(each => not has.has(each.mark))
+    all_lost.append(lost.map(each => each.mark))
+
+    // A streak is named once, at the longest that's lost.
+    for each in lost {
+      if lost.any(other => other.began_as == each.began_as and other.mark.value > each.mark.value) {
+        continue
+      }
+
+      named.push("  IDA: Record withdrawn, for {category.title}: {each.mark.text()}.")
+    }
+
+    standing = if has.last() is some(best) {
+      "  IDA: The record for {category.title} stands at {best.text()}."
+    } else {
+      "  IDA: That leaves no record for {category.title}."
+    }
+
+    quoted = said.filter(
+      text => text.contains("record for {category.title}") and not text.contains("A record")
+    )
+    if lost.is_empty() and had.last()?.mark == has.last() {
+      expect quoted == [] or quoted == [standing]
+    } else {
+      expect quoted == [standing]
+    }
+  }
+
+  expect said.filter(text => text.contains("Record withdrawn")) == named
+  all_lost
+}
+
+// Checks that Monty strikes out the theories whose evidence is false, and eats the ones that fail.
+fn check_theories(before: [Match], after: [Match], index: Size, line: Str, said: [Text]) {
+  var struck = List<Text>(), announcements = 0
+  for number, each in before {
+    var kept = List<Theory>()
+    for theory in each.theories {
+      at = if number == index { moved(theory.at, line) } else { theory.at }
+      thesis = theory.thesis(each.card.players)
+      if theory.evidence is some(fact) and not is_true_at(after, number, Remark { at, fact }) {
+        struck.push(
+          "  MONTY: Then strike \"{thesis}\" from match {number + 1}. I was given bad figures."
+        )
+        continue
+      }
+
+      now = Theory { ..theory, at }.verdict(after[number].card.played())
+      kept.push(Theory { ..theory, at, announced: now })
+      if now == theory.announced { continue }
+
+      announcements += 1
+      expect said.any(text => {
+        text.contains(thesis)
+          and not text.contains("strike")
+          and text.contains("I was wrong") == (now is :failed)
+      })
+    }
+
+    expect after[number].theories == kept
+  }
+
+  from_monty = said.filter(text => text.starts_with("  MONTY: "))
+  expect from_monty.filter(text => text.contains("Then strike")) == struck
+  expect from_monty.size == struck.size + announcements
+}
+
+// Checks the answer to a fix, an insert or a delete in the match at this index.
+fn check_correction(before: [Match], after: [Match], index: Size, line: Str, said: [Text]) {
+  lost = check_records(before, after, said)
+  var taken_back = List<Text>()
+  for number, each in before {
+    var kept = List<Remark>()
+    for logged in each.said.all {
+      remark = if number == index {
+        Remark { ..logged, at: moved(logged.at, line) }
+      } else {
+        logged
+      }
+
+      if is_true_at(after, number, remark) {
+        kept.push(remark)
+      } else if not (remark.fact is :record(mark, _) and lost.has(mark)) {
+        words = sentence(remark.fact, each.card.players)
+        taken_back.push("  IDA: I take this back, from match {number + 1}: \"{words}\"")
+      }
+    }
+
+    expect after[number].said.all == kept
+  }
+
+  expect said.filter(text => text.contains("I take this back")) == taken_back.first_items(5)
+  counted =
+    said.filter_map(text => try text.strip_prefix("  IDA: That also undoes ")?.cut(' ').0.to_int())
+  expect counted == if taken_back.size > 5 { [taken_back.size - 5] } else { [] }
+  check_theories(before, after, index, line, said)
+}
+
+test "a correction takes back each record, figure and theory that it made false, and no other" (
+  seed: u32,
+) {
+  set_time_limit(120s)
+  var booth = booth_after(""), rng = random.new(seed)
+  for _ in 0..3 {
+    _ = say(
+      edit booth,
+      ["Ann v Bob one short set", "Bob v Ann short sets no-ad", "Ann v Cy one set"][rng.below(3)],
+    )
+    for _ in 0..1 + rng.below(60) { _ = say(edit booth, random_point_line(edit rng)) }
+  }
+
+  for _ in 0..8 {
+    before = booth.archive.matches
+    index = rng.below(before.size)
+    number = 1 + rng.below(before[index].card.points.size + 1)
+    point = random_point_line(edit rng)
+    line = ["fix {number} {point}", "insert {number} {point}", "delete {number}"][rng.below(3)]
+    _ = say(edit booth, "open {index + 1}")
+    said = say(edit booth, line)
+    if said[0].starts_with("? ") {
+      expect booth.archive.matches == before
+    } else {
+      check_correction(before, booth.archive.matches, index, line, said)
     }
   }
 }
