@@ -18,7 +18,7 @@ pub data History {
   book: Book = Book(),
 }
 
-fn History.rivalry_of(self, players: Players) -> Forms { @rivalries.get(players) else Forms {} }
+pub fn History.rivalry_of(self, players: Players) -> Forms { @rivalries.get(players) else Forms {} }
 
 pub type Almanac {
   pub readonly match_number: Int,
@@ -93,11 +93,11 @@ fn Almanac.update_records(edit self, played: Played) {
   }
 }
 
-spec fn is_ace_by(side: Side, played: Played) -> Bool {
+pub spec fn is_ace_by(side: Side, played: Played) -> Bool {
   played.point.ending is :ace and played.point.winner == side
 }
 
-spec fn is_double_fault_by(side: Side, played: Played) -> Bool {
+pub spec fn is_double_fault_by(side: Side, played: Played) -> Bool {
   played.point.ending is :double_fault and played.point.winner != side
 }
 
@@ -129,8 +129,9 @@ pub fn Almanac.add(edit self, played: Played) {
 }
 
 // Whether the counts are exactly those of these points, with the rivalry going on from `earlier`.
-spec fn Almanac.has_counted(self, earlier: Forms, played: [Played]) -> Bool {
+pub spec fn Almanac.has_counted(self, earlier: Forms, played: [Played]) -> Bool {
   @latest == played.last()
+    and @today.of(:points).winners.size == played.size
     and (every contest: Contest {
       @today.of(contest).winners == winners_of(contest, played)
         and @rivalry.of(contest).winners

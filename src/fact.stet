@@ -1,11 +1,12 @@
 // A fact is a statistic together with its numbers, so it's a different fact once they change.
 // Every figure that a commentator gives comes from `true_facts`.
-import ./almanac { Almanac, Meeting }
-import ./contest { Contest }
-import ./form { Form }
+import ./almanac { Almanac, Meeting, is_ace_by, is_double_fault_by }
+import ./contest { Contest, Forms, winners_of }
+import ./form { Form, is_whole_run }
 import ./odds { rounded }
 import ./records { Mark }
 import ./score { Pair, Side }
+import ./scorecard { Played }
 import ./tide { Turn }
 
 pub type Scope = today | rivalry
@@ -36,6 +37,43 @@ pub fn Fact.is_same_figure(self, other: Fact) -> Bool {
       side == other_side and rounded(lowest) == rounded(other_lowest)
     else => self == other
   }
+}
+
+// Whether it's a tally, a streak that's still going, or a count of aces or double faults.
+pub spec fn Fact.is_count(self) -> Bool {
+  match self {
+    :tally(_, _) | :aces(_, _) | :double_faults(_, _) => true
+    :run(_, _, length) => length > 0
+    else => false
+  }
+}
+
+spec fn Series.winners(self, earlier: Forms, played: [Played]) -> [Side] {
+  today = winners_of(@contest, played)
+  if @scope is :today { today } else { earlier.of(@contest).winners + today }
+}
+
+// Whether such a count agrees with a match's points, and the pair's `earlier` results.
+pub spec fn Fact.agrees_with(self, earlier: Forms, played: [Played]) -> Bool {
+  match self {
+    :tally(series, wins) => {
+      winners = series.winners(earlier, played)
+      wins.first == winners.count(side => side == :first)
+        and wins.second == winners.count(side => side == :second)
+    }
+    :run(series, side, length) => {
+      winners = series.winners(earlier, played)
+      is_whole_run(winners, winners.size, length, side)
+    }
+    :aces(side, count) => count == played.count(each => is_ace_by(side, each))
+    :double_faults(side, count) => count == played.count(each => is_double_fault_by(side, each))
+    else => false
+  }
+}
+
+pub proof fn true_counts_agree(fact: Fact, almanac: Almanac, earlier: Forms, played: [Played]) {
+  require almanac.has_counted(earlier, played), fact.is_count()
+  claim fact.is_true(almanac) == fact.agrees_with(earlier, played)
 }
 
 fn Series.form(self, almanac: Almanac) -> Form {
@@ -87,6 +125,8 @@ fn form_facts(series: Series, form: Form, shown: Form, is_just_decided: Bool) ->
 
 // The true facts that are worth saying at this moment.
 pub fn true_facts(almanac: Almanac) -> List<Fact> {
+  claim every fact in result { fact is :record(_, _) or fact.is_true(almanac) }
+
   var facts = List<Fact>()
   for contest, rivalry in almanac.rivalry.by_contest {
     today = almanac.today.of(contest)

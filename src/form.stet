@@ -19,7 +19,7 @@ pub type Form {
   }
 
 // Whether this side won the `length` that come before `end`, and not the one before those.
-spec fn is_whole_run(winners: [Side], end: Int, length: Int, side: Side) -> Bool {
+pub spec fn is_whole_run(winners: [Side], end: Int, length: Int, side: Side) -> Bool {
   0 <= end - length <= end <= winners.size
     and (every at in end - length..end { winners[at] == side })
     and (end == length or winners[end - length - 1] != side)

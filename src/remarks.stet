@@ -1,13 +1,19 @@
 // The statistics that have been given in a match, and the rule against repeating them.
 import json { Json }
+import ./contest { Forms }
 import ./fact { Fact }
-import ./scorecard { Change }
+import ./scorecard { Change, Played }
 
 // What hangs on a statistic when it's given.
 pub type Stake = new_match | tiebreak | break_point | set_point | match_point | theory
 
 // `at` is how many points had been played.
 pub data Remark { at: Size, fact: Fact, stake: Stake? = none }
+
+// Whether it's a count that agrees with the points that had been played when it was given.
+pub spec fn Remark.agrees_with(self, earlier: Forms, played: [Played]) -> Bool {
+  @at <= played.size and @fact.agrees_with(earlier, played[..@at])
+}
 
 pub type Remarks { pub readonly all: List<Remark> = [] }
   // The same figure is only given again if something hangs on it that never did before.

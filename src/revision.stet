@@ -1,13 +1,14 @@
 // Changes a point, and withdraws whatever that makes untrue, in its own match and in later ones.
 import ./almanac { Almanac, History }
 import ./archive { Match }
-import ./fact { Fact }
+import ./contest { Forms }
+import ./fact { Fact, true_counts_agree }
 import ./ida
 import ./monty
 import ./point { Players }
 import ./records { Book, Category, Entry }
 import ./remarks { Remark }
-import ./scorecard { Change }
+import ./scorecard { Change, Played }
 import ./wording { sentence }
 
 // One early point can put dozens of totals out by one. Beyond this many, Ida just counts them.
@@ -17,15 +18,68 @@ data Retraction { match_number: Int, players: Players, fact: Fact }
 
 // The remarks about the latest point that are true of it.
 fn confirmed(almanac: Almanac, remarks: [Remark]) -> List<Remark> {
+  claim every remark in remarks {
+    result.has(remark) == (remark.at == almanac.point_count() and remark.fact.is_true(almanac))
+  }
+
   count = almanac.point_count()
   remarks.filter(remark => remark.at == count and remark.fact.is_true(almanac))
 }
 
+proof fn one_more_point(
+  remark: Remark,
+  almanac: Almanac,
+  earlier: Forms,
+  played: [Played],
+  at: Size,
+) {
+  require at < played.size, almanac.has_counted(earlier, played[..at + 1]), remark.fact.is_count()
+  claim remark.agrees_with(earlier, played[..at + 1])
+    == (remark.agrees_with(earlier, played[..at])
+      or (remark.at == at + 1 and remark.fact.is_true(almanac)))
+
+  true_counts_agree(remark.fact, almanac, earlier, played[..at + 1])
+}
+
 // Replays a match into the history, and checks each remark at the moment when it was made.
 fn recheck(edit history: History, edit current: Match) -> List<Retraction> {
+  // A count stays exactly if it agrees with the points that had been played when it was given.
+  spec earlier = (old history).rivalry_of((old current).card.players)
+  claim every remark in old current.said.all {
+    if remark.fact.is_count() {
+      current.said.all.has(remark) == remark.agrees_with(earlier, current.card.played())
+    }
+  }
+
+  // Each figure that leaves the log is retracted.
+  claim result.map(each => each.fact)
+    == (old current.said.all)
+      .filter(remark => not current.said.all.has(remark))
+      .map(remark => remark.fact)
+
   var almanac = Almanac(history, current.card), still_true = confirmed(almanac, current.said.all)
-  for played in current.card.played() {
-    almanac.add(played)
+  played = current.card.played()
+  for at, each in played {
+    invariant almanac.has_counted(earlier, played[..at])
+    invariant every remark in current.said.all {
+      if remark.fact.is_count() {
+        still_true.has(remark) == remark.agrees_with(earlier, played[..at])
+      }
+    }
+
+    almanac.add(each)
+    prove almanac.has_counted(earlier, played[..at + 1])
+    prove almanac.point_count() == at + 1
+    prove every remark in current.said.all {
+      if remark.fact.is_count() {
+        remark.agrees_with(earlier, played[..at + 1])
+          == (remark.agrees_with(earlier, played[..at])
+            or (remark.at == at + 1 and remark.fact.is_true(almanac)))
+      }
+    } by {
+      one_more_point(remark, almanac, earlier, played, at)
+    }
+
     still_true.append(confirmed(almanac, current.said.all))
   }
 
