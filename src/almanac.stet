@@ -145,6 +145,7 @@ pub spec fn Almanac.has_counted(self, earlier: Forms, played: [Played]) -> Bool 
 
 // The almanac after the last point of the match that follows this history.
 pub fn Almanac.at_end(history: History, card: Scorecard) -> Almanac {
+  claim result.players == card.players
   claim result.has_counted(history.rivalry_of(card.players), card.played())
 
   var almanac = Almanac(history, card)

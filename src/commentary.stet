@@ -4,6 +4,8 @@ import ./archive { Match }
 import ./asides
 import ./ida
 import ./monty
+import ./remarks { Remarks }
+import ./wording
 
 fn meal_count(current: Match) -> Int {
   current.theories.count(theory => theory.announced is :failed)
@@ -11,6 +13,23 @@ fn meal_count(current: Match) -> Int {
 
 // What's said about the latest point, or before the first. `history` covers the `earlier` matches.
 pub fn commentary(edit current: Match, earlier: [Match], history: History) -> List<Text> {
+  // No figure is put into words, or into the log, except by the function that does both.
+  claim never uses wording.sentence except [ida.air]
+  claim never uses Remarks.add except [ida.air]
+
+  // All that goes into the log is said, and each count agrees with the points.
+  spec logged = old current.said.all
+  claim current.card == old current.card and logged.is_prefix_of(current.said.all)
+  claim every remark in current.said.all[logged.size..] {
+    result.has(ida.spoken(remark, current.card.players))
+  }
+
+  claim every remark in current.said.all[logged.size..] {
+    if remark.fact.is_count() {
+      remark.agrees_with(history.rivalry_of(current.card.players), current.card.played())
+    }
+  }
+
   almanac = Almanac.at_end(history, current.card)
   var lines = ida.comment(almanac, edit current.said)
 
@@ -19,6 +38,16 @@ pub fn commentary(edit current: Match, earlier: [Match], history: History) -> Li
   if from_monty.is_empty() { from_monty = monty.theorize(almanac, edit current, earlier) }
   if from_monty.is_empty() and asides.from_monty(almanac) is some(aside) { from_monty.push(aside) }
   lines.append(from_monty)
+  prove every remark in current.said.all[logged.size..] {
+    lines.has(ida.spoken(remark, almanac.players)) and ida.is_sound(remark, almanac)
+  }
+
+  spec rivalry = history.rivalry_of(current.card.players)
+  prove every remark in current.said.all[logged.size..] {
+    if remark.fact.is_count() { remark.agrees_with(rivalry, current.card.played()) }
+  } by {
+    ida.sound_counts_agree(remark, almanac, rivalry, current.card.played())
+  }
 
   if meal_count(current) > meals
       and asides.from_ida(almanac.match_number, meal_count(current)) is some(aside) {

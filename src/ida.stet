@@ -1,11 +1,13 @@
 // Ida, who favors numbers. She says the most surprising true thing that bears on the moment, or
 // nothing at all.
 import ./almanac { Almanac }
-import ./contest { Contest }
-import ./fact { Fact, true_facts }
+import ./contest { Contest, Forms }
+import ./fact { Fact, true_counts_agree, true_facts }
+import ./point { Players }
 import ./records { Category }
 import ./remarks { Remark, Remarks, Stake }
 import ./score { Score, Side }
+import ./scorecard { Played }
 import ./surprise { surprise }
 import ./wording { sentence }
 
@@ -111,6 +113,8 @@ fn interest(almanac: Almanac, said: Remarks, remark: Remark) -> Int {
 data Candidate { remark: Remark, interest: Int }
 
 fn candidates(almanac: Almanac, said: Remarks) -> List<Candidate> {
+  claim every choice in result { is_sound(choice.remark, almanac) }
+
   true_facts(almanac).filter_map(fact => {
     remark = Remark { at: almanac.point_count(), fact, stake: stake_in(almanac, fact) }
     if remark.stake is none and not is_fresh(almanac, fact) { return none }
@@ -142,18 +146,58 @@ table lead_in(stake: Stake?) -> Str {
 
 pub fn line(text: Str) -> Text { "  IDA: {text}" }
 
-// Notes a remark as said and returns its words, unless it would be a repeat.
+pub fn spoken(remark: Remark, players: Players) -> Text {
+  line("{lead_in(remark.stake)}{sentence(remark.fact, players)}")
+}
+
+// Whether Ida may give this figure now. That a record is true is only tested.
+pub spec fn is_sound(remark: Remark, almanac: Almanac) -> Bool {
+  remark.at == almanac.point_count()
+    and (remark.fact is :record(_, _) or remark.fact.is_true(almanac))
+}
+
+pub proof fn sound_counts_agree(
+  remark: Remark,
+  almanac: Almanac,
+  earlier: Forms,
+  played: [Played],
+) {
+  require almanac.has_counted(earlier, played)
+  claim if is_sound(remark, almanac) and remark.fact.is_count() {
+    remark.agrees_with(earlier, played)
+  }
+
+  if remark.fact.is_count() { true_counts_agree(remark.fact, almanac, earlier, played) }
+}
+
+// Notes a remark as said and returns its line, unless it would be a repeat.
 fn air(almanac: Almanac, edit said: Remarks, remark: Remark) -> Text? {
+  claim (result is not none) == (old said).is_news(remark)
+  claim said.all == if result is none { old said.all } else { old said.all + [remark] }
+  claim if result is some(text) { text == spoken(remark, almanac.players) }
+
   if not said.add(remark) { return none }
-  "{lead_in(remark.stake)}{sentence(remark.fact, almanac.players)}"
+  spoken(remark, almanac.players)
 }
 
 // What Ida says after the latest point. Before the first, she has time for two things.
 pub fn comment(almanac: Almanac, edit said: Remarks) -> List<Text> {
+  // Her lines are just the remarks that she has added to her log, and each is true.
+  spec logged = old said.all
+  claim logged.is_prefix_of(said.all) and said.all.size == logged.size + result.size
+  claim every index, remark in said.all[logged.size..] {
+    result[index] == spoken(remark, almanac.players) and is_sound(remark, almanac)
+  }
+
   var lines = List<Text>()
   for _ in 0..if almanac.latest is none { 2 } else { 1 } {
+    invariant logged.is_prefix_of(said.all) and said.all.size == logged.size + lines.size
+    invariant every index, remark in said.all[logged.size..] {
+      lines[index] == spoken(remark, almanac.players) and is_sound(remark, almanac)
+    }
+
     best = best_news(candidates(almanac, said), said) else break
-    if air(almanac, edit said, best.remark) is some(text) { lines.push(line(text)) }
+    if air(almanac, edit said, best.remark) is some(text) { lines.push(text) }
   }
 
   lines
@@ -162,7 +206,19 @@ pub fn comment(almanac: Almanac, edit said: Remarks) -> List<Text> {
 // Gives the figure that a new theory rests on, unless she has only just given it. Returns none if
 // she has already given it for another theory.
 pub fn give_evidence(almanac: Almanac, edit said: Remarks, fact: Fact) -> List<Text>? {
+  spec evidence = Remark { at: almanac.point_count(), fact, stake: :theory }
+  claim if result is some(lines) and not lines.is_empty() {
+    lines == [spoken(evidence, almanac.players)] and said.all == old said.all + [evidence]
+  } else {
+    said.all == old said.all
+  }
+
+  // A theory's evidence is always in the log, where a correction will find it.
+  claim if result is not none {
+    said.all.any(remark => remark.at == evidence.at and remark.fact == fact)
+  }
+
   at = almanac.point_count()
   if said.all.any(remark => remark.at == at and remark.fact == fact) { return [] }
-  [line(try air(almanac, edit said, Remark { at, fact, stake: :theory }))]
+  [try air(almanac, edit said, Remark { at, fact, stake: :theory })]
 }

@@ -1,4 +1,6 @@
-import ./helpers { answer, booth_after, points, say }
+import random
+import ./asides
+import ./helpers { answer, booth_after, points, random_point_line, say }
 
 fn from_ida(lines: [Text]) -> List<Text> {
   lines.filter_map(text => "{try text.strip_prefix("  IDA: ")}")
@@ -43,4 +45,22 @@ test "two chances that round to the same percentage are the same figure" {
 test "the end of a streak is news, even straight after the streak was" {
   expect from_ida(answer("Ann v Bob;{points("b".repeat(12))}", "a"))
     == ["That ends a streak: Bob had won 12 straight points."]
+}
+
+test "the figures that are printed in a match are those in its log, and none twice" (seed: u32) {
+  set_time_limit(120s)
+  var booth = booth_after(""), rng = random.new(seed)
+  for number in 1..=3 {
+    var printed = say(edit booth, short_match)
+    for _ in 0..20 + rng.below(30) { printed.append(say(edit booth, random_point_line(edit rng))) }
+
+    figures = printed.filter(text => {
+      text.starts_with("  IDA: ")
+        and not [1, 2, 3, 4, 5].any(meals => asides.from_ida(number, meals) == text)
+    })
+
+    current = booth.archive.matches[number - 1]
+    expect figures == current.said.all.map(remark => spoken(remark, current.card.players))
+    expect Set.of(figures).size == figures.size
+  }
 }

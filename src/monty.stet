@@ -46,6 +46,10 @@ fn about(theory: Theory, words: Str, players: Players) -> Text {
   words.replace("@", players.of(theory.about))
 }
 
+spec fn is_supported(theory: Theory, almanac: Almanac) -> Bool {
+  if theory.evidence is some(fact) { fact.is_true(almanac) }
+}
+
 // Before the first point, he picks a winner.
 fn pick(almanac: Almanac) -> Theory {
   meeting = almanac.last_meeting else return Theory {
@@ -68,6 +72,8 @@ fn pick(almanac: Almanac) -> Theory {
 
 // The theory, if the latest point has made its contest lopsided enough to convince him.
 fn hunch(almanac: Almanac, character: Character, side: Side) -> Theory? {
+  claim if result is some(theory) { is_supported(theory, almanac) }
+
   theory = Theory { at: almanac.point_count(), character, about: side, evidence: none }
   if not almanac.just_decided.has(theory.contest()) { return none }
 
@@ -83,16 +89,26 @@ fn hunch(almanac: Almanac, character: Character, side: Side) -> Theory? {
   }
 }
 
+fn hunches_about(almanac: Almanac, character: Character) -> List<Theory> {
+  claim every theory in result { is_supported(theory, almanac) }
+
+  Side.all.filter_map(side => hunch(almanac, character, side))
+}
+
 fn next_theory(almanac: Almanac, held: [Theory]) -> Theory? {
+  claim if result is some(theory) { is_supported(theory, almanac) }
+
   if almanac.latest is none { return pick(almanac) }
 
   untested = held.filter(theory => theory.announced is :untested)
   is_too_soon = held.any(theory => almanac.point_count() - theory.at < points_between_theories)
   if almanac.score.is_over() or untested.size >= most_at_once or is_too_soon { return none }
 
-  Character.all
+  hunches = Character.all
     .filter(character => not held.any(theory => theory.character == character))
-    .flat_map(character => Side.all.filter_map(side => hunch(almanac, character, side)))
+    .flat_map(character => hunches_about(almanac, character))
+  prove every theory in hunches { is_supported(theory, almanac) }
+  hunches
     .filter(theory => not untested.any(other => other.contest() == theory.contest()))
     .max_by(
       theory => (
@@ -120,6 +136,14 @@ fn precedent(theory: Theory, players: Players, earlier: [Match]) -> Text {
 
 // Commits to a new theory if he has one, and has Ida supply the evidence.
 pub fn theorize(almanac: Almanac, edit current: Match, earlier: [Match]) -> List<Text> {
+  // At most one figure is given, and it's true, logged and spoken.
+  spec logged = old current.said.all
+  claim current.card == old current.card
+  claim logged.is_prefix_of(current.said.all)
+  claim every remark in current.said.all[logged.size..] {
+    result.has(ida.spoken(remark, almanac.players)) and ida.is_sound(remark, almanac)
+  }
+
   theory = next_theory(almanac, current.theories) else return []
   players = almanac.players
   commitment = in_turn(commitments, almanac.match_number, current.theories.size)
