@@ -119,17 +119,42 @@ fn tell_point(each: Played, index: Size, players: Players, is_biggest: Bool) -> 
 
 const scene_openers = ["The plot thickened at", "The next twist came at", "Then came the game at"]
 
+// Whether the story is somewhere in one of these paragraphs.
+spec fn tells(paragraphs: [Text], story: [u8]) -> Bool {
+  paragraphs.any(paragraph => paragraph.contains(story))
+}
+
+fn add_story(edit paragraphs: List<Text>, story: Str) {
+  claim paragraphs.size == (old paragraphs).size and tells(paragraphs, story)
+  claim every told: Text {
+    if tells(old paragraphs, told) { tells(paragraphs, told) }
+  }
+
+  paragraphs[paragraphs.size - 1].add(" {story}")
+}
+
 // A paragraph for each game that has a key point, in the order of play.
 fn scenes(played: [Played], keys: [KeyPoint], players: Players) -> List<Text> {
+  claim every key in keys {
+    key.index < played.size
+      and tells(result, tell_point(played[key.index], key.index, players, key == keys[0]))
+  }
+
   var paragraphs = List<Text>(), game: Int? = none
-  for key in keys.sorted_by(each => each.index) {
+  in_order = keys.sorted_by(each => each.index)
+  for at, key in in_order {
+    invariant every told in in_order[..at] {
+      told.index < played.size
+        and tells(paragraphs, tell_point(played[told.index], told.index, players, told == keys[0]))
+    }
+
     each = played[key.index]
     if game != key.game {
       game = key.game
       paragraphs.push("{scene_openers[paragraphs.size]} {umpire.games_text(each.before, players)}.")
     }
 
-    paragraphs[paragraphs.size - 1].add(" {tell_point(each, key.index, players, key == keys[0])}")
+    add_story(edit paragraphs, tell_point(each, key.index, players, key == keys[0]))
   }
 
   paragraphs
@@ -224,6 +249,27 @@ fn page(card: Scorecard, headline: Str, paragraphs: [Text]) -> List<Text> {
 
 // `history` covers the matches before this one.
 pub fn report(current: Match, history: History) -> List<Text> {
+  // Only key points are told, each with its own number, and only the biggest as mattering most.
+  spec counted = current.card.played()
+  spec keys = key_points(counted)
+  claim before tell_point(each, index, players, is_biggest) {
+    keys.any(key => key.index == index)
+      and each == counted[index]
+      and players == current.card.players
+      and is_biggest == (index == keys[0].index)
+  }
+
+  // Every key point's story goes on the page.
+  claim if counted.size > 0 { page called }
+  claim before page(_, _, paragraphs) {
+    every key in keys {
+      tells(
+        paragraphs,
+        tell_point(counted[key.index], key.index, current.card.players, key == keys[0]),
+      )
+    }
+  }
+
   card = current.card
   played = card.played()
   if played.is_empty() {
