@@ -213,6 +213,7 @@ fn is_change(command: Command) -> Bool {
 fn Booth.reply_to(edit self, line: [u8], today: time.Date) -> Reply {
   // A refused line changes nothing.
   claim if fails { identical(self, old self) }
+  claim if succeeds { result.needs_saving or identical(@archive, old @archive) }
 
   text = line.utf8() else fail refuse("That line isn't UTF-8.")
   if text.is_blank() { return Reply { lines: [] } }
@@ -225,5 +226,8 @@ fn Booth.reply_to(edit self, line: [u8], today: time.Date) -> Reply {
 }
 
 pub fn Booth.respond(edit self, line: [u8], today: time.Date) -> Reply {
+  // No change to the matches goes unsaved.
+  claim result.needs_saving or identical(@archive, old @archive)
+
   @reply_to(line, today) catch Refusal(refusal) { Reply { lines: ["? {refusal.reason}"] } }
 }

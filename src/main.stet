@@ -3,6 +3,7 @@ import cli
 import io
 import json
 import system
+import time
 import zone
 import ./archive { Archive }
 import ./booth { Booth }
@@ -25,7 +26,28 @@ fn print_lines(lines: [Text]) {
   for line in lines { Console.print(line) }
 }
 
+// A point is saved before it's acknowledged: there's no answer to print until it has been.
+fn answer(edit booth: Booth, line: [u8], today: time.Date, file: Path) -> List<Text> {
+  claim never uses Console
+  claim if succeeds {
+    identical(booth.archive, old booth.archive) or any io.save(path, contents) returned _ {
+      path == file and contents == json.encode(booth.archive)
+    }
+  }
+
+  reply = booth.respond(line, today)
+  if reply.needs_saving {
+    io.save(file, json.encode(booth.archive)) catch e { fail Trouble.not_saved("{e}") }
+  }
+
+  reply.lines
+}
+
 fn run(folder: Path) {
+  // The box hears lines, and the archive is written, only by way of `answer`.
+  claim never uses Booth.respond except [answer]
+  claim never uses io.save except [answer]
+
   local = zone.local(system.time_zone())
   io.make_folders(folder)
   _lock = io.lock("{folder}/", 0s) catch io.Error { reason: :busy, .. } { fail Trouble.in_use }
@@ -35,14 +57,7 @@ fn run(folder: Path) {
   print_lines(booth.greeting())
   while not booth.is_closed {
     line = input.read_line() else break
-    reply = booth.respond(line, local.to_local(Clock.now()).date)
-
-    // A point is saved before it's acknowledged.
-    if reply.needs_saving {
-      io.save(file, json.encode(booth.archive)) catch e { fail Trouble.not_saved("{e}") }
-    }
-
-    print_lines(reply.lines)
+    print_lines(answer(edit booth, line, local.to_local(Clock.now()).date, file))
   }
 }
 
