@@ -185,6 +185,15 @@ fn Booth.answer(edit self, request: Request) -> List<Text> {
 }
 
 fn Booth.obey(edit self, command: Command, today: time.Date) -> List<Text> {
+  // Only a correction takes away or alters a point, and only in the open match.
+  spec is_correction = command is :fix(_, _) | :insert(_, _) | :delete(_) | :request(:undo)
+  claim every index, each in old @archive.matches {
+    if not each.card.points.is_empty() and not (is_correction and old @open == index) {
+      index < @archive.matches.size
+        and each.card.points.is_prefix_of(@archive.matches[index].card.points)
+    }
+  }
+
   match command {
     :start(server, receiver, format) => @start(server, receiver, format, today)
     :point(line) => @add_point(line)

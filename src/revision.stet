@@ -51,6 +51,8 @@ fn recheck(edit history: History, edit current: Match) -> List<Retraction> {
     }
   }
 
+  claim current.card == old current.card
+
   // Each figure that leaves the log is retracted.
   claim result.map(each => each.fact)
     == (old current.said.all)
@@ -136,6 +138,10 @@ fn retraction_lines(retractions: [Retraction], lost: [Entry]) -> List<Text> {
 
 // Applies the change to the first of these matches. `earlier` covers all the matches before them.
 pub fn revise(earlier: History, edit matches: [Match], change: Change) -> List<Text> {
+  claim matches.size > 0
+    and change.turns((old matches)[0].card.points, into: matches[0].card.points)
+  claim every index in 1..matches.size { matches[index].card == (old matches)[index].card }
+
   before = earlier.through(matches).book
   matches[0].apply(change)
 

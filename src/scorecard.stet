@@ -81,15 +81,19 @@ pub fn Change.moved(self, count: Size) -> Size {
   }
 }
 
+pub spec fn Change.turns(self, had: [Point], into: [Point]) -> Bool {
+  match self {
+    :insert(at, point) => at <= had.size and into == had[..at] + [point] + had[at..]
+    :replace(at, point) => at < had.size and into == had.with_item_at(at, point)
+    :delete(at) => at < had.size and into == had.without(at)
+  }
+}
+
 pub fn Scorecard.apply(edit self, change: Change) {
   // A correction touches only the point that it names.
   spec had = old @points
   claim self == Scorecard { ..old self, points: @points }
-  claim match change {
-    :insert(at, point) => at <= had.size and @points == had[..at] + [point] + had[at..]
-    :replace(at, point) => at < had.size and @points == had.with_item_at(at, point)
-    :delete(at) => at < had.size and @points == had.without(at)
-  }
+  claim change.turns(had, into: @points)
 
   // Every other point is where `moved` says that it is.
   claim every index, point in had {
