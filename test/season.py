@@ -5,41 +5,17 @@ import random
 import re
 import subprocess
 
-MATCHES = 12
+from tennis import Format, Score, call, play_match
+
 NAMES = ["Ann", "Bob", "Cy"]
+FORMATS = [Format("", 2, 6, True)] * 12 + [
+    Format(f"{length} {size} {scoring}", sets, games, not scoring)
+    for length, sets in [("one set", 1), ("best of 3", 2), ("best of 5", 3)]
+    for size, games in [("", 6), ("short sets", 4)]
+    for scoring in ["", "no-ad"]
+]
 rng = random.Random(1)
-
-
-def play(server, receiver):
-    """Yields each point of a best-of-three match, with the things that it decides."""
-    other = {server: receiver, receiver: server}
-    sets, games, points = ({server: 0, receiver: 0} for _ in range(3))
-    while max(sets.values()) < 2:
-        is_tiebreak = min(games.values()) == 6
-        serving = other[server] if is_tiebreak and (sum(points.values()) + 1) // 2 % 2 else server
-        winner = serving if rng.random() < 0.55 else other[serving]
-        loser = other[winner]
-        line = rng.choice([
-            "ace" if winner == serving else "df",
-            f"{winner} forehand winner",
-            f"{loser} backhand long",
-            f"{loser} volley into the net",
-            f"{winner} wins, {rng.randint(2, 30)} shots",
-        ] + [winner] * 4)
-
-        decided = ["points"]
-        points[winner] += 1
-        if points[winner] >= (7 if is_tiebreak else 4) and points[winner] - points[loser] >= 2:
-            decided.append("games")
-            games[winner] += 1
-            points, server = dict.fromkeys(points, 0), other[server]
-            if games[winner] == 7 or (games[winner] == 6 and games[loser] < 5):
-                decided.append("sets")
-                sets[winner] += 1
-                games = dict.fromkeys(games, 0)
-                if sets[winner] == 2:
-                    decided.append("matches")
-        yield dict(line=line, winner=winner, serving=serving, decided=decided)
+rng.shuffle(FORMATS)
 
 
 def run(lines):
@@ -52,41 +28,36 @@ def run(lines):
 def check_figure(text, today, rivalry):
     """Checks a sentence of Ida's, and returns whether it's of a kind that this script knows."""
     points = rivalry + today if "in this rivalry" in text else today
+    prizes = ["points", "games", "sets", "matches"]
+    rank = ["point", "game", "set", "match"].index
     kinds = r"(points|games|sets|matches)(?: in this \w+)?\.$"
     if found := re.search(r"(\w+) has won the last (\d+) " + kinds, text):
         name, length, kind = found.groups()
-        wins = "".join("01"[p["winner"] == name] for p in points if kind in p["decided"])
+        wins = "".join("01"[p.winner == name] for p in points if rank(p.prize) >= prizes.index(kind))
         assert wins.endswith("0" + "1" * int(length)), text
     elif found := re.search(r"(\w+) has won (\d+) of (\d+) " + kinds, text):
         name, won, total, kind = found.groups()
-        winners = [p["winner"] for p in points if kind in p["decided"]]
+        winners = [p.winner for p in points if rank(p.prize) >= prizes.index(kind)]
         assert (winners.count(name), len(winners)) == (int(won), int(total)), text
     elif found := re.search(r"That's (\d+) (ace|double fault)s for (\w+)", text):
         count, kind, name = found.groups()
-        line = "ace" if kind == "ace" else "df"
-        assert sum(p["line"] == line and p["serving"] == name for p in today) == int(count), text
+        assert sum(p.shot == kind and p.hitter == name for p in today) == int(count), text
     return found is not None
 
 
-def check_call(text, point):
-    calls = {"games": "Game", "sets": "Game and set", "matches": "Game, set and match"}
-    call = calls.get(point["decided"][-1])
-    assert f"[{call} {point['winner']}" in text if call else "[Game" not in text, text
-
-
 rivalries, figures_checked = {}, 0
-for _ in range(MATCHES):
+for format in FORMATS:
     pair = rng.sample(NAMES, 2)
-    points = list(play(*pair))
+    points = play_match(rng, Score.opening(format, *pair))
     rivalry = rivalries.setdefault(frozenset(pair), [])
     today, heard = [], set()
 
     # Each match is a new run, so the history has to come from the archive.
-    for text in run([" v ".join(pair)] + [p["line"] for p in points]):
+    for text in run([f"{pair[0]} v {pair[1]} {format.words}"] + [p.line for p in points]):
         assert not text.startswith("?"), text
         if re.match(r"\d+\. .*\]$", text):
             today.append(points[len(today)])
-            check_call(text, today[-1])
+            assert text == f"{len(today)}. {today[-1].story}. [{call(today[-1])}]", text
         elif text.startswith("  IDA: "):
             assert text not in heard, f"repeated: {text}"
             heard.add(text)
@@ -97,7 +68,7 @@ for _ in range(MATCHES):
 assert figures_checked > 100, figures_checked
 
 # A correction to the season's first point reaches every later record for a rally.
-first_winner = next(iter(rivalries.values()))[0]["winner"]
+first_winner = next(iter(rivalries.values()))[0].winner
 said = "\n".join(run(["open 1", f"fix 1 {first_winner} 31 shots"]))
 assert "Record withdrawn, for the longest rally: 30 shots" in said, said
 assert f"the longest rally stands at 31 shots, won by {first_winner}" in said, said
