@@ -4,7 +4,9 @@ import os
 import random
 import re
 import subprocess
+from collections import Counter
 
+from figures import Season
 from tennis import Format, Score, call, play_match
 
 NAMES = ["Ann", "Bob", "Cy"]
@@ -25,50 +27,54 @@ def run(lines):
     return done.stdout.splitlines()
 
 
-def check_figure(text, today, rivalry):
-    """Checks a sentence of Ida's, and returns whether it's of a kind that this script knows."""
-    points = rivalry + today if "in this rivalry" in text else today
-    prizes = ["points", "games", "sets", "matches"]
-    rank = ["point", "game", "set", "match"].index
-    kinds = r"(points|games|sets|matches)(?: in this \w+)?\.$"
-    if found := re.search(r"(\w+) has won the last (\d+) " + kinds, text):
-        name, length, kind = found.groups()
-        wins = "".join("01"[p.winner == name] for p in points if rank(p.prize) >= prizes.index(kind))
-        assert wins.endswith("0" + "1" * int(length)), text
-    elif found := re.search(r"(\w+) has won (\d+) of (\d+) " + kinds, text):
-        name, won, total, kind = found.groups()
-        winners = [p.winner for p in points if rank(p.prize) >= prizes.index(kind)]
-        assert (winners.count(name), len(winners)) == (int(won), int(total)), text
-    elif found := re.search(r"That's (\d+) (ace|double fault)s for (\w+)", text):
-        count, kind, name = found.groups()
-        assert sum(p.shot == kind and p.hitter == name for p in today) == int(count), text
-    return found is not None
+def without_lead_in(text, score):
+    """Checks what Ida says is at stake, and returns the rest of her line."""
+    prizes = [score.play(name)[1] for name in score.players]
+    stakes = {
+        "Going into the tiebreak: ": score.is_tiebreak and not score.points,
+        "With a break point coming: ": score.big_point(score.other(score.server)) == "break point",
+        "With the set on the line: ": "set" in prizes,
+        "With the match on the line: ": "match" in prizes,
+        "The evidence, such as it is: ": True,
+    }
+    for lead_in, is_true in stakes.items():
+        if text.startswith(lead_in):
+            assert is_true, text
+            return text.removeprefix(lead_in)
+    return text
 
 
-rivalries, figures_checked = {}, 0
+season, checked = Season(), Counter()
 for format in FORMATS:
     pair = rng.sample(NAMES, 2)
-    points = play_match(rng, Score.opening(format, *pair))
-    rivalry = rivalries.setdefault(frozenset(pair), [])
-    today, heard = [], set()
+    score = Score.opening(format, *pair)
+    points = play_match(rng, score)
+    season.start(pair)
+    today, heard = season.matches[-1], set()
 
     # Each match is a new run, so the history has to come from the archive.
-    for text in run([f"{pair[0]} v {pair[1]} {format.words}"] + [p.line for p in points]):
+    for text in run([f"{pair[0]} v {pair[1]} {format.words}"] + [point.line for point in points]):
         assert not text.startswith("?"), text
         if re.match(r"\d+\. .*\]$", text):
-            today.append(points[len(today)])
-            assert text == f"{len(today)}. {today[-1].story}. [{call(today[-1])}]", text
+            point = points[len(today)]
+            season.add(point)
+            score = point.after
+            assert text == f"{len(today)}. {point.story}. [{call(point)}]", text
         elif text.startswith("  IDA: "):
             assert text not in heard, f"repeated: {text}"
             heard.add(text)
-            figures_checked += check_figure(text, today, rivalry)
-    assert len(today) == len(points)
-    rivalry += points
+            checked[season.check(without_lead_in(text.removeprefix("  IDA: "), score))] += 1
+    assert today == points
 
-assert figures_checked > 100, figures_checked
+    book = [f"The record for {title}: {marks[-1]['text']}." for title, marks in season.book.items() if marks]
+    assert run(["records"])[2:] == book, book
+
+# The season has to reach every kind of figure: 17 that are tallied, 6 records and 6 others.
+del checked[None]
+assert len(checked) == 29 and checked.total() > 100, checked
 
 # A correction to the season's first point reaches every later record for a rally.
-first_winner = next(iter(rivalries.values()))[0].winner
+first_winner = season.matches[0][0].winner
 said = "\n".join(run(["open 1", f"fix 1 {first_winner} 31 shots"]))
 assert "Record withdrawn, for the longest rally: 30 shots" in said, said
 assert f"the longest rally stands at 31 shots, won by {first_winner}" in said, said

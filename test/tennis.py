@@ -108,8 +108,9 @@ def call(point):
 def play_match(rng, score):
     """Returns the points of a random match."""
     points = []
+    serve = rng.choice([0.55, 0.55, 0.75])  # Strong servers reach tiebreaks.
     while not score.winner:
-        winner = score.server if rng.random() < 0.55 else score.other(score.server)
+        winner = score.server if rng.random() < serve else score.other(score.server)
         loser = score.other(winner)
         shot = rng.choice(["forehand", "backhand", "volley", "backhand smash", "drop shot"])
         length = rng.randint(2, 30)
