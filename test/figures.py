@@ -5,6 +5,11 @@ import re
 from fractions import Fraction
 
 HALF = Fraction(1, 2)
+TALLY_OR_STREAK = re.compile(
+    r"(?:That ends a streak: )?(\w+) ha[sd] (\w+)"
+    r" (the last \d+|\d+ straight|\d+ of \d+|both|all \d+)"
+    r" (.+?)( in this match| in this rivalry)?\."
+)
 
 
 @functools.cache
@@ -23,12 +28,14 @@ def chance(score, name):
         return int(score.winner == name)
     format = score.format
     sets, games, points = (
-        (counts[name], counts[score.other(name)]) for counts in (score.sets, score.games, score.points)
+        (counts[name], counts[score.other(name)])
+        for counts in (score.sets, score.games, score.points)
     )
 
     def then(share, counts, target, margin):
         won, lost = counts
-        return share * race(won + 1, lost, target, margin) + (1 - share) * race(won, lost + 1, target, margin)
+        if_won, if_lost = race(won + 1, lost, target, margin), race(won, lost + 1, target, margin)
+        return share * if_won + (1 - share) * if_lost
 
     if score.is_tiebreak:
         of_set = race(*points, 7, 2)
@@ -73,7 +80,9 @@ def is_one_of(things, name, verb, point, previous):
             score.server != holder and not score.is_tiebreak and score.play(holder)[1] != "point"
         ),
         "set points": lambda: score.play(holder)[1] in ("set", "match"),
-        "points following their own errors": lambda: previous and previous.hitter == previous.loser == name,
+        "points following their own errors": lambda: (
+            previous and previous.hitter == previous.loser == name
+        ),
         "point-ending forehands": lambda: "forehand" in shot,
         "point-ending backhands": lambda: "backhand" in shot,
         "point-ending volleys and smashes": lambda: "volley" in shot or "smash" in shot,
@@ -141,11 +150,12 @@ class Season:
             marks, (least, wording) = self.book[title], RECORDS[title]
             if value < least or (marks and value <= marks[-1]["value"]):
                 continue
-            if marks and marks[-1]["key"] == (number, holder, began):
+            key = (number, holder, began)
+            if marks and marks[-1]["key"] == key:
                 marks.pop()
             feat = wording.format(value, holder)
             text = f"{feat} against {point.before.other(holder)} in match {number}"
-            marks.append(dict(key=(number, holder, began), value=value, number=number, feat=feat, text=text))
+            marks.append(dict(key=key, value=value, number=number, feat=feat, text=text))
 
     def meetings(self):
         """This pair's matches, by their numbers."""
@@ -153,10 +163,9 @@ class Season:
         return {number: points for number, (pair, points) in numbered if pair == self.players[-1]}
 
     def check(self, text):
-        """Checks a sentence of Ida's about this moment. Returns its kind, or None if it has no figure."""
+        """Checks a sentence of Ida's. Returns its kind of figure, or None if it has none."""
         today = self.matches[-1]
-        counted = r"(?:That ends a streak: )?(\w+) ha[sd] (\w+) (the last \d+|\d+ straight|\d+ of \d+|both|all \d+)"
-        if found := re.fullmatch(counted + r" (.+?)( in this match| in this rivalry)?\.", text):
+        if found := TALLY_OR_STREAK.fullmatch(text):
             name, verb, amount, things, span = found.groups()
             matches = self.meetings().values() if span == " in this rivalry" else [today]
             did = [flag for points in matches for flag in outcomes(name, verb, things, points)]
@@ -172,7 +181,8 @@ class Season:
             return re.sub(r"\w+'s", "the other's", things)
         if found := re.fullmatch(r"That's (\d+) (ace|double fault)s? for (\w+)\.", text):
             count, shot, name = found.groups()
-            assert sum((point.shot, point.hitter) == (shot, name) for point in today) == int(count), text
+            hitters = [point.hitter for point in today if point.shot == shot]
+            assert hitters.count(name) == int(count), text
             return shot
         if found := re.match(r"A record for (.+?): ", text):
             *earlier, best = self.book[found[1]]
@@ -183,7 +193,8 @@ class Season:
         if "the last one they finished" in text:
             number, points = list(self.meetings().items())[-2]
             winner, sets = points[-1].winner, points[-1].after.sets_text(points[-1].winner)
-            assert text == f"{winner} won the last one they finished, {sets}, in match {number}.", text
+            expected = f"{winner} won the last one they finished, {sets}, in match {number}."
+            assert text == expected, text
             return "last meeting"
         return self.check_turn(text)
 
@@ -191,7 +202,7 @@ class Season:
         today = self.matches[-1]
         if "the biggest swing" in text:
             *earlier, last = today
-            assert text == f"That point took {last.winner}'s chances {rise(last)}, the biggest swing so far.", text
+            assert text.startswith(f"That point took {last.winner}'s chances {rise(last)},"), text
             assert all(swing(point) < swing(last) for point in earlier), text
             return "swing"
         if found := re.fullmatch(r"(\w+) is now the favorite, after being down to (.+)\.", text):

@@ -7,7 +7,9 @@ import subprocess
 from collections import Counter
 
 from figures import Season
+from gazette import check_report
 from tennis import Format, Score, call, play_match
+from theories import Theories
 
 NAMES = ["Ann", "Bob", "Cy"]
 FORMATS = [Format("", 2, 6, True)] * 12 + [
@@ -44,18 +46,22 @@ def without_lead_in(text, score):
     return text
 
 
-season, checked = Season(), Counter()
+season, theories, checked = Season(), Theories(), Counter()
 for format in FORMATS:
     pair = rng.sample(NAMES, 2)
     score = Score.opening(format, *pair)
     points = play_match(rng, score)
     season.start(pair)
+    theories.start()
     today, heard = season.matches[-1], set()
 
     # Each match is a new run, so the history has to come from the archive.
-    for text in run([f"{pair[0]} v {pair[1]} {format.words}"] + [point.line for point in points]):
+    said = run([f"{pair[0]} v {pair[1]} {format.words}"] + [point.line for point in points])
+    blank = said.index("")
+    for text in said[:blank]:
         assert not text.startswith("?"), text
         if re.match(r"\d+\. .*\]$", text):
+            theories.check(today)
             point = points[len(today)]
             season.add(point)
             score = point.after
@@ -64,14 +70,27 @@ for format in FORMATS:
             assert text not in heard, f"repeated: {text}"
             heard.add(text)
             checked[season.check(without_lead_in(text.removeprefix("  IDA: "), score))] += 1
+        elif text.startswith("  MONTY: "):
+            theories.hear(text.removeprefix("  MONTY: "), len(today))
     assert today == points
+    theories.check(today)
+    check_report(said[blank + 1:], season, theories.verdicts[-1])
 
-    book = [f"The record for {title}: {marks[-1]['text']}." for title, marks in season.book.items() if marks]
+    book = [
+        f"The record for {title}: {marks[-1]['text']}."
+        for title, marks in season.book.items()
+        if marks
+    ]
     assert run(["records"])[2:] == book, book
 
 # The season has to reach every kind of figure: 17 that are tallied, 6 records and 6 others.
 del checked[None]
 assert len(checked) == 29 and checked.total() > 100, checked
+
+right, eaten, untested = (theories.count(verdict) for verdict in ("held", "failed", "untested"))
+assert min(right, eaten, untested) >= 10, theories.verdicts
+career = f"Monty's career: {right} right, {eaten} eaten, {untested} untested."
+assert run(["theories"])[-1] == career, career
 
 # A correction to the season's first point reaches every later record for a rally.
 first_winner = season.matches[0][0].winner
