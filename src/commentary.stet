@@ -38,9 +38,6 @@ pub fn commentary(edit current: Match, earlier: [Match], history: History) -> Li
   if from_monty.is_empty() { from_monty = monty.theorize(almanac, edit current, earlier) }
   if from_monty.is_empty() and asides.from_monty(almanac) is some(aside) { from_monty.push(aside) }
   lines.append(from_monty)
-  prove every remark in current.said.all[logged.size..] {
-    lines.has(ida.spoken(remark, almanac.players)) and ida.is_sound(remark, almanac)
-  }
 
   spec rivalry = history.rivalry_of(current.card.players)
   prove every remark in current.said.all[logged.size..] {

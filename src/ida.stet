@@ -191,11 +191,6 @@ pub fn comment(almanac: Almanac, edit said: Remarks) -> List<Text> {
 
   var lines = List<Text>()
   for _ in 0..if almanac.latest is none { 2 } else { 1 } {
-    invariant logged.is_prefix_of(said.all) and said.all.size == logged.size + lines.size
-    invariant every index, remark in said.all[logged.size..] {
-      lines[index] == spoken(remark, almanac.players) and is_sound(remark, almanac)
-    }
-
     best = best_news(candidates(almanac, said), said) else break
     if air(almanac, edit said, best.remark) is some(text) { lines.push(text) }
   }

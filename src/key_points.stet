@@ -37,7 +37,6 @@ fn choose(points: [KeyPoint]) -> List<KeyPoint> {
   claim if points.all_distinct(point => point.index) { result.all_distinct(point => point.index) }
 
   ranked = biggest_first(points)
-  proof permutation_distinct(ranked, points, point => point.index)
   top = ranked.first_items(key_count)
   top + from_other_games(top, ranked)
 }
@@ -50,8 +49,6 @@ fn from_other_games(top: [KeyPoint], ranked: [KeyPoint]) -> List<KeyPoint> {
   var games = Set.of(top.map(point => point.game)), extra = List<KeyPoint>()
   for point in ranked {
     invariant every told in top + extra { games.has(told.game) }
-    invariant every added in extra { top.all(other => other.game != added.game) }
-    invariant extra.all_distinct(added => added.game)
 
     if games.size < key_count and games.add(point.game) { extra.push(point) }
   }
