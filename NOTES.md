@@ -5,11 +5,15 @@
   for a miss, since `long` comes just before punctuation.
 - Should `inside-out` be a set phrase? It isn't one, so `ann forehand inside-out` ends in `out`, and
   is a miss.
+- Should a figure that a correction makes premature be withdrawn? It is. If Ann wins 7 in a row and
+  we delete one, Ida takes back the record of 6 that she called after what's now the fifth point,
+  though the record stands at 6.
 
 ## Rules that must always hold
 1. The score is the one that the rules of tennis give for the points we entered.
 2. Every streak, tally and record that's quoted agrees exactly with the points we entered.
-3. When we correct a point, whatever it made false is withdrawn, in later matches too.
+3. When we correct a point, whatever it made false is withdrawn, in later matches too, and nothing
+   else is.
 4. We never hear a statistic twice in a match, unless something new hangs on it.
 5. A theory that fails is eaten, and one that hasn't failed isn't.
 6. The report tells the points that most changed the likely winner.
@@ -47,15 +51,16 @@ Commentary
 - Monty picks a winner before play. His other theories are settled by the best of their next three
   trials, and stay untested if the match ends first.
 - The report tells the three biggest swings, and adds the biggest from other games until it covers
-  three games.
+  three games. Among equal swings, one that ended a game comes first, and then the later one.
 
 Corrections
 - Later points keep their winners, and are scored again. An ace, a double fault, a serve or a return
   that then belongs to the wrong player counts as a plain point, and is flagged.
 - Points that then fall after the end of the match are kept and flagged, but don't count.
 - Every record that's lost is named. Of other withdrawn figures, five are quoted and the rest counted.
-- A figure is withdrawn only if it's no longer true of the moment when it was given. A turning point
-  also has to be one still, and a comeback runs from the first of the player's worst positions.
+- A figure is judged at the moment when it was given. A swing, a new favorite or a comeback stays
+  only if it's still big enough to remark on. A comeback runs from the first score at which the
+  player was furthest behind.
 - A theory whose evidence is withdrawn is struck out, and a verdict that changes is announced.
 
 Saving

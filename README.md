@@ -62,24 +62,48 @@ The rule goes by where a word stands, so `ann forehand out wide` is a miss even 
 winner. For that, type `ann forehand winner`.
 
 ## What's proved, and what's tested
-Proved for every input:
-- Games, tiebreaks, sets and matches are won by the rules of tennis, and the score follows the
-  entered points in order. Who serves within a tiebreak, and the words of the call, are only tested.
-- A tally or a streak is exactly that of the results that it was given. Which points count toward
-  which statistic is only tested.
-- A feat goes in the record book exactly when it's big enough and beats all before it. Measuring
-  the feats is only tested.
-- Ida's log of a match never has the same figure twice, unless something new hangs on it, and she
-  picks the highest-rated candidate that isn't a repeat. Finding and rating the candidates, and that
-  she logs each figure that she gives, are only tested.
-- After a correction, each logged figure is either among those confirmed as true, or is withdrawn.
-  Confirming them, and doing so in every later match, is only tested.
-- A theory fails exactly when its remaining trials can't save it. Finding its trials is only tested.
-- No point that's left out of the report has a bigger swing than its top three. The odds that give
-  the swings are only tested.
-- A refused line changes nothing that the box holds. Which lines are refused, including by the rule
-  for a miss, and that a refused point isn't saved, are only tested.
+Proved for every input, provided that the program doesn't panic or run out of memory:
+- **The score.** Games, tiebreaks, sets and matches are won by the rules of tennis, and the right
+  player serves each point, in a tiebreak too. The score follows the entered points in order. A
+  point that no longer fits its server loses its ending and nothing else. The words of the call are
+  only tested.
+- **Ida's counts.** Each tally, running streak and count of aces or double faults that she logs
+  agrees with the points, including which points count toward it. A rivalry's figure goes on from
+  the pair's earlier results. Carrying those through a season is only tested, as are ended streaks,
+  turning points, the last meeting, and putting any figure into words.
+- **Records.** A feat goes in the record book exactly when it's big enough and beats all before it.
+  Measuring the feats, and the records that Ida quotes, are only tested.
+- **Repeats.** In the commentary on a point, the figures that Ida gives are just those that she
+  logs. She logs none twice in a match, unless something new hangs on it, and she picks the
+  highest-rated candidate that isn't a repeat. Finding and rating the candidates, that she speaks at
+  all, and that her lines reach the screen are only tested.
+- **Corrections.** A correction changes only the point that it names. When a match's log is checked
+  again, a tally, a running streak or a count of aces or double faults stays exactly if it still
+  agrees with the points, and every figure that's dropped is handed on to be withdrawn. Judging the
+  other figures, checking every later match, naming the lost records, and quoting or counting what's
+  withdrawn are only tested.
+- **Theories.** A theory's trials are the next points that count toward it, and it fails exactly
+  when those that remain can't save it. When Monty settles up, each theory gets the verdict that the
+  points give, with one line for each change. That he settles up after every point and correction,
+  what he says, and striking out a theory with its evidence are only tested.
+- **The report.** Its paragraphs tell all the chosen points and no others, each under its own
+  number. They include three with the biggest swings, or every point if there are fewer. The odds
+  that give the swings, which points are added from other games, the report's other figures and its
+  layout are only tested.
+- **Saving.** A line that changes the matches has no answer until they've been saved. Only a
+  correction takes away a point, and only from the open match. Reading the archive back, and that a
+  save survives a crash, are only tested.
+- **Refusals.** A refused line changes nothing that the box holds. Which lines are refused,
+  including by the rule for a miss, is only tested.
 
-Tested: every kind of fact against a slow recount of random seasons, random corrections, a season's
-printed calls and commonest figures against a separate scorer, the reading of points, the wording,
-and saving through kills, power cuts and a second copy of the program.
+Checked as the program runs: an archive whose log repeats a figure is refused when it's read.
+
+Tested:
+- Every kind of fact, against a slow recount of random seasons.
+- Random corrections, against the same recount. Each lost record is named, each figure that's now
+  false is quoted or counted, and no other is withdrawn.
+- A season in all twelve formats, played through the built program and checked by a separate scorer
+  (test/season.py): every call, every figure of Ida's, the record book, Monty's verdicts after each
+  point, and the figures in each report.
+- The reading of points, the wording, and saving through kills, power cuts and a second copy of the
+  program.
