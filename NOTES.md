@@ -5,9 +5,9 @@
   for a miss, since `long` comes just before punctuation.
 - Should `inside-out` be a set phrase? It isn't one, so `ann forehand inside-out` ends in `out`, and
   is a miss.
-- Should a figure that a correction makes premature be withdrawn? It is. If Ann wins 7 in a row and
-  we delete one, Ida takes back the record of 6 that she called after what's now the fifth point,
-  though the record stands at 6.
+- Should a figure that a correction makes premature be withdrawn? It is. If Ann wins the first 7
+  points and we delete the third, Ida takes back "Ann has won all 5 points", since she said it after
+  what's now the fourth.
 
 ## Rules that must always hold
 1. The score is the one that the rules of tennis give for the points we entered.
