@@ -89,6 +89,13 @@ test "what could be either player's point is refused" {
   expect heard(each("let", "ann fault", "ann serve long")) fails :not_a_point
 }
 
+test "the player who's on the receiving end isn't taken for the hitter" {
+  expect heard("a passes bob") == "Ann: Ann won it with a passing shot"
+  expect heard("b beats ann") == "Bob: Bob won the point"
+  line = each("forehand past bob", "lob over bob", "lost to bob", "winner off bob's lob")
+  expect heard(line) fails :no_player
+}
+
 test "saying who serves doesn't give them a point" {
   expect heard("ann serves") fails :no_outcome
   expect heard("ann service winner") == "Ann: Ann won it with a serve"
