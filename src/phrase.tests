@@ -221,3 +221,85 @@ test "a line that says more than who lost isn't a plain point" {
   expect heard("ann lost on a missed lob") == "Bob: Ann missed a lob"
   expect heard(each("bob loses to an ace", "bob lost to a winner", "bob nearly lost")) fails :mixed
 }
+
+// The winner of a line's point, or none if it's refused.
+fn winner_of(line: Str, players: Players, server: Side) -> Side? {
+  point = read_point(line, players, server) catch _ { return none }
+  point.winner
+}
+
+// Things that one player does to the other, who is @, and whether each wins the point.
+const deeds: List<(Text, Bool)> = [
+  ("aces @", true),
+  ("aced @, winner", true),
+  ("beats @", true),
+  ("beat @ with a winner", true),
+  ("passes @", true),
+  ("passes @ at the net", true),
+  ("lobs @, 9 shots", true),
+  ("drop shot beats @", true),
+  ("forehand past @", true),
+  ("winner past a diving @", true),
+  ("lob over @", true),
+  ("lob over @'s head, winner", true),
+  ("lob over the head of @, winner", true),
+  ("smash at @, winner", true),
+  ("winner through @’s legs", true),
+  ("winner to @'s backhand", true),
+  ("winner off @'s lob", true),
+  ("winner behind @", true),
+  ("wins on @'s serve", true),
+  ("wins against @", true),
+  ("returns @'s smash for a winner", true),
+  ("loses to @", false),
+  ("lost the point to @", false),
+  ("lost a long rally to @, 12 shots", false),
+  ("misses @'s lob", false),
+  ("nets @'s drop shot", false),
+  ("error off @'s forehand", false),
+]
+
+fn ways_to_name(name: Str) -> List<Text> { [name, name.lower_ascii(), name[..1].lower_ascii()] }
+
+test "what one player does to the other is scored for the right player, or refused" {
+  players = Players { first: "Ann", second: "Bob" }
+  doer = each(Side.all)
+  server = each(Side.all)
+  for (deed, is_won) in deeds {
+    winner = if is_won { doer } else { doer.other() }
+    for subject in ways_to_name(players.of(doer)) + [""] {
+      for object in ways_to_name(players.of(doer.other())) {
+        line = "{subject} {deed.replace("@", object)}"
+        expect (line, winner_of(line, players, server) else winner) == (line, winner)
+      }
+    }
+  }
+}
+
+test "a line that says who beat whom is accepted, with names or initials" {
+  players = Players { first: "Ann", second: "Bob" }
+  doer = each(Side.all)
+  for deed in ["aces", "beats", "passes", "lobs", "forehand past"] {
+    for subject in ways_to_name(players.of(doer)) {
+      for object in ways_to_name(players.of(doer.other())) {
+        line = "{subject} {deed} {object}"
+        expect (line, winner_of(line, players, doer)) == (line, doer)
+      }
+    }
+  }
+}
+
+test "the hitter may be named after the shot" {
+  line = each(
+    "winner bob",
+    "point to bob",
+    "long rally to bob",
+    "a lob winner by bob",
+    "volley at the net by bob",
+    "winner on the line from bob",
+    "lob over the net, bob",
+    "then bob wins",
+  )
+
+  expect heard(line).starts_with("Bob: ")
+}
