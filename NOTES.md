@@ -27,6 +27,10 @@ Entering
 - A name is one word that begins with a letter, in any case, and isn't a command or a tennis word.
 - A doubles pair plays under one name, such as `Ann&Cy`.
 - A player's initial works as a line's first word, if no name is in the line and the initials differ.
+- A line that begins with one player may end with the other, by name or initial, after `aces`,
+  `beats`, `passes`, `lobs` or `past`.
+- A player on the receiving end is never taken for the hitter, so `lob over bob` and `lost to bob`
+  are refused. `winner by bob` and `point to bob` are Bob's.
 - A line that could be either player's point is refused, as is an ace by the receiver.
 - Unknown words are allowed once the outcome is clear. The report may quote that line. An ace or a
   double fault with an unknown word needs the server's name, so `wide ace` and `df net` do too.

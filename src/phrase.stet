@@ -66,6 +66,13 @@ const longest_phrase = 3
 // The other player may be named at the end of a line after one of these, as in "ann passes bob".
 const words_before_opponent: List<Text> = ["aces", "beats", "passes", "lobs", "past"]
 
+// A player who's named after one of these is on the receiving end, as in "lob over bob".
+const words_before_target: List<Text> = words_before_opponent + [
+  "aced", "beat", "passed", "lobbed", "returns", "volleys", "smashes", "misses", "missed", "nets",
+  "netted", "loses", "lost", "to", "at", "on", "off", "over", "under", "against", "through",
+  "around", "behind", "beyond", "toward", "towards",
+]
+
 fn is_separator(c: Char) -> Bool { c is ',' | '.' | ';' | ':' | '!' | '?' | '(' | ')' }
 
 // Splits a line at its spaces and punctuation.
@@ -132,25 +139,46 @@ fn side_with_initial(word: Str, players: Players) -> Side? {
   side
 }
 
+fn side_meant(word: Str, players: Players) -> Side? {
+  side_named(word, players) else side_with_initial(word, players)
+}
+
+// Whether a player who's named after these words had something done to them.
+fn leads_to_target(words: [Word]) -> Bool {
+  for at, word in reverse words {
+    if word.ends_clause or word.text is "by" | "from" | "for" { return false }
+    is_award = word.text == "to" and words.get(at - 1)?.text is some("point" | "rally")
+    if words_before_target.has(word.text) and not is_award { return true }
+  }
+
+  false
+}
+
 // Marks the names among the words, and returns whose shot they describe.
 fn mark_hitter(edit words: List<Word>, players: Players) -> Side? {
-  if words is [_, .., verb, last]
+  if words is [first, .., verb, last]
       and words_before_opponent.has(verb.text)
-      and side_named(last.text, players) is some(opponent)
-      and side_named(words[0].text, players) == opponent.other() {
+      and not verb.ends_clause
+      and side_meant(last.text, players) is some(opponent)
+      and side_meant(first.text, players) == opponent.other() {
     _ = words.pop()
   }
 
   named = words.filter_map(word => side_named(word.text, players))
   for edit word in words { word.is_name = side_named(word.text, players) is not none }
-  if named.first() is some(side) {
-    if named.has(side.other()) { fail Unclear.both_players }
+  if Side.all.all(side => named.has(side)) { fail Unclear.both_players }
+  if named.is_empty() and side_with_initial(try words.first()?.text, players) is some(side) {
+    words[0].is_name = true
     return side
   }
 
-  side = try side_with_initial(try words.first()?.text, players)
-  words[0].is_name = true
-  side
+  // An initial at the end of a line doesn't name the hitter, but it too can be a target.
+  at = words.find_where(word => word.is_name) else words.size - 1
+  if side_meant(words[at].text, players) is not none and leads_to_target(words[..at]) {
+    fail Unclear.no_player
+  }
+
+  named.first()
 }
 
 fn is_shot_name(word: Str) -> Bool { meaning_of(word) is some(:wing(_) | :stroke(_)) }
