@@ -96,6 +96,11 @@ test "the player who's on the receiving end isn't taken for the hitter" {
   expect heard(line) fails :no_player
 }
 
+test "the other player counts as named, by an initial too, or with punctuation attached" {
+  line = each("a lob, b misses", "b forehand, a nets", "ann lob—bob misses", "ann lob/bob misses")
+  expect heard(line) fails :both_players
+}
+
 test "saying who serves doesn't give them a point" {
   expect heard("ann serves") fails :no_outcome
   expect heard("ann service winner") == "Ann: Ann won it with a serve"
