@@ -308,3 +308,53 @@ test "the hitter may be named after the shot" {
 
   expect heard(line).starts_with("Bob: ")
 }
+
+test "a line with a shot by each player is refused, however the second player is written" {
+  players = each(
+    Players { first: "Ann", second: "Bob" },
+    Players { first: "James", second: "Mary-Jo" },
+    Players { first: "Ann&Cy", second: "Éva&Di" },
+  )
+
+  side = each(Side.all)
+  name = players.of(side.other())
+  initial = unicode.first_graphemes(name, 1)
+  partner = name.cut('&').0
+  for gap in [" ", ", ", " - ", " -", "-", "—", "…", "/", " & ", " and ", " then "] {
+    for second in [name, initial, partner, "{name}'", "\"{name}\"", "*{name}*"] {
+      for ending in ["misses", "nets it", "wins", "loses", "smashes, winner"] {
+        for first in [players.of(side), unicode.first_graphemes(players.of(side), 1)] {
+          line = "{first} forehand{gap}{second} {ending}"
+          expect (line, winner_of(line, players, :first)) == (line, none)
+        }
+      }
+    }
+  }
+}
+
+test "an \"a\" that may be Ann is refused in Bob's line, and the article isn't" {
+  line = each("b lob, a forehand long", "b lob, a winner", "bob lob, error by a", "a wins, bob lob")
+  expect heard(line) fails :both_players
+  expect read_point("ace, a", Players { first: "Ann", second: "Bob" }, :second) fails :both_players
+
+  winner = each(
+    "b hits a winner",
+    "b winner, a beauty",
+    "b wins, a long rally",
+    "bob lob, a winner",
+    "bob winner, a once-in-a-lifetime shot",
+  )
+  expect heard(winner).starts_with("Bob: ")
+  expect heard(each("b lob, a bit long", "b misses a pass", "b loses to a")).starts_with("Ann: ")
+}
+
+test "a letter or a word that only resembles the other player isn't that player" {
+  (opponent, line) = each(
+    ("Tom", "ann ace down the T"),
+    ("Sam", "ann winner, that's it"),
+    ("Bob", "ann winner that bobbles"),
+    ("Lob-Master", "ann lob"),
+  )
+
+  expect winner_of(line, Players { first: "Ann", second: opponent }, :first) == :first
+}
