@@ -30,8 +30,14 @@ Entering
 - A line that begins with one player may end with the other, by name or initial, after `aces`,
   `beats`, `passes`, `lobs` or `past`.
 - A player on the receiving end is never taken for the hitter, so `lob over bob` and `lost to bob`
-  are refused. `winner by bob` and `point to bob` are Bob's.
+  are refused. That goes by a word such as `over` or `on` earlier in the clause, so
+  `on the run, bob wins` needs its comma. `winner by bob` and `point to bob` are Bob's.
 - A line that could be either player's point is refused, as is an ace by the receiver.
+- Elsewhere in a line, the other player's initial, or a part of their name, gets it refused as the
+  whole name does. `b loses to a` and `down the T` are allowed.
+- `a` is such an initial before punctuation, the end of the line or a verb such as `misses`, and
+  where it begins a shot of its own, as in `a winner, bob stranded` or `b lob, a forehand long`.
+  Otherwise it's the article, as in `a winner by bob` or `bob lob, a winner`.
 - Unknown words are allowed once the outcome is clear. The report may quote that line. An ace or a
   double fault with an unknown word needs the server's name, so `wide ace` and `df net` do too.
 - The punctuation after a miss is any of `, . ; : ! ? ( )`, or a space and then `–`, `—` or `…`. The

@@ -110,8 +110,8 @@ fn split_point(line: Str) -> List<Word> {
   words
 }
 
-fn Word.split_at_hyphens(self) -> List<Word> {
-  parts = @text.split('-').list()
+fn Word.split_where(self, is_break: fn(Char) -> Bool) -> List<Word> {
+  parts = unicode.split_where(@text, is_break)
   List
     .filled_by(parts.size, at => Word {
       text: parts[at],
@@ -126,8 +126,10 @@ pub fn is_tennis_word(name: Str) -> Bool {
   meaning_of(unicode.name_key(name).replace("-", " ")) is some(meaning) and meaning is not :filler
 }
 
+fn without_possessive(word: Str) -> Str { word.trim_suffix("'s").trim_suffix("’s") }
+
 fn side_named(word: Str, players: Players) -> Side? {
-  bare = word.trim_suffix("'s").trim_suffix("’s")
+  bare = without_possessive(word)
   Side.all.first_where(side => unicode.name_key(players.of(side)) == word)
     else Side.all.first_where(side => unicode.name_key(players.of(side)) == bare)
 }
@@ -227,6 +229,60 @@ fn leading_phrase(words: [Text]) -> (Meaning, Int)? {
   none
 }
 
+// Whether an "a" is just the article.
+fn is_article(words: [Word], at: Int) -> Bool {
+  if words[at].ends_clause { return false }
+
+  following: List<Text> = words[at + 1..].first_items(longest_phrase).map(word => word.text)
+  (meaning, _) = leading_phrase(following) else return true
+  is_verb = following[0].ends_with("s") and not following[0].ends_with("ss")
+  if is_verb { return false }
+  if meaning is :filler { return true }
+
+  // It begins a shot, which may be its own: "a winner, bob stranded" or "b lob, a forehand long".
+  if at == 0 {
+    return words.first_where(word => word.is_name or word.ends_clause)?.is_name == true
+  }
+
+  opens_with_initial = words[0].is_name and words[0].text.char_count() == 1
+  not (opens_with_initial and words[at - 1].ends_clause)
+}
+
+// Whether a letter that's a player's initial can stand for them here.
+fn can_be_initial(words: [Word], at: Int) -> Bool {
+  if words.get(at - 1)?.text == "the" { return false }  // as in "down the T"
+  words[at].text != "a" or not is_article(words, at)
+}
+
+// Whether this word only says who the hitter lost to, as in "b loses to a".
+fn is_victor(words: [Word], at: Int) -> Bool {
+  words[at].ends_clause
+    and leads_to_target(words[..at])
+    and words[..at].any(word => meaning_of(word.text) is some(:loses))
+}
+
+// Whether a player is in the line without being marked as a name: by an initial, by a part of
+// their name, or with punctuation attached, as in "ann lob/bob misses".
+fn alludes_to(side: Side, words: [Word], players: Players) -> Bool {
+  name_parts = unicode.split_where(
+    unicode.name_key(players.of(side)),
+    unicode.is_punctuation_or_symbol,
+  ).filter(part => meaning_of(part) is none)
+  parts = words.flat_map(word => {
+    Word { ..word, text: without_possessive(word.text) }.split_where(
+      unicode.is_punctuation_or_symbol
+    )
+  })
+
+  for at, part in parts {
+    is_player = name_parts.has(part.text)
+      or (side_with_initial(part.text, players) == side and can_be_initial(parts, at))
+    if is_player and not part.is_name and not is_victor(parts, at) { return true }
+  }
+
+  false
+}
+
 fn read_words(marked: [Word]) -> Reading {
   words: List<Text> = marked.map(word => word.text)
   var reading = Reading {}, at = 0
@@ -306,7 +362,7 @@ fn Reading.ending(self) -> Ending {
 pub fn read_point(line: Str, players: Players, server: Side) -> Point {
   var words = split_point(line)
   named = mark_hitter(edit words, players)
-  var parts = words.flat_map(word => word.split_at_hyphens())
+  var parts = words.flat_map(word => word.split_where(c => c == '-'))
   for at in 0..parts.size { parts[at].is_miss = says_miss(parts, at) }
   reading = read_words(parts.filter(part => not part.is_name))
   if reading.meanings.has(:replayed) { fail Unclear.not_a_point }
@@ -315,6 +371,7 @@ pub fn read_point(line: Str, players: Players, server: Side) -> Point {
   if named is none and (not is_serve or reading.has_unknown_words) { fail Unclear.no_player }
 
   hitter = named else server
+  if alludes_to(hitter.other(), words, players) { fail Unclear.both_players }
   Point {
     winner: if reading.is_success() { hitter } else { hitter.other() },
     ending: reading.ending(),

@@ -324,6 +324,9 @@ test "a line with a shot by each player is refused, however the second player is
     for second in [name, initial, partner, "{name}'", "\"{name}\"", "*{name}*"] {
       for ending in ["misses", "nets it", "wins", "loses", "smashes, winner"] {
         for first in [players.of(side), unicode.first_graphemes(players.of(side), 1)] {
+          // "A forehand Bob misses" is plain English for one shot of Bob's.
+          if first == "A" and not gap.has(',') { continue }
+
           line = "{first} forehand{gap}{second} {ending}"
           expect (line, winner_of(line, players, :first)) == (line, none)
         }
@@ -333,7 +336,13 @@ test "a line with a shot by each player is refused, however the second player is
 }
 
 test "an \"a\" that may be Ann is refused in Bob's line, and the article isn't" {
-  line = each("b lob, a forehand long", "b lob, a winner", "bob lob, error by a", "a wins, bob lob")
+  line = each(
+    "b lob, a forehand long",
+    "b lob, a winner",
+    "bob lob, error by a",
+    "a wins, bob lob",
+    "a winner, bob stranded",
+  )
   expect heard(line) fails :both_players
   expect read_point("ace, a", Players { first: "Ann", second: "Bob" }, :second) fails :both_players
 
@@ -342,6 +351,8 @@ test "an \"a\" that may be Ann is refused in Bob's line, and the article isn't" 
     "b winner, a beauty",
     "b wins, a long rally",
     "bob lob, a winner",
+    "a long rally, bob wins",
+    "a forehand winner from bob",
     "bob winner, a once-in-a-lifetime shot",
   )
   expect heard(winner).starts_with("Bob: ")
