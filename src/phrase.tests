@@ -101,6 +101,10 @@ test "the other player counts as named, by an initial too, or with punctuation a
   expect heard(line) fails :both_players
 }
 
+test "a point that's awarded to a player doesn't go to the other" {
+  expect heard("point to ann, backhand into the net") fails :mixed
+}
+
 test "saying who serves doesn't give them a point" {
   expect heard("ann serves") fails :no_outcome
   expect heard("ann service winner") == "Ann: Ann won it with a serve"
