@@ -373,3 +373,20 @@ test "a letter or a word that only resembles the other player isn't that player"
 
   expect winner_of(line, Players { first: "Ann", second: opponent }, :first) == :first
 }
+
+test "however a line says that a player won, no ending gives the other the point" {
+  players = Players { first: "Ann", second: "Bob" }
+  side = each(Side.all)
+  server = each(Side.all)
+  wins = ["@ wins", "won by @", "point to @", "point for @", "point @", "@'s point", "rally to @"]
+  endings = ["backhand into the net", "lob long", "error", "missed volley", "df", "netted", "lost"]
+  for win in wins {
+    award = win.replace("@", players.of(side))
+    expect (award, winner_of("{award}, lob", players, server)) == (award, side)
+    for ending in endings {
+      for line in ["{award}, {ending}", "{ending}, {award}"] {
+        expect (line, winner_of(line, players, server) else side) == (line, side)
+      }
+    }
+  }
+}
