@@ -33,8 +33,10 @@ Entering
   are refused. That goes by a word such as `over` or `on` earlier in the clause, so
   `on the run, bob wins` needs its comma. `winner by bob` and `point to bob` are Bob's.
 - A line that could be either player's point is refused, as is an ace by the receiver.
-- Elsewhere in a line, the other player's initial, or a part of their name, gets it refused as the
-  whole name does. `b loses to a` and `down the T` are allowed.
+- A line that awards a player the point and has a miss in it, as `point to ann, lob long` does, is
+  refused.
+- The other player's initial, or a part of their name, gets a line refused as their whole name
+  does. `b loses to a` and `down the T` are allowed.
 - `a` is such an initial before punctuation, the end of the line or a verb such as `misses`, and
   where it begins a shot of its own, as in `a winner, bob stranded` or `b lob, a forehand long`.
   Otherwise it's the article, as in `a winner by bob` or `bob lob, a winner`.

@@ -145,12 +145,15 @@ fn side_meant(word: Str, players: Players) -> Side? {
   side_named(word, players) else side_with_initial(word, players)
 }
 
+fn leads_to_winner(words: [Word]) -> Bool {
+  words.last_items(2).map(word => word.text) is ["point" | "rally", "to" | "for"]
+}
+
 // Whether a player who's named after these words had something done to them.
 fn leads_to_target(words: [Word]) -> Bool {
   for at, word in reverse words {
     if word.ends_clause or word.text is "by" | "from" | "for" { return false }
-    is_award = word.text == "to" and words.get(at - 1)?.text is some("point" | "rally")
-    if words_before_target.has(word.text) and not is_award { return true }
+    if words_before_target.has(word.text) and not leads_to_winner(words[..=at]) { return true }
   }
 
   false
@@ -181,6 +184,15 @@ fn mark_hitter(edit words: List<Word>, players: Players) -> Side? {
   }
 
   named.first()
+}
+
+// Whether the named player is given the point, as in "point to ann" or "ann's point".
+fn is_awarded(words: [Word]) -> Bool {
+  at = words.find_where(word => word.is_name) else return false
+  name = words[at]
+  leads_to_winner(words[..at])
+    or (words.get(at - 1)?.text == "point" and name.ends_clause)
+    or (without_possessive(name.text) != name.text and words.get(at + 1)?.text == "point")
 }
 
 fn is_shot_name(word: Str) -> Bool { meaning_of(word) is some(:wing(_) | :stroke(_)) }
@@ -372,6 +384,7 @@ pub fn read_point(line: Str, players: Players, server: Side) -> Point {
 
   hitter = named else server
   if alludes_to(hitter.other(), words, players) { fail Unclear.both_players }
+  if is_awarded(words) and not reading.is_success() { fail Unclear.mixed }
   Point {
     winner: if reading.is_success() { hitter } else { hitter.other() },
     ending: reading.ending(),
