@@ -31,6 +31,16 @@ test "a rally's length" {
   expect heard(each("bob 15-30", "bob 0 shots", "bob 99999999999999999999 shots")) fails :bad_number
 }
 
+test "a score or a time isn't a rally's length" {
+  line = each(
+    "ann wins a long rally, 30-all",
+    "ann wins a rally of 45 seconds",
+    "ann winner for love-15, shot of the day",
+  )
+
+  expect heard(line) fails :bad_number
+}
+
 test "long and net aren't always errors" {
   expect heard("bob wins long rally") == "Bob: Bob won the point"
   expect heard("bob volley at the net") == "Bob: Bob won it with a volley"
