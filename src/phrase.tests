@@ -400,3 +400,26 @@ test "however a line says that a player won, no ending gives the other the point
     }
   }
 }
+
+test "a number that counts something else is never a rally's length" {
+  players = Players { first: "Ann", second: "Bob" }
+  start = each("ann wins", "ann wins the rally", "ann wins a long rally")
+  scores: List<Text> = ["30-all", "30 all", "15-love", "love-15", "40 to love", "40-30"]
+  counts: List<Text> = ["45 seconds", "of 45 seconds", "2 lobs", "8 in a row", "10 volley winners"]
+  for gap in [" ", ", ", ": ", " (", " - "] {
+    for other in scores + counts {
+      for end in ["", ".", ", shot of the day", ". Shots like that!"] {
+        line = "{start}{gap}{other}{end}"
+        point = read_point(line, players, :first) catch _ { continue }
+        expect (line, point.shots) == (line, none)
+      }
+    }
+  }
+}
+
+test "a rally's length is read wherever it stands" {
+  length = each("12 shots", "12-shot rally", "12 strokes", "rally 12", "rally: 12", "rally of 12")
+  line = each("bob lob winner, {length}", "{length}, bob lob winner", "bob ({length}) lob winner")
+  expect heard(line) == "Bob: Bob won it with a lob (12 shots)"
+  expect heard("bob wins a rally of 12 with a lob") == "Bob: Bob won it with a lob (12 shots)"
+}
