@@ -44,6 +44,8 @@ Entering
   double fault with an unknown word needs the server's name, so `wide ace` and `df net` do too.
 - The punctuation after a miss is any of `, . ; : ! ? ( )`, or a space and then `–`, `—` or `…`. The
   length after one is a number and `shots`, and not `shot` or `strokes`.
+- A rally's length may also be written `12-shot`, `12 strokes`, `rally 12` or `rally of 12`. A line
+  with any other number, such as `long rally, 30-all` or `rally of 45 seconds`, is refused.
 - Punctuation before `net` is ignored, so `bob backhand, net` is a miss.
 - Starting a match leaves the last one unfinished, or replaces it if it has no points. An unfinished
   match's points, games and sets count toward records and rivalries.

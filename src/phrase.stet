@@ -225,11 +225,21 @@ type Reading {
   has_unknown_words: Bool = false,
 }
 
-fn rally_length(words: [Text], at: Int) -> RallyLength {
-  is_length = words.get(at + 1) is some("shot" | "shots" | "strokes")
-    or words[..at] is [.., "rally"] | [.., "rally", "of"]
-  if not is_length { fail Unclear.bad_number }
-  RallyLength.of(words[at].to_int() else fail Unclear.bad_number) else fail Unclear.bad_number
+// Whether a number counts shots. After "rally" it may instead begin a score or a time, as in
+// "long rally, 30-all" or "rally of 45 seconds".
+fn counts_shots(words: [Word], at: Int) -> Bool {
+  next = if words[at].ends_clause { none } else { words.get(at + 1)?.text }
+  if next is some("shot" | "shots" | "strokes") { return true }
+  match words[..at].last_items(2).map(word => word.text) {
+    [.., "rally"] => next is none
+    ["rally", "of"] => next.map(word => meaning_of(word) is not none) else true
+    else => false
+  }
+}
+
+fn rally_length(words: [Word], at: Int) -> RallyLength {
+  if not counts_shots(words, at) { fail Unclear.bad_number }
+  RallyLength.of(words[at].text.to_int() else fail Unclear.bad_number) else fail Unclear.bad_number
 }
 
 // The longest known phrase that the words begin with, and how many words it has.
@@ -314,7 +324,7 @@ fn read_words(marked: [Word]) -> Reading {
 
     if words[at].bytes.any(byte => byte.is_digit()) {
       if reading.shots is not none { fail Unclear.bad_number }
-      reading.shots = rally_length(words, at)
+      reading.shots = rally_length(marked, at)
     } else if words[at].ends_with("n't") or words[at].ends_with("n’t") {
       reading.meanings.push(:doubtful)
     } else {

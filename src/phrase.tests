@@ -402,7 +402,6 @@ test "however a line says that a player won, no ending gives the other the point
 }
 
 test "a number that counts something else is never a rally's length" {
-  players = Players { first: "Ann", second: "Bob" }
   start = each("ann wins", "ann wins the rally", "ann wins a long rally")
   scores: List<Text> = ["30-all", "30 all", "15-love", "love-15", "40 to love", "40-30"]
   counts: List<Text> = ["45 seconds", "of 45 seconds", "2 lobs", "8 in a row", "10 volley winners"]
@@ -410,8 +409,7 @@ test "a number that counts something else is never a rally's length" {
     for other in scores + counts {
       for end in ["", ".", ", shot of the day", ". Shots like that!"] {
         line = "{start}{gap}{other}{end}"
-        point = read_point(line, players, :first) catch _ { continue }
-        expect (line, point.shots) == (line, none)
+        expect (line, heard_or_refused(line)) == (line, "? bad_number")
       }
     }
   }
