@@ -60,6 +60,11 @@ test "a record that stands isn't withdrawn when it turns out to have been set so
   expect answer("Ann v Bob; a; b; a 20 shots", "fix 1 a 20 shots").size == 1
 }
 
+test "a record that's set while an earlier match is being finished is announced once" {
+  expect answer("Ann v Bob; a; Cy v Di; c; open 1", "a 12 shots")[1..]
+    == ["  IDA: A record for the longest rally: 12 shots, won by Ann."]
+}
+
 test "a figure that was withdrawn can be given again" {
   expect answer("Ann v Bob; a 20 shots; undo", "a 20 shots")[1].contains("A record")
 }
