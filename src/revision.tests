@@ -260,3 +260,34 @@ test "after any corrections, all that still stands is true" (seed: u32) {
     expect_all_true(booth)
   }
 }
+
+test "a point in a reopened match gets the usual commentary, and then only what it withdraws" (
+  seed: u32,
+) {
+  set_time_limit(120s)
+  var latest = booth_after("Ann v Bob one short set; a"), rng = random.new(seed)
+  var reopened = booth_after("Ann v Bob one short set; a; Cy v Di; c")
+  for _ in 0..rng.below(12) {
+    _ = say(edit reopened, ["c", "d", "ace", "d 10 shots"][rng.below(4)])
+  }
+
+  _ = say(edit reopened, "open 1")
+
+  for _ in 0..50 {
+    line = random_point_line(edit rng)
+    before = reopened.archive.matches
+    usual = say(edit latest, line)
+    said = say(edit reopened, line)
+    after = reopened.archive.matches
+    has_lost_record = Category.all.any(category => {
+      kept = breakers_in(category, after).map(each => each.mark)
+      breakers_in(category, before).any(each => not kept.has(each.mark))
+    })
+
+    if has_lost_record or after[1] != before[1] {
+      expect said.filter(text => usual.has(text)) == usual
+    } else {
+      expect said == usual
+    }
+  }
+}
