@@ -96,13 +96,13 @@ fn record_lines(
   before: Book,
   after: Book,
   retractions: [Retraction],
+  is_correction: Bool,
 ) -> List<Text> {
   lost = before.missing_from(after).filter(entry => entry.mark.category == category)
   is_misquoted =
     retractions.any(each => each.fact is :record(mark, _) and mark.category == category)
-  if lost.is_empty() and not is_misquoted and before.best(category) == after.best(category) {
-    return []
-  }
+  is_set_by_correction = is_correction and before.best(category) != after.best(category)
+  if lost.is_empty() and not is_misquoted and not is_set_by_correction { return [] }
 
   // A streak that set a mark at each point is withdrawn once, at its full length.
   full_length = lost.filter(entry => {
@@ -142,6 +142,8 @@ pub fn revise(earlier: History, edit matches: [Match], change: Change) -> List<T
     and change.turns((old matches)[0].card.points, into: matches[0].card.points)
   claim every index in 1..matches.size { matches[index].card == (old matches)[index].card }
 
+  // The records and verdicts that a new point brings are left to the commentary on it.
+  is_correction = not (change is :insert(at, _) and at == matches[0].card.points.size)
   before = earlier.through(matches).book
   matches[0].apply(change)
 
@@ -151,10 +153,12 @@ pub fn revise(earlier: History, edit matches: [Match], change: Change) -> List<T
     from_monty.append(monty.drop_unfounded(edit each, history.match_count))
   }
 
-  from_monty.append(monty.settle(edit matches[0], earlier.match_count + 1))
+  if is_correction {
+    from_monty.append(monty.settle(edit matches[0], earlier.match_count + 1))
+  }
 
   lines = Category.all.flat_map(
-    category => record_lines(category, before, history.book, retractions)
+    category => record_lines(category, before, history.book, retractions, is_correction)
   ) + retraction_lines(retractions, before.missing_from(history.book))
   lines.map(text => ida.line(text)) + from_monty
 }
