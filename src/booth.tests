@@ -105,6 +105,10 @@ test "fix and insert read a point just as a new one is read, or change nothing" 
   }
 }
 
+test "a correction can begin with the initial V" {
+  expect answer("Ann v Vic; a", "fix 1 v")[0].starts_with("Point 1 is now: Vic won the point.")
+}
+
 test "a correction's note is its words alone" {
   expect booth_after("Ann v Bob; b; fix 1: (Ann winner, off the shed)").card().points[0].note
     == "Ann winner off the shed"
