@@ -109,6 +109,14 @@ test "a correction can begin with the initial V" {
   expect answer("Ann v Vic; a", "fix 1 v")[0].starts_with("Point 1 is now: Vic won the point.")
 }
 
+test "every initial works in a new point, a fix and an insert" {
+  initial = Char(u8(each(0..26)) + 'a')
+  other = if initial == 'a' { "Bob" } else { "Ann" }
+  start = "{other} v {initial}yx; {other}"
+  line = "{each("", "fix 1 ", "insert 1 ")}{initial}{each("", " lob winner")}"
+  expect answer(start, line)[0].lower_ascii().contains(" {initial}yx won ")
+}
+
 test "a correction's note is its words alone" {
   expect booth_after("Ann v Bob; b; fix 1: (Ann winner, off the shed)").card().points[0].note
     == "Ann winner off the shed"
