@@ -139,7 +139,11 @@ fn read_numbered(verb: Str, after_verb: Str) -> Command {
 pub fn read_command(line: Str) -> Command {
   words = words_of(line)
   verb = words.first()?.lower_ascii() else return :point(line)
-  if words[1..].any(word => is_versus(word)) { return read_start(words) }
+
+  // A point's first word may be the initial V, in a correction too.
+  is_correction = words is [_, number, _, ..] and verb is "fix" | "insert" and not is_versus(number)
+  rest = if is_correction { words[3..] } else { words[1..] }
+  if rest.any(word => is_versus(word)) { return read_start(words) }
   if numbered_commands.has(verb) { return read_numbered(verb, after_first_word(line, words[0])) }
 
   request = Request.from_name(verb) else return :point(line)
