@@ -1,5 +1,7 @@
 // Reads a point from a few words, such as "bob backhand into the net". The player who's named hit
 // the last shot. A line that could mean either player's point is refused, and never guessed at.
+part phrase_players
+
 import unicode
 import ./point { Ending, Miss, Players, Point, RallyLength, Shot, Stroke, Wing }
 import ./score { Side }
@@ -63,16 +65,6 @@ table meaning_of(words: Str) -> Meaning? {
 
 const longest_phrase = 3
 
-// The other player may be named at the end of a line after one of these, as in "ann passes bob".
-const words_before_opponent: List<Text> = ["aces", "beats", "passes", "lobs", "past"]
-
-// A player who's named after one of these is on the receiving end, as in "lob over bob".
-const words_before_target: List<Text> = words_before_opponent + [
-  "aced", "beat", "passed", "lobbed", "returns", "volleys", "smashes", "misses", "missed", "nets",
-  "netted", "loses", "lost", "to", "at", "on", "off", "over", "under", "against", "through",
-  "around", "behind", "beyond", "toward", "towards",
-]
-
 fn is_separator(c: Char) -> Bool { c is ',' | '.' | ';' | ':' | '!' | '?' | '(' | ')' }
 
 // Splits a line at its spaces and punctuation.
@@ -124,75 +116,6 @@ fn Word.split_where(self, is_break: fn(Char) -> Bool) -> List<Word> {
 // Whether a player with this name would be mistaken for a part of a point.
 pub fn is_tennis_word(name: Str) -> Bool {
   meaning_of(unicode.name_key(name).replace("-", " ")) is some(meaning) and meaning is not :filler
-}
-
-fn without_possessive(word: Str) -> Str { word.trim_suffix("'s").trim_suffix("’s") }
-
-fn side_named(word: Str, players: Players) -> Side? {
-  bare = without_possessive(word)
-  Side.all.first_where(side => unicode.name_key(players.of(side)) == word)
-    else Side.all.first_where(side => unicode.name_key(players.of(side)) == bare)
-}
-
-fn side_with_initial(word: Str, players: Players) -> Side? {
-  if word.char_count() != 1 { return none }
-  [side] =
-    Side.all.filter(each => unicode.name_key(players.of(each)).starts_with(word)) else return none
-  side
-}
-
-fn side_meant(word: Str, players: Players) -> Side? {
-  side_named(word, players) else side_with_initial(word, players)
-}
-
-fn leads_to_winner(words: [Word]) -> Bool {
-  words.last_items(2).map(word => word.text) is ["point" | "rally", "to" | "for"]
-}
-
-// Whether a player who's named after these words had something done to them.
-fn leads_to_target(words: [Word]) -> Bool {
-  for at, word in reverse words {
-    if word.ends_clause or word.text is "by" | "from" | "for" { return false }
-    if words_before_target.has(word.text) and not leads_to_winner(words[..=at]) { return true }
-  }
-
-  false
-}
-
-// Marks the names among the words, and returns whose shot they describe.
-fn mark_hitter(edit words: List<Word>, players: Players) -> Side? {
-  if words is [first, .., verb, last]
-      and words_before_opponent.has(verb.text)
-      and not verb.ends_clause
-      and side_meant(last.text, players) is some(opponent)
-      and side_meant(first.text, players) == opponent.other() {
-    _ = words.pop()
-  }
-
-  named = words.filter_map(word => side_named(word.text, players))
-  for edit word in words { word.is_name = side_named(word.text, players) is not none }
-  if Side.all.all(side => named.has(side)) { fail Unclear.both_players }
-  if named.is_empty() and side_with_initial(try words.first()?.text, players) is some(side) {
-    words[0].is_name = true
-    return side
-  }
-
-  // An initial at the end of a line doesn't name the hitter, but it too can be a target.
-  at = words.find_where(word => word.is_name) else words.size - 1
-  if side_meant(words[at].text, players) is not none and leads_to_target(words[..at]) {
-    fail Unclear.no_player
-  }
-
-  named.first()
-}
-
-// Whether the named player is given the point, as in "point to ann" or "ann's point".
-fn is_awarded(words: [Word]) -> Bool {
-  at = words.find_where(word => word.is_name) else return false
-  name = words[at]
-  leads_to_winner(words[..at])
-    or (words.get(at - 1)?.text == "point" and name.ends_clause)
-    or (without_possessive(name.text) != name.text and words.get(at + 1)?.text == "point")
 }
 
 fn is_shot_name(word: Str) -> Bool { meaning_of(word) is some(:wing(_) | :stroke(_)) }
@@ -249,60 +172,6 @@ fn leading_phrase(words: [Text]) -> (Meaning, Int)? {
   }
 
   none
-}
-
-// Whether an "a" is just the article.
-fn is_article(words: [Word], at: Int) -> Bool {
-  if words[at].ends_clause { return false }
-
-  following: List<Text> = words[at + 1..].first_items(longest_phrase).map(word => word.text)
-  (meaning, _) = leading_phrase(following) else return true
-  is_verb = following[0].ends_with("s") and not following[0].ends_with("ss")
-  if is_verb { return false }
-  if meaning is :filler { return true }
-
-  // It begins a shot, which may be its own: "a winner, bob stranded" or "b lob, a forehand long".
-  if at == 0 {
-    return words.first_where(word => word.is_name or word.ends_clause)?.is_name == true
-  }
-
-  opens_with_initial = words[0].is_name and words[0].text.char_count() == 1
-  not (opens_with_initial and words[at - 1].ends_clause)
-}
-
-// Whether a letter that's a player's initial can stand for them here.
-fn can_be_initial(words: [Word], at: Int) -> Bool {
-  if words.get(at - 1)?.text == "the" { return false }  // as in "down the T"
-  words[at].text != "a" or not is_article(words, at)
-}
-
-// Whether this word only says who the hitter lost to, as in "b loses to a".
-fn is_victor(words: [Word], at: Int) -> Bool {
-  words[at].ends_clause
-    and leads_to_target(words[..at])
-    and words[..at].any(word => meaning_of(word.text) is some(:loses))
-}
-
-// Whether a player is in the line without being marked as a name: by an initial, by a part of
-// their name, or with punctuation attached, as in "ann lob/bob misses".
-fn alludes_to(side: Side, words: [Word], players: Players) -> Bool {
-  name_parts = unicode.split_where(
-    unicode.name_key(players.of(side)),
-    unicode.is_punctuation_or_symbol,
-  ).filter(part => meaning_of(part) is none)
-  parts = words.flat_map(word => {
-    Word { ..word, text: without_possessive(word.text) }.split_where(
-      unicode.is_punctuation_or_symbol
-    )
-  })
-
-  for at, part in parts {
-    is_player = name_parts.has(part.text)
-      or (side_with_initial(part.text, players) == side and can_be_initial(parts, at))
-    if is_player and not part.is_name and not is_victor(parts, at) { return true }
-  }
-
-  false
 }
 
 fn read_words(marked: [Word]) -> Reading {
