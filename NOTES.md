@@ -7,7 +7,19 @@
   is a miss.
 - Should a figure that a correction makes premature be withdrawn? It is. If Ann wins the first 7
   points and we delete the third, Ida takes back "Ann has won all 5 points", since she said it after
-  what's now the fourth.
+  what's now the fourth. Likewise, inserting a point in a streak takes back a record that now comes
+  a point late, even as she says that a longer one stands.
+- Should a line be refused whenever it has words that the box doesn't know? They're allowed once the
+  outcome is clear, but they can turn a line round. `bob is beaten by a winner` and
+  `bob cannot reach a winner` are Bob's points, and `ann lob, he misses` is Ann's miss.
+- Should `bob lob, a forehand long` be refused? Since Bob's name is spelled out, `a` is taken for
+  the article and not for Ann, so it's Bob's miss.
+- Should a new run go back to the match that was open? It opens the latest one, and says so.
+- Should a match that's finished later count as played later? It keeps its place, so a 25-shot rally
+  in a reopened match 1 withdraws match 2's record of 20, though that one was really set first.
+- Should a theory come back if its evidence does? It doesn't. Undoing match 1's last point and
+  entering it again strikes out Monty's pick for the rematch for good, even if he had to eat it.
+- Should a length that doesn't fit its shot be refused? `ann serve winner, 30 shots` sets a record.
 
 ## Rules that must always hold
 1. The score is the one that the rules of tennis give for the points we entered.
@@ -29,9 +41,9 @@ Entering
 - A player's initial works as a line's first word, if no name is in the line and the initials differ.
 - A line that begins with one player may end with the other, by name or initial, after `aces`,
   `beats`, `passes`, `lobs` or `past`.
-- A player on the receiving end is never taken for the hitter, so `lob over bob` and `lost to bob`
-  are refused. That goes by a word such as `over` or `on` earlier in the clause, so
-  `on the run, bob wins` needs its comma. `winner by bob` and `point to bob` are Bob's.
+- A name that comes after a word such as `over`, `on` or `lost` in its clause isn't the hitter's, so
+  `lob over bob` and `lost to bob` are refused, and `on the run, bob wins` needs its comma.
+  `winner by bob` and `point to bob` are Bob's.
 - A line that could be either player's point is refused, as is an ace by the receiver.
 - A line that awards a player the point and has a miss in it, as `point to ann, lob long` does, is
   refused.

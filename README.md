@@ -37,12 +37,15 @@ The lines after `>` are typed:
 - **A correction:** `undo`, `fix 12 bob winner`, `insert 12 ace` or `delete 12`. `points` shows the
   numbers. `open 2` goes back to match 2, to correct it or finish it.
 - **A question:** `score`, `odds`, `report`, `theories`, `records`, `matches` or `help`.
-- `quit` leaves. Every point is saved as it's entered, and the next run carries on from there.
+- `quit` leaves. Every point is saved as it's entered, and the next run opens the latest match.
 
 A line that's refused is answered with `?`, and changes nothing.
 
 In a line with no name, an opening `a` is taken for the initial of a player such as Ann. So
 `a lob winner` is Ann's lob.
+
+The box answers each point with what it understood, so glance at that. It passes over words that it
+doesn't know, and takes `bob is beaten by a winner` for Bob's winner.
 
 ### What counts as a miss
 In a new point, a `fix` or an `insert`:
@@ -65,23 +68,25 @@ winner. For that, type `ann forehand winner`.
 Proved for every input, provided that the program doesn't panic or run out of memory:
 - **The score.** Games, tiebreaks, sets and matches are won by the rules of tennis, and the right
   player serves each point, in a tiebreak too. The score follows the entered points in order. A
-  point that no longer fits its server loses its ending and nothing else. The words of the call are
-  only tested.
+  point that no longer fits its server loses its ending and nothing else. Reading who won a point,
+  who serves first and the format from what you type is only tested, as are the words of the call.
 - **Ida's counts.** Each tally, running streak and count of aces or double faults that she logs
   agrees with the points, including which points count toward it. A rivalry's figure goes on from
   the pair's earlier results. Carrying those through a season is only tested, as are ended streaks,
   turning points, the last meeting, and putting any figure into words.
 - **Records.** A feat goes in the record book exactly when it's big enough and beats all before it.
-  Measuring the feats, and the records that Ida quotes, are only tested.
+  Measuring the feats, carrying the book from match to match, and the records that Ida quotes are
+  only tested.
 - **Repeats.** In the commentary on a point, the figures that Ida gives are just those that she
   logs. She logs none twice in a match, unless something new hangs on it, and she picks the
   highest-rated candidate that isn't a repeat. Finding and rating the candidates, that she speaks at
-  all, and that her lines reach the screen are only tested.
-- **Corrections.** A correction changes only the point that it names. When a match's log is checked
-  again, a tally, a running streak or a count of aces or double faults stays exactly if it still
-  agrees with the points, and every figure that's dropped is handed on to be withdrawn. Judging the
-  other figures, checking every later match, naming the lost records, and quoting or counting what's
-  withdrawn are only tested.
+  all, and that her lines reach the screen are only tested. What she says in withdrawing a figure
+  isn't logged, and may restate one.
+- **Corrections.** A correction changes only one point. When a match's log is checked again, a
+  tally, a running streak or a count of aces or double faults stays exactly if it still agrees with
+  the points, and every figure that's dropped is handed on to be withdrawn. Finding the point from
+  the number that you type, judging the other figures, checking every later match, naming the lost
+  records, and quoting or counting what's withdrawn are only tested.
 - **Theories.** A theory's trials are the next points that count toward it, and it fails exactly
   when those that remain can't save it. When Monty settles up, each theory gets the verdict that the
   points give, with one line for each change. That he settles up after every point and correction,
@@ -102,6 +107,7 @@ Tested:
 - Every kind of fact, against a slow recount of random seasons.
 - Random corrections, against the same recount. Each lost record is named, each figure that's now
   false is quoted or counted, and no other is withdrawn.
+- Random points in a reopened match, which get the commentary that they would in the latest one.
 - A season in all twelve formats, played through the built program and checked by a separate scorer
   (test/season.py): every call, every figure of Ida's, the record book, Monty's verdicts after each
   point, and the figures in each report.
