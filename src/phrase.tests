@@ -49,6 +49,14 @@ test "long and net aren't always errors" {
   expect heard(each("ace wide", "ace, out wide", "ace ann out wide")) == "Ann: Ann served an ace"
 }
 
+test "an inside-out shot isn't out" {
+  expect heard("ann forehand inside-out") == "Ann: Ann won it with a forehand"
+  expect heard("bob inside out forehand, 5 shots") == "Bob: Bob won it with a forehand (5 shots)"
+  expect heard("bob forehand winner inside-out") == "Bob: Bob won it with a forehand"
+  expect heard("bob inside-out forehand out") == "Ann: Bob put a forehand out"
+  expect heard("bob backhand long, rally of 7") == "Ann: Bob put a backhand long (7 shots)"
+}
+
 test "nets and netted are misses wherever they stand" {
   expect heard(each("bob nets a lob", "netted lob by bob")) == "Ann: Bob put a lob into the net"
 }
