@@ -102,7 +102,7 @@ pub fn random_line(edit rng: random.Rng) -> Text {
 pub fn random_description(edit rng: random.Rng) -> Text {
   pieces: List<Text> = [
     "net", "net", "long", "wide", "out", "lob", "backhand", "drop", "shot", "in", "into", "the",
-    "at", "off", "of", "rally", "reach", "9 shots",
+    "at", "off", "of", "rally", "reach", "9 shots", "inside", "inside out",
   ]
   gaps = [" ", " ", " ", ", ", "-"]
   count = 1 + rng.below(5)

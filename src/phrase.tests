@@ -207,7 +207,8 @@ fn has_miss(line: Str) -> Bool {
       or before_net.any(words => before.ends_with(" {words} net"))
     is_last =
       after == "" or after.starts_with(",") or after.replace("-", " ").starts_with(" 9 shots")
-    if is_word and is_last { return true }
+    is_set_phrase = line[..at].replace("-", " ").ends_with("inside out")
+    if is_word and is_last and not is_set_phrase { return true }
   }
 
   false
@@ -221,6 +222,42 @@ test "no jumble of words costs the hitter the point, unless it has a miss" (seed
       expect not "{heard_or_refused(line)} from {line}".starts_with("Bob")
     }
   }
+}
+
+test "saying which way a shot was hit changes nothing, wherever it's said" {
+  direction = each("down the line", "cross-court", "inside-out", "inside out", "Inside-Out")
+  lines: List<Text> = [
+    "ann @",
+    "a @ forehand",
+    "@ forehand by ann",
+    "ann forehand @",
+    "ann forehand @!",
+    "ann forehand @, winner",
+    "ann winner @",
+    "ann lob @ 9 shots",
+    "ann lob @ (9 shots)",
+    "ace @",
+    "ann @ forehand out",
+    "ann forehand @ out",
+    "ann forehand @, long",
+    "ann forehand @ wide",
+    "ann forehand @ out wide",
+    "ann forehand @ into the net",
+    "ann misses @",
+    "b loses @",
+    "ann fluffs it @",
+    "point to bob, forehand @",
+    "ann forehand @ past bob",
+  ]
+  for line in lines {
+    expect (line, heard_or_refused(line.replace("@", direction)))
+      == (line, heard_or_refused(line.replace("@", "")))
+  }
+}
+
+test "an out that's parted from inside is still a miss" {
+  line = each("ann lob from inside, out", "ann lob (inside) out", "lob from inside ann out")
+  expect heard(line) == "Bob: Ann put a lob out"
 }
 
 test "whatever shots are named, a line that only says who lost gives a plain point" {
