@@ -3,8 +3,6 @@
 ## Open questions
 - Is `bob backhand long, rally of 12` a miss, or the set phrase `long rally`? The program takes it
   for a miss, since `long` comes just before punctuation.
-- Should `inside-out` be a set phrase? It isn't one, so `ann forehand inside-out` ends in `out`, and
-  is a miss.
 - Should a figure that a correction makes premature be withdrawn? It is. If Ann wins the first 7
   points and we delete the third, Ida takes back "Ann has won all 5 points", since she said it after
   what's now the fourth. Likewise, inserting a point in a streak takes back a record that now comes
@@ -59,6 +57,8 @@ Entering
 - A rally's length may also be written `12-shot`, `12 strokes`, `rally 12` or `rally of 12`. A line
   with any other number, such as `long rally, 30-all` or `rally of 45 seconds`, is refused.
 - Punctuation before `net` is ignored, so `bob backhand, net` is a miss.
+- `inside` and `out` aren't a set phrase with punctuation (not a hyphen) or a name between them, so
+  `ann lob from inside, out` is a miss.
 - Starting a match leaves the last one unfinished, or replaces it if it has no points. An unfinished
   match's points, games and sets count toward records and rivalries.
 

@@ -56,8 +56,8 @@ In a new point, a `fix` or an `insert`:
   `into`, `in the` or `into the`.
 - Anywhere else, it's like any word that the box doesn't know. `ann lob out of reach` is refused,
   and `ann lob out of reach, winner` is Ann's point.
-- Set phrases such as `long rally`, `at the net` and `ace out wide` aren't misses. `nets` and
-  `netted` are misses wherever they stand.
+- Set phrases such as `long rally`, `at the net`, `inside-out`, `inside out` and `ace out wide`
+  aren't misses. `nets` and `netted` are misses wherever they stand.
 - If `loses` or `lost` is all that gives the outcome, as in `bob loses to a drop shot`, the other
   player gets a plain point. No shot is counted for anyone, but a rally's length is.
 

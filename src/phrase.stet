@@ -59,7 +59,7 @@ table meaning_of(words: Str) -> Meaning? {
   "hit" or "hits" or "puts" or "point" or "shot" or "shots" or "rally" => :filler
   "unforced" or "down the line" or "crosscourt" or "cross court" => :filler
   "long rally" or "long point" or "at net" or "at the net" or "net cord" => :filler
-  "over the net" or "off the net"              => :filler
+  "over the net" or "off the net" or "inside-out" => :filler
   else                                         => none
 }
 
@@ -111,6 +111,22 @@ fn Word.split_where(self, is_break: fn(Char) -> Bool) -> List<Word> {
       is_name: @is_name,
     })
     .filter(part => part.text != "")
+}
+
+// Makes one word of each "inside out". Unlike the other set phrases, it can't be looked up across
+// punctuation or a name, since "from inside, out" is a miss.
+fn join_inside_out(words: [Word]) -> List<Word> {
+  var joined = List<Word>()
+  for word in words {
+    if word.text == "out"
+        and joined.last() is some(Word { text: "inside", ends_clause: false, is_name: false, .. }) {
+      joined[joined.size - 1] = Word { ..word, text: "inside-out" }
+    } else {
+      joined.push(word)
+    }
+  }
+
+  joined
 }
 
 // Whether a player with this name would be mistaken for a part of a point.
@@ -253,7 +269,7 @@ fn Reading.ending(self) -> Ending {
 pub fn read_point(line: Str, players: Players, server: Side) -> Point {
   var words = split_point(line)
   named = mark_hitter(edit words, players)
-  var parts = words.flat_map(word => word.split_where(c => c == '-'))
+  var parts = join_inside_out(words.flat_map(word => word.split_where(c => c == '-')))
   for at in 0..parts.size { parts[at].is_miss = says_miss(parts, at) }
   reading = read_words(parts.filter(part => not part.is_name))
   if reading.meanings.has(:replayed) { fail Unclear.not_a_point }
