@@ -83,6 +83,17 @@ test "a correction doesn't take a good shot for a miss" {
     == ["Point 1 is now: Ann won it with a smash. [0-all in the first set: 15-love, Ann serving.]"]
 }
 
+test "a correction doesn't give the beaten player the point" {
+  start = "Ann v Bob; bob"
+  expect answer(start, "fix 1 ann lob, he misses")
+    == ["? Name only the player who hit the last shot."]
+  expect answer(start, "insert 1 bob is beaten by a winner")
+    == ["? That could be read two ways. Say just how the last shot ended."]
+  expect answer(start, "fix 1 ann forehand inside-out") == [
+    "Point 1 is now: Ann won it with a forehand. [0-all in the first set: 15-love, Ann serving.]",
+  ]
+}
+
 test "fix and insert read a point just as a new one is read, or change nothing" (seed: u32) {
   var rng = random.new(seed)
   before = booth_after("Ann v Bob; ace")

@@ -119,6 +119,34 @@ test "the other player counts as named, by an initial too, or with punctuation a
   expect heard(line) fails :both_players
 }
 
+test "a pronoun doesn't charge one player with the other's miss" {
+  line = each(
+    "ann lob, he misses",
+    "bob smash and she nets it",
+    "ann drop shot and they miss",
+    "ann lob and he's out",
+  )
+
+  expect heard(line) fails :both_players
+  expect heard("ann wins with her backhand") == "Ann: Ann won it with a backhand"
+  expect heard("ann winner past him") == "Ann: Ann hit a winner"
+}
+
+test "a player who's beaten by a winner isn't given it" {
+  line = each(
+    "bob cannot reach a winner",
+    "bob is beaten by a winner",
+    "bob hit by smash",
+    "b passed by a forehand winner",
+    "ann wins by a lob",
+  )
+
+  expect heard(line) fails :mixed
+  expect heard("winner by bob") == "Bob: Bob hit a winner"
+  expect heard("bob misses by inches") == "Ann: Bob made an error"
+  expect heard("ann screaming forehand winner") == "Ann: Ann won it with a forehand"
+}
+
 test "a point that's awarded to a player doesn't go to the other" {
   expect heard("point to ann, backhand into the net") fails :mixed
 }
