@@ -422,6 +422,85 @@ test "a line with a shot by each player is refused, however the second player is
   }
 }
 
+const gaps: List<Text> = [" ", ", ", " - ", " -", "-", "—", "…", "/", " and ", " (", " \""]
+
+test "a line with a pronoun for a player is refused, however it's written" {
+  pronoun = each("he", "she", "they", "He", "SHE")
+  for start in ["ann lob", "b forehand", "winner by bob, smash"] {
+    for gap in gaps {
+      for suffix in ["", "'s", "’s", "'d", "'ll", "’re", "'ve"] {
+        for end in ["", " misses", " nets it", " out", " wins", " loses"] {
+          line = "{start}{gap}{pronoun}{suffix}{end}"
+          expect (line, heard_or_refused(line)) == (line, "? both_players")
+        }
+      }
+    }
+  }
+}
+
+test "a line that says what a player can't do is refused, however it's spelled" {
+  word = each("can't", "can’t", "can not", "cannot", "Cannot")
+  for start in ["bob just", "b runs", "ann lob"] {
+    for gap in gaps {
+      for end in ["", " reach a winner", " miss", " win", " get it in, error"] {
+        line = "{start}{gap}{word}{end}"
+        expect (line, heard_or_refused(line)) == (line, "? mixed")
+      }
+    }
+  }
+}
+
+test "a player is never given the point for what's done to them" {
+  side = each(Side.all)
+  name = Players { first: "Ann", second: "Bob" }.of(side)
+  for subject in ways_to_name(name) + ["poor {name}", "9 shots, {name}", "{name}'s lob"] {
+    for deed in ["is beaten", "passed", "hit", "gets wrong-footed", "undone at the net"] {
+      for gap in gaps {
+        for shot in ["a winner", "a forehand winner", "an ace", "a lob that wins"] {
+          line = "{subject} {deed}{gap}by {shot}"
+          expect (line, heard_or_refused(line)) == (line, "? mixed")
+        }
+      }
+    }
+  }
+
+  expect heard(each("b beaten by a winner, poor bob", "winner by bob, by a mile")) fails :mixed
+}
+
+test "a by that comes before the player, or in a line that they lose, changes nothing" {
+  for name in ["ann", "bob", "ian"] {
+    players = Players { first: name, second: "Cy" }
+    wins = ["winner by @", "a lob winner by @", "a lob, won by @", "I make it a winner by @"]
+    losses = ["@ misses by inches", "@ loses by a mile", "error by @, by a whisker", "df by @"]
+    for words in wins[..] + losses {
+      line = words.replace("@", name)
+      winner: Side = if wins.has(words) { :first } else { :second }
+      expect (line, winner_of(line, players, :first)) == (line, winner)
+    }
+  }
+}
+
+test "a word that only resembles a refused one is allowed" {
+  word = each("her", "him", "them", "their", "shed", "heave", "cannon", "nearby", "bye")
+  expect heard("ann winner, {word}") == "Ann: Ann hit a winner"
+}
+
+test "a player whose name is a refused word still works" {
+  name = each("He", "She", "They", "He-Man", "He&Cy", "Cannot", "By", "Stand-By")
+  expect not is_tennis_word(name)
+
+  players = Players { first: "Ann", second: name }
+  for words in ["@", "@ lob", "@'s point", "winner by @", "@ passes ann", "@ wins, good old @"] {
+    line = words.replace("@", name)
+    expect (line, winner_of(line, players, :first)) == (line, :second)
+  }
+
+  for words in ["@ misses", "@'s lob out", "ann passes @", "ann winner"] {
+    line = words.replace("@", name)
+    expect (line, winner_of(line, players, :first)) == (line, :first)
+  }
+}
+
 test "an \"a\" that may be Ann is refused in Bob's line, and the article isn't" {
   line = each(
     "b lob, a forehand long",
