@@ -7,9 +7,6 @@
   points and we delete the third, Ida takes back "Ann has won all 5 points", since she said it after
   what's now the fourth. Likewise, inserting a point in a streak takes back a record that now comes
   a point late, even as she says that a longer one stands.
-- Should a line be refused whenever it has words that the box doesn't know? They're allowed once the
-  outcome is clear, but they can turn a line round. `bob is beaten by a winner` and
-  `bob cannot reach a winner` are Bob's points, and `ann lob, he misses` is Ann's miss.
 - Should `bob lob, a forehand long` be refused? Since Bob's name is spelled out, `a` is taken for
   the article and not for Ann, so it's Bob's miss.
 - Should a new run go back to the match that was open? It opens the latest one, and says so.
@@ -50,8 +47,12 @@ Entering
 - `a` is such an initial before punctuation, the end of the line or a verb such as `misses`, and
   where it begins a shot of its own, as in `a winner, bob stranded` or `b lob, a forehand long`.
   Otherwise it's the article, as in `a winner by bob` or `bob lob, a winner`.
-- Unknown words are allowed once the outcome is clear. The report may quote that line. An ace or a
-  double fault with an unknown word needs the server's name, so `wide ace` and `df net` do too.
+- `he`, `she`, `they`, `cannot` and `by` count with punctuation attached, as in `lob/he` or
+  `drive-by`, but not as a player's name or a part of one that's written in full.
+- An opening initial comes before a `by` even if the name follows, unless it's `a` or `I`. So
+  `b beaten by a winner, poor bob` is refused, and `a lob, winner by ann` isn't.
+- Other unknown words are allowed once the outcome is clear. The report may quote that line. An ace
+  or a double fault with an unknown word needs the server's name, so `wide ace` and `df net` do too.
 - The punctuation after a miss is any of `, . ; : ! ? ( )`, or a space and then `–`, `—` or `…`. The
   length after one is a number and `shots`, and not `shot` or `strokes`.
 - A rally's length may also be written `12-shot`, `12 strokes`, `rally 12` or `rally of 12`. A line

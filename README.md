@@ -44,8 +44,17 @@ A line that's refused is answered with `?`, and changes nothing.
 In a line with no name, an opening `a` is taken for the initial of a player such as Ann. So
 `a lob winner` is Ann's lob.
 
-The box answers each point with what it understood, so glance at that. It passes over words that it
-doesn't know, and takes `bob is beaten by a winner` for Bob's winner.
+Some words can turn a line round, so a new point, a `fix` or an `insert` is refused if it has:
+- `he`, `she` or `they`, as in `ann lob, he misses` or `ann lob and he's out`. A player who's called
+  He still works.
+- `cannot` or `can't`, as in `bob cannot reach a winner`.
+- `by` anywhere after the name or initial of the player who'd get the point, as in
+  `bob is beaten by a winner`, or even `ann wins by a lob`. `winner by bob` and
+  `bob misses by inches` are fine.
+
+The box passes over other words that it doesn't know, so it can still misread a line. It takes
+`bob watches a winner` for Bob's winner. It answers each point with what it understood, so glance at
+that.
 
 ### What counts as a miss
 In a new point, a `fix` or an `insert`:

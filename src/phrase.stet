@@ -269,6 +269,9 @@ fn Reading.ending(self) -> Ending {
 pub fn read_point(line: Str, players: Players, server: Side) -> Point {
   var words = split_point(line)
   named = mark_hitter(edit words, players)
+  if has_word(words, ["he", "she", "they"], players) { fail Unclear.both_players }
+  if has_word(words, ["cannot"], players) { fail Unclear.mixed }
+
   var parts = join_inside_out(words.flat_map(word => word.split_where(c => c == '-')))
   for at in 0..parts.size { parts[at].is_miss = says_miss(parts, at) }
   reading = read_words(parts.filter(part => not part.is_name))
@@ -280,6 +283,7 @@ pub fn read_point(line: Str, players: Players, server: Side) -> Point {
   hitter = named else server
   if alludes_to(hitter.other(), words, players) { fail Unclear.both_players }
   if is_awarded(words) and not reading.is_success() { fail Unclear.mixed }
+  if may_be_passive(words, players) and reading.is_success() { fail Unclear.mixed }
   Point {
     winner: if reading.is_success() { hitter } else { hitter.other() },
     ending: reading.ending(),

@@ -97,6 +97,9 @@ test "other words are kept as a note, once it's clear who won" {
   point = read_point("zoë winner off the shed", Players { first: "Al", second: "ZOË" }, :first)
   expect point.winner == :second and point.note == "zoë winner off the shed"
   expect heard("ann fluffs volley") fails :no_outcome
+
+  // README.md gives this as a line that's still misread.
+  expect heard("bob watches a winner") == "Bob: Bob hit a winner"
 }
 
 test "what could be either player's point is refused" {

@@ -132,3 +132,22 @@ fn alludes_to(side: Side, words: [Word], players: Players) -> Bool {
 
   false
 }
+
+// Whether one of these is in the line, as in "he's" or "lob/he", and isn't a player's name.
+fn has_word(words: [Word], wanted: [Text], players: Players) -> Bool {
+  words
+    .flat_map(word => word.without_punctuation())
+    .any(
+      part => wanted.has(part.text) and not part.is_name and side_named(part.text, players) is none
+    )
+}
+
+// Whether the shot may have been played against the named player, as in "bob is beaten by a lob".
+fn may_be_passive(words: [Word], players: Players) -> Bool {
+  name_at = words.find_where(word => word.is_name) else return false
+
+  // An opening initial counts even if the name comes later, unless it's also a word.
+  first = words[0].text
+  opens_with_initial = first is not "a" | "i" and side_with_initial(first, players) is not none
+  has_word(words[if opens_with_initial { 0 } else { name_at }..], ["by"], players)
+}
