@@ -1,6 +1,6 @@
 import json
 import random
-import ./helpers { answer, booth_after, points, random_description, random_line, today }
+import ./helpers { answer, booth_after, points, random_description, random_line, say, today }
 
 // The umpire's line for the last of these points.
 fn call_after(letters: Str, format: Str = "") -> Text {
@@ -59,6 +59,23 @@ test "a point that can't have happened is refused" {
   expect answer("Ann v Bob;{points("a".repeat(48))}", "b")[0].starts_with("? This match is over.")
   expect answer("Ann v Bob", "ann winner \u{1b}[2J")
     == ["? That line has a control character in it."]
+}
+
+test "a serve or a return doesn't end a long rally" {
+  var booth = booth_after("Ann v Bob")
+  refusal: List<Text> = ["? That could be read two ways. Say just how the last shot ended."]
+  expect say(edit booth, "ann serve winner, 30 shots") == refusal
+  expect say(edit booth, "bob return winner 3 shots") == refusal
+  expect say(edit booth, "bob return long, rally of 15") == refusal
+  expect say(edit booth, "ann serve winner, 2 shots; bob return winner 2 shots") == [
+    "1. Ann won it with a serve (2 shots). [15-love, Ann serving.]",
+    "2. Bob won it with a return (2 shots). [15-all, Ann serving.]",
+  ]
+  expect say(edit booth, "ann serve and volley, 3 shots")
+    == ["3. Ann won it with a volley (3 shots). [30-15, Ann serving.]"]
+  expect say(edit booth, "fix 1 ann serve winner, 9 shots") == refusal
+  expect say(edit booth, "insert 1 ann serve winner, 9 shots") == refusal
+  expect say(edit booth, "records") == ["Nothing has been worth writing in the record book yet."]
 }
 
 test "undo, fix, insert and delete" {
