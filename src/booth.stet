@@ -194,6 +194,15 @@ fn Booth.obey(edit self, command: Command, today: time.Date) -> List<Text> {
     }
   }
 
+  // No command enters a serve or a return that ends a longer rally than it could.
+  claim every index, each in @archive.matches {
+    every point in each.card.points {
+      point.has_possible_length()
+        or (index < (old @archive.matches).size
+          and (old @archive.matches)[index].card.points.has(point))
+    }
+  }
+
   match command {
     :start(server, receiver, format) => @start(server, receiver, format, today)
     :point(line) => @add_point(line)

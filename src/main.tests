@@ -53,3 +53,28 @@ test "a crash or a failing disk leaves the archive whole" with scenarios {
     check_all_or_nothing("", input: "fix 2 ace\n", reads: [""])
   })
 }
+
+test "a saved point keeps its meaning, even if it would now be refused" with scenarios {
+  with_tool(() => {
+    write_file(
+      "tennis/matches.json",
+      `{"matches":[{"card":{"date":"2026-06-06","players":{"first":"Ann","second":"Bob"},`
+        + `"format":{"sets_to_win":2,"has_short_sets":false,"has_advantage":true},`
+        + `"first_server":"first","points":[{"winner":"first",`
+        + `"ending":{"winner":{"stroke":"serve"}},"shots":30}]},"said":{"all":[{"at":1,`
+        + `"fact":{"record":[{"category":"rally","value":30,"holder":"Ann","opponent":"Bob",`
+        + `"match_number":1},null]}}]},"theories":[{"at":0,"character":"born_winner",`
+        + `"about":"first","announced":"untested"}]}]}`,
+    )
+
+    said = run_command("", input: "points\nrecords\nfix 1 ann serve winner\nrecords\n").stdout
+    expect said.lines()[3..] == [
+      "  1. Ann won it with a serve (30 shots), at love-all.",
+      "The record for the longest rally: 30 shots, won by Ann against Bob in match 1.",
+      "Point 1 is now: Ann won it with a serve. [0-all in the first set: 15-love, Ann serving.]",
+      "  IDA: Record withdrawn, for the longest rally: 30 shots, won by Ann against Bob in match 1.",
+      "  IDA: That leaves no record for the longest rally.",
+      "Nothing has been worth writing in the record book yet.",
+    ]
+  })
+}

@@ -241,6 +241,12 @@ fn Reading.is_success(self) -> Bool {
 }
 
 fn Reading.ending(self) -> Ending {
+  claim every winner: Side {
+    if succeeds {
+      Point { winner, ending: result, shots: @shots }.has_possible_length()
+    }
+  }
+
   // "bob loses to a drop shot" says who lost, and not whose shot it was.
   is_mistake = @meanings.any(meaning => meaning is :error(_) | :double_fault)
   if not @is_success() and not is_mistake { return :untold }
@@ -267,6 +273,8 @@ fn Reading.ending(self) -> Ending {
 
 // An ace or a double fault needs no name, since it's the server's.
 pub fn read_point(line: Str, players: Players, server: Side) -> Point {
+  claim if succeeds { result.has_possible_length() }
+
   var words = split_point(line)
   named = mark_hitter(edit words, players)
   if has_word(words, ["he", "she", "they"], players) { fail Unclear.both_players }

@@ -576,3 +576,29 @@ test "a rally's length is read wherever it stands" {
   expect heard(line) == "Bob: Bob won it with a lob (12 shots)"
   expect heard("bob wins a rally of 12 with a lob") == "Bob: Bob won it with a lob (12 shots)"
 }
+
+test "a length is refused just where the last shot comes too early for it" {
+  (words, most) = each(
+    ("ace", 1),
+    ("df", 1),
+    ("ann serve winner", 2),
+    ("ann wins with a serve", 2),
+    ("ann service unreturned", 2),
+    ("bob return", 2),
+    ("bob forehand return of serve, winner", 2),
+    ("bob service return long", 2),
+    ("bob nets a backhand return", 2),
+    ("ann serve and volley", 30),
+    ("ann forehand", 30),
+    ("bob lob out", 30),
+    ("bob loses to a serve", 30),
+  )
+
+  for shots in 1..=30 {
+    for length in ["{shots} shots", "{shots}-shot rally", "rally of {shots}"] {
+      line = "{words}, {length}"
+      told = "{heard(words)} ({shots.with_noun("shot", "shots")})"
+      expect (line, heard_or_refused(line)) == (line, if shots <= most { told } else { "? mixed" })
+    }
+  }
+}

@@ -56,6 +56,17 @@ pub fn Point.last_shot(self) -> Shot {
   }
 }
 
+// Whether its last shot can have come that late in the rally. A saved point may not pass this.
+pub spec fn Point.has_possible_length(self) -> Bool {
+  shots = @shots else 1
+  match @ending {
+    :untold => true
+    :ace | :double_fault => shots == 1
+    :winner(shot) | :error(shot, _) =>
+      shots <= 2 or shot.stroke is not some(:serve | :service_return)
+  }
+}
+
 // Whether the point can have ended this way with this player serving.
 pub fn Point.fits(self, server: Side) -> Bool {
   spec is_held = @winner == server
