@@ -14,7 +14,6 @@
   in a reopened match 1 withdraws match 2's record of 20, though that one was really set first.
 - Should a theory come back if its evidence does? It doesn't. Undoing match 1's last point and
   entering it again strikes out Monty's pick for the rematch for good, even if he had to eat it.
-- Should a length that doesn't fit its shot be refused? `ann serve winner, 30 shots` sets a record.
 
 ## Rules that must always hold
 1. The score is the one that the rules of tennis give for the points we entered.
@@ -28,6 +27,7 @@
 8. "Net", "long", "wide" and "out" cost a player the point only where README.md's rule for a miss
    says so.
 9. A refused line changes nothing.
+10. No newly entered point ends in a serve or a return after more than 2 shots.
 
 ## Other rules
 Entering
@@ -91,5 +91,6 @@ Corrections
 - A theory whose evidence is withdrawn is struck out, and a verdict that changes is announced.
 
 Saving
+- A saved point keeps its meaning, even if its line would now be refused or read another way.
 - Only one copy of the program can use a folder at a time. It exits with 1 if another has it, if
   the archive can't be read, or if a line can't be saved.

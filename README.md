@@ -33,7 +33,8 @@ The lines after `>` are typed:
   unless you add `one set`, `best of 5`, `short sets` (to 4 games) or `no-ad`.
 - **A point:** name whoever hit the last shot, and say how it went, as in `ann forehand winner` or
   `bob volley long`. `ann` or just `a` gives Ann the point. `ace` and `df` are the server's. Add
-  `12 shots` for a rally's length. The more you say, the more there is to talk about.
+  `12 shots` for a rally's length: at most 2 if it ends in a serve or a return, and 1 for an ace or
+  a double fault. The more you say, the more there is to talk about.
 - **A correction:** `undo`, `fix 12 bob winner`, `insert 12 ace` or `delete 12`. `points` shows the
   numbers. `open 2` goes back to match 2, to correct it or finish it.
 - **A question:** `score`, `odds`, `report`, `theories`, `records`, `matches` or `help`.
@@ -107,6 +108,9 @@ Proved for every input, provided that the program doesn't panic or run out of me
 - **Saving.** A line that changes the matches has no answer until they've been saved. Only a
   correction takes away a point, and only from the open match. Reading the archive back, and that a
   save survives a crash, are only tested.
+- **Lengths.** No command enters a point that ends in a serve or a return after more than 2 shots,
+  or in an ace or a double fault after more than 1, unless the match already has one just like it.
+  Reading the shot and the length from your words is only tested.
 - **Refusals.** A refused line changes nothing that the box holds. Which lines are refused,
   including by the rule for a miss, is only tested.
 

@@ -258,6 +258,10 @@ fn Reading.ending(self) -> Ending {
     return if @is_success() { :ace } else { :double_fault }
   }
 
+  if shot.stroke is some(:serve | :service_return) and @shots is some(shots) and shots > 2 {
+    fail Unclear.mixed
+  }
+
   if @is_success() {
     // "ann serves" may only mean that it's her turn.
     if shot.stroke is some(:serve) and not @meanings.any(meaning => meaning is :wins | :winner) {
