@@ -69,6 +69,20 @@ test "a figure that was withdrawn can be given again" {
   expect answer("Ann v Bob; a 20 shots; undo", "a 20 shots")[1].contains("A record")
 }
 
+// Ida says that Ann has saved all 4 break points after point 16, and again after point 26.
+const break_point_saga = "Ann v Bob, one set, short sets; bob error; a; b; b; b; a; b; a; b;"
+  + "bob error; bob error; b; bob error; b; b; a; a; a; b; b; b; b; b; b; a; b"
+
+test "a sentence that was given twice is taken back once" {
+  expect answer(break_point_saga, "fix 16 b") == [
+    "Point 16 is now: Bob won the point. [2-0 to Bob in the set: 15-40, Ann serving, break point Bob.]",
+    "  IDA: Record withdrawn, for the longest game: 18 points, won by Ann against Bob in match 1.",
+    "  IDA: The record for the longest game stands at 16 points, won by Bob against Ann in match 1.",
+    "  IDA: I take this back, from match 1: \"Ann has saved all 4 break points in this match.\"",
+    "  MONTY: Then strike \"Bob is afraid of happiness\" from match 1. I was given bad figures.",
+  ]
+}
+
 fn tape_of(each: Match) -> Tape {
   Tape { players: each.card.players, played: each.card.played() }
 }
