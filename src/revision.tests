@@ -221,7 +221,7 @@ fn check_correction(before: [Match], after: [Match], index: Size, line: Str, sai
         kept.push(remark)
       } else if not (remark.fact is :record(mark, _) and lost.has(mark)) {
         words = sentence(remark.fact, each.card.players)
-        taken_back.push("  IDA: I take this back, from match {number + 1}: \"{words}\"")
+        taken_back.push_unique("  IDA: I take this back, from match {number + 1}: \"{words}\"")
       }
     }
 
@@ -262,6 +262,51 @@ test "a correction takes back each record, figure and theory that it made false,
       check_correction(before, booth.archive.matches, index, line, said)
     }
   }
+}
+
+test "each correction to a match with repeated figures takes back what it made false, once" {
+  set_time_limit(120s)
+  var booth = booth_after(break_point_saga)
+  before = booth.archive.matches
+  number = each(1..=26)
+  line = each("fix {number} a", "fix {number} b", "insert {number} b", "delete {number}")
+  said = say(edit booth, line)
+  check_correction(before, booth.archive.matches, 0, line, said)
+}
+
+type MatchNumber = Int where 1 <= it <= 2
+type AceCount = Int where 2 <= it <= 6
+
+test "however often a sentence is withdrawn, it's quoted or counted once for its match" (
+  figures: List<(MatchNumber, AceCount)>,
+) {
+  players = Players { first: "Ann", second: "Bob" }
+  retractions = figures.map(((match_number, count)) => Retraction {
+    match_number,
+    players,
+    fact: :aces(:first, count),
+  })
+
+  var distinct = List<(MatchNumber, AceCount)>()
+  for figure in figures { distinct.push_unique(figure) }
+  var expected = distinct.first_items(5).map(((number, count)) => {
+    "I take this back, from match {number}: \"That's {count} aces for Ann.\""
+  })
+
+  if distinct.size > 5 {
+    rest = distinct.size - 5
+    expected.push("That also undoes {rest.with_noun("later figure", "later figures")} of mine.")
+  }
+
+  expect retraction_lines(retractions, []) == expected
+}
+
+test "the same sentence is taken back from each match that it was said in" {
+  start = "Ann v Bob one short set;{points("a".repeat(16))}Ann v Bob; a; Ann v Bob; a; open 1"
+  expect answer(start, "undo").filter(text => text.contains("the last one they finished")) == [
+    "  IDA: I take this back, from match 2: \"Ann won the last one they finished, 4-0, in match 1.\"",
+    "  IDA: I take this back, from match 3: \"Ann won the last one they finished, 4-0, in match 1.\"",
+  ]
 }
 
 test "after any corrections, all that still stands is true" (seed: u32) {
