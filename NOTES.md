@@ -28,6 +28,7 @@
    says so.
 9. A refused line changes nothing.
 10. No newly entered point ends in a serve or a return after more than 2 shots.
+11. Ida never takes back the same sentence of a match twice in one answer.
 
 ## Other rules
 Entering
@@ -85,6 +86,7 @@ Corrections
   that then belongs to the wrong player counts as a plain point, and is flagged.
 - Points that then fall after the end of the match are kept and flagged, but don't count.
 - Every record that's lost is named. Of other withdrawn figures, five are quoted and the rest counted.
+  A sentence that was given twice in a match is one figure, and in two matches it's two.
 - A figure is judged at the moment when it was given. A swing, a new favorite or a comeback stays
   only if it's still big enough to remark on. A comeback runs from the first score at which the
   player was furthest behind.

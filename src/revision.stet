@@ -123,14 +123,16 @@ fn retraction_lines(retractions: [Retraction], lost: [Entry]) -> List<Text> {
     not (each.fact is :record(mark, _) and lost.any(entry => entry.mark == mark))
   })
 
-  var lines = others.first_items(most_listed).map(each => {
+  // A match may have had the same sentence twice, if something new hung on it.
+  quotations = others.map(each => {
     "I take this back, from match {each.match_number}: \"{sentence(each.fact, each.players)}\""
   })
 
-  if others.size > most_listed {
-    lines.push(
-      "That also undoes {(others.size - most_listed).with_noun("later figure", "later figures")} of mine."
-    )
+  var lines = Set.of(quotations).into_list()
+  unlisted = lines.size - most_listed
+  if unlisted > 0 {
+    lines.truncate(most_listed)
+    lines.push("That also undoes {unlisted.with_noun("later figure", "later figures")} of mine.")
   }
 
   lines
