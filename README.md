@@ -120,6 +120,7 @@ Tested:
 - Every kind of fact, against a slow recount of random seasons.
 - Random corrections, against the same recount. Each lost record is named, each figure that's now
   false is quoted or counted once, and no other is withdrawn.
+- The record book of a random season, against the recount, with each of its matches open.
 - Random points in a reopened match, which get the commentary that they would in the latest one.
 - A season in all twelve formats, played through the built program and checked by a separate scorer
   (test/season.py): every call, every figure of Ida's, the record book, Monty's verdicts after each

@@ -1,6 +1,9 @@
 import json
 import random
-import ./helpers { answer, booth_after, points, random_description, random_line, say, today }
+import ./helpers { answer, booth_after, points, random_description, random_line, random_season }
+import ./helpers { say, today }
+import ./records { Category }
+import ./recount { Tape, record_breakers }
 
 // The umpire's line for the last of these points.
 fn call_after(letters: Str, format: Str = "") -> Text {
@@ -184,6 +187,31 @@ test "going back to an earlier match" {
     "Match 2, 2027-01-08, Bob v Cy. [0-all in the first set: 15-love, Cy serving.]",
   ]
   expect answer(two, "open 3") == ["? There's no match 3."]
+}
+
+test "the record book covers the matches after the open one" {
+  expect answer("Ann v Bob; ann lob, 9 shots; Bob v Ann; bob smash, 20 shots; open 1", "records")
+    == ["The record for the longest rally: 20 shots, won by Bob against Ann in match 2."]
+}
+
+test "the record book is that of all the matches, whichever one is open" (seed: u32) {
+  set_time_limit(120s)
+  cards = random_season(seed)
+  tapes = cards.map(card => Tape { players: card.players, played: card.played() })
+  var expected = Category.all.filter_map(category => {
+    best = try record_breakers(category, tapes).last()
+    "The record for {category.title}: {best.mark.text()}."
+  })
+
+  if expected.is_empty() {
+    expected.push("Nothing has been worth writing in the record book yet.")
+  }
+
+  var booth = Booth(Archive { matches: cards.map(card => Match { card }) })
+  for number in 1..=cards.size {
+    _ = say(edit booth, "open {number}")
+    expect say(edit booth, "records") == expected
+  }
 }
 
 test "the odds" {
