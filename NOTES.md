@@ -1,19 +1,7 @@
 # Notes
 
 ## Open questions
-- Is `bob backhand long, rally of 12` a miss, or the set phrase `long rally`? The program takes it
-  for a miss, since `long` comes just before punctuation.
-- Should a figure that a correction makes premature be withdrawn? It is. If Ann wins the first 7
-  points and we delete the third, Ida takes back "Ann has won all 5 points", since she said it after
-  what's now the fourth. Likewise, inserting a point in a streak takes back a record that now comes
-  a point late, even as she says that a longer one stands.
-- Should `bob lob, a forehand long` be refused? Since Bob's name is spelled out, `a` is taken for
-  the article and not for Ann, so it's Bob's miss.
-- Should a new run go back to the match that was open? It opens the latest one, and says so.
-- Should a match that's finished later count as played later? It keeps its place, so a 25-shot rally
-  in a reopened match 1 withdraws match 2's record of 20, though that one was really set first.
-- Should a theory come back if its evidence does? It doesn't. Undoing match 1's last point and
-  entering it again strikes out Monty's pick for the rematch for good, even if he had to eat it.
+None.
 
 ## Rules that must always hold
 1. The score is the one that the rules of tennis give for the points we entered.
@@ -47,7 +35,8 @@ Entering
   does. `b loses to a` and `down the T` are allowed.
 - `a` is such an initial before punctuation, the end of the line or a verb such as `misses`, and
   where it begins a shot of its own, as in `a winner, bob stranded` or `b lob, a forehand long`.
-  Otherwise it's the article, as in `a winner by bob` or `bob lob, a winner`.
+  Otherwise it's the article, as in `a winner by bob` or `bob lob, a winner`. So it is in
+  `bob lob, a forehand long`, where Bob's name is spelled out, and that's Bob's miss.
 - `he`, `she`, `they`, `cannot` and `by` count with punctuation attached, as in `lob/he` or
   `drive-by`, but not as a player's name or a part of one that's written in full.
 - An opening initial comes before a `by` even if the name follows, unless it's `a` or `I`. So
@@ -58,6 +47,7 @@ Entering
   length after one is a number and `shots`, and not `shot` or `strokes`.
 - A rally's length may also be written `12-shot`, `12 strokes`, `rally 12` or `rally of 12`. A line
   with any other number, such as `long rally, 30-all` or `rally of 45 seconds`, is refused.
+- A miss doesn't begin a set phrase, so `bob backhand long, rally of 12` is a miss.
 - Punctuation before `net` is ignored, so `bob backhand, net` is a miss.
 - `inside` and `out` aren't a set phrase with punctuation (not a hyphen) or a name between them, so
   `ann lob from inside, out` is a miss.
@@ -75,7 +65,10 @@ Commentary
 - The odds treat each point still to play as a coin toss, whoever the players are.
 - A record has to be beaten, not equaled. It takes at least 8 shots, 6 points or 4 games in a row, a
   game of 12 points, 3 aces or 3 double faults. A record streak is within one match.
-- The commentary and report of an earlier match know only the matches up to that one.
+- The commentary and report of an earlier match know only the matches up to that one. `records`
+  covers them all, whichever is open.
+- A match keeps its place in history, whenever it's finished. So a 25-shot rally in a reopened
+  match 1 withdraws match 2's record of 20.
 - Monty picks a winner before play. His other theories are settled by the best of their next three
   trials, and stay untested if the match ends first.
 - The report tells the three biggest swings, and adds the biggest from other games until it covers
@@ -90,9 +83,13 @@ Corrections
 - A figure is judged at the moment when it was given. A swing, a new favorite or a comeback stays
   only if it's still big enough to remark on. A comeback runs from the first score at which the
   player was furthest behind.
+- A figure that a correction makes premature is withdrawn, since it depended on the corrected point.
+  If Ann wins the first 7 points and we delete the third, Ida takes back "Ann has won all 5 points".
 - A theory whose evidence is withdrawn is struck out, and a verdict that changes is announced.
+- A theory that's struck out doesn't come back, even if its evidence does.
 
 Saving
+- A new run opens the latest match, whichever one was open before.
 - A saved point keeps its meaning, even if its line would now be refused or read another way.
 - Only one copy of the program can use a folder at a time. It exits with 1 if another has it, if
   the archive can't be read, or if a line can't be saved.

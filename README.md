@@ -36,7 +36,9 @@ The lines after `>` are typed:
   `12 shots` for a rally's length: at most 2 if it ends in a serve or a return, and 1 for an ace or
   a double fault. The more you say, the more there is to talk about.
 - **A correction:** `undo`, `fix 12 bob winner`, `insert 12 ace` or `delete 12`. `points` shows the
-  numbers. `open 2` goes back to match 2, to correct it or finish it.
+  numbers. `open 2` goes back to match 2, to correct it or finish it. For the last point of an
+  earlier match, use `fix` and not `undo`. Undoing a match point takes back the result, and any
+  theory that Monty has built on it is struck out for good, even if you enter the point again.
 - **A question:** `score`, `odds`, `report`, `theories`, `records`, `matches` or `help`.
 - `quit` leaves. Every point is saved as it's entered, and the next run opens the latest match.
 

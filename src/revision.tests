@@ -42,6 +42,14 @@ test "undoing a match point withdraws the result from later commentary" {
   )
 }
 
+test "fixing an earlier match point keeps Monty's pick, and undoing it loses the pick for good" {
+  start = "Ann v Bob one short set;{points("a".repeat(16))}Ann v Bob; a"
+  picked = answer(start, "theories")[0]
+  expect picked.starts_with("Before play: ")
+  expect answer("{start}; open 1; fix 16 ann lob; open 2", "theories").has(picked)
+  expect not answer("{start}; open 1; undo; ann lob; open 2", "theories").has(picked)
+}
+
 test "what a correction leaves true isn't withdrawn, even if its point is renumbered" {
   expect answer("Ann v Bob; a; b; a 20 shots", each("fix 1 b", "delete 1", "insert 1 b")).size == 1
 }
