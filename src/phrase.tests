@@ -286,6 +286,17 @@ test "saying which way a shot was hit changes nothing, wherever it's said" {
   }
 }
 
+test "inside-out is read as down the line is, with punctuation attached too" {
+  phrase = each("inside-out", "inside out")
+  for gap in gaps {
+    for end in ["", ", winner", " out"] {
+      line = "ann hits a forehand{gap}@{end}"
+      expect (line, heard_or_refused(line.replace("@", phrase)))
+        == (line, heard_or_refused(line.replace("@", "down the line")))
+    }
+  }
+}
+
 test "an out that's parted from inside is still a miss" {
   line = each("ann lob from inside, out", "ann lob (inside) out", "lob from inside ann out")
   expect heard(line) == "Bob: Ann put a lob out"
