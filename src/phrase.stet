@@ -119,8 +119,9 @@ fn join_inside_out(words: [Word]) -> List<Word> {
   var joined = List<Word>()
   for word in words {
     if word.text == "out"
-        and joined.last() is some(Word { text: "inside", ends_clause: false, is_name: false, .. }) {
-      joined[joined.size - 1] = Word { ..word, text: "inside-out" }
+        and joined.last() is some(Word { text, ends_clause: false, is_name: false, .. })
+        and unicode.split_where(text, unicode.is_punctuation_or_symbol).last() == "inside" {
+      joined[joined.size - 1] = Word { ..word, text: "{text}-out" }
     } else {
       joined.push(word)
     }
