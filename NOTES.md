@@ -1,22 +1,29 @@
 # Notes
 
 ## Open questions
-None.
+- Should punctuation be allowed in a gap, as in `game, ann` or `set ann 6-3!`? The ticket says that
+  the line is just its words, so for now these are read as points, and refused.
+- Is a result that Ida gave as `7-6` false once a correction shows it as `7-6 (7-4)`? For now it
+  stays, by rule 3. The other way round, it's withdrawn.
 
 ## Rules that must always hold
-1. The score is the one that the rules of tennis give for the points we entered.
-2. Every streak, tally and record that's quoted agrees exactly with the points we entered.
-3. When we correct a point, whatever it made false is withdrawn, in later matches too, and nothing
-   else is.
+1. The score is the one that the rules of tennis give for the points and gaps we entered.
+2. Every streak, tally and record that's quoted agrees exactly with the points and gaps we entered.
+3. When we correct a point or a gap, whatever it made false is withdrawn, in later matches too. So is
+   a figure that now needs "as far as we saw" and was given without it. Nothing else is.
 4. We never hear a statistic twice in a match, unless something new hangs on it.
 5. A theory that fails is eaten, and one that hasn't failed isn't.
 6. The report tells the points that most changed the likely winner.
-7. A point that the program has acknowledged is never lost.
+7. A point or a gap that the program has acknowledged is never lost.
 8. "Net", "long", "wide" and "out" cost a player the point only where README.md's rule for a miss
    says so.
 9. A refused line changes nothing.
 10. No newly entered point ends in a serve or a return after more than 2 shots.
 11. Ida never takes back the same sentence of a match twice in one answer.
+12. No figure counts a point that nobody entered, and no streak or record runs across a gap that
+    could have broken it.
+13. The score after a gap is one that real points could have reached, with the right player serving.
+14. Saved matches still open, and a history with no gaps is told just as it was before gaps existed.
 
 ## Other rules
 Entering
@@ -51,8 +58,25 @@ Entering
 - Punctuation before `net` is ignored, so `bob backhand, net` is a miss.
 - `inside` and `out` aren't a set phrase with punctuation (not a hyphen) or a name between them, so
   `ann lob from inside, out` is a miss.
-- Starting a match leaves the last one unfinished, or replaces it if it has no points. An unfinished
-  match's points, games and sets count toward records and rivalries.
+- Starting a match leaves the last one unfinished, or replaces it if it has no points or gaps. An
+  unfinished match's points, games and sets count toward records and rivalries.
+
+Gaps
+- A gap's line has only spaces between its words. Punctuation may follow a correction's number, as
+  in `fix 3: game ann`.
+- After `set ann`, a word of digits and hyphens is taken for the score. With any other word, as in
+  `set ann winner`, the line is read as a point.
+- The initial V works, as in `game v`. Players may still be called Game or Set.
+- A `set` that ends 7-6, or 5-4 in short sets, counts as a tiebreak for its winner.
+- A gap isn't a break point, a set point or a saved match point, whatever the score was before it.
+- Records have no "as far as we saw". Aces and double faults add up across a gap, and `game` can
+  extend the record for games in a row.
+- Ida makes no remark on Monty's eaten words after a gap, since that's an aside.
+- A gap takes as long as one point, for how soon Ida returns to a subject or Monty has a new theory.
+- The lead of an unfinished match counts the `points that we saw` too.
+- A gap that falls after the end of the match is kept and flagged like a point. Until it counts
+  again, its score isn't checked and it puts "as far as we saw" on nothing.
+- If `fix` turns a point into a gap, a comeback or a new favorite that's still true stays.
 
 Commentary
 - Ida gives at most one statistic a point, and two before play, besides the evidence for a theory.
@@ -79,7 +103,8 @@ Corrections
   that then belongs to the wrong player counts as a plain point, and is flagged.
 - Points that then fall after the end of the match are kept and flagged, but don't count.
 - Every record that's lost is named. Of other withdrawn figures, five are quoted and the rest counted.
-  A sentence that was given twice in a match is one figure, and in two matches it's two.
+  A sentence that was given twice in a match is one figure, and in two matches it's two. With and
+  without "as far as we saw", it's two sentences.
 - A figure is judged at the moment when it was given. A swing, a new favorite or a comeback stays
   only if it's still big enough to remark on. A comeback runs from the first score at which the
   player was furthest behind.
@@ -91,5 +116,6 @@ Corrections
 Saving
 - A new run opens the latest match, whichever one was open before.
 - A saved point keeps its meaning, even if its line would now be refused or read another way.
+- An archive in which a `set` has an impossible score can't be read.
 - Only one copy of the program can use a folder at a time. It exits with 1 if another has it, if
   the archive can't be read, or if a line can't be saved.
