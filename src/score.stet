@@ -140,11 +140,20 @@ pub fn Score.prize(self, side: Side) -> Prize {
 
   is_game_point =
     @points.of(side) + 1 >= @points_to_win() and (@points.lead(side) > 0 or not @must_win_by_two())
-  if not is_game_point { return :point }
+  if is_game_point { @game_prize(side) } else { :point }
+}
+
+// What this side would win by winning this game or tiebreak.
+pub fn Score.game_prize(self, side: Side) -> Prize {
+  spec wins_set = has_set(@format, @games.of(side) + 1, @games.of(side.other()))
+  claim result == if wins_set { @set_prize(side) } else { Prize.game }
 
   is_set_game = @games.of(side) + 1 >= @format.games_to_win() and @games.lead(side) > 0
-  if not is_set_game and not @is_tiebreak() { return :game }
+  if is_set_game or @is_tiebreak() { @set_prize(side) } else { :game }
+}
 
+// What this side would win by winning this set.
+pub fn Score.set_prize(self, side: Side) -> Prize {
   if @sets.of(side) + 1 == @format.sets_to_win { :whole_match } else { :set }
 }
 
@@ -176,10 +185,56 @@ pub fn Score.after(self, side: Side) -> Score {
   // Nobody wins a match by losing a point.
   claim result.winner() != side.other()
 
+  if @prize(side).ends_game() { return @after_game(side) }
+  Score { ..self, points: @points.plus_one(side) }
+}
+
+// The score once this side has won this game or tiebreak, from wherever it stands.
+pub fn Score.after_game(self, side: Side) -> Score {
+  require not @is_over()
+  spec wins_set = has_set(@format, @games.of(side) + 1, @games.of(side.other()))
+  claim result.format == @format and result.points == Pair {}
+  claim result.games == if wins_set { Pair {} } else { @games.plus_one(side) }
+  claim result.sets == if wins_set { @sets.plus_one(side) } else { @sets }
+  claim result.server() == @opening_server.other()
+
   opening_server = @opening_server.other()
-  match @prize(side) {
-    :point => Score { ..self, points: @points.plus_one(side) }
-    :game => Score { ..self, points: Pair {}, games: @games.plus_one(side), opening_server }
-    :set | :whole_match => Score { format: @format, sets: @sets.plus_one(side), opening_server }
+  if @game_prize(side).ends_set() {
+    Score { format: @format, sets: @sets.plus_one(side), opening_server }
+  } else {
+    Score { ..self, points: Pair {}, games: @games.plus_one(side), opening_server }
   }
+}
+
+// Whether this side can still win this set with these as its final games.
+pub fn Score.can_end_set(self, side: Side, games: Pair) -> Bool {
+  // The last game wins the set, which nobody had won before it, and no game is given back.
+  spec own = games.of(side)
+  spec others = games.of(side.other())
+  claim result
+    == (has_set(@format, own, others)
+      and not has_set(@format, own - 1, others)
+      and not has_set(@format, others, own - 1)
+      and own > @games.of(side)
+      and others >= @games.of(side.other()))
+
+  won = games.of(side)
+  lost = games.of(side.other())
+  target = @format.games_to_win()
+  is_result = if lost <= target - 2 { won == target } else { lost <= target and won == target + 1 }
+  is_result and games.first >= @games.first and games.second >= @games.second
+}
+
+// The score once this side has won this set, with these as its final games.
+pub fn Score.after_set(self, side: Side, games: Pair) -> Score {
+  require not @is_over(), @can_end_set(side, games)
+  claim result.format == @format and result.sets == @sets.plus_one(side)
+  claim result.games == Pair {} and result.points == Pair {}
+
+  // The serve changes once for each game, and a tiebreak is one game.
+  claim (result.server() == @opening_server) == (games.total() % 2 == @games.total() % 2)
+
+  has_changed = (games.total() - @games.total()) % 2 == 1
+  opening_server = if has_changed { @opening_server.other() } else { @opening_server }
+  Score { format: @format, sets: @sets.plus_one(side), opening_server }
 }

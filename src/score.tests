@@ -45,3 +45,62 @@ test "the match ends with the deciding set" {
   expect play("a".repeat(48)).winner() == :first
   expect play("a".repeat(48), Format { sets_to_win: 3 }).winner() is none
 }
+
+// The score once this side has won points until the game is over.
+fn play_out_game(score: Score, side: Side) -> Score {
+  var now = score.after(side)
+  while now.points.total() > 0 { now = now.after(side) }
+  now
+}
+
+test "a game that's won unseen ends as it would have by points" (
+  format: Format,
+  sides: List<Side>,
+) {
+  var score = play("aaaabbbb".repeat(each(0, format.games_to_win())), format)
+  for winner in sides {
+    if score.is_over() { break }
+    for side in Side.all { expect score.after_game(side) == play_out_game(score, side) }
+    score = score.after(winner)
+  }
+}
+
+// Each way that points can finish this set: its winner, its games and the score after it.
+fn endings(score: Score) -> Set<(Side, Pair, Score)> {
+  var found = Set<(Side, Pair, Score)>()
+  for side in Side.all {
+    next = play_out_game(score, side)
+    if next.sets == score.sets {
+      found.add_all(endings(next))
+    } else {
+      _ = found.add((side, score.games.plus_one(side), next))
+    }
+  }
+
+  found
+}
+
+test "from any games, a set can end unseen in just the ways that points could end it" {
+  format = Format { has_short_sets: each(false, true) }
+  first = each(0..=6)
+  second = each(0..=6)
+  level = min(first, second)
+  if max(first, second) > format.games_to_win() { return }
+  if max(first, second) == format.games_to_win() and (first - second).abs() >= 2 { return }
+
+  games = "aaaabbbb".repeat(level) + "aaaa".repeat(first - level) + "bbbb".repeat(second - level)
+  score = play(games + each("", "abb"), format)
+  var allowed = Set<(Side, Pair, Score)>()
+  for side in Side.all {
+    for ann in 0..10 {
+      for bob in 0..10 {
+        result = Pair { first: ann, second: bob }
+        if score.can_end_set(side, result) {
+          _ = allowed.add((side, result, score.after_set(side, result)))
+        }
+      }
+    }
+  }
+
+  expect allowed == endings(score)
+}
