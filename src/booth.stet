@@ -6,11 +6,11 @@ import ./command { Command, Refusal, Request, help, read_command, refuse }
 import ./commentary { commentary }
 import ./monty
 import ./odds { chance, percent }
-import ./phrase { Unclear, read_point, words_of }
+import ./phrase { Unclear, read_gap, read_point, words_of }
 import ./point { Players, Point }
 import ./report { report }
 import ./revision { revise }
-import ./score { Format, Side }
+import ./score { Format, Score, Side }
 import ./scorecard { Change, Scorecard }
 import ./umpire
 
@@ -91,8 +91,13 @@ fn Booth.list_matches(self) -> List<Text> {
   List.filled_by(@archive.matches.size, index => @heading(index))
 }
 
-fn hear_point(line: Str, players: Players, server: Side) -> Point {
-  point = read_point(line, players, server) catch unclear { fail refuse(unclear.advice) }
+fn hear_point(line: Str, players: Players, score: Score) -> Point {
+  server = score.server()
+  point = (read_gap(line, players) else read_point(line, players, server)) catch unclear {
+    fail refuse(unclear.advice)
+  }
+
+  if not point.can_follow(score) { fail refuse(Unclear.bad_set_score.advice) }
   if not point.fits(server) {
     fail refuse("That can't be, with {players.of(server)} serving.")
   }
@@ -111,7 +116,7 @@ fn Booth.add_point(edit self, line: Str) -> List<Text> {
     fail refuse("This match is over. Start another, or ask for the \"report\".")
   }
 
-  point = hear_point(line, @card().players, score.server())
+  point = hear_point(line, @card().players, score)
   change = Change.insert(@card().points.size, point)
 
   // A new point can't undo what was said in its own match, but it can in a later one.
@@ -138,7 +143,7 @@ fn Booth.index_of(self, number: Int) -> Size {
 fn Booth.hear_point_at(self, at: Size, line: Str) -> Point {
   before = @card().played().get(at)?.before
     else fail refuse("The match was over by then. That point can only be deleted.")
-  point = hear_point(line, @card().players, before.server())
+  point = hear_point(line, @card().players, before)
 
   // The punctuation stays out of the note, since it may be the command's, as in "fix 3: ann".
   Point { ..point, note: point.note.map(note => words_of(note).join(" ")) }
@@ -239,7 +244,7 @@ fn Booth.reply_to(edit self, line: [u8], today: time.Date) -> Reply {
     fail refuse("That line has a control character in it.")
   }
 
-  command = read_command(text)
+  command = read_command(text, @open.map(index => @archive.matches[index].card.players))
   Reply { lines: @obey(command, today), needs_saving: is_change(command) }
 }
 

@@ -1,6 +1,7 @@
 // Tells a command from a point.
 import unicode
-import ./phrase { after_first_word, is_tennis_word, words_of }
+import ./phrase { after_first_word, is_gap, is_tennis_word, words_of }
+import ./point { Players }
 import ./score { Format }
 
 // A line that changes nothing, and why.
@@ -39,6 +40,8 @@ pub fn help() -> List<Text> {
     ("ace, df", "an ace or a double fault, by the server"),
     ("bob backhand long", "Bob's error, so Ann's point. Name whoever hit the last shot"),
     ("ann lob, 14 shots", "Ann's winner, and the length of the rally"),
+    ("game ann", "Ann won this game or tiebreak, and nobody saw how"),
+    ("set ann 6-3", "Ann won this set by that score, and nobody saw how"),
     ("fix 12 bob winner", "correct point 12"),
     ("insert 12 ace", "add a forgotten point before point 12"),
     ("delete 12", "remove point 12"),
@@ -136,7 +139,10 @@ fn read_numbered(verb: Str, after_verb: Str) -> Command {
   }
 }
 
-pub fn read_command(line: Str) -> Command {
+// `players` are those of the open match. "game v" is a gap only if V is the initial of one of them.
+pub fn read_command(line: Str, players: Players?) -> Command {
+  if players is some(pair) and is_gap(line, pair) { return :point(line) }
+
   words = words_of(line)
   verb = words.first()?.lower_ascii() else return :point(line)
 

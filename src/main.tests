@@ -78,3 +78,11 @@ test "a saved point keeps its meaning, even if it would now be refused" with sce
     ]
   })
 }
+
+test "gaps are saved like points" with scenarios {
+  with_tool(() => {
+    _ = run_command("", input: "Ann v Bob\nset bob 7-5\ngame ann\n")
+    expect run_command("", input: "score\n").stdout.lines().last()
+      == "Sets, Bob first: 7-5. 1-0 to Ann in the second set. Bob to serve."
+  })
+}

@@ -1,10 +1,10 @@
 // Reads a point from a few words, such as "bob backhand into the net". The player who's named hit
 // the last shot. A line that could mean either player's point is refused, and never guessed at.
-part phrase_players
+part phrase_gaps, phrase_players
 
 import unicode
 import ./point { Ending, Miss, Players, Point, RallyLength, Shot, Stroke, Wing }
-import ./score { Side }
+import ./score { Pair, Side }
 
 pub table Unclear | advice: Str {
   no_player       | "Name the player who hit the last shot, as in \"ann backhand out\"."
@@ -13,6 +13,7 @@ pub table Unclear | advice: Str {
   mixed           | "That could be read two ways. Say just how the last shot ended."
   bad_number      | "Give a rally's length as in \"12 shots\", and leave the score to us."
   not_a_point     | "A let or a single fault isn't a point. Two faults are \"df\"."
+  bad_set_score   | "Give a score that this set can still end on, with the winner's games first."
 }
 
 type Meaning =

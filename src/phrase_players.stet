@@ -13,10 +13,12 @@ const words_before_target: List<Text> = words_before_opponent + [
 
 fn without_possessive(word: Str) -> Str { word.trim_suffix("'s").trim_suffix("’s") }
 
-fn side_named(word: Str, players: Players) -> Side? {
-  bare = without_possessive(word)
+fn side_called(word: Str, players: Players) -> Side? {
   Side.all.first_where(side => unicode.name_key(players.of(side)) == word)
-    else Side.all.first_where(side => unicode.name_key(players.of(side)) == bare)
+}
+
+fn side_named(word: Str, players: Players) -> Side? {
+  side_called(word, players) else side_called(without_possessive(word), players)
 }
 
 fn side_with_initial(word: Str, players: Players) -> Side? {

@@ -1,5 +1,6 @@
-// One point, as the players reported it.
-import ./score { Side }
+// One point as the players reported it, or a gap: a game or a set whose end nobody saw. A gap is
+// numbered, saved and corrected like a point, but it's never counted as one.
+import ./score { Pair, Score, Side }
 
 pub data Players { first: Text, second: Text }
 
@@ -30,7 +31,14 @@ pub table Miss | label: Str {
   out          | "out"
 }
 
-pub type Ending = untold | ace | double_fault | winner(Shot) | error(Shot, Miss?)
+pub type Ending =
+  | untold
+  | ace
+  | double_fault
+  | winner(Shot)
+  | error(Shot, Miss?)
+  | unseen_game
+  | unseen_set(games: Pair)
 
 pub type RallyLength = Int where it >= 1
 
@@ -41,6 +49,8 @@ pub data Point {
   note: Text? = none,  // the line as it was typed, if it said more than the program understands
 }
 
+pub fn Point.is_gap(self) -> Bool { @ending is :unseen_game | :unseen_set(_) }
+
 pub fn Point.is_mistake(self) -> Bool { @ending is :double_fault | :error(_, _) }
 
 // Who hit the last shot.
@@ -50,7 +60,7 @@ pub fn Point.hitter(self) -> Side {
 
 pub fn Point.last_shot(self) -> Shot {
   match @ending {
-    :untold => Shot {}
+    :untold | :unseen_game | :unseen_set(_) => Shot {}
     :ace | :double_fault => Shot { stroke: :serve }
     :winner(shot) | :error(shot, _) => shot
   }
@@ -60,7 +70,7 @@ pub fn Point.last_shot(self) -> Shot {
 pub spec fn Point.has_possible_length(self) -> Bool {
   shots = @shots else 1
   match @ending {
-    :untold => true
+    :untold | :unseen_game | :unseen_set(_) => true
     :ace | :double_fault => shots == 1
     :winner(shot) | :error(shot, _) =>
       shots <= 2 or shot.stroke is not some(:serve | :service_return)
@@ -71,7 +81,7 @@ pub spec fn Point.has_possible_length(self) -> Bool {
 pub fn Point.fits(self, server: Side) -> Bool {
   spec is_held = @winner == server
   claim result == match @ending {
-    :untold => true
+    :untold | :unseen_game | :unseen_set(_) => true
     :ace => is_held
     :double_fault => not is_held
     :winner(shot) => shot.stroke != if is_held { Stroke.service_return } else { Stroke.serve }
@@ -82,6 +92,21 @@ pub fn Point.fits(self, server: Side) -> Bool {
     some(:serve) => @hitter() == server
     some(:service_return) => @hitter() != server
     else => true
+  }
+}
+
+// Only a set that's won unseen can be impossible, by its games.
+pub fn Point.can_follow(self, score: Score) -> Bool {
+  if @ending is :unseen_set(games) { score.can_end_set(@winner, games) } else { true }
+}
+
+pub fn Point.score_after(self, before: Score) -> Score {
+  require not before.is_over(), @can_follow(before)
+
+  match @ending {
+    :unseen_game => before.after_game(@winner)
+    :unseen_set(games) => before.after_set(@winner, games)
+    else => before.after(@winner)
   }
 }
 
@@ -105,6 +130,8 @@ pub fn Point.story(self, players: Players) -> Text {
     :winner(_) => if shot is some(label) { "won it with a {label}" } else { "hit a winner" }
     :error(_, some(miss)) => "put a {shot else "ball"} {miss.label}"
     :error(_, none) => if shot is some(label) { "missed a {label}" } else { "made an error" }
+    :unseen_game => "won the game, unseen"
+    :unseen_set(games) => "won the set {games.text_for(@winner)}, unseen"
   }
 
   length = if @shots is some(shots) { " ({shots.with_noun("shot", "shots")})" } else { "" }

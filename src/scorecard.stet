@@ -12,15 +12,23 @@ pub data Scorecard {
   points: List<Point> = [],
 }
 
-// A point that counts, with the score on either side of it.
+// A point or a gap that counts, with the score on either side of it.
 pub data Played { point: Point, before: Score, after: Score }
 
-pub fn Played.prize(self) -> Prize { @before.prize(@point.winner) }
+pub fn Played.prize(self) -> Prize {
+  match @point.ending {
+    :unseen_game => @before.game_prize(@point.winner)
+    :unseen_set(_) => @before.set_prize(@point.winner)
+    else => @before.prize(@point.winner)
+  }
+}
 
 // The games of the set that this point ends, as in "7-6" or "7-6 (7-4)".
 fn Played.set_text_for(self, side: Side) -> Text {
+  if @point.ending is :unseen_set(games) { return games.text_for(side) }
+
   games = @before.games.plus_one(@point.winner).text_for(side)
-  if not @before.is_tiebreak() { return games }
+  if not @before.is_tiebreak() or @point.is_gap() { return games }
   "{games} ({@before.points.plus_one(@point.winner).text_for(side)})"
 }
 
@@ -44,21 +52,30 @@ spec fn counts_as(entered: Point, counted: Point, server: Side) -> Bool {
 
 // Plays the points in order, until they run out or the match is won. A correction can change who
 // served later points. An ace by the receiver is then still that player's point, but not an ace.
+// It also stops at a set with an impossible score, which the box never lets into a match.
 pub fn Scorecard.played(self) -> List<Played> {
   claim result.size <= @points.size
-  claim result.size == @points.size or (result.size > 0 and result[result.size - 1].after.is_over())
+  spec reached = result.last()?.after else @opening_score()
+  claim result.size == @points.size
+    or reached.is_over()
+    or not @points[result.size].can_follow(reached)
   claim every at, each in result {
     counts_as(@points[at], each.point, each.before.server())
       and each.point.fits(each.before.server())
       and each.before == (if at == 0 { @opening_score() } else { result[at - 1].after })
       and not each.before.is_over()
-      and each.after == each.before.after(each.point.winner)
+      and each.point.can_follow(each.before)
+      and each.after == match each.point.ending {
+        :unseen_game => each.before.after_game(each.point.winner)
+        :unseen_set(games) => each.before.after_set(each.point.winner, games)
+        else => each.before.after(each.point.winner)
+      }
   }
 
   var played = List<Played>(), before = @opening_score()
   for point in @points {
-    if before.is_over() { break }
-    after = before.after(point.winner)
+    if before.is_over() or not point.can_follow(before) { break }
+    after = point.score_after(before)
     counted = if point.fits(before.server()) { point } else { Point { ..point, ending: :untold } }
     played.push(Played { point: counted, before, after })
     before = after
