@@ -151,6 +151,10 @@ fn Booth.hear_point_at(self, at: Size, line: Str) -> Point {
 
 fn Booth.correct(edit self, change: Change) -> List<Text> {
   card = @card()
+  if card.spoiled_by(change) is some(at) {
+    fail refuse("That would make point {at + 1} impossible. Fix or delete it first.")
+  }
+
   summary = match change {
     :insert(at, point) => "New point {at + 1}: {point.story(card.players)}."
     :replace(at, point) => "Point {at + 1} is now: {point.story(card.players)}."

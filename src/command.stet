@@ -1,6 +1,6 @@
 // Tells a command from a point.
 import unicode
-import ./phrase { after_first_word, is_gap, is_tennis_word, words_of }
+import ./phrase { after_first_word, after_number, is_gap, is_tennis_word, words_of }
 import ./point { Players }
 import ./score { Format }
 
@@ -129,7 +129,7 @@ fn read_start(words: [Text]) -> Command {
 fn read_numbered(verb: Str, after_verb: Str) -> Command {
   words = words_of(after_verb)
   number = words.first()?.to_int() else fail refuse("\"{verb}\" needs a number. Try \"help\".")
-  rest = after_first_word(after_verb, words[0])
+  rest = after_number(after_verb, words[0])
   match verb {
     "fix" => :fix(number, rest)
     "insert" => :insert(number, rest)
@@ -141,15 +141,22 @@ fn read_numbered(verb: Str, after_verb: Str) -> Command {
 
 // `players` are those of the open match. "game v" is a gap only if V is the initial of one of them.
 pub fn read_command(line: Str, players: Players?) -> Command {
-  if players is some(pair) and is_gap(line, pair) { return :point(line) }
-
   words = words_of(line)
   verb = words.first()?.lower_ascii() else return :point(line)
 
   // A point's first word may be the initial V, in a correction too.
   is_correction = words is [_, number, _, ..] and verb is "fix" | "insert" and not is_versus(number)
   rest = if is_correction { words[3..] } else { words[1..] }
-  if rest.any(word => is_versus(word)) { return read_start(words) }
+  if rest.any(word => is_versus(word)) {
+    entry = if is_correction {
+      after_number(after_first_word(line, words[0]), words[1])
+    } else {
+      line
+    }
+
+    if not (players is some(pair) and is_gap(entry, pair)) { return read_start(words) }
+  }
+
   if numbered_commands.has(verb) { return read_numbered(verb, after_first_word(line, words[0])) }
 
   request = Request.from_name(verb) else return :point(line)

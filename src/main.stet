@@ -19,7 +19,12 @@ type Trouble = in_use | unreadable(Text) | not_saved(Text)
 
 fn load(file: Path) -> Archive {
   saved = io.read(file) catch io.Error { reason: :missing, .. } { return Archive {} }
-  json.decode_saved<Archive>(saved) catch e { fail Trouble.unreadable("{e}") }
+  archive = json.decode_saved<Archive>(saved) catch e { fail Trouble.unreadable("{e}") }
+  if archive.matches.find_where(each => each.card.first_impossible() is not none) is some(index) {
+    fail Trouble.unreadable("match {index + 1} has a set with an impossible score")
+  }
+
+  archive
 }
 
 fn print_lines(lines: [Text]) {

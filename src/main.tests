@@ -86,3 +86,13 @@ test "gaps are saved like points" with scenarios {
       == "Sets, Bob first: 7-5. 1-0 to Ann in the second set. Bob to serve."
   })
 }
+
+test "an archive with an impossible set is left alone" with scenarios {
+  with_tool(() => {
+    _ = run_command("", input: "Ann v Bob\nset ann 6-3\n")
+    damaged = read_file("tennis/matches.json")?.replace(`"second":3`, `"second":5`) else ""
+    write_file("tennis/matches.json", damaged)
+    expect run_command("", input: "a\n").stderr.ends_with("a set with an impossible score\n")
+    expect read_file("tennis/matches.json") == damaged
+  })
+}

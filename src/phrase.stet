@@ -81,6 +81,13 @@ pub fn after_first_word(line: Str, word: Str) -> Str {
   line.cut_text(word).1 else panic("the word came from this line")
 }
 
+// What follows a correction's number, without the command's own punctuation, as in "fix 3: ann".
+pub fn after_number(line: Str, number: Str) -> Str {
+  rest = after_first_word(line, number)
+  first = words_of(rest).first() else return ""
+  rest[rest.size - after_first_word(rest, first).size - first.size..]
+}
+
 type Word {
   text: Text,
   ends_clause: Bool,      // whether it ends the line, or comes just before punctuation

@@ -86,6 +86,13 @@ pub fn Scorecard.played(self) -> List<Played> {
 
 pub fn Scorecard.score(self) -> Score { @played().last()?.after else @opening_score() }
 
+// The index of the first set whose score is impossible. Those after the end of the match don't
+// count.
+pub fn Scorecard.first_impossible(self) -> Size? {
+  count = @played().size
+  if count == @points.size or @score().is_over() { none } else { count }
+}
+
 // A change to the points. Each has the index of the point that it's about.
 pub type Change = insert(Size, Point) | replace(Size, Point) | delete(Size)
 
@@ -122,5 +129,17 @@ pub fn Scorecard.apply(edit self, change: Change) {
     :insert(at, point) => @points.insert(at, point)
     :replace(at, point) => @points[at] = point
     :delete(at) => _ = @points.remove(at)
+  }
+}
+
+// The present index of the first set that a change to an earlier point would make impossible.
+pub fn Scorecard.spoiled_by(self, change: Change) -> Int? {
+  var changed = copy self
+  changed.apply(change)
+  at = try changed.first_impossible()
+  match change {
+    :insert(_, _) => at - 1
+    :replace(_, _) => at
+    :delete(_) => at + 1
   }
 }

@@ -1,4 +1,4 @@
-import ./helpers { answer, booth_after, points }
+import ./helpers { answer, booth_after, points, say }
 
 const bad_score: List<Text> = [
   "? Give a score that this set can still end on, with the winner's games first.",
@@ -73,10 +73,9 @@ test "any other line is read as a point, or as the start of a match" {
 test "every initial works in a gap" {
   initial = Char(u8(each(0..26)) + 'a')
   other = if initial == 'a' { "Bob" } else { "Ann" }
-  line = each("game {initial}", " set \t{initial}  6-1 ")
-  expect answer("{other} v {initial}yx", line)[0]
-    .lower_ascii()
-    .starts_with("1. {initial}yx won the")
+  line = each("", "fix 1 ", "Insert, 1: ") + each("game {initial}", " set \t{initial}  6-1 ")
+  said = answer("{other} v {initial}yx; {other}", line)[0].lower_ascii()
+  expect said.contains(" {initial}yx won the ") and said.contains(", unseen.")
 }
 
 test "a match with only gaps isn't a false start" {
@@ -86,4 +85,44 @@ test "a match with only gaps isn't a false start" {
 test "the help lists both gaps" {
   typed = each("game ann", "set ann 6-3")
   expect answer("", "help").any(text => text.starts_with("  {typed} "))
+}
+
+fn impossible(number: Int) -> Text {
+  "? That would make point {number} impossible. Fix or delete it first."
+}
+
+test "gaps are corrected like points, and later ones end whatever is under way" {
+  start = "Ann v Bob, short sets; game bob; game ann; set ann 4-1"
+  expect answer(start, "fix 2 game bob; insert 1 game b") == [impossible(3), impossible(3)]
+  expect answer(start, "fix 3 set ann 4-0") == bad_score
+  expect calls(start, "fix 3 set ann 5-4; fix 2 game bob; undo; delete 1") == [
+    "Point 3 is now: Ann won the set 5-4, unseen. [Sets, Ann first: 5-4. 0-all in the second set. Bob to serve.]",
+    "Point 2 is now: Bob won the game, unseen. [Sets, Ann first: 5-4. 0-all in the second set. Bob to serve.]",
+    "Point 3 is gone: Ann won the set 5-4, unseen. [2-0 to Bob in the first set. Ann to serve.]",
+    "Point 1 is gone: Bob won the game, unseen. [1-0 to Bob in the first set. Bob to serve.]",
+  ]
+}
+
+test "a point becomes a gap, and a gap a point" {
+  expect answer("Ann v Bob; a; game b", "fix 1 set ann 6-1; fix 1 ace") == [
+    "Point 1 is now: Ann won the set 6-1, unseen. [Sets, Ann first: 6-1. 1-0 to Bob in the second set. Ann to serve.]",
+    "Point 1 is now: Ann served an ace. [1-0 to Bob in the first set. Bob to serve.]",
+  ]
+}
+
+test "a refused correction names the first impossible set as it's numbered now, and changes nothing" {
+  start = "Ann v Bob best of 5; game b; set b 6-0; set a 6-0; game b; set b 6-0"
+  var booth = booth_after(start)
+  expect say(edit booth, each("delete 2", "fix 2 b", "insert 3 game b")) == [impossible(3)]
+  expect say(edit booth, "insert 1 game a") == [impossible(2)]
+  expect booth.archive == booth_after(start).archive
+}
+
+test "a set after the end of the match is kept, and is checked only if it would count again" {
+  start = "Ann v Bob one set; game a; set ann 6-0; insert 2 set bob 6-1"
+  expect answer("", start).has(
+    "Check point 3, \"Ann won the set 6-0, unseen\": it comes after the end of the match, and doesn't count."
+  )
+  expect answer(start, "fix 2 game bob") == [impossible(3)]
+  expect answer(start, "delete 2; score").last() == "Ann beat Bob 6-0."
 }
