@@ -30,7 +30,17 @@ pub fn commentary(edit current: Match, earlier: [Match], history: History) -> Li
     }
   }
 
+  // A gap brings no new figure or theory.
+  spec is_gap = (old current).card.played().last()?.point.is_gap() == true
+  claim if is_gap {
+    current.said == old current.said and current.theories.size == (old current.theories).size
+  }
+
   almanac = Almanac.at_end(history, current.card)
+  if almanac.latest is some(played) and played.point.is_gap() {
+    return monty.settle(edit current, almanac.match_number)
+  }
+
   var lines = ida.comment(almanac, edit current.said)
 
   meals = meal_count(current)

@@ -95,7 +95,7 @@ test "gaps are corrected like points, and later ones end whatever is under way" 
   start = "Ann v Bob, short sets; game bob; game ann; set ann 4-1"
   expect answer(start, "fix 2 game bob; insert 1 game b") == [impossible(3), impossible(3)]
   expect answer(start, "fix 3 set ann 4-0") == bad_score
-  expect calls(start, "fix 3 set ann 5-4; fix 2 game bob; undo; delete 1") == [
+  expect answer(start, "fix 3 set ann 5-4; fix 2 game bob; undo; delete 1") == [
     "Point 3 is now: Ann won the set 5-4, unseen. [Sets, Ann first: 5-4. 0-all in the second set. Bob to serve.]",
     "Point 2 is now: Bob won the game, unseen. [Sets, Ann first: 5-4. 0-all in the second set. Bob to serve.]",
     "Point 3 is gone: Ann won the set 5-4, unseen. [2-0 to Bob in the first set. Ann to serve.]",

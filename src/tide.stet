@@ -22,7 +22,8 @@ fn Tide.trough(self, side: Side) -> edit Trough {
   if side is :first { @first } else { @second }
 }
 
-// Returns the ways in which this point turned the match. Winning it outright isn't one.
+// Returns the ways in which this point or gap turned the match. Winning it outright isn't one, and
+// only a point has a swing.
 pub fn Tide.add(edit self, played: Played) -> List<Turn> {
   if played.after.is_over() { return [] }
 
@@ -30,7 +31,7 @@ pub fn Tide.add(edit self, played: Played) -> List<Turn> {
   from = chance(played.before, side)
   to = chance(played.after, side)
   var turns = List<Turn>()
-  if to - from > @biggest_swing {
+  if not played.point.is_gap() and to - from > @biggest_swing {
     @biggest_swing = to - from
     if to - from >= big_swing { turns.push(:swing(side, from, to)) }
   }
@@ -59,6 +60,9 @@ fn Tide.follow_games(edit self, played: Played) -> Turn? {
   worst = @trough(side).games
   @first.games = Pair {}
   @second.games = Pair {}
-  if worst.lead(side.other()) < big_deficit { return none }
+
+  // A set that ends unseen can go from any games to the next set's 0-all, which isn't drawing
+  // level.
+  if played.prize().ends_set() or worst.lead(side.other()) < big_deficit { return none }
   :comeback(side, worst, games.first)
 }
