@@ -1,6 +1,6 @@
 // All that's known at one moment: what has happened in a match so far, and in those before it.
 import ./archive { Match }
-import ./contest { Contest, Forms, decided_by, result_in, winners_of }
+import ./contest { Contest, Forms, carried_on, decided_by, unbroken_in, wins_from, wins_in }
 import ./point { Players, Point }
 import ./records { Book, Category, Entry, Mark }
 import ./score { Pair, Score, Side }
@@ -27,6 +27,7 @@ pub type Almanac {
   pub readonly book: Book,
   pub readonly rivalry: Forms,  // all of this pair's matches, including this one
   pub readonly last_meeting: Meeting?,
+  pub readonly entry_count: Size = 0,  // points and gaps
   pub readonly today: Forms = Forms {},
   pub readonly aces: Pair = Pair {},
   pub readonly double_faults: Pair = Pair {},
@@ -49,8 +50,6 @@ pub fn Almanac.new(history: History, card: Scorecard) -> Almanac {
     last_meeting: history.last_meetings.get(card.players),
   }
 }
-
-pub fn Almanac.point_count(self) -> Int { @today.of(:points).wins.total() }
 
 fn Almanac.offer(edit self, category: Category, value: Int, side: Side, began: Int) {
   if value < category.least { return }  // Most points end here, without copying any names.
@@ -75,8 +74,13 @@ fn Almanac.offer_run(edit self, category: Category, contest: Contest, side: Side
 fn Almanac.update_records(edit self, played: Played) {
   point = played.point
   @new_records.clear()
+  if point.is_gap() {
+    if point.ending is :unseen_game { @offer_run(:game_run, :games, point.winner) }
+    return
+  }
+
   @offer_run(:point_run, :points, point.winner)
-  if point.shots is some(shots) { @offer(:rally, shots, point.winner, began: @point_count()) }
+  if point.shots is some(shots) { @offer(:rally, shots, point.winner, began: @entry_count) }
   if point.ending is :ace {
     @offer(:aces, @aces.of(point.hitter()), point.hitter(), began: 0)
   }
@@ -88,7 +92,7 @@ fn Almanac.update_records(edit self, played: Played) {
   if played.prize().ends_game() {
     @offer_run(:game_run, :games, point.winner)
     if not played.before.is_tiebreak() {
-      @offer(:long_game, played.before.points.total() + 1, point.winner, began: @point_count())
+      @offer(:long_game, played.before.points.total() + 1, point.winner, began: @entry_count)
     }
   }
 }
@@ -102,11 +106,21 @@ pub spec fn is_double_fault_by(side: Side, played: Played) -> Bool {
 }
 
 pub fn Almanac.add(edit self, played: Played) {
-  claim @latest == played and @score == played.after
+  spec previous = (old @latest)?.point
+  claim @latest == played and @score == played.after and @entry_count == old @entry_count + 1
   claim every contest: Contest {
-    won = result_in(contest, played, (old @latest)?.point)
-    @today.of(contest).winners == (old @today).of(contest).winners + won
-      and @rivalry.of(contest).winners == (old @rivalry).of(contest).winners + won
+    every side: Side {
+      won = wins_from(contest, side, played, previous)
+      @today.of(contest).wins.of(side) == (old @today).of(contest).wins.of(side) + won
+        and @rivalry.of(contest).wins.of(side) == (old @rivalry).of(contest).wins.of(side) + won
+    }
+  }
+
+  claim every contest: Contest {
+    @today.of(contest).unbroken
+        == carried_on(contest, (old @today).of(contest).unbroken, played, previous)
+      and @rivalry.of(contest).unbroken
+        == carried_on(contest, (old @rivalry).of(contest).unbroken, played, previous)
   }
 
   claim every side: Side {
@@ -119,23 +133,36 @@ pub fn Almanac.add(edit self, played: Played) {
   @just_decided = decided_by(played, @latest?.point)
   @today.add(@just_decided, point.winner)
   @rivalry.add(@just_decided, point.winner)
+  if point.is_gap() {
+    @today.add_unseen(played)
+    @rivalry.add_unseen(played)
+  }
+
   if point.ending is :ace { @aces = @aces.plus_one(point.hitter()) }
   if point.ending is :double_fault { @double_faults = @double_faults.plus_one(point.hitter()) }
   if played.prize().ends_set() { @set_ends.push(played) }
   @new_turns = @tide.add(played)
   @score = played.after
   @latest = played
+  @entry_count += 1
   @update_records(played)
 }
 
 // Whether the counts are exactly those of these points, with the rivalry going on from `earlier`.
 pub spec fn Almanac.has_counted(self, earlier: Forms, played: [Played]) -> Bool {
   @latest == played.last()
-    and @today.of(:points).winners.size == played.size
+    and @entry_count == played.size
     and (every contest: Contest {
-      @today.of(contest).winners == winners_of(contest, played)
-        and @rivalry.of(contest).winners
-          == earlier.of(contest).winners + winners_of(contest, played)
+      every side: Side {
+        @today.of(contest).wins.of(side) == wins_in(contest, side, played)
+          and @rivalry.of(contest).wins.of(side)
+            == earlier.of(contest).wins.of(side) + wins_in(contest, side, played)
+      }
+    })
+    and (every contest: Contest {
+      @today.of(contest).unbroken == unbroken_in(contest, [], played)
+        and @rivalry.of(contest).unbroken
+          == unbroken_in(contest, earlier.of(contest).unbroken, played)
     })
     and every side: Side {
       @aces.of(side) == played.count(each => is_ace_by(side, each))

@@ -2,7 +2,7 @@
 // has a mirror image that could be passed off as news.
 import ./form { Form }
 import ./point { Point, Shot }
-import ./score { Side }
+import ./score { Pair, Side }
 import ./scorecard { Played }
 
 pub const long_rally = 9
@@ -27,6 +27,8 @@ pub type Contest =
 
 // What each statistic means, for the claims. `previous` is the point before, in the same match.
 pub spec fn counts_toward(contest: Contest, played: Played, previous: Point?) -> Bool {
+  if played.point.is_gap() { return gap_counts_toward(contest, played) }
+
   point = played.point
   score = played.before
   won = score.prize(point.winner)
@@ -53,15 +55,59 @@ pub spec fn counts_toward(contest: Contest, played: Played, previous: Point?) ->
   }
 }
 
-// Who won each of a match's points that count toward this contest, in order.
-pub spec fn winners_of(contest: Contest, played: [Played]) -> [Side] {
-  last = played.last() else return []
-  earlier = played[..played.size - 1]
-  winners_of(contest, earlier) + result_in(contest, last, earlier.last()?.point)
+// The games that a set adds aren't among these. They count only in a tally, by `wins_from`.
+spec fn gap_counts_toward(contest: Contest, played: Played) -> Bool {
+  score = played.before
+  winner = played.point.winner
+  match (played.point.ending, contest) {
+    (:unseen_game, :games) => true
+    (:unseen_game, :service_games(side)) => score.server() == side and not score.is_tiebreak()
+    (:unseen_game, :tiebreaks) => score.is_tiebreak()
+    (:unseen_game, :sets) => score.game_prize(winner) is :set | :whole_match
+    (:unseen_game, :matches) => score.game_prize(winner) is :whole_match
+    (:unseen_set(games), :tiebreaks) => games.lead(winner) == 1
+    (:unseen_set(_), :sets) => true
+    (:unseen_set(_), :matches) => score.sets.of(winner) + 1 == score.format.sets_to_win
+    else => false
+  }
 }
 
-pub spec fn result_in(contest: Contest, played: Played, previous: Point?) -> [Side] {
-  if counts_toward(contest, played, previous) { [played.point.winner] } else { [] }
+// Whether it's a gap that could have broken a streak in this contest.
+pub spec fn interrupts(point: Point, contest: Contest) -> Bool {
+  match contest {
+    :tiebreaks | :sets | :matches => false
+    :games | :service_games(_) => point.ending is :unseen_set(_)
+    else => point.ending is :unseen_game | :unseen_set(_)
+  }
+}
+
+// What one point or gap adds to this side's tally.
+pub spec fn wins_from(contest: Contest, side: Side, played: Played, previous: Point?) -> Int {
+  if contest is :games and played.point.ending is :unseen_set(games) {
+    return games.of(side) - played.before.games.of(side)
+  }
+
+  if counts_toward(contest, played, previous) and played.point.winner == side { 1 } else { 0 }
+}
+
+// This side's tally in a match.
+pub spec fn wins_in(contest: Contest, side: Side, played: [Played]) -> Int {
+  last = played.last() else return 0
+  earlier = played[..played.size - 1]
+  wins_in(contest, side, earlier) + wins_from(contest, side, last, earlier.last()?.point)
+}
+
+// The winners that a streak can run through, after one more point or gap.
+pub spec fn carried_on(contest: Contest, had: [Side], played: Played, previous: Point?) -> [Side] {
+  if interrupts(played.point, contest) { return [] }
+  if counts_toward(contest, played, previous) { had + [played.point.winner] } else { had }
+}
+
+// The winners that a streak can run through, in order, after a match that began with `had`.
+pub spec fn unbroken_in(contest: Contest, had: [Side], played: [Played]) -> [Side] {
+  last = played.last() else return had
+  earlier = played[..played.size - 1]
+  carried_on(contest, unbroken_in(contest, had, earlier), last, earlier.last()?.point)
 }
 
 // A winner is the shot of the player who won the point, and an error that of the one who lost it.
@@ -73,7 +119,7 @@ spec fn ending_shot(point: Point, side: Side) -> Shot {
   }
 }
 
-// The contests that a point decides, all of which go to its winner.
+// The contests that a point or a gap decides, all of which go to its winner.
 pub fn decided_by(played: Played, previous: Point?) -> List<Contest> {
   claim every contest: Contest {
     result.count_of(contest) == if counts_toward(contest, played, previous) { 1 } else { 0 }
@@ -83,23 +129,28 @@ pub fn decided_by(played: Played, previous: Point?) -> List<Contest> {
   score = played.before
   prize = played.prize()
   shot = point.last_shot()
-  var contests: List<Contest> = [:points, :service_points(score.server())]
-  add_if(edit contests, :long_rallies, point.shots is some(shots) and shots >= long_rally)
-  add_if(edit contests, :deuce_points, score.is_deuce())
-  add_if(edit contests, :break_points(score.server()), score.is_break_point())
-  add_if(edit contests, :set_points(:first), score.prize(:first).ends_set())
-  add_if(edit contests, :set_points(:second), score.prize(:second).ends_set())
-  if previous is some(last) {
-    add_if(edit contests, :points_after_error(last.hitter()), last.is_mistake())
+  var contests = List<Contest>()
+  if not point.is_gap() {
+    contests = [:points, :service_points(score.server())]
+    add_if(edit contests, :long_rallies, point.shots is some(shots) and shots >= long_rally)
+    add_if(edit contests, :deuce_points, score.is_deuce())
+    add_if(edit contests, :break_points(score.server()), score.is_break_point())
+    add_if(edit contests, :set_points(:first), score.prize(:first).ends_set())
+    add_if(edit contests, :set_points(:second), score.prize(:second).ends_set())
+    if previous is some(last) {
+      add_if(edit contests, :points_after_error(last.hitter()), last.is_mistake())
+    }
   }
 
-  add_if(edit contests, :games, prize.ends_game())
-  add_if(edit contests, :tiebreaks, prize.ends_game() and score.is_tiebreak())
-  add_if(
-    edit contests,
-    :service_games(score.server()),
-    prize.ends_game() and not score.is_tiebreak(),
-  )
+  if point.ending is :unseen_set(games) {
+    // Only a tiebreak wins a set by one game.
+    add_if(edit contests, :tiebreaks, games.lead(point.winner) == 1)
+  } else if prize.ends_game() {
+    add_if(edit contests, :games, true)
+    add_if(edit contests, :tiebreaks, score.is_tiebreak())
+    add_if(edit contests, :service_games(score.server()), not score.is_tiebreak())
+  }
+
   add_if(edit contests, :sets, prize.ends_set())
   add_if(edit contests, :matches, prize is :whole_match)
   add_if(edit contests, :forehands(point.hitter()), shot.wing is some(:forehand))
@@ -126,10 +177,45 @@ pub fn Forms.of(self, contest: Contest) -> Form { @by_contest.get(contest) else 
 pub fn Forms.add(edit self, contests: [Contest], winner: Side) {
   claim every contest: Contest {
     if contests.count_of(contest) <= 1 {
-      @of(contest).winners
-        == (old self).of(contest).winners + if contests.has(contest) { [winner] } else { [] }
+      had = (old self).of(contest)
+      @of(contest).wins
+          == (if contests.has(contest) { had.wins.plus_one(winner) } else { had.wins })
+        and @of(contest).unbroken
+          == had.unbroken + if contests.has(contest) { [winner] } else { [] }
     }
   }
 
   for contest in contests { @by_contest.get_or_insert(contest, Form()).add(winner) }
+}
+
+fn Contest.is_of_points(self) -> Bool {
+  self is not :games | :service_games(_) | :tiebreaks | :sets | :matches
+}
+
+// Starts again the streaks that a gap could have broken, and adds the games of a set.
+pub fn Forms.add_unseen(edit self, gap: Played) {
+  require gap.point.is_gap()
+  claim every contest: Contest {
+    had = (old self).of(contest)
+    added = if contest is :games and gap.point.ending is :unseen_set(_) {
+      gap.games_won()
+    } else {
+      Pair {}
+    }
+
+    @of(contest).wins.first == had.wins.first + added.first
+      and @of(contest).wins.second == had.wins.second + added.second
+      and @of(contest).unbroken == if interrupts(gap.point, contest) { [] } else { had.unbroken }
+  }
+
+  is_set = gap.point.ending is :unseen_set(_)
+  for contest, edit form in @by_contest {
+    if contest.is_of_points() or (is_set and contest is :service_games(_)) {
+      form.add_unseen(Pair {})
+    }
+  }
+
+  if is_set {
+    @by_contest.get_or_insert(:games, Form()).add_unseen(gap.games_won())
+  }
 }

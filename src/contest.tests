@@ -1,10 +1,13 @@
 import ./helpers { booth_after, points }
 
-// What the last of these points decides, besides the point itself, with Ann serving first.
-fn decided(lines: Str) -> List<Contest> {
+// What the last of these lines decides, with Ann serving first.
+fn all_decided(lines: Str) -> List<Contest> {
   played = booth_after("Ann v Bob one set;{lines}").archive.matches[0].card.played()
-  decided_by(played[played.size - 1], played.get(played.size - 2)?.point)[1..]
+  decided_by(played[played.size - 1], played.get(played.size - 2)?.point)
 }
+
+// The same for a point, besides the point itself.
+fn decided(lines: Str) -> List<Contest> { all_decided(lines)[1..] }
 
 test "shots and rallies" {
   expect decided("b 8 shots") == [:service_points(:first)]
@@ -23,4 +26,16 @@ test "big points" {
     == [:service_points(:first), :break_points(:first), :games, :service_games(:first)]
   expect decided(points("aaaabbbb".repeat(6) + "bbbbbbb"))
     == [:service_points(:second), :set_points(:second), :games, :tiebreaks, :sets, :matches]
+}
+
+test "a gap decides games, tiebreaks, sets and matches, and never a point" {
+  six_all = "game a; game b;".repeat(6)
+  expect all_decided("b; b; df; game a") == [:games, :service_games(:first)]
+  expect all_decided("{six_all}game b") == [:games, :tiebreaks, :sets, :matches]
+  expect all_decided(each("set a 6-4", "set a 7-5")) == [:sets, :matches]
+  expect all_decided(each("", six_all) + "set a 7-6") == [:tiebreaks, :sets, :matches]
+}
+
+test "the point after a gap follows nobody's error" {
+  expect decided("df; game a; b") == [:service_points(:second)]
 }

@@ -1,7 +1,7 @@
 // A fact is a statistic together with its numbers, so it's a different fact once they change.
 // Every figure that a commentator gives comes from `true_facts`.
 import ./almanac { Almanac, Meeting, is_ace_by, is_double_fault_by }
-import ./contest { Contest, Forms, winners_of }
+import ./contest { Contest, Forms, unbroken_in, wins_in }
 import ./form { Form, is_whole_run }
 import ./odds { rounded }
 import ./records { Mark }
@@ -48,21 +48,22 @@ pub spec fn Fact.is_count(self) -> Bool {
   }
 }
 
-spec fn Series.winners(self, earlier: Forms, played: [Played]) -> [Side] {
-  today = winners_of(@contest, played)
-  if @scope is :today { today } else { earlier.of(@contest).winners + today }
+spec fn Series.wins(self, side: Side, earlier: Forms, played: [Played]) -> Int {
+  today = wins_in(@contest, side, played)
+  if @scope is :today { today } else { earlier.of(@contest).wins.of(side) + today }
+}
+
+spec fn Series.unbroken(self, earlier: Forms, played: [Played]) -> [Side] {
+  unbroken_in(@contest, if @scope is :today { [] } else { earlier.of(@contest).unbroken }, played)
 }
 
 // Whether such a count agrees with a match's points, and the pair's `earlier` results.
 pub spec fn Fact.agrees_with(self, earlier: Forms, played: [Played]) -> Bool {
   match self {
-    :tally(series, wins) => {
-      winners = series.winners(earlier, played)
-      wins.first == winners.count(side => side == :first)
-        and wins.second == winners.count(side => side == :second)
-    }
+    :tally(series, wins) => wins.first == series.wins(:first, earlier, played)
+      and wins.second == series.wins(:second, earlier, played)
     :run(series, side, length) => {
-      winners = series.winners(earlier, played)
+      winners = series.unbroken(earlier, played)
       is_whole_run(winners, winners.size, length, side)
     }
     :aces(side, count) => count == played.count(each => is_ace_by(side, each))
@@ -109,9 +110,10 @@ pub fn Fact.is_true(self, almanac: Almanac) -> Bool {
 // `shown` is the part of this form that another series covers. A fact is left out if it would be
 // that one's over again, and so is a streak that's the whole of its tally.
 fn form_facts(series: Series, form: Form, shown: Form, is_just_decided: Bool) -> List<Fact> {
-  latest = form.latest else return []
   var facts = List<Fact>()
   if form.wins.total() >= 2 and form.wins != shown.wins { facts.push(:tally(series, form.wins)) }
+
+  latest = form.latest else return facts
   if 2 <= form.run < form.wins.total() and form.run > shown.run {
     facts.push(:run(series, latest, form.run))
   }

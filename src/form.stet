@@ -3,19 +3,17 @@ import ./score { Pair, Side }
 
 pub type Form {
   pub readonly wins: Pair = Pair {},
-  pub readonly latest: Side? = none,
-  pub readonly run: Size = 0,           // how many in a row the latest winner has won
+  pub readonly latest: Side? = none,  // since the streaks last started again
+  pub readonly run: Size = 0,  // how many in a row the latest winner has won
   pub readonly previous_run: Size = 0,  // the other player's streak, which that one ended
-  pub readonly winners: ProofOnly<List<Side>> = proof_only([]),
+  pub readonly unbroken: ProofOnly<List<Side>> = proof_only([]),  // the winners since then
 }
-  claim @wins.first == @winners.count(side => side == :first)
-  claim @wins.second == @winners.count(side => side == :second)
-  claim @run + @previous_run <= @winners.size
-  claim (@latest is none) == (@winners.size == 0)
+  claim @run + @previous_run <= @unbroken.size
+  claim (@latest is none) == (@unbroken.size == 0)
   claim if @latest is some(side) {
     @run > 0
-      and is_whole_run(@winners, @winners.size, @run, side)
-      and is_whole_run(@winners, @winners.size - @run, @previous_run, side.other())
+      and is_whole_run(@unbroken, @unbroken.size, @run, side)
+      and is_whole_run(@unbroken, @unbroken.size - @run, @previous_run, side.other())
   }
 
 // Whether this side won the `length` that come before `end`, and not the one before those.
@@ -26,13 +24,13 @@ pub spec fn is_whole_run(winners: [Side], end: Int, length: Int, side: Side) -> 
 }
 
 pub fn Form.new() -> Form {
-  claim result.winners.size == 0
+  claim result.wins == Pair {} and result.unbroken.size == 0
 
   Form {}
 }
 
 pub fn Form.add(edit self, winner: Side) {
-  claim @winners == old @winners + [winner]
+  claim @wins == (old @wins).plus_one(winner) and @unbroken == old @unbroken + [winner]
 
   if @latest != winner {
     @previous_run = @run
@@ -42,7 +40,15 @@ pub fn Form.add(edit self, winner: Side) {
   @run += 1
   @latest = winner
   @wins = @wins.plus_one(winner)
-  @winners = proof_only(@winners + [winner])
+  @unbroken = proof_only(@unbroken + [winner])
+}
+
+// Adds those that a gap is known to have had, in an unknown order, and starts the streaks again.
+pub fn Form.add_unseen(edit self, won: Pair) {
+  claim every side: Side { @wins.of(side) == (old @wins).of(side) + won.of(side) }
+  claim @unbroken.size == 0
+
+  self = Form { wins: Pair { first: @wins.first + won.first, second: @wins.second + won.second } }
 }
 
 test "a streak, and the one that it ended" {

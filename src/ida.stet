@@ -116,7 +116,7 @@ fn candidates(almanac: Almanac, said: Remarks) -> List<Candidate> {
   claim every choice in result { is_sound(choice.remark, almanac) }
 
   true_facts(almanac).filter_map(fact => {
-    remark = Remark { at: almanac.point_count(), fact, stake: stake_in(almanac, fact) }
+    remark = Remark { at: almanac.entry_count, fact, stake: stake_in(almanac, fact) }
     if remark.stake is none and not is_fresh(almanac, fact) { return none }
     Candidate { remark, interest: interest(almanac, said, remark) }
   })
@@ -152,7 +152,7 @@ pub fn spoken(remark: Remark, players: Players) -> Text {
 
 // Whether Ida may give this figure now. That a record is true is only tested.
 pub spec fn is_sound(remark: Remark, almanac: Almanac) -> Bool {
-  remark.at == almanac.point_count()
+  remark.at == almanac.entry_count
     and (remark.fact is :record(_, _) or remark.fact.is_true(almanac))
 }
 
@@ -201,7 +201,7 @@ pub fn comment(almanac: Almanac, edit said: Remarks) -> List<Text> {
 // Gives the figure that a new theory rests on, unless she has only just given it. Returns none if
 // she has already given it for another theory.
 pub fn give_evidence(almanac: Almanac, edit said: Remarks, fact: Fact) -> List<Text>? {
-  spec evidence = Remark { at: almanac.point_count(), fact, stake: :theory }
+  spec evidence = Remark { at: almanac.entry_count, fact, stake: :theory }
   claim if result is some(lines) and not lines.is_empty() {
     lines == [spoken(evidence, almanac.players)] and said.all == old said.all + [evidence]
   } else {
@@ -213,7 +213,7 @@ pub fn give_evidence(almanac: Almanac, edit said: Remarks, fact: Fact) -> List<T
     said.all.any(remark => remark.at == evidence.at and remark.fact == fact)
   }
 
-  at = almanac.point_count()
+  at = almanac.entry_count
   if said.all.any(remark => remark.at == at and remark.fact == fact) { return [] }
   [try air(almanac, edit said, Remark { at, fact, stake: :theory })]
 }

@@ -74,7 +74,7 @@ fn pick(almanac: Almanac) -> Theory {
 fn hunch(almanac: Almanac, character: Character, side: Side) -> Theory? {
   claim if result is some(theory) { is_supported(theory, almanac) }
 
-  theory = Theory { at: almanac.point_count(), character, about: side, evidence: none }
+  theory = Theory { at: almanac.entry_count, character, about: side, evidence: none }
   if not almanac.just_decided.has(theory.contest()) { return none }
 
   form = almanac.today.of(theory.contest())
@@ -101,7 +101,7 @@ fn next_theory(almanac: Almanac, held: [Theory]) -> Theory? {
   if almanac.latest is none { return pick(almanac) }
 
   untested = held.filter(theory => theory.announced is :untested)
-  is_too_soon = held.any(theory => almanac.point_count() - theory.at < points_between_theories)
+  is_too_soon = held.any(theory => almanac.entry_count - theory.at < points_between_theories)
   if almanac.score.is_over() or untested.size >= most_at_once or is_too_soon { return none }
 
   hunches = Character.all

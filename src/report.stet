@@ -179,7 +179,7 @@ fn from_ida(almanac: Almanac, current: Match) -> List<Text> {
     fact is :tally(series, _)
       and series.scope is :today
       and series.contest is not :points | :games | :sets
-      and current.said.is_news(Remark { at: almanac.point_count(), fact })
+      and current.said.is_news(Remark { at: almanac.entry_count, fact })
   })
 
   for fact in [

@@ -19,10 +19,10 @@ data Retraction { match_number: Int, players: Players, fact: Fact }
 // The remarks about the latest point that are true of it.
 fn confirmed(almanac: Almanac, remarks: [Remark]) -> List<Remark> {
   claim every remark in remarks {
-    result.has(remark) == (remark.at == almanac.point_count() and remark.fact.is_true(almanac))
+    result.has(remark) == (remark.at == almanac.entry_count and remark.fact.is_true(almanac))
   }
 
-  count = almanac.point_count()
+  count = almanac.entry_count
   remarks.filter(remark => remark.at == count and remark.fact.is_true(almanac))
 }
 
@@ -71,7 +71,7 @@ fn recheck(edit history: History, edit current: Match) -> List<Retraction> {
 
     almanac.add(each)
     prove almanac.has_counted(earlier, played[..at + 1])
-    prove almanac.point_count() == at + 1
+    prove almanac.entry_count == at + 1
     prove every remark in current.said.all {
       if remark.fact.is_count() {
         remark.agrees_with(earlier, played[..at + 1])

@@ -1,7 +1,7 @@
 // A match as it was entered. Everything else about it is worked out from its points.
 import time
 import ./point { Players, Point }
-import ./score { Format, Prize, Score, Side }
+import ./score { Format, Pair, Prize, Score, Side }
 
 // The players are in alphabetical order, so a side is the same player in all of a pair's matches.
 pub data Scorecard {
@@ -21,6 +21,18 @@ pub fn Played.prize(self) -> Prize {
     :unseen_set(_) => @before.set_prize(@point.winner)
     else => @before.prize(@point.winner)
   }
+}
+
+// The games that this adds to each player's total.
+pub fn Played.games_won(self) -> Pair {
+  if @point.ending is :unseen_set(games) {
+    return Pair {
+      first: games.first - @before.games.first,
+      second: games.second - @before.games.second,
+    }
+  }
+
+  if @prize().ends_game() { Pair {}.plus_one(@point.winner) } else { Pair {} }
 }
 
 // The games of the set that this point ends, as in "7-6" or "7-6 (7-4)".

@@ -23,3 +23,9 @@ test "a prediction names what's counted" {
   expect theory.prediction(players) == "Ann will save at least 2 of the next 3 break points"
   expect Theory { ..theory, character: :avenger }.prediction(players) == "Bob will win this match"
 }
+
+test "an unseen game is a trial, and the games of an unseen set aren't" {
+  theory = Theory { at: 0, character: each(Character.broken, :host), about: :first, evidence: none }
+  played = booth_after("Ann v Bob; game b; set b 6-0; game b").archive.matches[0].card.played()
+  expect theory.results(played[..2]) == [true] and theory.verdict(played) == :held
+}
