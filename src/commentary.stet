@@ -17,7 +17,8 @@ pub fn commentary(edit current: Match, earlier: [Match], history: History) -> Li
   claim never uses wording.sentence except [ida.air]
   claim never uses Remarks.add except [ida.air]
 
-  // All that goes into the log is said, and each count agrees with the points.
+  // All that goes into the log is said, and each count agrees with the points. It has "as far as we
+  // saw" just if it needs to.
   spec logged = old current.said.all
   claim current.card == old current.card and logged.is_prefix_of(current.said.all)
   claim every remark in current.said.all[logged.size..] {
@@ -27,6 +28,8 @@ pub fn commentary(edit current: Match, earlier: [Match], history: History) -> Li
   claim every remark in current.said.all[logged.size..] {
     if remark.fact.is_count() {
       remark.agrees_with(history.rivalry_of(current.card.players), current.card.played())
+        and remark.has_caveat
+          == remark.fact.covers_gap(history.rivalry_of(current.card.players), current.card.played())
     }
   }
 
@@ -51,7 +54,10 @@ pub fn commentary(edit current: Match, earlier: [Match], history: History) -> Li
 
   spec rivalry = history.rivalry_of(current.card.players)
   prove every remark in current.said.all[logged.size..] {
-    if remark.fact.is_count() { remark.agrees_with(rivalry, current.card.played()) }
+    if remark.fact.is_count() {
+      remark.agrees_with(rivalry, current.card.played())
+        and remark.has_caveat == remark.fact.covers_gap(rivalry, current.card.played())
+    }
   } by {
     ida.sound_counts_agree(remark, almanac, rivalry, current.card.played())
   }

@@ -170,11 +170,16 @@ fn add_if(edit contests: List<Contest>, contest: Contest, is_decided: Bool) {
 }
 
 // The form in each contest that has been decided at least once.
-pub data Forms { by_contest: Map<Contest, Form> = Map() }
+pub data Forms {
+  by_contest: Map<Contest, Form> = Map(),
+  has_gap: Bool = false,
+  has_unseen_set: Bool = false,
+}
 
 pub fn Forms.of(self, contest: Contest) -> Form { @by_contest.get(contest) else Form() }
 
 pub fn Forms.add(edit self, contests: [Contest], winner: Side) {
+  claim @has_gap == old @has_gap and @has_unseen_set == old @has_unseen_set
   claim every contest: Contest {
     if contests.count_of(contest) <= 1 {
       had = (old self).of(contest)
@@ -192,9 +197,15 @@ fn Contest.is_of_points(self) -> Bool {
   self is not :games | :service_games(_) | :tiebreaks | :sets | :matches
 }
 
+// Whether a gap may have hidden some of this contest from its tally.
+pub fn Forms.is_partial(self, contest: Contest) -> Bool {
+  if contest is :service_games(_) { @has_unseen_set } else { @has_gap and contest.is_of_points() }
+}
+
 // Starts again the streaks that a gap could have broken, and adds the games of a set.
 pub fn Forms.add_unseen(edit self, gap: Played) {
   require gap.point.is_gap()
+  claim @has_gap and @has_unseen_set == (old @has_unseen_set or gap.point.ending is :unseen_set(_))
   claim every contest: Contest {
     had = (old self).of(contest)
     added = if contest is :games and gap.point.ending is :unseen_set(_) {
@@ -209,6 +220,8 @@ pub fn Forms.add_unseen(edit self, gap: Played) {
   }
 
   is_set = gap.point.ending is :unseen_set(_)
+  @has_gap = true
+  if is_set { @has_unseen_set = true }
   for contest, edit form in @by_contest {
     if contest.is_of_points() or (is_set and contest is :service_games(_)) {
       form.add_unseen(Pair {})

@@ -1,6 +1,6 @@
 // A fact is a statistic together with its numbers, so it's a different fact once they change.
 // Every figure that a commentator gives comes from `true_facts`.
-import ./almanac { Almanac, Meeting, is_ace_by, is_double_fault_by }
+import ./almanac { Almanac, Meeting, has_gap, has_unseen_set, is_ace_by, is_double_fault_by }
 import ./contest { Contest, Forms, unbroken_in, wins_in }
 import ./form { Form, is_whole_run }
 import ./odds { rounded }
@@ -72,9 +72,24 @@ pub spec fn Fact.agrees_with(self, earlier: Forms, played: [Played]) -> Bool {
   }
 }
 
+// Whether it's a count that a gap, in this match or the pair's `earlier` ones, may have left short.
+pub spec fn Fact.covers_gap(self, earlier: Forms, played: [Played]) -> Bool {
+  match self {
+    :tally(series, _) => match series.contest {
+      :games | :tiebreaks | :sets | :matches => false
+      :service_games(_) =>
+        has_unseen_set(played) or (series.scope is :rivalry and earlier.has_unseen_set)
+      else => has_gap(played) or (series.scope is :rivalry and earlier.has_gap)
+    }
+    :aces(_, _) | :double_faults(_, _) => has_gap(played)
+    else => false
+  }
+}
+
 pub proof fn true_counts_agree(fact: Fact, almanac: Almanac, earlier: Forms, played: [Played]) {
   require almanac.has_counted(earlier, played), fact.is_count()
   claim fact.is_true(almanac) == fact.agrees_with(earlier, played)
+  claim fact.needs_caveat(almanac) == fact.covers_gap(earlier, played)
 }
 
 fn Series.form(self, almanac: Almanac) -> Form {
@@ -104,6 +119,16 @@ pub fn Fact.is_true(self, almanac: Almanac) -> Bool {
       and (beaten is none or beaten == almanac.book.beaten(mark.category))
     :last_meeting(meeting) => almanac.last_meeting == meeting
     :turn(_) => almanac.new_turns.any(turn => @is_same_figure(:turn(turn)))
+  }
+}
+
+// Whether it has to end with "as far as we saw" at this moment.
+pub fn Fact.needs_caveat(self, almanac: Almanac) -> Bool {
+  match self {
+    :tally(series, _) if series.scope is :today => almanac.today.is_partial(series.contest)
+    :tally(series, _) => almanac.rivalry.is_partial(series.contest)
+    :aces(_, _) | :double_faults(_, _) => almanac.today.has_gap
+    :run(_, _, _) | :run_ended(_, _, _) | :record(_, _) | :last_meeting(_) | :turn(_) => false
   }
 }
 

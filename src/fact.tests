@@ -34,7 +34,8 @@ test "two facts are the same figure exactly when they're given in the same words
   for played in card.played() {
     almanac.add(played)
     for fact in true_facts(almanac) {
-      expect heard.get_or_insert(sentence(fact, card.players), fact).is_same_figure(fact)
+      expect heard.get_or_insert(sentence(fact, card.players, has_caveat: false), fact)
+        .is_same_figure(fact)
     }
   }
 

@@ -116,7 +116,7 @@ fn candidates(almanac: Almanac, said: Remarks) -> List<Candidate> {
   claim every choice in result { is_sound(choice.remark, almanac) }
 
   true_facts(almanac).filter_map(fact => {
-    remark = Remark { at: almanac.entry_count, fact, stake: stake_in(almanac, fact) }
+    remark = Remark(almanac, fact, stake_in(almanac, fact))
     if remark.stake is none and not is_fresh(almanac, fact) { return none }
     Candidate { remark, interest: interest(almanac, said, remark) }
   })
@@ -147,12 +147,13 @@ table lead_in(stake: Stake?) -> Str {
 pub fn line(text: Str) -> Text { "  IDA: {text}" }
 
 pub fn spoken(remark: Remark, players: Players) -> Text {
-  line("{lead_in(remark.stake)}{sentence(remark.fact, players)}")
+  line("{lead_in(remark.stake)}{sentence(remark.fact, players, remark.has_caveat)}")
 }
 
 // Whether Ida may give this figure now. That a record is true is only tested.
 pub spec fn is_sound(remark: Remark, almanac: Almanac) -> Bool {
   remark.at == almanac.entry_count
+    and remark.has_caveat == remark.fact.needs_caveat(almanac)
     and (remark.fact is :record(_, _) or remark.fact.is_true(almanac))
 }
 
@@ -165,6 +166,7 @@ pub proof fn sound_counts_agree(
   require almanac.has_counted(earlier, played)
   claim if is_sound(remark, almanac) and remark.fact.is_count() {
     remark.agrees_with(earlier, played)
+      and remark.has_caveat == remark.fact.covers_gap(earlier, played)
   }
 
   if remark.fact.is_count() { true_counts_agree(remark.fact, almanac, earlier, played) }
@@ -201,7 +203,7 @@ pub fn comment(almanac: Almanac, edit said: Remarks) -> List<Text> {
 // Gives the figure that a new theory rests on, unless she has only just given it. Returns none if
 // she has already given it for another theory.
 pub fn give_evidence(almanac: Almanac, edit said: Remarks, fact: Fact) -> List<Text>? {
-  spec evidence = Remark { at: almanac.entry_count, fact, stake: :theory }
+  spec evidence = Remark(almanac, fact, :theory)
   claim if result is some(lines) and not lines.is_empty() {
     lines == [spoken(evidence, almanac.players)] and said.all == old said.all + [evidence]
   } else {
@@ -215,5 +217,5 @@ pub fn give_evidence(almanac: Almanac, edit said: Remarks, fact: Fact) -> List<T
 
   at = almanac.entry_count
   if said.all.any(remark => remark.at == at and remark.fact == fact) { return [] }
-  [try air(almanac, edit said, Remark { at, fact, stake: :theory })]
+  [try air(almanac, edit said, Remark(almanac, fact, :theory))]
 }

@@ -64,3 +64,10 @@ test "the figures that are printed in a match are those in its log, and none twi
     expect Set.of(figures).size == figures.size
   }
 }
+
+test "a count of aces has a caveat after a gap in its match, and not after one in an earlier match" {
+  expect from_ida(answer("Ann v Bob; ace; ace; ace; game a; Ann v Bob", "ace; b; ace; b"))
+    == ["That's 2 aces for Ann."]
+  expect from_ida(answer("Ann v Bob; game a; game b", "ace; b; ace; b"))
+    == ["That's 2 aces for Ann, as far as we saw."]
+}

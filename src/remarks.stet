@@ -1,5 +1,6 @@
 // The statistics that have been given in a match, and the rule against repeating them.
 import json { Json }
+import ./almanac { Almanac }
 import ./contest { Forms }
 import ./fact { Fact }
 import ./scorecard { Change, Played }
@@ -7,12 +8,29 @@ import ./scorecard { Change, Played }
 // What hangs on a statistic when it's given.
 pub type Stake = new_match | tiebreak | break_point | set_point | match_point | theory
 
-// `at` is how many points had been played.
-pub data Remark { at: Size, fact: Fact, stake: Stake? = none }
+pub data Remark {
+  at: Size,  // how many points and gaps had been entered
+  fact: Fact,
+  stake: Stake? = none,
+  has_caveat: Bool = false,  // whether it ended with "as far as we saw", which doesn't make it new
+}
 
-// Whether it's a count that agrees with the points that had been played when it was given.
+// A fact as it would be given at this moment.
+pub fn Remark.new(almanac: Almanac, fact: Fact, stake: Stake?) -> Remark {
+  Remark { at: almanac.entry_count, fact, stake, has_caveat: fact.needs_caveat(almanac) }
+}
+
+// Whether it's true at this moment in the words that were used. A needless caveat does no harm.
+pub fn Remark.is_true(self, almanac: Almanac) -> Bool {
+  @fact.is_true(almanac) and (@has_caveat or not @fact.needs_caveat(almanac))
+}
+
+// Whether it's a count that agrees with the points that had been played when it was given, and owns
+// up to any gap among them.
 pub spec fn Remark.agrees_with(self, earlier: Forms, played: [Played]) -> Bool {
-  @at <= played.size and @fact.agrees_with(earlier, played[..@at])
+  @at <= played.size
+    and @fact.agrees_with(earlier, played[..@at])
+    and (@has_caveat or not @fact.covers_gap(earlier, played[..@at]))
 }
 
 pub type Remarks { pub readonly all: List<Remark> = [] }

@@ -179,14 +179,16 @@ fn from_ida(almanac: Almanac, current: Match) -> List<Text> {
     fact is :tally(series, _)
       and series.scope is :today
       and series.contest is not :points | :games | :sets
-      and current.said.is_news(Remark { at: almanac.entry_count, fact })
+      and current.said.is_news(Remark(almanac, fact, none))
   })
 
   for fact in [
     unsaid.max_by(each => surprise(almanac, each)),
     facts.first_where(each => each is :tally(series, _) and series.contest is :matches),
   ] {
-    if fact is some(known) { sentences.push(sentence(known, almanac.players)) }
+    if fact is some(known) {
+      sentences.push(sentence(known, almanac.players, known.needs_caveat(almanac)))
+    }
   }
 
   if sentences.is_empty() { [] } else { ["BY THE NUMBERS, from Ida. {sentences.join(" ")}"] }

@@ -14,16 +14,16 @@ import ./wording { sentence }
 // One early point can put dozens of totals out by one. Beyond this many, Ida just counts them.
 const most_listed = 5
 
-data Retraction { match_number: Int, players: Players, fact: Fact }
+data Retraction { match_number: Int, players: Players, fact: Fact, has_caveat: Bool }
 
 // The remarks about the latest point that are true of it.
 fn confirmed(almanac: Almanac, remarks: [Remark]) -> List<Remark> {
   claim every remark in remarks {
-    result.has(remark) == (remark.at == almanac.entry_count and remark.fact.is_true(almanac))
+    result.has(remark) == (remark.at == almanac.entry_count and remark.is_true(almanac))
   }
 
   count = almanac.entry_count
-  remarks.filter(remark => remark.at == count and remark.fact.is_true(almanac))
+  remarks.filter(remark => remark.at == count and remark.is_true(almanac))
 }
 
 proof fn one_more_point(
@@ -36,7 +36,7 @@ proof fn one_more_point(
   require at < played.size, almanac.has_counted(earlier, played[..at + 1]), remark.fact.is_count()
   claim remark.agrees_with(earlier, played[..at + 1])
     == (remark.agrees_with(earlier, played[..at])
-      or (remark.at == at + 1 and remark.fact.is_true(almanac)))
+      or (remark.at == at + 1 and remark.is_true(almanac)))
 
   true_counts_agree(remark.fact, almanac, earlier, played[..at + 1])
 }
@@ -53,11 +53,11 @@ fn recheck(edit history: History, edit current: Match) -> List<Retraction> {
 
   claim current.card == old current.card
 
-  // Each figure that leaves the log is retracted.
-  claim result.map(each => each.fact)
+  // Each figure that leaves the log is retracted, in the words that it had.
+  claim result.map(each => (each.fact, each.has_caveat))
     == (old current.said.all)
       .filter(remark => not current.said.all.has(remark))
-      .map(remark => remark.fact)
+      .map(remark => (remark.fact, remark.has_caveat))
 
   var almanac = Almanac(history, current.card), still_true = confirmed(almanac, current.said.all)
   played = current.card.played()
@@ -76,7 +76,7 @@ fn recheck(edit history: History, edit current: Match) -> List<Retraction> {
       if remark.fact.is_count() {
         remark.agrees_with(earlier, played[..at + 1])
           == (remark.agrees_with(earlier, played[..at])
-            or (remark.at == at + 1 and remark.fact.is_true(almanac)))
+            or (remark.at == at + 1 and remark.is_true(almanac)))
       }
     } by {
       one_more_point(remark, almanac, earlier, played, at)
@@ -87,7 +87,12 @@ fn recheck(edit history: History, edit current: Match) -> List<Retraction> {
 
   history.add(almanac)
   current.said.keep_only(still_true).map(remark => {
-    Retraction { match_number: almanac.match_number, players: almanac.players, fact: remark.fact }
+    Retraction {
+      match_number: almanac.match_number,
+      players: almanac.players,
+      fact: remark.fact,
+      has_caveat: remark.has_caveat,
+    }
   })
 }
 
@@ -125,7 +130,7 @@ fn retraction_lines(retractions: [Retraction], lost: [Entry]) -> List<Text> {
 
   // A match may have had the same sentence twice, if something new hung on it.
   quotations = others.map(each => {
-    "I take this back, from match {each.match_number}: \"{sentence(each.fact, each.players)}\""
+    "I take this back, from match {each.match_number}: \"{sentence(each.fact, each.players, each.has_caveat)}\""
   })
 
   var lines = Set.of(quotations).into_list()

@@ -77,6 +77,39 @@ test "a figure that was withdrawn can be given again" {
   expect answer("Ann v Bob; a 20 shots; undo", "a 20 shots")[1].contains("A record")
 }
 
+test "a figure that now needs a caveat is withdrawn, though its numbers stand" {
+  expect answer("Ann v Bob;{points("a".repeat(7))}", "insert 5 game ann") == [
+    "New point 5: Ann won the game, unseen. [2-0 to Ann in the first set: 40-love, Ann serving.]",
+    "  IDA: Record withdrawn, for the most points in a row: 7, by Ann against Bob in match 1.",
+    "  IDA: That leaves no record for the most points in a row.",
+    "  IDA: I take this back, from match 1: \"Ann has won all 5 points in this match.\"",
+  ]
+}
+
+test "a figure with a caveat stays without its gap, and is quoted with it if it's false" {
+  start = "Ann v Bob; a; a; a; game ann; a; a; a"
+  figure = "Ann has won all 5 points in this match, as far as we saw."
+  expect answer("", start).has("  IDA: {figure}")
+  expect not answer(start, "delete 4").any(text => text.contains("I take this back"))
+  expect answer(start, "fix 4 ann")[1..] == [
+    "  IDA: The record for the most points in a row stands at 7, by Ann against Bob in match 1.",
+    "  IDA: I take this back, from match 1: \"{figure}\"",
+  ]
+}
+
+test "a gap in a reopened match withdraws a later tally of the rivalry" {
+  start = "Ann v Bob;{points("ba".repeat(4))}Ann v Bob;{points("babab")}open 1"
+  expect answer(start, "game a")[1..] == [
+    "  IDA: I take this back, from match 2: \"Ann has saved both break points in this rivalry.\"",
+  ]
+}
+
+test "a comeback stays when its last point turns out to be unseen" {
+  start = "Ann v Bob;{"game b;".repeat(3)}game a; game a;{points("baaaa")}"
+  expect answer("", start).has("  IDA: Ann has come from 0-3 down to 3-all.")
+  expect answer(start, "fix 10 game a").size == 1
+}
+
 // Ida says that Ann has saved all 4 break points after point 16, and again after point 26.
 const break_point_saga = "Ann v Bob, one set, short sets; bob error; a; b; b; b; a; b; a; b;"
   + "bob error; bob error; b; bob error; b; b; a; a; a; b; b; b; b; b; b; a; b"
@@ -110,7 +143,8 @@ fn is_true_at(matches: [Match], index: Size, remark: Remark) -> Bool {
 
   // A chance is quoted to the nearest percent, and stays true while that does.
   Tape { players, played } = tapes[index]
-  turns(played).any(turn => sentence(:turn(turn), players) == sentence(remark.fact, players))
+  turns(played)
+    .any(turn => sentence(:turn(turn), players, false) == sentence(remark.fact, players, false))
 }
 
 fn expect_all_true(booth: Booth) {
@@ -228,7 +262,7 @@ fn check_correction(before: [Match], after: [Match], index: Size, line: Str, sai
       if is_true_at(after, number, remark) {
         kept.push(remark)
       } else if not (remark.fact is :record(mark, _) and lost.has(mark)) {
-        words = sentence(remark.fact, each.card.players)
+        words = sentence(remark.fact, each.card.players, remark.has_caveat)
         taken_back.push_unique("  IDA: I take this back, from match {number + 1}: \"{words}\"")
       }
     }
@@ -293,6 +327,7 @@ test "however often a sentence is withdrawn, it's quoted or counted once for its
     match_number,
     players,
     fact: :aces(:first, count),
+    has_caveat: false,
   })
 
   var distinct = List<(MatchNumber, AceCount)>()

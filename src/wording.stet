@@ -71,12 +71,13 @@ fn turn_text(turn: Turn, players: Players) -> Text {
   }
 }
 
-pub fn sentence(fact: Fact, players: Players) -> Text {
+pub fn sentence(fact: Fact, players: Players, has_caveat: Bool) -> Text {
+  caveat = if has_caveat { ", as far as we saw" } else { "" }
   match fact {
     :tally(series, wins) => {
       side = wins.leader() else :first
       Deed { subject, verb, things } = deed(series.contest, side, players)
-      "{players.of(subject)} has {verb.past} {share(wins.of(side), wins.total())} {things} {span(series.scope)}."
+      "{players.of(subject)} has {verb.past} {share(wins.of(side), wins.total())} {things} {span(series.scope)}{caveat}."
     }
     :run(series, side, length) => {
       Deed { subject, verb, things } = deed(series.contest, side, players)
@@ -88,9 +89,9 @@ pub fn sentence(fact: Fact, players: Players) -> Text {
       reach = if series.scope is :rivalry { " in this rivalry" } else { "" }
       "That ends a streak: {players.of(subject)} had {verb.past} {length} straight {things}{reach}."
     }
-    :aces(side, count) => "That's {count.with_noun("ace", "aces")} for {players.of(side)}."
+    :aces(side, count) => "That's {count.with_noun("ace", "aces")} for {players.of(side)}{caveat}."
     :double_faults(side, count) =>
-      "That's {count.with_noun("double fault", "double faults")} for {players.of(side)}."
+      "That's {count.with_noun("double fault", "double faults")} for {players.of(side)}{caveat}."
     :record(mark, some(beaten)) =>
       "A record for {mark.category.title}: {mark.feat()}. The old mark was {beaten.text()}."
     :record(mark, none) => "A record for {mark.category.title}: {mark.feat()}."

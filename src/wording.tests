@@ -4,7 +4,9 @@ import ./odds { certain, even }
 import ./records { Mark }
 import ./score { Pair }
 
-fn said(fact: Fact) -> Text { sentence(fact, Players { first: "Ann", second: "Bob" }) }
+fn said(fact: Fact, has_caveat: Bool = false) -> Text {
+  sentence(fact, Players { first: "Ann", second: "Bob" }, has_caveat)
+}
 
 // A tally in which Bob has won 3 and Ann 1.
 fn tally(contest: Contest) -> Text {
@@ -59,4 +61,13 @@ test "counts, records and turning points" {
     == "Ann is now the favorite, after being down to 20%."
   expect said(:turn(:comeback(:second, Pair { first: 4, second: 1 }, 4)))
     == "Bob has come from 1-4 down to 4-all."
+}
+
+test "counts that a gap may have left short" {
+  points = Fact.tally(Series { contest: :points, scope: :rivalry }, Pair { first: 5 })
+  expect [points, :aces(:second, 1), :double_faults(:first, 2)].map(fact => said(fact, true)) == [
+    "Ann has won all 5 points in this rivalry, as far as we saw.",
+    "That's 1 ace for Bob, as far as we saw.",
+    "That's 2 double faults for Ann, as far as we saw.",
+  ]
 }
