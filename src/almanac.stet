@@ -10,6 +10,18 @@ import ./tide { Tide, Turn }
 // The result of a finished match.
 pub data Meeting { match_number: Int, winner: Side, sets: Text }
 
+// Whether this result, as it was quoted, is true of the actual one. A tiebreak that was unseen and
+// given as "7-6" is still right once a correction makes it "7-6 (7-4)".
+pub fn Meeting.is_true_of(self, actual: Meeting) -> Bool {
+  if self == actual { return true }
+
+  quoted = @sets.split(',').list()
+  known = actual.sets.split(',').list()
+  Meeting { ..self, sets: actual.sets } == actual
+    and quoted.size == known.size
+    and every at, set in known { set.starts_with(quoted[at]) }
+}
+
 // What's known between matches.
 pub data History {
   match_count: Size = 0,

@@ -110,6 +110,15 @@ test "a comeback stays when its last point turns out to be unseen" {
   expect answer(start, "fix 10 game a").size == 1
 }
 
+test "a result stays when its tiebreak turns out to have been seen, but not when it wasn't" {
+  set_point = "Ann v Bob one short set;{"game a; game b;".repeat(4)}{points("a".repeat(6))}"
+  expect answer("{set_point}game a; Ann v Bob; open 1", "fix 15 a")
+    .all(text => not text.contains("take this back") and not text.contains("MONTY"))
+  expect answer("{set_point}a; Ann v Bob; open 1", "fix 15 game a").has(
+    "  IDA: I take this back, from match 2: \"Ann won the last one they finished, 5-4 (7-0), in match 1.\""
+  )
+}
+
 // Ida says that Ann has saved all 4 break points after point 16, and again after point 26.
 const break_point_saga = "Ann v Bob, one set, short sets; bob error; a; b; b; b; a; b; a; b;"
   + "bob error; bob error; b; bob error; b; b; a; a; a; b; b; b; b; b; b; a; b"
