@@ -59,31 +59,41 @@ fn from_other_games(top: [KeyPoint], ranked: [KeyPoint]) -> List<KeyPoint> {
 // Whether it describes the played point that it names.
 pub spec fn KeyPoint.is_from(self, played: [Played]) -> Bool {
   @index < played.size
+    and not played[@index].point.is_gap()
     and @swing == swing(played[@index])
     and @game == played[..@index].count(each => each.prize() is not :point)
 }
 
-// The biggest comes first.
+// The biggest comes first. A gap has no swing, and is never chosen.
 pub fn key_points(played: [Played]) -> List<KeyPoint> {
-  claim result.size >= min(3, played.size)
+  claim result.size >= min(3, played.count(each => not each.point.is_gap()))
   claim every key in result { key.is_from(played) }
   claim result.all_distinct(key => key.index)
 
   // Each of the first three moved the odds at least as far as any point that isn't ahead of it.
   claim every at, key in result.first_items(3) {
     every index, each in played {
-      result[..at].any(ahead => ahead.index == index) or swing(each) <= key.swing
+      each.point.is_gap()
+        or result[..at].any(ahead => ahead.index == index)
+        or swing(each) <= key.swing
     }
   }
 
   var points = List<KeyPoint>(), game = 0
   for index, each in played {
-    invariant points.size == index
+    invariant points.size == played[..index].count(one => not one.point.is_gap())
       and game == played[..index].count(one => one.prize() is not :point)
-    invariant every at, point in points { point.index == at and point.is_from(played) }
+    invariant every point in points { point.index < index and point.is_from(played) }
+    invariant points.all_distinct(point => point.index)
+    invariant every at, one in played[..index] {
+      one.point.is_gap() or points.any(point => point.index == at)
+    }
 
     ends_game = each.prize().ends_game()
-    points.push(KeyPoint { index, game, swing: swing(each), ends_game })
+    if not each.point.is_gap() {
+      points.push(KeyPoint { index, game, swing: swing(each), ends_game })
+    }
+
     if ends_game { game += 1 }
   }
 

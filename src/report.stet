@@ -29,18 +29,21 @@ data Victory {
   is_close: Bool,
 }
 
+fn seen_points(played: [Played]) -> List<Played> { played.filter(each => not each.point.is_gap()) }
+
 fn victory(played: [Played], winner: Side) -> Victory {
-  games = played.filter(each => each.prize().ends_game())
-  games_won = games.count(each => each.point.winner == winner)
+  games_won = played.sum(each => each.games_won().of(winner))
+  games_lost = played.sum(each => each.games_won().of(winner.other()))
   Victory {
     winner,
     lowest: played.map(each => chance(each.before, winner)).min()
-      else panic("a won match has points"),
-    match_points_saved: played.count(each => each.before.prize(winner.other()) is :whole_match),
+      else panic("a won match has points or gaps"),
+    match_points_saved: seen_points(played)
+      .count(each => each.before.prize(winner.other()) is :whole_match),
     games_won,
-    games_lost: games.size - games_won,
+    games_lost,
     is_close: played.any(each => each.after.sets.of(winner.other()) > 0)
-      or 5 * games_won < 3 * games.size,
+      or 5 * games_won < 3 * (games_won + games_lost),
   }
 }
 
@@ -56,6 +59,11 @@ fn Victory.headline(self, players: Players) -> Text {
   if @is_close { "{winner} outlasts {loser}" } else { "{winner} sees off {loser}" }
 }
 
+// What follows the lead's count of points.
+fn caveat(played: [Played]) -> Str {
+  if played.any(each => each.point.is_gap()) { " that we saw" } else { "" }
+}
+
 fn Victory.lead(self, played: [Played], players: Players) -> Text {
   winner = players.of(@winner)
   var text = "{winner} beat {players.of(@winner.other())} {sets_text(played, @winner)}"
@@ -65,12 +73,18 @@ fn Victory.lead(self, played: [Played], players: Players) -> Text {
     text.add(", from a position where the chance of doing so was {percent(@lowest)}")
   }
 
-  won = played.count(each => each.point.winner == @winner)
-  if 2 * won < played.size {
-    "{text}, despite winning only {won} of the {played.size} points."
-  } else {
-    "{text}, and won {won} of the {played.size} points."
-  }
+  seen = seen_points(played)
+  if seen.is_empty() { return "{text}." }
+
+  won = seen.count(each => each.point.winner == @winner)
+  link = if 2 * won < seen.size { "despite winning only" } else { "and won" }
+  "{text}, {link} {won} of the {seen.size} points{caveat(played)}."
+}
+
+fn unfinished_lead(card: Scorecard, played: [Played]) -> Text {
+  seen = seen_points(played).size
+  count = if seen == 0 { "" } else { " after {seen.with_noun("point", "points")}{caveat(played)}" }
+  "The match is unfinished{count}. {umpire.standing(card)}"
 }
 
 // Where the match stood before a point, as in "deuce on Ann's serve".
@@ -281,8 +295,7 @@ pub fn report(current: Match, history: History) -> List<Text> {
   almanac = Almanac.at_end(history, card)
   result = almanac.score.winner().map(winner => victory(played, winner))
   headline = result?.headline(card.players) else "{card.players.text()}: the world waits"
-  lead = result?.lead(played, card.players)
-    else "The match is unfinished after {played.size.with_noun("point", "points")}. {umpire.standing(card)}"
+  lead = result?.lead(played, card.players) else unfinished_lead(card, played)
   page(
     card,
     headline,

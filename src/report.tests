@@ -73,3 +73,50 @@ test "an unfinished match" {
   expect report_after("Ann v Bob") == "There's nothing to report until a point has been played."
   expect report_after("Ann v Bob; ace").contains("The match is unfinished after 1 point.")
 }
+
+test "a match that nobody saw has a lead with no count, and no paragraphs of play" {
+  expect answer("Ann v Bob one set; set ann 6-3", "report")[4..12] == [
+    "ANN SEES OFF BOB",
+    "By Ida and Monty",
+    "",
+    "Ann beat Bob 6-3.",
+    "",
+    "THE HUMAN STORY, from Monty. Events proved, as I said they would, that",
+    "Ann is a born winner.",
+    "=".repeat(72),
+  ]
+}
+
+test "a match with gaps is told by the points that we saw" {
+  expect answer("Ann v Bob one set; game bob; a; a; b; set ann 6-4", "report")[7..18] == [
+    "Ann beat Bob 6-4, and won 2 of the 3 points that we saw.",
+    "",
+    "The plot thickened at 1-0 to Bob in the set. On point 2, at love-all",
+    "with Bob serving, Ann won the point. Ann's chances went from 38% to 42%.",
+    "On point 3, at love-15 with Bob serving, Ann won the point. Ann's",
+    "chances went from 42% to 45%. No point mattered more. On point 4, at",
+    "love-30 with Bob serving, Bob won the point. Bob's chances went from 55%",
+    "to 58%.",
+    "",
+    "BY THE NUMBERS, from Ida. Ann has won 2 of 3 points on Bob's serve in",
+    "this match, as far as we saw.",
+  ]
+}
+
+test "the headline goes by all the games of an unseen set" {
+  expect report_after("Ann v Bob one set; set ann 6-0").contains("ANN LEAVES BOB WITH NOTHING")
+  expect report_after("Ann v Bob one set; game b; set ann 6-2").contains("ANN FLATTENS BOB")
+  expect report_after("Ann v Bob one set; set ann 7-6").contains("ANN OUTLASTS BOB")
+}
+
+test "a match point that's saved unseen isn't counted, but the chance at that score is" {
+  match_point = "Ann v Bob one short set;{"game b;".repeat(3)}b; b; b"
+  expect report_after("{match_point}; game a; set a 5-3").contains(
+    "Ann beat Bob 5-3, from a position where the chance of doing so was 1%, despite winning only 0 of the 3 points that we saw."
+  )
+}
+
+test "an unfinished match with gaps" {
+  expect report_after("Ann v Bob; game a").contains("The match is unfinished. 1-0 to Ann")
+  expect report_after("Ann v Bob; game a; a").contains("unfinished after 1 point that we saw. ")
+}
