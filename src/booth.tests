@@ -194,9 +194,12 @@ test "the record book covers the matches after the open one" {
     == ["The record for the longest rally: 20 shots, won by Bob against Ann in match 2."]
 }
 
-test "the record book is that of all the matches, whichever one is open" (seed: u32) {
+test "the record book is that of all the matches, whichever one is open" (
+  seed: u32,
+  has_gaps: Bool,
+) {
   set_time_limit(120s)
-  cards = random_season(seed)
+  cards = random_season(seed, has_gaps)
   tapes = cards.map(card => Tape { players: card.players, played: card.played() })
   var expected = Category.all.filter_map(category => {
     best = try record_breakers(category, tapes).last()
@@ -218,12 +221,15 @@ test "the odds" {
   expect answer("Ann v Bob;{points("a".repeat(24))}", "odds") == ["Ann 75%, Bob 25%"]
 }
 
-test "a box that's restarted before every line says just what one left running does" (seed: u32) {
+test "a box that's restarted before every line says just what one left running does" (
+  seed: u32,
+  has_gaps: Bool,
+) {
   set_time_limit(120s)
   var running = booth_after(""), saved = json.encode(running.archive), rng = random.new(seed)
   var open = ""
   for _ in 0..100 {
-    line = random_line(edit rng)
+    line = random_line(edit rng, has_gaps)
     var restarted = Booth(json.decode_saved<Archive>(saved))
     _ = restarted.respond(open, today)
     reply = restarted.respond(line, today)
@@ -237,7 +243,7 @@ test "a box that's restarted before every line says just what one left running d
 test "no line brings the box down" (lines: List<List<u8>>, words: Text) {
   var booth = booth_after("Ann v Bob; a; b")
   for line in lines { _ = booth.respond(line, today) }
-  for prefix in ["", "ann winner ", "fix 1 ", "Cy v "] {
+  for prefix in ["", "ann winner ", "fix 1 ", "Cy v ", "game ", "set ann ", "set ann 6-"] {
     _ = booth.respond("{prefix}{words}", today)
   }
 

@@ -1,19 +1,23 @@
 import ./almanac { History }
 import ./helpers { random_season }
 import ./records { Category }
-import ./recount { Tape, agrees, record_breakers, turns }
+import ./recount { Tape, agrees, needs_caveat, record_breakers, turns }
 import ./wording { sentence }
 
-test "every fact agrees with a slow count of the points" (seed: u32) {
+test "every fact agrees with a slow count of the points" (seed: u32, has_gaps: Bool) {
   set_time_limit(120s)
   var history = History {}, tapes = List<Tape>()
-  for card in random_season(seed) {
+  for card in random_season(seed, has_gaps) {
     var almanac = Almanac(history, card)
     tapes.push(Tape { players: card.players, played: [] })
     for played in card.played() {
       almanac.add(played)
       tapes[tapes.size - 1].played.push(played)
-      for fact in true_facts(almanac) { expect agrees(fact, tapes) and fact.is_true(almanac) }
+      for fact in true_facts(almanac) {
+        expect agrees(fact, tapes) and fact.is_true(almanac)
+        expect fact.needs_caveat(almanac) == needs_caveat(fact, tapes)
+      }
+
       expect almanac.new_turns == turns(tapes[tapes.size - 1].played)
     }
 
@@ -28,8 +32,11 @@ test "every fact agrees with a slow count of the points" (seed: u32) {
   }
 }
 
-test "two facts are the same figure exactly when they're given in the same words" (seed: u32) {
-  card = random_season(seed)[0]
+test "two facts are the same figure exactly when they're given in the same words" (
+  seed: u32,
+  has_gaps: Bool,
+) {
+  card = random_season(seed, has_gaps)[0]
   var almanac = Almanac(History {}, card), heard = Map<Text, Fact>()
   for played in card.played() {
     almanac.add(played)

@@ -4,7 +4,7 @@ import time
 import ./archive { Archive }
 import ./booth { Booth }
 import ./point { Players, Point, Shot, Stroke, Wing }
-import ./score { Format, Side }
+import ./score { Format, Pair, Side }
 import ./scorecard { Scorecard }
 
 pub const today = time.Date { year: 2027, month: 1, day: 8 }
@@ -43,9 +43,27 @@ fn random_point(edit rng: random.Rng, winner: Side) -> Point {
   }
 }
 
+// A gap that can come next in this match of short sets.
+fn random_gap(edit rng: random.Rng, card: Scorecard, winner: Side) -> Point {
+  lost = rng.below(5)
+  won = if lost < 3 { 4 } else { 5 }
+  games = if winner is :first {
+    Pair { first: won, second: lost }
+  } else {
+    Pair { first: lost, second: won }
+  }
+
+  set = Point { winner, ending: :unseen_set(games) }
+  if rng.below(4) == 0 and set.can_follow(card.score()) {
+    set
+  } else {
+    Point { winner, ending: :unseen_game }
+  }
+}
+
 // A few short matches among three players, with streaks in them. Some are unfinished, and some have
 // spare points or aces by the receiver, as they might after a correction.
-pub fn random_season(seed: u32) -> List<Scorecard> {
+pub fn random_season(seed: u32, has_gaps: Bool) -> List<Scorecard> {
   var rng = random.new(seed), cards = List<Scorecard>()
   for _ in 0..3 {
     players = Players { first: "Ann", second: if rng.below(4) == 0 { "Cy" } else { "Bob" } }
@@ -56,10 +74,14 @@ pub fn random_season(seed: u32) -> List<Scorecard> {
     }
 
     var card = Scorecard { date: today, players, format, first_server: Side.all[rng.below(2)] }
+    gap_percent = if has_gaps { [0, 4, 10, 40][rng.below(4)] } else { 0 }
     var winner = Side.first
     for _ in 0..rng.below(120) {
       if rng.below(5) < 2 { winner = winner.other() }
-      card.points.push(random_point(edit rng, winner))
+      is_gap = has_gaps and rng.below(100) < gap_percent
+      card.points.push(
+        if is_gap { random_gap(edit rng, card, winner) } else { random_point(edit rng, winner) }
+      )
     }
 
     cards.push(card)
@@ -81,11 +103,23 @@ const point_lines: List<Text> = [
   "a volley 12 shots",
 ]
 
-pub fn random_point_line(edit rng: random.Rng) -> Text { point_lines[rng.below(point_lines.size)] }
+// Each format refuses some of these sets.
+const gap_lines: List<Text> = [
+  "game a", "game a", "game a", "game a", "game b", "game b", "game b", "game b", "set a 4-1",
+  "set b 5-4", "set b 6-3", "set a 7-6",
+]
+
+pub fn random_point_line(edit rng: random.Rng, gap_percent: Int) -> Text {
+  if gap_percent > 0 and rng.below(100) < gap_percent {
+    return gap_lines[rng.below(gap_lines.size)]
+  }
+
+  point_lines[rng.below(point_lines.size)]
+}
 
 // Mostly points, with some corrections, new matches and visits to old ones.
-pub fn random_line(edit rng: random.Rng) -> Text {
-  point = random_point_line(edit rng)
+pub fn random_line(edit rng: random.Rng, has_gaps: Bool) -> Text {
+  point = random_point_line(edit rng, if has_gaps { 12 } else { 0 })
   match rng.below(50) {
     0 => "undo"
     1 | 2 => "fix {rng.below(20)} {point}"

@@ -47,12 +47,17 @@ test "the end of a streak is news, even straight after the streak was" {
     == ["That ends a streak: Bob had won 12 straight points."]
 }
 
-test "the figures that are printed in a match are those in its log, and none twice" (seed: u32) {
+test "the figures that are printed in a match are those in its log, and none twice" (
+  seed: u32,
+  has_gaps: Bool,
+) {
   set_time_limit(120s)
   var booth = booth_after(""), rng = random.new(seed)
   for number in 1..=3 {
     var printed = say(edit booth, short_match)
-    for _ in 0..20 + rng.below(30) { printed.append(say(edit booth, random_point_line(edit rng))) }
+    for _ in 0..20 + rng.below(30) {
+      printed.append(say(edit booth, random_point_line(edit rng, if has_gaps { 8 } else { 0 })))
+    }
 
     figures = printed.filter(text => {
       text.starts_with("  IDA: ")
@@ -61,7 +66,7 @@ test "the figures that are printed in a match are those in its log, and none twi
 
     current = booth.archive.matches[number - 1]
     expect figures == current.said.all.map(remark => spoken(remark, current.card.players))
-    expect Set.of(figures).size == figures.size
+    expect Set.of(figures.map(text => text.replace(", as far as we saw", ""))).size == figures.size
   }
 }
 

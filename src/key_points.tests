@@ -1,12 +1,20 @@
 import ./helpers { booth_after, points, random_season }
 import ./odds { chance }
 
-test "no point that's left out moved the odds more than the first three" (seed: u32) {
-  for card in random_season(seed) {
+fn move(each: Played) -> Int {
+  (chance(each.after, :first) - chance(each.before, :first)).abs()
+}
+
+test "no point that's left out moved the odds more than the first three" (
+  seed: u32,
+  has_gaps: Bool,
+) {
+  for card in random_season(seed, has_gaps) {
     played = card.played()
-    moves = played.map(each => (chance(each.after, :first) - chance(each.before, :first)).abs())
-    expect key_points(played).first_items(3).map(point => moves[point.index])
-      == moves.sorted().reversed().first_items(3)
+    seen = played.filter(each => not each.point.is_gap())
+    expect key_points(played).first_items(3).map(point => move(played[point.index]))
+      == seen.map(each => move(each)).sorted().reversed().first_items(3)
+    expect key_points(played).all(point => not played[point.index].point.is_gap())
   }
 }
 

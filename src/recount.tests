@@ -15,6 +15,25 @@ fn wins_game(each: Played) -> Bool { each.after.points.total() == 0 }
 
 fn wins_set(each: Played) -> Bool { each.after.sets != each.before.sets }
 
+fn tells_of(each: Played, words: Str) -> Bool {
+  each.point.story(Players { first: "first", second: "second" }).contains(words)
+}
+
+fn is_gap(each: Played) -> Bool { tells_of(each, "unseen") }
+
+fn is_unseen_set(each: Played) -> Bool { tells_of(each, "won the set") }
+
+fn is_of_games(contest: Contest) -> Bool { contest is :games | :service_games(_) }
+
+fn is_of_points(contest: Contest) -> Bool {
+  not is_of_games(contest) and contest is not :tiebreaks | :sets | :matches
+}
+
+// Whether streaks in this contest start again here.
+fn breaks(contest: Contest, each: Played) -> Bool {
+  (is_of_points(contest) and is_gap(each)) or (is_of_games(contest) and is_unseen_set(each))
+}
+
 fn has_last_shot(each: Played, side: Side, words: [Text]) -> Bool {
   story = each.point.story(Players { first: "first", second: "second" })
   story.starts_with(side.name) and words.any(word => story.contains(word))
@@ -23,7 +42,9 @@ fn has_last_shot(each: Played, side: Side, words: [Text]) -> Bool {
 fn is_counted(contest: Contest, played: [Played], at: Int) -> Bool {
   each = played[at]
   score = each.before
-  is_tiebreak = score.is_tiebreak()
+  if breaks(contest, each) { return false }
+
+  is_tiebreak = score.is_tiebreak() or tells_of(each, "7-6") or tells_of(each, "5-4")
   match contest {
     :points => true
     :long_rallies => each.point.shots is some(shots) and shots > 8
@@ -47,18 +68,26 @@ fn is_counted(contest: Contest, played: [Played], at: Int) -> Bool {
   }
 }
 
-fn winners(contest: Contest, tapes: [Tape]) -> List<Side> {
-  var found = List<Side>()
+// Who won each, in order, with a none wherever the streaks start again.
+fn winners(contest: Contest, tapes: [Tape]) -> List<Side?> {
+  var found = List<Side?>()
   for tape in tapes {
     for at, each in tape.played {
       if is_counted(contest, tape.played, at) { found.push(each.point.winner) }
+      if contest is :games and each.point.ending is :unseen_set(games) {
+        for side in Side.all {
+          found.grow_by(games.of(side) - each.before.games.of(side), side)
+        }
+      }
+
+      if breaks(contest, each) { found.push(none) }
     }
   }
 
   found
 }
 
-fn trailing(sides: [Side], side: Side) -> Int {
+fn trailing(sides: [Side?], side: Side) -> Int {
   sides.size - 1 - (sides.find_last_where(each => each != side) else -1)
 }
 
@@ -68,9 +97,9 @@ fn feat(category: Category, players: Players, played: [Played]) -> (Int, Side) {
   side = last.point.winner
   match category {
     :rally => (last.point.shots else 0, side)
-    :point_run => (trailing(played.map(each => each.point.winner), side), side)
+    :point_run => (trailing(winners(:points, [Tape { players, played }]), side), side)
     :game_run => (trailing(winners(:games, [Tape { players, played }]), side), side)
-    :long_game if wins_game(last) and not last.before.is_tiebreak() =>
+    :long_game if wins_game(last) and not is_gap(last) and not last.before.is_tiebreak() =>
       (played.size - (played.find_last_where(each => each.before.points.total() == 0) else 0), side)
     :long_game => (0, side)
     :aces => (played.count(each => each.point.ending is :ace and each.point.winner == side), side)
@@ -136,9 +165,11 @@ pub fn turns(played: [Played]) -> List<Turn> {
   from = chance(last.before, side)
   to = chance(last.after, side)
   var found = List<Turn>()
-  if 10 * (to - from) >= certain
+  if not is_gap(last)
+      and 10 * (to - from) >= certain
       and earlier.all(
-        each => (chance(each.after, side) - chance(each.before, side)).abs() < to - from
+        each => is_gap(each)
+          or (chance(each.after, side) - chance(each.before, side)).abs() < to - from
       ) {
     found.push(:swing(side, from, to))
   }
@@ -162,6 +193,36 @@ pub fn turns(played: [Played]) -> List<Turn> {
   found
 }
 
+// The quoted sets may leave out a tiebreak's points.
+fn are_same_sets(quoted: Str, actual: Str) -> Bool {
+  var rest = quoted
+  for set in actual.split_text(", ") {
+    (first, others) = rest.cut_text(", ")
+    if first != set and first != set.cut(' ').0 { return false }
+    rest = others else ""
+  }
+
+  rest == ""
+}
+
+// Whether a fact has to end with "as far as we saw", at the end of the last tape.
+pub fn needs_caveat(fact: Fact, tapes: [Tape]) -> Bool {
+  now = tapes[tapes.size - 1]
+  match fact {
+    :tally(series, _) if series.contest is not :games => {
+      covered = if series.scope is :today {
+        [now]
+      } else {
+        tapes.filter(tape => tape.players == now.players)
+      }
+
+      covered.any(tape => tape.played.any(each => breaks(series.contest, each)))
+    }
+    :aces(_, _) | :double_faults(_, _) => now.played.any(each => is_gap(each))
+    else => false
+  }
+}
+
 // Whether a fact is true at the end of the last tape.
 pub fn agrees(fact: Fact, tapes: [Tape]) -> Bool {
   now = tapes[tapes.size - 1]
@@ -171,13 +232,14 @@ pub fn agrees(fact: Fact, tapes: [Tape]) -> Bool {
       series.contest,
       if series.scope is :today { meetings.last_items(1) } else { meetings[..] },
     )
-    else => List<Side>()
+    else => List<Side?>()
   }
 
   match fact {
     :tally(_, wins) => Side.all.all(side => wins.of(side) == sides.count(each => each == side))
     :run(_, side, length) => trailing(sides, side) == length
-    :run_ended(series, side, length) => sides.last() == side.other()
+    :run_ended(series, side, length) => not sides.is_empty()
+      and sides[sides.size - 1] == side.other()
       and trailing(sides[..sides.size - 1], side) == length
       and not now.played.is_empty()
       and is_counted(series.contest, now.played, now.played.size - 1)
@@ -195,7 +257,7 @@ pub fn agrees(fact: Fact, tapes: [Tape]) -> Bool {
       played = tapes[index].played
       index == meeting.match_number - 1
         and played.last()?.point.winner == meeting.winner
-        and meeting.sets == sets_text(played, meeting.winner)
+        and are_same_sets(meeting.sets, sets_text(played, meeting.winner))
     }
     :turn(turn) => turns(now.played).has(turn)
   }

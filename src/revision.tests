@@ -2,7 +2,7 @@ import random
 import ./booth { Booth }
 import ./helpers { answer, booth_after, points, random_line, random_point_line, say }
 import ./records { Mark }
-import ./recount { Breaker, Tape, agrees, record_breakers, turns }
+import ./recount { Breaker, Tape, agrees, needs_caveat, record_breakers, turns }
 import ./theory { Theory }
 
 test "correcting a point withdraws its record, and gives it back to the last holder" {
@@ -148,6 +148,7 @@ fn is_true_at(matches: [Match], index: Size, remark: Remark) -> Bool {
   if remark.at > matches[index].card.played().size { return false }
 
   tapes = tapes_until(matches, index, remark.at)
+  if needs_caveat(remark.fact, tapes) and not remark.has_caveat { return false }
   if remark.fact is not :turn(_) { return agrees(remark.fact, tapes) }
 
   // A chance is quoted to the nearest percent, and stays true while that does.
@@ -160,6 +161,7 @@ fn expect_all_true(booth: Booth) {
   matches = booth.archive.matches
   for index, each in matches {
     played = each.card.played()
+    expect played.size == each.card.points.size or each.card.score().is_over()
     for remark in each.said.all { expect is_true_at(matches, index, remark) }
 
     for theory in each.theories {
@@ -228,7 +230,10 @@ fn check_theories(before: [Match], after: [Match], index: Size, line: Str, said:
     for theory in each.theories {
       at = if number == index { moved(theory.at, line) } else { theory.at }
       thesis = theory.thesis(each.card.players)
-      if theory.evidence is some(fact) and not is_true_at(after, number, Remark { at, fact }) {
+      evidence =
+        each.said.all.filter(remark => remark.at == theory.at and remark.fact == theory.evidence)
+      if theory.evidence is not none
+          and not evidence.any(remark => is_true_at(after, number, Remark { ..remark, at })) {
         struck.push(
           "  MONTY: Then strike \"{thesis}\" from match {number + 1}. I was given bad figures."
         )
@@ -288,6 +293,7 @@ fn check_correction(before: [Match], after: [Match], index: Size, line: Str, sai
 
 test "a correction takes back each record, figure and theory that it made false, and no other" (
   seed: u32,
+  has_gaps: Bool,
 ) {
   set_time_limit(120s)
   var booth = booth_after(""), rng = random.new(seed)
@@ -296,14 +302,17 @@ test "a correction takes back each record, figure and theory that it made false,
       edit booth,
       ["Ann v Bob one short set", "Bob v Ann short sets no-ad", "Ann v Cy one set"][rng.below(3)],
     )
-    for _ in 0..1 + rng.below(60) { _ = say(edit booth, random_point_line(edit rng)) }
+    gap_percent = if has_gaps { [0, 5, 20][rng.below(3)] } else { 0 }
+    for _ in 0..1 + rng.below(60) {
+      _ = say(edit booth, random_point_line(edit rng, gap_percent))
+    }
   }
 
   for _ in 0..8 {
     before = booth.archive.matches
     index = rng.below(before.size)
     number = 1 + rng.below(before[index].card.points.size + 1)
-    point = random_point_line(edit rng)
+    point = random_point_line(edit rng, if has_gaps { 50 } else { 0 })
     line = ["fix {number} {point}", "insert {number} {point}", "delete {number}"][rng.below(3)]
     _ = say(edit booth, "open {index + 1}")
     said = say(edit booth, line)
@@ -361,12 +370,12 @@ test "the same sentence is taken back from each match that it was said in" {
   ]
 }
 
-test "after any corrections, all that still stands is true" (seed: u32) {
+test "after any corrections, all that still stands is true" (seed: u32, has_gaps: Bool) {
   set_time_limit(120s)
   var booth = booth_after("Ann v Bob one short set"), rng = random.new(seed)
   for _ in 0..120 {
     before = booth.archive
-    said = say(edit booth, random_line(edit rng))
+    said = say(edit booth, random_line(edit rng, has_gaps))
     if said.first()?.starts_with("? ") == true { expect booth.archive == before }
     expect_all_true(booth)
   }
@@ -374,6 +383,7 @@ test "after any corrections, all that still stands is true" (seed: u32) {
 
 test "a point in a reopened match gets the usual commentary, and then only what it withdraws" (
   seed: u32,
+  has_gaps: Bool,
 ) {
   set_time_limit(120s)
   var latest = booth_after("Ann v Bob one short set; a"), rng = random.new(seed)
@@ -385,7 +395,7 @@ test "a point in a reopened match gets the usual commentary, and then only what 
   _ = say(edit reopened, "open 1")
 
   for _ in 0..50 {
-    line = random_point_line(edit rng)
+    line = random_point_line(edit rng, if has_gaps { 10 } else { 0 })
     before = reopened.archive.matches
     usual = say(edit latest, line)
     said = say(edit reopened, line)
