@@ -96,3 +96,26 @@ test "an archive with an impossible set is left alone" with scenarios {
     expect read_file("tennis/matches.json") == damaged
   })
 }
+
+test "a match that was saved before there were gaps can be finished by one" with scenarios {
+  with_tool(() => {
+    write_file(
+      "tennis/matches.json",
+      `{"matches":[{"card":{"date":"2026-06-06","players":{"first":"Ann","second":"Bob"},`
+        + `"format":{"sets_to_win":1,"has_short_sets":false,"has_advantage":true},`
+        + `"first_server":"first","points":[]},"said":{"all":[]},"theories":[{"at":0,`
+        + `"character":"born_winner","about":"first","announced":"untested"}]}]}`,
+    )
+
+    said = run_command("", input: "set ann 6-3\ngame bob\nBob v Ann\n").stdout.lines()
+    expect said[2..4] == [
+      "1. Ann won the set 6-3, unseen. [Game, set and match Ann: 6-3.]",
+      "  MONTY: What did I tell you? Ann is a born winner. Put that in your spreadsheet, Ida.",
+    ]
+    expect said[17..20] == [
+      "? This match is over. Start another, or ask for the \"report\".",
+      "Match 2: Bob v Ann, best of 3 sets. Bob to serve.",
+      "  IDA: Ann won the last one they finished, 6-3, in match 1.",
+    ]
+  })
+}

@@ -8,8 +8,9 @@ HALF = Fraction(1, 2)
 TALLY_OR_STREAK = re.compile(
     r"(?:That ends a streak: )?(\w+) ha[sd] (\w+)"
     r" (the last \d+|\d+ straight|\d+ of \d+|both|all \d+)"
-    r" (.+?)( in this match| in this rivalry)?\."
+    r" (.+?)( in this match| in this rivalry)?(, as far as we saw)?\."
 )
+COUNT = re.compile(r"That's (\d+) (ace|double fault)s? for (\w+)(, as far as we saw)?\.")
 
 
 @functools.cache
@@ -60,8 +61,29 @@ def rise(point):
     return f"from {before} to {after}"
 
 
+def seen(points):
+    return [point for point in points if not point.gap]
+
+
+def breaks(things, point):
+    """Whether it's a gap after which a streak of these things starts again."""
+    if things in ("games", "service games"):
+        return point.gap == "set"
+    return bool(point.gap) and things not in ("tiebreaks", "sets", "matches")
+
+
+def since_break(things, points):
+    return points[len(points) - trailing([not breaks(things, point) for point in points]):]
+
+
 def is_one_of(things, name, verb, point, previous):
     """Whether a point is one of the things in "Ann has saved 3 of 4 break points"."""
+    if breaks(things, point):
+        return False
+    if point.gap == "set" and things == "tiebreaks":
+        return min(point.after.finished_sets[-1][0][name] for name in point.after.players) == (
+            point.after.format.games
+        )
     score, is_game = point.before, point.prize != "point"
     holder = name if verb in ("convert", "converted") else score.other(name)
     shot = point.shot if point.hitter == name else ""
@@ -100,6 +122,16 @@ def outcomes(name, verb, things, points, start=0):
     ]
 
 
+def unseen_games(name, points):
+    """For each game that a set added, whether the player won it."""
+    return [
+        winner == name
+        for point in points
+        if point.gap == "set"
+        for winner in (point.after.finished_sets[-1][0] - point.before.games).elements()
+    ]
+
+
 def trailing(flags):
     return len(list(itertools.takewhile(bool, reversed(flags))))
 
@@ -119,15 +151,16 @@ def feats(points):
     """Yields what the last point achieved: a title, a value, whose it is, and where it began."""
     last, count = points[-1], len(points)
     yield "the longest rally", last.shots, last.winner, count
-    run = trailing([point.winner == last.winner for point in points])
+    run = trailing([point.winner == last.winner for point in since_break("points", points)])
     yield "the most points in a row", run, last.winner, count - run
     if last.shot in ("ace", "double fault"):
         total = sum((point.shot, point.hitter) == (last.shot, last.hitter) for point in points)
         yield f"the most {last.shot}s in a match", total, last.hitter, 0
     if last.prize != "point":
-        games = [point.winner == last.winner for point in points if point.prize != "point"]
-        yield "the most games in a row", trailing(games), last.winner, len(games) - trailing(games)
-        if not last.before.is_tiebreak:
+        run = trailing(outcomes(last.winner, "won", "games", since_break("games", points)))
+        games = sum(point.prize != "point" for point in points)
+        yield "the most games in a row", run, last.winner, games - run
+        if not last.before.is_tiebreak and not last.gap:
             length = 1 + trailing([point.prize == "point" for point in points[:-1]])
             yield "the longest game", length, last.winner, count
 
@@ -166,21 +199,31 @@ class Season:
         """Checks a sentence of Ida's. Returns its kind of figure, or None if it has none."""
         today = self.matches[-1]
         if found := TALLY_OR_STREAK.fullmatch(text):
-            name, verb, amount, things, span = found.groups()
+            name, verb, amount, things, span, caveat = found.groups()
             matches = self.meetings().values() if span == " in this rivalry" else [today]
             did = [flag for points in matches for flag in outcomes(name, verb, things, points)]
+            streak = []
+            for points in matches:
+                recent = since_break(things, points)
+                streak = streak * (recent == points) + outcomes(name, verb, things, recent)
+            if things == "games":
+                did += [flag for points in matches for flag in unseen_games(name, points)]
+            is_tally = "straight" not in amount and "the last" not in amount
+            has_gap = any(breaks(things, point) for points in matches for point in points)
+            assert bool(caveat) == (is_tally and has_gap and things != "games"), text
             if text.startswith("That ends"):
                 assert outcomes(name, verb, things, today, len(today) - 1) == [False], text
-                assert amount == f"{trailing(did[:-1])} straight", text
+                assert amount == f"{trailing(streak[:-1])} straight", text
             elif amount.startswith("the last"):
-                assert amount == f"the last {trailing(did)}", text
+                assert amount == f"the last {trailing(streak)}", text
             elif all(did):
                 assert amount == ("both" if len(did) == 2 else f"all {len(did)}"), text
             else:
                 assert amount == f"{sum(did)} of {len(did)}", text
             return re.sub(r"\w+'s", "the other's", things)
-        if found := re.fullmatch(r"That's (\d+) (ace|double fault)s? for (\w+)\.", text):
-            count, shot, name = found.groups()
+        if found := COUNT.fullmatch(text):
+            count, shot, name, caveat = found.groups()
+            assert bool(caveat) == any(point.gap for point in today), text
             hitters = [point.hitter for point in today if point.shot == shot]
             assert hitters.count(name) == int(count), text
             return shot
@@ -203,7 +246,7 @@ class Season:
         if "the biggest swing" in text:
             *earlier, last = today
             assert text.startswith(f"That point took {last.winner}'s chances {rise(last)},"), text
-            assert all(swing(point) < swing(last) for point in earlier), text
+            assert all(swing(point) < swing(last) for point in seen(earlier)), text
             return "swing"
         if found := re.fullmatch(r"(\w+) is now the favorite, after being down to (.+)\.", text):
             chances = [chance(point.after, found[1]) for point in today]

@@ -2,7 +2,7 @@
 import re
 from fractions import Fraction
 
-from figures import chance, percent, rise, swing
+from figures import chance, percent, rise, seen, swing
 
 
 def listed(items):
@@ -12,21 +12,23 @@ def listed(items):
 def lead(points):
     winner, loser = points[-1].winner, points[-1].loser
     text = f"{winner} beat {loser} {points[-1].after.sets_text(winner)}"
-    saved = sum(point.before.big_point(loser) == "match point" for point in points)
+    saved = sum(point.before.big_point(loser) == "match point" for point in seen(points))
     lowest = min(chance(point.before, winner) for point in points)
     if saved:
         text += f", saving {saved} match point{'s' * (saved > 1)} on the way"
     elif lowest <= Fraction(1, 4):
         text += f", from a position where the chance of doing so was {percent(lowest)}"
-    won = sum(point.winner == winner for point in points)
-    link = "despite winning only" if 2 * won < len(points) else "and won"
-    return f"{text}, {link} {won} of the {len(points)} points."
+    count = len(seen(points))
+    won = sum(point.winner == winner for point in seen(points))
+    link = "despite winning only" if 2 * won < count else "and won"
+    caveat = " that we saw" * (count < len(points))
+    return f"{text}, {link} {won} of the {count} points{caveat}." if count else f"{text}."
 
 
 def key_games(points):
     """The numbers of the points to tell, game by game, and that of the biggest."""
     ranks = [(swing(point), point.prize != "point", n) for n, point in enumerate(points, 1)]
-    ranked = [number for _, _, number in sorted(ranks, reverse=True)]
+    ranked = [n for _, _, n in sorted(ranks, reverse=True) if not points[n - 1].gap]
     games = {}
     for rank, number in enumerate(ranked):
         game = sum(point.prize != "point" for point in points[:number - 1])

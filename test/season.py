@@ -21,6 +21,9 @@ FORMATS = [Format("", 2, 6, True)] * 12 + [
 rng = random.Random(1)
 rng.shuffle(FORMATS)
 
+# Each match's format and its share of gaps. The first half of the season has none.
+MATCHES = [(format, 0) for format in FORMATS] + list(zip(FORMATS, [0.02, 0, 0.05, 0.2] * 6))
+
 
 def run(lines):
     typed = "".join(f"{line}\n" for line in lines)
@@ -46,11 +49,11 @@ def without_lead_in(text, score):
     return text
 
 
-season, theories, checked = Season(), Theories(), Counter()
-for format in FORMATS:
+season, theories, checked, caveats = Season(), Theories(), Counter(), 0
+for format, gap_share in MATCHES:
     pair = rng.sample(NAMES, 2)
     score = Score.opening(format, *pair)
-    points = play_match(rng, score)
+    points = play_match(rng, score, gap_share)
     season.start(pair)
     theories.start()
     today, heard = season.matches[-1], set()
@@ -67,10 +70,15 @@ for format in FORMATS:
             score = point.after
             assert text == f"{len(today)}. {point.story}. [{call(point)}]", text
         elif text.startswith("  IDA: "):
-            assert text not in heard, f"repeated: {text}"
-            heard.add(text)
+            assert not (today and today[-1].gap), f"said of a gap: {text}"
+            figure = text.replace(", as far as we saw", "")
+            assert figure not in heard, f"repeated: {text}"
+            heard.add(figure)
+            caveats += figure != text
             checked[season.check(without_lead_in(text.removeprefix("  IDA: "), score))] += 1
         elif text.startswith("  MONTY: "):
+            is_verdict = text.startswith(("  MONTY: I said", "  MONTY: What did I tell you?"))
+            assert is_verdict or not (today and today[-1].gap), f"said of a gap: {text}"
             theories.hear(text.removeprefix("  MONTY: "), len(today))
     assert today == points
     theories.check(today)
@@ -86,6 +94,7 @@ for format in FORMATS:
 # The season has to reach every kind of figure: 17 that are tallied, 6 records and 6 others.
 del checked[None]
 assert len(checked) == 29 and checked.total() > 100, checked
+assert caveats > 20, caveats
 
 right, eaten, untested = (theories.count(verdict) for verdict in ("held", "failed", "untested"))
 assert min(right, eaten, untested) >= 10, theories.verdicts

@@ -4,7 +4,10 @@ from collections import Counter, namedtuple
 Format = namedtuple("Format", "words sets games has_advantage")
 
 # `prize` is "point", "game", "set" or "match". `shot` and `hitter` are those of the last shot.
-Point = namedtuple("Point", "line story winner loser before after prize hitter shot shots")
+# `gap` is "game" or "set" for play that nobody saw, and "" for a point.
+Point = namedtuple(
+    "Point", "line story winner loser before after prize hitter shot shots gap", defaults=[""]
+)
 
 
 class Score(namedtuple("Score", "format players opener sets games points finished_sets")):
@@ -105,11 +108,30 @@ def call(point):
     return ", ".join([score.points_text(), f"{score.server} serving"] + chances) + "."
 
 
-def play_match(rng, score):
-    """Returns the points of a random match."""
+def play_gap(rng, before, gap):
+    """Plays out a game or a set by real points, and reports only how it ended."""
+    score, prize = before, "point"
+    while prize == "point" or (gap == "set" and prize == "game"):
+        winner = rng.choice(score.players)
+        score, prize = score.play(winner)
+    result = ""
+    if prize != "game":
+        games = score.finished_sets[-1][0]
+        score = score._replace(finished_sets=before.finished_sets + [(games, None)])
+        result = f" {score.pair_text(games, winner)}" * (gap == "set")
+    line, story = f"{gap} {winner}{result}", f"{winner} won the {gap}{result}, unseen"
+    return Point(line, story, winner, score.other(winner), before, score, prize, None, "", 0, gap)
+
+
+def play_match(rng, score, gap_share):
+    """Returns the points and gaps of a random match."""
     points = []
     serve = rng.choice([0.55, 0.55, 0.75])  # Strong servers reach tiebreaks.
     while not score.winner:
+        if gap_share and rng.random() < gap_share:
+            points.append(play_gap(rng, score, rng.choice(["game"] * 5 + ["set"])))
+            score = points[-1].after
+            continue
         winner = score.server if rng.random() < serve else score.other(score.server)
         loser = score.other(winner)
         shot = rng.choice(["forehand", "backhand", "volley", "backhand smash", "drop shot"])
