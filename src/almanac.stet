@@ -14,12 +14,16 @@ pub data Meeting { match_number: Int, winner: Side, sets: Text }
 // given as "7-6" is still right once a correction makes it "7-6 (7-4)".
 pub fn Meeting.is_true_of(self, actual: Meeting) -> Bool {
   if self == actual { return true }
+  if @match_number != actual.match_number or @winner != actual.winner { return false }
 
-  quoted = @sets.split(',').list()
-  known = actual.sets.split(',').list()
-  Meeting { ..self, sets: actual.sets } == actual
-    and quoted.size == known.size
-    and every at, set in known { set.starts_with(quoted[at]) }
+  var unmatched: Str? = @sets
+  for set in actual.sets.split(',') {
+    (quoted, rest) = (unmatched else return false).cut(',')
+    if not set.starts_with(quoted) { return false }
+    unmatched = rest
+  }
+
+  unmatched is none
 }
 
 // What's known between matches.
@@ -156,13 +160,8 @@ pub fn Almanac.add(edit self, played: Played) {
 
   point = played.point
   @just_decided = decided_by(played, @latest?.point)
-  @today.add(@just_decided, point.winner)
-  @rivalry.add(@just_decided, point.winner)
-  if point.is_gap() {
-    @today.add_unseen(played)
-    @rivalry.add_unseen(played)
-  }
-
+  @today.count(played, @just_decided, proof_only(previous))
+  @rivalry.count(played, @just_decided, proof_only(previous))
   if point.ending is :ace { @aces = @aces.plus_one(point.hitter()) }
   if point.ending is :double_fault { @double_faults = @double_faults.plus_one(point.hitter()) }
   if played.prize().ends_set() { @set_ends.push(played) }

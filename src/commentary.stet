@@ -27,15 +27,12 @@ pub fn commentary(edit current: Match, earlier: [Match], history: History) -> Li
 
   claim every remark in current.said.all[logged.size..] {
     if remark.fact.is_count() {
-      remark.agrees_with(history.rivalry_of(current.card.players), current.card.played())
-        and remark.has_caveat
-          == remark.fact.covers_gap(history.rivalry_of(current.card.players), current.card.played())
+      remark.is_exact(history.rivalry_of(current.card.players), current.card.played())
     }
   }
 
   // A gap brings no new figure or theory.
-  spec is_gap = (old current).card.played().last()?.point.is_gap() == true
-  claim if is_gap {
+  claim if current.card.played().last() is some(last) and last.point.is_gap() {
     current.said == old current.said and current.theories.size == (old current.theories).size
   }
 
@@ -45,19 +42,23 @@ pub fn commentary(edit current: Match, earlier: [Match], history: History) -> Li
   }
 
   var lines = ida.comment(almanac, edit current.said)
+  spec commented = current.said.all
+  prove every remark in commented[logged.size..] { ida.is_sound(remark, almanac) }
+  prove every remark in commented[logged.size..] { lines.has(ida.spoken(remark, almanac.players)) }
 
   meals = meal_count(current)
   var from_monty = monty.settle(edit current, almanac.match_number)
   if from_monty.is_empty() { from_monty = monty.theorize(almanac, edit current, earlier) }
   if from_monty.is_empty() and asides.from_monty(almanac) is some(aside) { from_monty.push(aside) }
   lines.append(from_monty)
+  prove commented.is_prefix_of(current.said.all)
+  prove every remark in current.said.all[commented.size..] { ida.is_sound(remark, almanac) }
 
   spec rivalry = history.rivalry_of(current.card.players)
+  prove almanac.has_counted(rivalry, current.card.played())
+  prove every remark in current.said.all[logged.size..] { ida.is_sound(remark, almanac) }
   prove every remark in current.said.all[logged.size..] {
-    if remark.fact.is_count() {
-      remark.agrees_with(rivalry, current.card.played())
-        and remark.has_caveat == remark.fact.covers_gap(rivalry, current.card.played())
-    }
+    if remark.fact.is_count() { remark.is_exact(rivalry, current.card.played()) }
   } by {
     ida.sound_counts_agree(remark, almanac, rivalry, current.card.played())
   }

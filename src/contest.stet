@@ -110,6 +110,30 @@ pub spec fn unbroken_in(contest: Contest, had: [Side], played: [Played]) -> [Sid
   carried_on(contest, unbroken_in(contest, had, earlier), last, earlier.last()?.point)
 }
 
+// No tally of points, rallies or shots counts one that nobody entered.
+pub proof fn gaps_add_no_points(contest: Contest, played: [Played]) {
+  spec total = wins_in(contest, :first, played) + wins_in(contest, :second, played)
+  spec entered = played.count(each => each.point.ending is not :unseen_game | :unseen_set(_))
+  claim if contest.is_of_points() { total <= entered }
+  claim if contest is :points { total == entered }
+
+  if played.size > 0 { gaps_add_no_points(contest, played[..played.size - 1]) }
+}
+
+// No streak of points reaches back past any gap, and no streak of games past an unseen set.
+pub proof fn streaks_stop_at_gaps(contest: Contest, had: [Side], played: [Played], at: Size) {
+  require at < played.size, played[at].point.is_gap()
+
+  spec is_set = played[at].point.ending is :unseen_set(_)
+  claim if contest.is_of_points() or (is_set and contest is :games | :service_games(_)) {
+    unbroken_in(contest, had, played).size < played.size - at
+  }
+
+  if at < played.size - 1 {
+    streaks_stop_at_gaps(contest, had, played[..played.size - 1], at)
+  }
+}
+
 // A winner is the shot of the player who won the point, and an error that of the one who lost it.
 spec fn ending_shot(point: Point, side: Side) -> Shot {
   match point.ending {
@@ -178,15 +202,19 @@ pub data Forms {
 
 pub fn Forms.of(self, contest: Contest) -> Form { @by_contest.get(contest) else Form() }
 
-pub fn Forms.add(edit self, contests: [Contest], winner: Side) {
+fn Forms.add(edit self, contests: [Contest], winner: Side) {
   claim @has_gap == old @has_gap and @has_unseen_set == old @has_unseen_set
   claim every contest: Contest {
     if contests.count_of(contest) <= 1 {
       had = (old self).of(contest)
-      @of(contest).wins
-          == (if contests.has(contest) { had.wins.plus_one(winner) } else { had.wins })
-        and @of(contest).unbroken
-          == had.unbroken + if contests.has(contest) { [winner] } else { [] }
+      @of(contest).unbroken == had.unbroken + if contests.has(contest) { [winner] } else { [] }
+    }
+  }
+
+  claim every contest: Contest {
+    every side: Side {
+      won = if side == winner { contests.count_of(contest) } else { 0 }
+      @of(contest).wins.of(side) == (old self).of(contest).wins.of(side) + won
     }
   }
 
@@ -203,20 +231,21 @@ pub fn Forms.is_partial(self, contest: Contest) -> Bool {
 }
 
 // Starts again the streaks that a gap could have broken, and adds the games of a set.
-pub fn Forms.add_unseen(edit self, gap: Played) {
+fn Forms.add_unseen(edit self, gap: Played) {
   require gap.point.is_gap()
   claim @has_gap and @has_unseen_set == (old @has_unseen_set or gap.point.ending is :unseen_set(_))
   claim every contest: Contest {
     had = (old self).of(contest)
-    added = if contest is :games and gap.point.ending is :unseen_set(_) {
-      gap.games_won()
-    } else {
-      Pair {}
-    }
+    @of(contest).unbroken == if interrupts(gap.point, contest) { [] } else { had.unbroken }
+  }
 
-    @of(contest).wins.first == had.wins.first + added.first
-      and @of(contest).wins.second == had.wins.second + added.second
-      and @of(contest).unbroken == if interrupts(gap.point, contest) { [] } else { had.unbroken }
+  claim every contest: Contest {
+    every side: Side {
+      is_added = contest is :games and gap.point.ending is :unseen_set(_)
+      @of(contest).wins.of(side)
+        == (old self).of(contest).wins.of(side)
+          + if is_added { wins_from(:games, side, gap, none) } else { 0 }
+    }
   }
 
   is_set = gap.point.ending is :unseen_set(_)
@@ -231,4 +260,27 @@ pub fn Forms.add_unseen(edit self, gap: Played) {
   if is_set {
     @by_contest.get_or_insert(:games, Form()).add_unseen(gap.games_won())
   }
+}
+
+// Counts one more point or gap, given the contests that it `decided`.
+pub fn Forms.count(edit self, played: Played, decided: [Contest], previous: ProofOnly<Point?>) {
+  proved require every contest: Contest {
+    decided.count_of(contest) == if counts_toward(contest, played, previous) { 1 } else { 0 }
+  }
+
+  claim @has_gap == (old @has_gap or played.point.is_gap())
+  claim @has_unseen_set == (old @has_unseen_set or played.point.ending is :unseen_set(_))
+  claim every contest: Contest {
+    every side: Side {
+      @of(contest).wins.of(side)
+        == (old self).of(contest).wins.of(side) + wins_from(contest, side, played, previous)
+    }
+  }
+
+  claim every contest: Contest {
+    @of(contest).unbroken == carried_on(contest, (old self).of(contest).unbroken, played, previous)
+  }
+
+  @add(decided, played.point.winner)
+  if played.point.is_gap() { @add_unseen(played) }
 }

@@ -30,7 +30,11 @@ pub fn Form.new() -> Form {
 }
 
 pub fn Form.add(edit self, winner: Side) {
-  claim @wins == (old @wins).plus_one(winner) and @unbroken == old @unbroken + [winner]
+  claim every side: Side {
+    @wins.of(side) == (old @wins).of(side) + if side == winner { 1 } else { 0 }
+  }
+
+  claim @unbroken == old @unbroken + [winner]
 
   if @latest != winner {
     @previous_run = @run

@@ -164,10 +164,7 @@ pub proof fn sound_counts_agree(
   played: [Played],
 ) {
   require almanac.has_counted(earlier, played)
-  claim if is_sound(remark, almanac) and remark.fact.is_count() {
-    remark.agrees_with(earlier, played)
-      and remark.has_caveat == remark.fact.covers_gap(earlier, played)
-  }
+  claim if is_sound(remark, almanac) and remark.fact.is_count() { remark.is_exact(earlier, played) }
 
   if remark.fact.is_count() { true_counts_agree(remark.fact, almanac, earlier, played) }
 }

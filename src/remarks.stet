@@ -33,6 +33,12 @@ pub spec fn Remark.agrees_with(self, earlier: Forms, played: [Played]) -> Bool {
     and (@has_caveat or not @fact.covers_gap(earlier, played[..@at]))
 }
 
+// Whether it agrees with these points, and has a caveat only if it needs one.
+pub spec fn Remark.is_exact(self, earlier: Forms, played: [Played]) -> Bool {
+  opaque
+  @agrees_with(earlier, played) and @has_caveat == @fact.covers_gap(earlier, played)
+}
+
 pub type Remarks { pub readonly all: List<Remark> = [] }
   // The same figure is only given again if something hangs on it that never did before.
   // allow(slow-guard): a match has only a few dozen remarks.
