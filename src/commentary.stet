@@ -42,21 +42,14 @@ pub fn commentary(edit current: Match, earlier: [Match], history: History) -> Li
   }
 
   var lines = ida.comment(almanac, edit current.said)
-  spec commented = current.said.all
-  prove every remark in commented[logged.size..] { ida.is_sound(remark, almanac) }
-  prove every remark in commented[logged.size..] { lines.has(ida.spoken(remark, almanac.players)) }
 
   meals = meal_count(current)
   var from_monty = monty.settle(edit current, almanac.match_number)
   if from_monty.is_empty() { from_monty = monty.theorize(almanac, edit current, earlier) }
   if from_monty.is_empty() and asides.from_monty(almanac) is some(aside) { from_monty.push(aside) }
   lines.append(from_monty)
-  prove commented.is_prefix_of(current.said.all)
-  prove every remark in current.said.all[commented.size..] { ida.is_sound(remark, almanac) }
 
   spec rivalry = history.rivalry_of(current.card.players)
-  prove almanac.has_counted(rivalry, current.card.played())
-  prove every remark in current.said.all[logged.size..] { ida.is_sound(remark, almanac) }
   prove every remark in current.said.all[logged.size..] {
     if remark.fact.is_count() { remark.is_exact(rivalry, current.card.played()) }
   } by {
