@@ -9,8 +9,8 @@
 ## Rules that must always hold
 1. The score is the one that the rules of tennis give for the points and gaps we entered.
 2. Every streak, tally and record that's quoted agrees exactly with the points and gaps we entered.
-3. When we correct a point or a gap, whatever it made false is withdrawn, in later matches too. So is
-   a figure that now needs "as far as we saw" and was given without it. Nothing else is.
+3. When we correct a point or a gap, whatever it made false is withdrawn, in later matches too. So
+   is a figure that now needs "as far as we saw" and was given without it. Nothing else is.
 4. We never hear a statistic twice in a match, unless something new hangs on it.
 5. A theory that fails is eaten, and one that hasn't failed isn't.
 6. The report tells the points that most changed the likely winner.
@@ -29,7 +29,8 @@
 Entering
 - A name is one word that begins with a letter, in any case, and isn't a command or a tennis word.
 - A doubles pair plays under one name, such as `Ann&Cy`.
-- A player's initial works as a line's first word, if no name is in the line and the initials differ.
+- A player's initial works as a line's first word, if no name is in the line and the initials
+  differ.
 - A line that begins with one player may end with the other, by name or initial, after `aces`,
   `beats`, `passes`, `lobs` or `past`.
 - A name that comes after a word such as `over`, `on` or `lost` in its clause isn't the hitter's, so
@@ -102,9 +103,9 @@ Corrections
 - Later points keep their winners, and are scored again. An ace, a double fault, a serve or a return
   that then belongs to the wrong player counts as a plain point, and is flagged.
 - Points that then fall after the end of the match are kept and flagged, but don't count.
-- Every record that's lost is named. Of other withdrawn figures, five are quoted and the rest counted.
-  A sentence that was given twice in a match is one figure, and in two matches it's two. With and
-  without "as far as we saw", it's two sentences.
+- Every record that's lost is named. Of other withdrawn figures, five are quoted and the rest
+  counted. A sentence that was given twice in a match is one figure, and in two matches it's two.
+  With and without "as far as we saw", it's two sentences.
 - A figure is judged at the moment when it was given. A swing, a new favorite or a comeback stays
   only if it's still big enough to remark on. A comeback runs from the first score at which the
   player was furthest behind.

@@ -29,12 +29,14 @@ The lines after `>` are typed:
       IDA: That leaves no record for the longest rally.
 
 ## What to type
-- **A match:** `Ann v Bob`. The first name serves. It's best of three sets, with a tiebreak at 6-all,
-  unless you add `one set`, `best of 5`, `short sets` (to 4 games) or `no-ad`.
+- **A match:** `Ann v Bob`. The first name serves. It's best of three sets, with a tiebreak at
+  6-all, unless you add `one set`, `best of 5`, `short sets` (to 4 games) or `no-ad`.
 - **A point:** name whoever hit the last shot, and say how it went, as in `ann forehand winner` or
   `bob volley long`. `ann` or just `a` gives Ann the point. `ace` and `df` are the server's. Add
   `12 shots` for a rally's length: at most 2 if it ends in a serve or a return, and 1 for an ace or
   a double fault. The more you say, the more there is to talk about.
+- **A gap,** for play that nobody saw: `game ann` if Ann won the current game or tiebreak, or
+  `set ann 6-3` if she won the current set, with the winner's games first.
 - **A correction:** `undo`, `fix 12 bob winner`, `insert 12 ace` or `delete 12`. `points` shows the
   numbers. `open 2` goes back to match 2, to correct it or finish it. For the last point of an
   earlier match, use `fix` and not `undo`. Undoing a match point takes back the result, and any
@@ -76,37 +78,62 @@ In a new point, a `fix` or an `insert`:
 The rule goes by where a word stands, so `ann forehand out wide` is a miss even if you meant a
 winner. For that, type `ann forehand winner`.
 
+### Gaps
+A gap is numbered, saved and corrected like a point, and the serve goes on as if every game had been
+entered. The commentators add nothing about it but Monty's verdicts.
+- It counts as any tiebreak, set or match that it decides, and never as a point. `game` also counts
+  as a game, and outside a tiebreak as a hold or a break. The games that `set` adds count only in
+  tallies of games and toward the report's headline.
+- Streaks of points, rallies and shots start again after any gap, in the rivalry too. After `set`,
+  so do streaks of games and service games. A game that ends unseen can't be the longest.
+- A tally, or a count of aces or double faults, ends with `as far as we saw` once its match or
+  rivalry has had a gap. Tallies of games, tiebreaks, sets and matches never do, and those of
+  service games only after `set`. A correction withdraws a figure that now needs those words and
+  lacked them.
+- Only points have swings, so the report tells only points. Lowest chances and comebacks go by the
+  scores that we know.
+- After a correction, each later gap ends whichever game or set is then under way. If that would
+  make a later `set`'s score impossible, the correction is refused.
+
 ## What's proved, and what's tested
 Proved for every input, provided that the program doesn't panic or run out of memory:
 - **The score.** Games, tiebreaks, sets and matches are won by the rules of tennis, and the right
   player serves each point, in a tiebreak too. The score follows the entered points in order. A
   point that no longer fits its server loses its ending and nothing else. Reading who won a point,
   who serves first and the format from what you type is only tested, as are the words of the call.
+- **The score after a gap.** `game` gives its winner one game, and whatever that wins. `set` counts
+  only with a score that wins the set on its last game and takes no game from either player. The
+  serve changes once for each game. That real points reach the same scores is only tested, as are
+  reading a gap, and refusing a line that would leave an impossible `set`.
 - **Ida's counts.** Each tally, running streak and count of aces or double faults that she logs
-  agrees with the points, including which points count toward it. A rivalry's figure goes on from
-  the pair's earlier results. Carrying those through a season is only tested, as are ended streaks,
-  turning points, the last meeting, and putting any figure into words.
+  agrees with the points and gaps, including which count toward it. A gap adds nothing to a tally of
+  points, no running streak reaches back past a gap that could have broken it, and a count is logged
+  with `as far as we saw` exactly when that's due. She logs nothing new on a gap. A rivalry's figure
+  goes on from the pair's earlier results. Carrying those through a season is only tested, as are
+  ended streaks, turning points, the last meeting, and putting any figure into words.
 - **Records.** A feat goes in the record book exactly when it's big enough and beats all before it.
-  Measuring the feats, carrying the book from match to match, and the records that Ida quotes are
-  only tested.
+  Measuring the feats, around gaps too, carrying the book from match to match, and the records that
+  Ida quotes are only tested.
 - **Repeats.** In the commentary on a point, the figures that Ida gives are just those that she
   logs. She logs none twice in a match, unless something new hangs on it, and she picks the
   highest-rated candidate that isn't a repeat. Finding and rating the candidates, that she speaks at
   all, and that her lines reach the screen are only tested. What she says in withdrawing a figure
   isn't logged, and may restate one.
-- **Corrections.** A correction changes only one point. When a match's log is checked again, a
-  tally, a running streak or a count of aces or double faults stays exactly if it still agrees with
-  the points, and every figure that's dropped is handed on to be withdrawn. Finding the point from
-  the number that you type, judging the other figures, checking every later match, naming the lost
-  records, and quoting or counting what's withdrawn are only tested.
-- **Theories.** A theory's trials are the next points that count toward it, and it fails exactly
-  when those that remain can't save it. When Monty settles up, each theory gets the verdict that the
-  points give, with one line for each change. That he settles up after every point and correction,
-  what he says, and striking out a theory with its evidence are only tested.
+- **Corrections.** A correction changes only one point or gap. When a match's log is checked again,
+  a tally, a running streak or a count of aces or double faults stays exactly if it still agrees
+  with the points and has any `as far as we saw` that it needs. Every figure that's dropped is
+  handed on to be withdrawn. Finding the point from the number that you type, judging the other
+  figures, checking every later match, naming the lost records, and quoting or counting what's
+  withdrawn are only tested.
+- **Theories.** A theory's trials are the next points or gaps that count toward it, which the games
+  of a `set` don't, and it fails exactly when those that remain can't save it. When Monty settles
+  up, each theory gets the verdict that the points give, with one line for each change. That he
+  settles up after every point, gap and correction, what he says, and striking out a theory with its
+  evidence are only tested.
 - **The report.** Its paragraphs tell all the chosen points and no others, each under its own
-  number. They include three with the biggest swings, or every point if there are fewer. The odds
-  that give the swings, which points are added from other games, the report's other figures and its
-  layout are only tested.
+  number. They include three with the biggest swings, or every point if there are fewer, and never a
+  gap. The odds that give the swings, which points are added from other games, the report's other
+  figures and its layout are only tested.
 - **Saving.** A line that changes the matches has no answer until they've been saved. Only a
   correction takes away a point, and only from the open match. Reading the archive back, and that a
   save survives a crash, are only tested.
@@ -116,16 +143,18 @@ Proved for every input, provided that the program doesn't panic or run out of me
 - **Refusals.** A refused line changes nothing that the box holds. Which lines are refused,
   including by the rule for a miss, is only tested.
 
-Checked as the program runs: an archive whose log repeats a figure is refused when it's read.
+Checked as the program runs: an archive is refused when it's read if its log repeats a figure, or if
+it has a `set` with an impossible score.
 
 Tested:
-- Every kind of fact, against a slow recount of random seasons.
+- Every kind of fact, against a slow recount of random seasons, with and without gaps.
 - Random corrections, against the same recount. Each lost record is named, each figure that's now
   false is quoted or counted once, and no other is withdrawn.
 - The record book of a random season, against the recount, with each of its matches open.
 - Random points in a reopened match, which get the commentary that they would in the latest one.
-- A season in all twelve formats, played through the built program and checked by a separate scorer
-  (test/season.py): every call, every figure of Ida's, the record book, Monty's verdicts after each
-  point, and the figures in each report.
+- Every score that a `set` can end on, from every score in games, against playing it out by points.
+- A season in all twelve formats, first without gaps and then with them, played through the built
+  program and checked by a separate scorer (test/season.py): every call, every figure of Ida's, the
+  record book, Monty's verdicts after each point, and the figures in each report.
 - The reading of points, the wording, and saving through kills, power cuts and a second copy of the
   program.

@@ -10,7 +10,7 @@ import ./wording { deed }
 pub type Verdict = untested | held | failed
 
 pub data Theory {
-  at: Size,  // how many points had been played
+  at: Size,  // how many points and gaps had been entered
   character: Character,
   about: Side,
   evidence: Fact?,  // the remark of Ida's that it rests on
