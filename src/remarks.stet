@@ -99,6 +99,7 @@ pub fn Remarks.keep_only(edit self, still_true: [Remark]) -> List<Remark> {
   // Nothing is withdrawn that's still true or was never said, and nothing is made up or doubled.
   claim every remark in result { (old @all).has(remark) and not still_true.has(remark) }
   claim is_permutation(@all + result, old @all)
+  claim result == (old @all).filter(remark => not @all.has(remark))
 
   withdrawn = @all.filter(remark => not still_true.has(remark))
   @all.retain(remark => still_true.has(remark))

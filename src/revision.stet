@@ -14,7 +14,7 @@ import ./wording { sentence }
 // One early point can put dozens of totals out by one. Beyond this many, Ida just counts them.
 const most_listed = 5
 
-data Retraction { match_number: Int, players: Players, fact: Fact, has_caveat: Bool }
+data Retraction { match_number: Int, players: Players, remark: Remark }
 
 // The remarks about the latest point that are true of it.
 fn confirmed(almanac: Almanac, remarks: [Remark]) -> List<Remark> {
@@ -54,10 +54,8 @@ fn recheck(edit history: History, edit current: Match) -> List<Retraction> {
   claim current.card == old current.card
 
   // Each figure that leaves the log is retracted, in the words that it had.
-  claim result.map(each => (each.fact, each.has_caveat))
-    == (old current.said.all)
-      .filter(remark => not current.said.all.has(remark))
-      .map(remark => (remark.fact, remark.has_caveat))
+  claim result.map(each => each.remark)
+    == (old current.said.all).filter(remark => not current.said.all.has(remark))
 
   var almanac = Almanac(history, current.card), still_true = confirmed(almanac, current.said.all)
   played = current.card.played()
@@ -87,12 +85,7 @@ fn recheck(edit history: History, edit current: Match) -> List<Retraction> {
 
   history.add(almanac)
   current.said.keep_only(still_true).map(remark => {
-    Retraction {
-      match_number: almanac.match_number,
-      players: almanac.players,
-      fact: remark.fact,
-      has_caveat: remark.has_caveat,
-    }
+    Retraction { match_number: almanac.match_number, players: almanac.players, remark }
   })
 }
 
@@ -105,7 +98,7 @@ fn record_lines(
 ) -> List<Text> {
   lost = before.missing_from(after).filter(entry => entry.mark.category == category)
   is_misquoted =
-    retractions.any(each => each.fact is :record(mark, _) and mark.category == category)
+    retractions.any(each => each.remark.fact is :record(mark, _) and mark.category == category)
   is_set_by_correction = is_correction and before.best(category) != after.best(category)
   if lost.is_empty() and not is_misquoted and not is_set_by_correction { return [] }
 
@@ -125,12 +118,13 @@ fn record_lines(
 
 fn retraction_lines(retractions: [Retraction], lost: [Entry]) -> List<Text> {
   others = retractions.filter(each => {
-    not (each.fact is :record(mark, _) and lost.any(entry => entry.mark == mark))
+    not (each.remark.fact is :record(mark, _) and lost.any(entry => entry.mark == mark))
   })
 
   // A match may have had the same sentence twice, if something new hung on it.
   quotations = others.map(each => {
-    "I take this back, from match {each.match_number}: \"{sentence(each.fact, each.players, each.has_caveat)}\""
+    words = sentence(each.remark.fact, each.players, each.remark.has_caveat)
+    "I take this back, from match {each.match_number}: \"{words}\""
   })
 
   var lines = Set.of(quotations).into_list()

@@ -344,8 +344,7 @@ test "however often a sentence is withdrawn, it's quoted or counted once for its
   retractions = figures.map(((match_number, count)) => Retraction {
     match_number,
     players,
-    fact: :aces(:first, count),
-    has_caveat: false,
+    remark: Remark { at: count, fact: :aces(:first, count) },
   })
 
   var distinct = List<(MatchNumber, AceCount)>()
