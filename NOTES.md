@@ -1,16 +1,16 @@
 # Notes
 
 ## Open questions
-- Should punctuation be allowed in a gap, as in `game, ann` or `set ann 6-3!`? The ticket says that
-  the line is just its words, so for now these are read as points, and refused.
-- Is a result that Ida gave as `7-6` false once a correction shows it as `7-6 (7-4)`? For now it
-  stays, by rule 3. The other way round, it's withdrawn.
+- Should a theory survive a `rename` that makes its evidence false? The ticket says that Monty's
+  theories go with the player, but his pick may rest on a last meeting that was somebody else's. For
+  now that pick is struck out, as it is after a correction.
 
 ## Rules that must always hold
 1. The score is the one that the rules of tennis give for the points and gaps we entered.
 2. Every streak, tally and record that's quoted agrees exactly with the points and gaps we entered.
 3. When we correct a point or a gap, whatever it made false is withdrawn, in later matches too. So
    is a figure that now needs "as far as we saw" and was given without it. Nothing else is.
+   The same goes for a `rename`, which moves a match from one rivalry to another.
 4. We never hear a statistic twice in a match, unless something new hangs on it.
 5. A theory that fails is eaten, and one that hasn't failed isn't.
 6. The report tells the points that most changed the likely winner.
@@ -24,6 +24,8 @@
     could have broken it.
 13. The score after a gap is one that real points could have reached, with the right player serving.
 14. Saved matches still open, and a history with no gaps is told just as it was before gaps existed.
+15. Renaming never changes the score, or which of us is serving.
+16. A new name is still there when we next start the program.
 
 ## Other rules
 Entering
@@ -63,8 +65,8 @@ Entering
   unfinished match's points, games and sets count toward records and rivalries.
 
 Gaps
-- A gap's line has only spaces between its words. Punctuation may follow a correction's number, as
-  in `fix 3: game ann`.
+- A gap's line has only spaces between its words, so `game, ann` and `set ann 6-3!` are read as
+  points, and refused. Punctuation may follow a correction's number, as in `fix 3: game ann`.
 - After `set ann`, a word of digits and hyphens is taken for the score. With any other word, as in
   `set ann winner`, the line is read as a point.
 - The initial V works, as in `game v`. Players may still be called Game or Set.
@@ -111,8 +113,23 @@ Corrections
   player was furthest behind.
 - A figure that a correction makes premature is withdrawn, since it depended on the corrected point.
   If Ann wins the first 7 points and we delete the third, Ida takes back "Ann has won all 5 points".
+- A result that Ida gave as `7-6` stays when a correction shows it as `7-6 (7-4)`. The other way
+  round, it's withdrawn.
 - A theory whose evidence is withdrawn is struck out, and a verdict that changes is announced.
 - A theory that's struck out doesn't come back, even if its evidence does.
+
+Renaming
+- The refusals come in this order: no match, not two names or no such player, and then the new name.
+- `Rename v Bob` is taken for the start of a match, and refused for its first name. `rename ann v`
+  is refused for its new name.
+- A saved player who's called Rename keeps the name, but a line that begins with it is the command.
+  Their initial still works, and so does `rename rename Ren`.
+- A name that comes out just as it was is accepted, as in `Ann is now Ann`.
+- A rename brings no new figure, theory or pick. What it withdrew stays withdrawn if we rename back.
+- A figure or a theory that's withdrawn is quoted with the names that its match has now.
+- Where neither player leads, the one whose name sorts first is named first, and a rename can change
+  who that is. That goes for `matches`, `odds`, level sets in `score`, and a level tally, even one
+  that's being quoted.
 
 Saving
 - A new run opens the latest match, whichever one was open before.
