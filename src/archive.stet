@@ -15,6 +15,22 @@ pub fn Match.apply(edit self, change: Change) {
   for edit theory in @theories { theory.at = change.moved(theory.at) }
 }
 
+// Moves each player to the other side of the card, along with all that has been said about them.
+fn Match.swap_sides(edit self) {
+  @card = @card.swapped()
+  @said.swap_sides()
+  for edit theory in @theories {
+    theory.about = theory.about.other()
+    theory.evidence = theory.evidence.map(fact => fact.swapped())
+  }
+}
+
+// A new name can change which player comes first in the alphabet.
+pub fn Match.rename(edit self, side: Side, name: Str) {
+  if side is :first { @card.players.first = name } else { @card.players.second = name }
+  if @card.players.first > @card.players.second { @swap_sides() }
+}
+
 pub data Archive { matches: List<Match> = [] }
 
 pub Archive is Json { is_saved = true }

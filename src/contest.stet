@@ -25,6 +25,22 @@ pub type Contest =
   | net_shots(hitter: Side)
   | drop_shots(hitter: Side)
 
+// The same contest, once the players have swapped sides on the scorecard.
+pub fn Contest.swapped(self) -> Contest {
+  match self {
+    :points | :long_rallies | :deuce_points | :games | :tiebreaks | :sets | :matches => self
+    :service_points(side) => :service_points(side.other())
+    :service_games(side) => :service_games(side.other())
+    :break_points(side) => :break_points(side.other())
+    :set_points(side) => :set_points(side.other())
+    :points_after_error(side) => :points_after_error(side.other())
+    :forehands(side) => :forehands(side.other())
+    :backhands(side) => :backhands(side.other())
+    :net_shots(side) => :net_shots(side.other())
+    :drop_shots(side) => :drop_shots(side.other())
+  }
+}
+
 // What each statistic means, for the claims. `previous` is the point before, in the same match.
 pub spec fn counts_toward(contest: Contest, played: Played, previous: Point?) -> Bool {
   if played.point.is_gap() { return gap_counts_toward(contest, played) }

@@ -23,6 +23,25 @@ pub type Fact =
   | last_meeting(Meeting)
   | turn(Turn)
 
+fn Series.swapped(self) -> Series { Series { ..self, contest: @contest.swapped() } }
+
+// The same fact, once the players have swapped sides on the scorecard.
+pub fn Fact.swapped(self) -> Fact {
+  match self {
+    :tally(series, wins) => :tally(series.swapped(), wins.swapped())
+    :run(series, side, length) => :run(series.swapped(), side.other(), length)
+    :run_ended(series, side, length) => :run_ended(series.swapped(), side.other(), length)
+    :aces(side, count) => :aces(side.other(), count)
+    :double_faults(side, count) => :double_faults(side.other(), count)
+    :record(_, _) => self  // A mark goes by names.
+    :last_meeting(meeting) => :last_meeting(Meeting { ..meeting, winner: meeting.winner.other() })
+    :turn(:swing(side, from, to)) => :turn(:swing(side.other(), from, to))
+    :turn(:new_favorite(side, lowest)) => :turn(:new_favorite(side.other(), lowest))
+    :turn(:comeback(side, from, level_at)) =>
+      :turn(:comeback(side.other(), from.swapped(), level_at))
+  }
+}
+
 // Whether a listener would hear these as one figure. Chances are only given to the nearest percent.
 pub fn Fact.is_same_figure(self, other: Fact) -> Bool {
   claim if self == other { result }

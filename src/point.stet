@@ -58,6 +58,17 @@ pub fn Point.hitter(self) -> Side {
   if @is_mistake() { @winner.other() } else { @winner }
 }
 
+// The same point, once the players have swapped sides on the scorecard.
+pub fn Point.swapped(self) -> Point {
+  ending: Ending = if @ending is :unseen_set(games) {
+    :unseen_set(games.swapped())
+  } else {
+    @ending
+  }
+
+  Point { ..self, winner: @winner.other(), ending }
+}
+
 pub fn Point.last_shot(self) -> Shot {
   match @ending {
     :untold | :unseen_game | :unseen_set(_) => Shot {}

@@ -89,6 +89,10 @@ pub fn Remarks.renumber(edit self, change: Change) {
   for edit remark in @all { remark.at = change.moved(remark.at) }
 }
 
+pub fn Remarks.swap_sides(edit self) {
+  for edit remark in @all { remark.fact = remark.fact.swapped() }
+}
+
 // Forgets the other remarks, and returns them.
 pub fn Remarks.keep_only(edit self, still_true: [Remark]) -> List<Remark> {
   claim @all.all(remark => still_true.has(remark))

@@ -32,6 +32,8 @@ pub fn Pair.plus_one(self, side: Side) -> Pair {
   }
 }
 
+pub fn Pair.swapped(self) -> Pair { Pair { first: @second, second: @first } }
+
 // The two counts with this side's first, as in "6-4".
 pub fn Pair.text_for(self, side: Side) -> Text { "{@of(side)}-{@of(side.other())}" }
 

@@ -105,6 +105,16 @@ pub fn Scorecard.first_impossible(self) -> Size? {
   if count == @points.size or @score().is_over() { none } else { count }
 }
 
+// The same match, with each player on the other side of the card.
+pub fn Scorecard.swapped(self) -> Scorecard {
+  Scorecard {
+    ..self,
+    players: Players { first: @players.second, second: @players.first },
+    first_server: @first_server.other(),
+    points: @points.map(point => point.swapped()),
+  }
+}
+
 // A change to the points. Each has the index of the point that it's about.
 pub type Change = insert(Size, Point) | replace(Size, Point) | delete(Size)
 
