@@ -36,9 +36,11 @@ pub data Archive { matches: List<Match> = [] }
 pub Archive is Json { is_saved = true }
 
 // A player keeps the spelling that they first had, so that names can be compared as they are.
-pub fn Archive.spelling(self, name: Str) -> Text {
+// `except` is the index of a match whose spellings don't count.
+pub fn Archive.spelling(self, name: Str, except: Size? = none) -> Text {
   key = unicode.name_key(name)
-  for each in @matches {
+  for index, each in @matches {
+    if index == except { continue }
     for side in Side.all {
       known = each.card.players.of(side)
       if unicode.name_key(known) == key { return known }

@@ -2,7 +2,7 @@
 import time
 import ./almanac { Almanac, History }
 import ./archive { Archive, Match }
-import ./command { Command, Refusal, Request, help, read_command, refuse }
+import ./command { Command, Refusal, Request, help, read_command, read_renaming, refuse }
 import ./commentary { commentary }
 import ./monty
 import ./odds { chance, percent }
@@ -149,6 +149,14 @@ fn Booth.hear_point_at(self, at: Size, line: Str) -> Point {
   Point { ..point, note: point.note.map(note => words_of(note).join(" ")) }
 }
 
+fn Booth.corrected_edition(self) -> List<Text> {
+  if @card().score().is_over() {
+    ["Type \"report\" for the Gazette's corrected edition."]
+  } else {
+    []
+  }
+}
+
 fn Booth.correct(edit self, change: Change) -> List<Text> {
   card = @card()
   if card.spoiled_by(change) is some(at) {
@@ -162,12 +170,19 @@ fn Booth.correct(edit self, change: Change) -> List<Text> {
   }
 
   withdrawn = @revise(change)
-  var lines = ["{summary} [{umpire.standing(@card())}]"] + umpire.objections(@card()) + withdrawn
-  if @card().score().is_over() {
-    lines.push("Type \"report\" for the Gazette's corrected edition.")
-  }
+  ["{summary} [{umpire.standing(@card())}]"]
+    + umpire.objections(@card())
+    + withdrawn
+    + @corrected_edition()
+}
 
-  lines
+fn Booth.rename(edit self, names: [Text]) -> List<Text> {
+  index = @index()
+  (side, typed) = read_renaming(names, @card().players)
+  name = @archive.spelling(typed, except: index)
+  summary = "{@card().players.of(side)} is now {name} in match {index + 1}."
+  @archive.matches[index].rename(side, name)
+  ["{summary} [{umpire.standing(@card())}]"] + @corrected_edition()
 }
 
 fn odds_text(card: Scorecard) -> Text {
@@ -225,13 +240,14 @@ fn Booth.obey(edit self, command: Command, today: time.Date) -> List<Text> {
     }
     :delete(number) => @correct(:delete(@index_of(number)))
     :open(number) => @open_match(number)
+    :rename(names) => @rename(names)
     :request(request) => @answer(request)
   }
 }
 
 fn is_change(command: Command) -> Bool {
   match command {
-    :start(_, _, _) | :point(_) | :fix(_, _) | :insert(_, _) | :delete(_) => true
+    :start(_, _, _) | :point(_) | :fix(_, _) | :insert(_, _) | :delete(_) | :rename(_) => true
     :open(_) => false
     :request(request) => request is :undo
   }

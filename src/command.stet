@@ -1,8 +1,8 @@
 // Tells a command from a point.
 import unicode
-import ./phrase { after_first_word, after_number, is_gap, is_tennis_word, words_of }
+import ./phrase { after_first_word, after_number, is_gap, is_tennis_word, side_called, words_of }
 import ./point { Players }
-import ./score { Format }
+import ./score { Format, Side }
 
 // A line that changes nothing, and why.
 pub data Refusal { reason: Text }
@@ -30,6 +30,7 @@ pub type Command =
   | insert(number: Int, Text)
   | delete(number: Int)
   | open(number: Int)
+  | rename(names: List<Text>)
   | request(Request)
 
 pub fn help() -> List<Text> {
@@ -46,6 +47,7 @@ pub fn help() -> List<Text> {
     ("insert 12 ace", "add a forgotten point before point 12"),
     ("delete 12", "remove point 12"),
     ("open 2", "go back to match 2, to read it, correct it or finish it"),
+    ("rename Anne Ann", "change a player's name in this match"),
   ]
 
   (rows + Request.all.map(request => ("{request.name}", "{request.meaning}"))).map(
@@ -58,7 +60,10 @@ fn is_versus(word: Str) -> Bool { word.lower_ascii() is "v" | "vs" | "versus" }
 const numbered_commands: List<Text> = ["fix", "insert", "delete", "open"]
 
 fn is_command_word(word: Str) -> Bool {
-  Request.from_name(word) is not none or numbered_commands.has(word) or is_versus(word)
+  Request.from_name(word) is not none
+    or numbered_commands.has(word)
+    or word == "rename"
+    or is_versus(word)
 }
 
 fn read_name(word: Str) -> Text {
@@ -69,6 +74,12 @@ fn read_name(word: Str) -> Text {
   }
 
   "{unicode.title_char(initial)}{word[initial.utf8_size()..]}"
+}
+
+fn check_different(name: Str, other: Str) {
+  if unicode.name_key(name) == unicode.name_key(other) {
+    fail refuse("The players need different names.")
+  }
 }
 
 fn read_format(words: [Text]) -> Format {
@@ -119,11 +130,18 @@ fn read_start(words: [Text]) -> Command {
 
   server = read_name(words[0])
   receiver = read_name(words[2])
-  if unicode.name_key(server) == unicode.name_key(receiver) {
-    fail refuse("The players need different names.")
-  }
-
+  check_different(server, receiver)
   :start(server, receiver, read_format(words[3..].map(word => word.lower_ascii())))
+}
+
+// The player who's to be renamed, and the new name.
+pub fn read_renaming(names: [Text], players: Players) -> (Side, Text) {
+  advice = "Name a player in this match and then the new name, as in \"rename Anne Ann\"."
+  [old_name, new_name] = names else fail refuse(advice)
+  side = side_called(unicode.name_key(old_name), players) else fail refuse(advice)
+  name = read_name(new_name)
+  check_different(name, players.of(side.other()))
+  (side, name)
 }
 
 fn read_numbered(verb: Str, after_verb: Str) -> Command {
@@ -143,6 +161,11 @@ fn read_numbered(verb: Str, after_verb: Str) -> Command {
 pub fn read_command(line: Str, players: Players?) -> Command {
   words = words_of(line)
   verb = words.first()?.lower_ascii() else return :point(line)
+
+  // "Rename v Bob" tries to start a match, and is refused for its first name.
+  if verb == "rename" and not (words.size >= 3 and is_versus(words[1])) {
+    return :rename(words[1..])
+  }
 
   // A point's first word may be the initial V, in a correction too.
   is_correction = words is [_, number, _, ..] and verb is "fix" | "insert" and not is_versus(number)

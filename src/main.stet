@@ -24,6 +24,8 @@ fn load(file: Path) -> Archive {
     fail Trouble.unreadable("match {index + 1} has a set with an impossible score")
   }
 
+  // The last run may have stopped before its save was safe from a power cut.
+  io.sync_parent(file)
   archive
 }
 

@@ -119,3 +119,81 @@ test "a match that was saved before there were gaps can be finished by one" with
     ]
   })
 }
+
+// A saved match whose first player served, and was Monty's pick.
+fn saved_match(
+  date: Str,
+  first: Str,
+  second: Str,
+  point: Str,
+  sets_to_win: Int = 2,
+  verdict: Str = "untested",
+) -> Text {
+  """
+    \{"card":\{"date":"{date}","players":\{"first":"{first}","second":"{second}"},
+    "format":\{"sets_to_win":{sets_to_win},"has_short_sets":false,"has_advantage":true},
+    "first_server":"first","points":[{point}]},"said":\{"all":[]},
+    "theories":[\{"at":0,"character":"born_winner","about":"first","announced":"{verdict}"}]}
+    """
+}
+
+fn write_archive(matches: [Text]) {
+  write_file("tennis/matches.json", `{"matches":[` + matches.join(",") + "]}")
+}
+
+const to_first = `{"winner":"first","ending":"untold"}`
+const to_second = `{"winner":"second","ending":"untold"}`
+
+test "a new name is there in the next run, and other matches keep theirs" with scenarios {
+  with_tool(() => {
+    write_archive([
+      saved_match("2026-06-06", "Cy", "McEnroe", to_first),
+      saved_match("2026-06-13", "Bob", "Mac", to_second),
+      saved_match("2026-06-20", "Ann", "Mac", to_second),
+    ])
+
+    expect run_command("", input: "rename mac mcenroe\n").stdout.lines()[1..] == [
+      "Match 3, 2026-06-20, Ann v Mac. [0-all in the first set: love-15, Ann serving.]",
+      "Mac is now McEnroe in match 3. [0-all in the first set: love-15, Ann serving.]",
+    ]
+    expect run_command("", input: "matches\n").stdout.lines()[1..] == [
+      "Match 3, 2026-06-20, Ann v McEnroe. [0-all in the first set: love-15, Ann serving.]",
+      "Match 1, 2026-06-06, Cy v McEnroe. [0-all in the first set: 15-love, Cy serving.]",
+      "Match 2, 2026-06-13, Bob v Mac. [0-all in the first set: love-15, Bob serving.]",
+      "Match 3, 2026-06-20, Ann v McEnroe. [0-all in the first set: love-15, Ann serving.]",
+    ]
+  })
+}
+
+test "a finished match that's renamed counts toward the new rivalry" with scenarios {
+  with_tool(() => {
+    set = `{"winner":"first","ending":{"unseen_set":{"first":6,"second":3}}}`
+    write_archive([saved_match("2026-06-06", "Anne", "Bob", set, sets_to_win: 1, verdict: "held")])
+    expect run_command("", input: "rename Anne Ann\nBob v Ann\n").stdout.lines()[1..] == [
+      "Match 1, 2026-06-06, Anne v Bob. [Anne beat Bob 6-3.]",
+      "Anne is now Ann in match 1. [Ann beat Bob 6-3.]",
+      "Type \"report\" for the Gazette's corrected edition.",
+      "Match 2: Bob v Ann, best of 3 sets. Bob to serve.",
+      "  IDA: Ann won the last one they finished, 6-3, in match 1.",
+      "  MONTY: Bob is a person with a grudge. Bob has been replaying that last defeat in every supermarket queue since.",
+      "  MONTY: I'll stake my blazer on it: Bob will win this match.",
+    ]
+  })
+}
+
+test "a saved player who's called Rename can play on, and be renamed" with scenarios {
+  with_tool(() => {
+    write_archive([saved_match("2026-06-06", "Bob", "Rename", to_first)])
+    expect run_command("", input: "r\nrename rename Ren\n").stdout.lines()[2..] == [
+      "2. Rename won the point. [15-all, Bob serving.]",
+      "Rename is now Ren in match 1. [0-all in the first set: 15-all, Bob serving.]",
+    ]
+  })
+}
+
+test "a crash or a failing disk leaves a rename whole or undone" with scenarios {
+  with_tool(() => {
+    _ = run_command("", input: "Ann v Bob\na\n")
+    check_all_or_nothing("", input: "rename ann Zoe\n", reads: [""])
+  })
+}

@@ -13,7 +13,7 @@ const words_before_target: List<Text> = words_before_opponent + [
 
 fn without_possessive(word: Str) -> Str { word.trim_suffix("'s").trim_suffix("’s") }
 
-fn side_called(word: Str, players: Players) -> Side? {
+pub fn side_called(word: Str, players: Players) -> Side? {
   Side.all.first_where(side => unicode.name_key(players.of(side)) == word)
 }
 
