@@ -9,7 +9,7 @@ import ./odds { chance, percent }
 import ./phrase { Unclear, read_gap, read_point, words_of }
 import ./point { Players, Point }
 import ./report { report }
-import ./revision { revise }
+import ./revision { rename, revise }
 import ./score { Format, Score, Side }
 import ./scorecard { Change, Scorecard }
 import ./umpire
@@ -181,8 +181,8 @@ fn Booth.rename(edit self, names: [Text]) -> List<Text> {
   (side, typed) = read_renaming(names, @card().players)
   name = @archive.spelling(typed, except: index)
   summary = "{@card().players.of(side)} is now {name} in match {index + 1}."
-  @archive.matches[index].rename(side, name)
-  ["{summary} [{umpire.standing(@card())}]"] + @corrected_edition()
+  withdrawn = rename(@earlier, edit @archive.matches[index..], side, name)
+  ["{summary} [{umpire.standing(@card())}]"] + withdrawn + @corrected_edition()
 }
 
 fn odds_text(card: Scorecard) -> Text {

@@ -4,7 +4,7 @@ import ./almanac { Almanac, Meeting, has_gap, has_unseen_set, is_ace_by, is_doub
 import ./contest { Contest, Forms, unbroken_in, wins_in }
 import ./form { Form, is_whole_run }
 import ./odds { rounded }
-import ./records { Mark }
+import ./records { Mark, Renaming }
 import ./score { Pair, Side }
 import ./scorecard { Played }
 import ./tide { Turn }
@@ -40,6 +40,12 @@ pub fn Fact.swapped(self) -> Fact {
     :turn(:comeback(side, from, level_at)) =>
       :turn(:comeback(side.other(), from.swapped(), level_at))
   }
+}
+
+// Only a record has names in it. Other facts go by sides.
+pub fn Fact.renamed(self, renaming: Renaming) -> Fact {
+  :record(mark, beaten) = self else return self
+  :record(mark.renamed(renaming), beaten.map(each => each.renamed(renaming)))
 }
 
 // Whether a listener would hear these as one figure. Chances are only given to the nearest percent.

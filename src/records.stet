@@ -22,6 +22,19 @@ pub fn Mark.feat(self) -> Text {
 
 pub fn Mark.text(self) -> Text { "{@feat()} against {@opponent} in match {@match_number}" }
 
+// A player's change of name in one match.
+pub data Renaming { match_number: Int, from: Text, to: Text }
+
+// Nobody else in the match has the new name. Exchanging the two keeps different marks different.
+fn Renaming.of(self, name: Str) -> Text {
+  if name == @from { @to } else if name == @to { @from } else { name }
+}
+
+pub fn Mark.renamed(self, renaming: Renaming) -> Mark {
+  if @match_number != renaming.match_number { return self }
+  Mark { ..self, holder: renaming.of(@holder), opponent: renaming.of(@opponent) }
+}
+
 // A streak sets a mark each time it grows. `began` is the same for all of those.
 pub data Entry { mark: Mark, began: Int }
 

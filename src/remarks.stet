@@ -3,6 +3,7 @@ import json { Json }
 import ./almanac { Almanac }
 import ./contest { Forms }
 import ./fact { Fact }
+import ./records { Renaming }
 import ./scorecard { Change, Played }
 
 // What hangs on a statistic when it's given.
@@ -91,6 +92,10 @@ pub fn Remarks.renumber(edit self, change: Change) {
 
 pub fn Remarks.swap_sides(edit self) {
   for edit remark in @all { remark.fact = remark.fact.swapped() }
+}
+
+pub fn Remarks.rename(edit self, renaming: Renaming) {
+  for edit remark in @all { remark.fact = remark.fact.renamed(renaming) }
 }
 
 // Forgets the other remarks, and returns them.

@@ -1,4 +1,5 @@
-// Changes a point, and withdraws whatever that makes untrue, in its own match and in later ones.
+// Changes a point or a name, and withdraws whatever that makes untrue, in its own match and in
+// later ones.
 import ./almanac { Almanac, History }
 import ./archive { Match }
 import ./contest { Forms }
@@ -6,8 +7,9 @@ import ./fact { Fact, true_counts_agree }
 import ./ida
 import ./monty
 import ./point { Players }
-import ./records { Book, Category, Entry }
+import ./records { Book, Category, Entry, Renaming }
 import ./remarks { Remark }
+import ./score { Side }
 import ./scorecard { Change, Played }
 import ./wording { sentence }
 
@@ -89,6 +91,17 @@ fn recheck(edit history: History, edit current: Match) -> List<Retraction> {
   })
 }
 
+// Returns the figures that are now false, and Monty's lines on the theories that rested on them.
+fn recheck_all(edit history: History, edit matches: [Match]) -> (List<Retraction>, List<Text>) {
+  var retractions = List<Retraction>(), struck = List<Text>()
+  for edit each in matches {
+    retractions.append(recheck(edit history, edit each))
+    struck.append(monty.drop_unfounded(edit each, history.match_count))
+  }
+
+  (retractions, struck)
+}
+
 fn record_lines(
   category: Category,
   before: Book,
@@ -148,18 +161,29 @@ pub fn revise(earlier: History, edit matches: [Match], change: Change) -> List<T
   before = earlier.through(matches).book
   matches[0].apply(change)
 
-  var history = copy earlier, retractions = List<Retraction>(), from_monty = List<Text>()
-  for edit each in matches {
-    retractions.append(recheck(edit history, edit each))
-    from_monty.append(monty.drop_unfounded(edit each, history.match_count))
-  }
-
-  if is_correction {
-    from_monty.append(monty.settle(edit matches[0], earlier.match_count + 1))
+  var history = copy earlier
+  (retractions, struck) = recheck_all(edit history, edit matches)
+  verdicts: List<Text> = if is_correction {
+    monty.settle(edit matches[0], earlier.match_count + 1)
+  } else {
+    []
   }
 
   lines = Category.all.flat_map(
     category => record_lines(category, before, history.book, retractions, is_correction)
   ) + retraction_lines(retractions, before.missing_from(history.book))
-  lines.map(text => ida.line(text)) + from_monty
+  lines.map(text => ida.line(text)) + struck + verdicts
+}
+
+// Renames a player in the first of these matches, which moves it to another rivalry. Its records
+// stand under the new name, wherever they were quoted.
+pub fn rename(earlier: History, edit matches: [Match], side: Side, name: Str) -> List<Text> {
+  from = matches[0].card.players.of(side)
+  renaming = Renaming { match_number: earlier.match_count + 1, from, to: name }
+  matches[0].rename(side, name)
+  for edit each in matches { each.said.rename(renaming) }
+
+  var history = copy earlier
+  (retractions, struck) = recheck_all(edit history, edit matches)
+  retraction_lines(retractions, []).map(text => ida.line(text)) + struck
 }

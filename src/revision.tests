@@ -119,6 +119,52 @@ test "a result stays when its tiebreak turns out to have been seen, but not when
   )
 }
 
+test "a record goes with a renamed player" {
+  expect answer("Anne v Bob; anne forehand winner, 12 shots", "rename anne ann; records") == [
+    "Anne is now Ann in match 1. [0-all in the first set: 15-love, Ann serving.]",
+    "The record for the longest rally: 12 shots, won by Ann against Bob in match 1.",
+  ]
+}
+
+test "a record that was quoted as the old mark is renamed too, and no other match's is" {
+  start = "Ann v Bob; a 9 shots; Ann v Cy; a 12 shots; Di v Ann; d 15 shots; open 2"
+  expect answer(start, "rename ann Zoe").size == 1
+  expect answer("{start}; rename ann Zoe", "fix 1 z")[1..] == [
+    "  IDA: Record withdrawn, for the longest rally: 12 shots, won by Zoe against Cy in match 2.",
+    "  IDA: The record for the longest rally stands at 15 shots, won by Di against Ann in match 3.",
+    "  IDA: I take this back, from match 3: \"A record for the longest rally: 15 shots, won by Di. The old mark was 12 shots, won by Zoe against Cy in match 2.\"",
+  ]
+}
+
+test "a rename withdraws what was said of the rivalry that the match has left" {
+  start = "Ann v Bob one set; set a 6-3; Ann v Bob one set; set a 6-0"
+  expect answer(start, "rename ann Zoe") == [
+    "Ann is now Zoe in match 2. [Zoe beat Bob 6-0.]",
+    "  IDA: I take this back, from match 2: \"Zoe won the last one they finished, 6-3, in match 1.\"",
+    "  MONTY: Then strike \"Bob is a person with a grudge\" from match 2. I was given bad figures.",
+    "Type \"report\" for the Gazette's corrected edition.",
+  ]
+  expect answer("{start}; open 1", "rename ann Zoe")[1..3] == [
+    "  IDA: I take this back, from match 2: \"Ann won the last one they finished, 6-3, in match 1.\"",
+    "  MONTY: Then strike \"Bob is a person with a grudge\" from match 2. I was given bad figures.",
+  ]
+}
+
+test "a rename withdraws what a later match said of the rivalry that it has joined" {
+  start = "Ann v Bob one set; set a 6-3; Anne v Bob one set; set b 6-0; Ann v Bob; open 2"
+  expect answer(start, "rename anne ann")[1..3] == [
+    "  IDA: I take this back, from match 3: \"Ann won the last one they finished, 6-3, in match 1.\"",
+    "  MONTY: Then strike \"Ann is the landlord of this court\" from match 3. I was given bad figures.",
+  ]
+}
+
+test "a name that comes out as it was withdraws nothing" {
+  start = "Ann v Bob one set; set a 6-3; Ann v Bob; a 12 shots"
+  var booth = booth_after(start)
+  expect say(edit booth, "rename ann ANN").size == 1
+  expect booth.archive == booth_after(start).archive
+}
+
 // Ida says that Ann has saved all 4 break points after point 16, and again after point 26.
 const break_point_saga = "Ann v Bob, one set, short sets; bob error; a; b; b; b; a; b; a; b;"
   + "bob error; bob error; b; bob error; b; b; a; a; a; b; b; b; b; b; b; a; b"
