@@ -1,9 +1,12 @@
+import json
 import random
+import ./archive { Archive }
 import ./booth { Booth }
 import ./helpers { answer, booth_after, points, random_line, random_point_line, say }
 import ./records { Mark }
 import ./recount { Breaker, Tape, agrees, needs_caveat, record_breakers, turns }
 import ./theory { Theory }
+import ./umpire
 
 test "correcting a point withdraws its record, and gives it back to the last holder" {
   start = "Ann v Bob; a 9 shots; b 20 shots; a"
@@ -456,4 +459,80 @@ test "a point in a reopened match gets the usual commentary, and then only what 
       expect said == usual
     }
   }
+}
+
+// A random point or gap, with these players' names for its initials.
+fn random_point_between(edit rng: random.Rng, players: Players) -> Text {
+  random_point_line(edit rng, 8)
+    .words()
+    .map(word => match word {
+      "a" => players.first
+      "b" => players.second
+      else => "{word}"
+    })
+    .join(" ")
+}
+
+// What's been said in a match, but for the figures that depend on who the pair are.
+fn own_sentences(each: Match) -> List<Text> {
+  each.said.all
+    .filter(remark => remark.fact is not :record(_, _) | :last_meeting(_))
+    .filter(remark => not (remark.fact is :tally(_, wins) and wins.leader() is none))
+    .map(remark => sentence(remark.fact, each.card.players, remark.has_caveat))
+    .filter(text => not text.contains("in this rivalry"))
+}
+
+// Renames a player in the match at this index, which is open, and checks the answer.
+fn check_rename(edit booth: Booth, index: Size, side: Side, name: Str) {
+  before = booth.archive.matches
+  from = before[index].card.players.of(side)
+  line = "rename {from} {name}"
+  said = say(edit booth, line)
+  after = booth.archive.matches
+  if name == before[index].card.players.of(side.other()) {
+    expect said == ["? The players need different names."] and after == before
+    return
+  }
+
+  // The match reads as it did but for the name, and no other card is touched.
+  expect umpire.list_points(after[index].card)
+    == umpire.list_points(before[index].card).map(text => text.replace(from, name))
+  expect umpire.call(after[index].card) == umpire.call(before[index].card).replace(from, name)
+  expect own_sentences(after[index])
+    == own_sentences(before[index]).map(text => text.replace(from, name))
+  for number, each in before {
+    expect number == index or after[number].card == each.card
+    expect after[number].said.all.count(remark => remark.fact is :record(_, _))
+      == each.said.all.count(remark => remark.fact is :record(_, _))
+  }
+
+  var unchecked = copy before
+  unchecked[index].rename(side, name)
+  for edit each in unchecked {
+    each.said.rename(Renaming { match_number: index + 1, from, to: name })
+  }
+
+  check_correction(unchecked, after, index, line, said)
+}
+
+test "a rename takes back each figure and theory that it made false, and play goes on" (seed: u32) {
+  set_time_limit(120s)
+  names: List<Text> = ["Abe", "Bob", "Cyd"]
+  var booth = booth_after(""), rng = random.new(seed)
+  for count in 1..=4 {
+    _ = say(edit booth, ["Abe v Bob", "Bob v Abe", "Cyd v Bob"][rng.below(3)] + " one short set")
+    var index = count - 1
+    for _ in 0..2 {
+      players = booth.archive.matches[index].card.players
+      _ = say(edit booth, players.first)
+      for _ in 0..rng.below(30) { _ = say(edit booth, random_point_between(edit rng, players)) }
+
+      index = rng.below(count)
+      _ = say(edit booth, "open {index + 1}")
+      check_rename(edit booth, index, Side.all[rng.below(2)], names[rng.below(3)])
+      expect json.decode_saved<Archive>(json.encode(booth.archive)) == booth.archive
+    }
+  }
+
+  expect_all_true(booth)
 }

@@ -106,3 +106,13 @@ first_winner = season.matches[0][0].winner
 said = "\n".join(run(["open 1", f"fix 1 {first_winner} 31 shots"]))
 assert "Record withdrawn, for the longest rally: 30 shots" in said, said
 assert f"the longest rally stands at 31 shots, won by {first_winner}" in said, said
+
+# Ann becomes Zoe, one match at a time. Her points and records go with her.
+hers = [number for number, pair in enumerate(season.players, 1) if "Ann" in pair]
+questions = [line for number in hers for line in (f"open {number}", "points")] + ["records"]
+before = [text for text in run(questions) if not text.startswith("Match ")]
+said = run([line for number in hers for line in (f"open {number}", "rename ann zoe")])
+assert sum(text.startswith("Ann is now Zoe in match ") for text in said) == len(hers), said
+assert not any("record" in text for text in said), said
+after = [text for text in run(questions) if not text.startswith("Match ")]
+assert after[1:] == [text.replace("Ann", "Zoe") for text in before[1:]]
