@@ -27,6 +27,9 @@ fn Match.swap_sides(edit self) {
 
 // A new name can change which player comes first in the alphabet.
 pub fn Match.rename(edit self, side: Side, name: Str) {
+  claim @card.is_renamed(old @card, side, name)
+  claim @card.players.first <= @card.players.second
+
   if side is :first { @card.players.first = name } else { @card.players.second = name }
   if @card.players.first > @card.players.second { @swap_sides() }
 }

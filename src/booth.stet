@@ -177,6 +177,21 @@ fn Booth.correct(edit self, change: Change) -> List<Text> {
 }
 
 fn Booth.rename(edit self, names: [Text]) -> List<Text> {
+  // Just one name changes, in the open match. Its score and its server stay as they were.
+  spec had = old @archive.matches
+  claim if fails { identical(self, old self) }
+  claim @archive.matches.size == had.size
+  claim every at, each in had {
+    now = @archive.matches[at].card
+    if succeeds and old @open == at {
+      any side: Side {
+        any name: Text { now.is_renamed(each.card, side, name) }
+      }
+    } else {
+      now == each.card
+    }
+  }
+
   index = @index()
   (side, typed) = read_renaming(names, @card().players)
   name = @archive.spelling(typed, except: index)
@@ -209,12 +224,16 @@ fn Booth.answer(edit self, request: Request) -> List<Text> {
 }
 
 fn Booth.obey(edit self, command: Command, today: time.Date) -> List<Text> {
-  // Only a correction takes away or alters a point, and only in the open match.
+  // Only a correction takes away or alters a point, and only in the open match. A rename may move
+  // all of that match's points to the other side of the card, along with their players.
   spec is_correction = command is :fix(_, _) | :insert(_, _) | :delete(_) | :request(:undo)
   claim every index, each in old @archive.matches {
     if not each.card.points.is_empty() and not (is_correction and old @open == index) {
       index < @archive.matches.size
-        and each.card.points.is_prefix_of(@archive.matches[index].card.points)
+        and (each.card.points.is_prefix_of(@archive.matches[index].card.points)
+          or (command is :rename(_)
+            and old @open == index
+            and @archive.matches[index].card.points == each.card.swapped().points))
     }
   }
 
@@ -223,7 +242,9 @@ fn Booth.obey(edit self, command: Command, today: time.Date) -> List<Text> {
     every point in each.card.points {
       point.has_possible_length()
         or (index < (old @archive.matches).size
-          and (old @archive.matches)[index].card.points.has(point))
+          and ((old @archive.matches)[index].card.points.has(point)
+            or (command is :rename(_)
+              and (old @archive.matches)[index].card.points.has(point.swapped()))))
     }
   }
 

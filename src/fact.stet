@@ -42,6 +42,8 @@ pub fn Fact.swapped(self) -> Fact {
   }
 }
 
+pub proof fn swaps_back(fact: Fact) { claim fact.swapped().swapped() == fact }
+
 // Only a record has names in it. Other facts go by sides.
 pub fn Fact.renamed(self, renaming: Renaming) -> Fact {
   :record(mark, beaten) = self else return self

@@ -2,7 +2,7 @@
 import json { Json }
 import ./almanac { Almanac }
 import ./contest { Forms }
-import ./fact { Fact }
+import ./fact { Fact, swaps_back }
 import ./records { Renaming }
 import ./scorecard { Change, Played }
 
@@ -91,7 +91,12 @@ pub fn Remarks.renumber(edit self, change: Change) {
 }
 
 pub fn Remarks.swap_sides(edit self) {
-  for edit remark in @all { remark.fact = remark.fact.swapped() }
+  // Facts that differed still do, so this makes no repeats.
+  prove every remark in @all { remark.fact.swapped().swapped() == remark.fact } by {
+    swaps_back(remark.fact)
+  }
+
+  @all = @all.map(remark => Remark { ..remark, fact: remark.fact.swapped() })
 }
 
 pub fn Remarks.rename(edit self, renaming: Renaming) {

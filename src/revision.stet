@@ -93,6 +93,8 @@ fn recheck(edit history: History, edit current: Match) -> List<Retraction> {
 
 // Returns the figures that are now false, and Monty's lines on the theories that rested on them.
 fn recheck_all(edit history: History, edit matches: [Match]) -> (List<Retraction>, List<Text>) {
+  claim every index, each in old matches { matches[index].card == each.card }
+
   var retractions = List<Retraction>(), struck = List<Text>()
   for edit each in matches {
     retractions.append(recheck(edit history, edit each))
@@ -178,6 +180,9 @@ pub fn revise(earlier: History, edit matches: [Match], change: Change) -> List<T
 // Renames a player in the first of these matches, which moves it to another rivalry. Its records
 // stand under the new name, wherever they were quoted.
 pub fn rename(earlier: History, edit matches: [Match], side: Side, name: Str) -> List<Text> {
+  claim matches.size > 0 and matches[0].card.is_renamed((old matches)[0].card, side, name)
+  claim every index in 1..matches.size { matches[index].card == (old matches)[index].card }
+
   from = matches[0].card.players.of(side)
   renaming = Renaming { match_number: earlier.match_count + 1, from, to: name }
   matches[0].rename(side, name)

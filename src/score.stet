@@ -100,6 +100,15 @@ pub fn Score.new(format: Format, first_server: Side) -> Score {
   Score { format, opening_server: first_server }
 }
 
+// Whether it's the other score, with the players on each other's sides.
+pub spec fn Score.mirrors(self, other: Score) -> Bool {
+  @format == other.format
+    and @sets == other.sets.swapped()
+    and @games == other.games.swapped()
+    and @points == other.points.swapped()
+    and @opening_server == other.opening_server.other()
+}
+
 pub fn Score.winner(self) -> Side? {
   claim every side: Side { (result == side) == (@sets.of(side) == @format.sets_to_win) }
 

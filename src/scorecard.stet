@@ -84,6 +84,11 @@ pub fn Scorecard.played(self) -> List<Played> {
       }
   }
 
+  claim every at, each in result {
+    @points[at].score_after(each.before) returns _
+      and @points[at].score_after(each.before) == each.after
+  }
+
   var played = List<Played>(), before = @opening_score()
   for point in @points {
     if before.is_over() or not point.can_follow(before) { break }
@@ -112,6 +117,72 @@ pub fn Scorecard.swapped(self) -> Scorecard {
     players: Players { first: @players.second, second: @players.first },
     first_server: @first_server.other(),
     points: @points.map(point => point.swapped()),
+  }
+}
+
+// Whether it's the card that we `had`, but for one player's name and which side each is on.
+pub spec fn Scorecard.is_renamed(self, had: Scorecard, side: Side, name: Str) -> Bool {
+  stayed = Scorecard { ..had, players: @players }
+  moved = Scorecard { ..had.swapped(), players: @players }
+  opponent = had.players.of(side.other())
+  (self == stayed and @players.of(side) == name and @players.of(side.other()) == opponent)
+    or (self == moved and @players.of(side.other()) == name and @players.of(side) == opponent)
+}
+
+// Whether a player has the same sets, games and points in both scores, and serves in both or
+// neither.
+spec fn stands_alike(score: Score, side: Side, other: Score, other_side: Side) -> Bool {
+  score.sets.of(side) == other.sets.of(other_side)
+    and score.games.of(side) == other.games.of(other_side)
+    and score.points.of(side) == other.points.of(other_side)
+    and (score.server() == side) == (other.server() == other_side)
+}
+
+// Renaming never changes the score, or who's serving. Players are found by their names.
+pub proof fn renaming_keeps_score(had: Scorecard, now: Scorecard, side: Side, name: Text) {
+  spec opponent = had.players.of(side.other())
+
+  require now.is_renamed(had, side, name), name != opponent
+
+  claim every each: Side {
+    was = if now.players.of(each) == name { side } else { side.other() }
+    stands_alike(now.score(), each, had.score(), was)
+  }
+
+  if now.players.of(side) == name {
+    plays_alike(had, now, false, min(had.played().size, now.played().size))
+  } else {
+    plays_alike(had, now, true, min(had.played().size, now.played().size))
+  }
+}
+
+// The rules of tennis don't care which side of the card a player is on.
+proof fn steps_alike(point: Point, score: Score, mirrored: Score) {
+  require mirrored.mirrors(score), not score.is_over(), point.can_follow(score)
+  claim not mirrored.is_over() and point.swapped().can_follow(mirrored)
+  claim if point.score_after(score) returns next
+      and point.swapped().score_after(mirrored) returns mirrored_next {
+    mirrored_next.mirrors(next)
+  }
+}
+
+proof fn plays_alike(had: Scorecard, now: Scorecard, is_swapped: Bool, count: Size) {
+  require now == Scorecard { ..if is_swapped { had.swapped() } else { had }, players: now.players }
+  require count <= had.played().size, count <= now.played().size
+
+  spec before = if count == 0 { had.opening_score() } else { had.played()[count - 1].after }
+  spec after = if count == 0 { now.opening_score() } else { now.played()[count - 1].after }
+  claim if is_swapped { after.mirrors(before) } else { after == before }
+
+  if count > 0 {
+    plays_alike(had, now, is_swapped, count - 1)
+    if is_swapped {
+      steps_alike(
+        had.points[count - 1],
+        had.played()[count - 1].before,
+        now.played()[count - 1].before,
+      )
+    }
   }
 }
 
