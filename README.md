@@ -41,6 +41,7 @@ The lines after `>` are typed:
   numbers. `open 2` goes back to match 2, to correct it or finish it. For the last point of an
   earlier match, use `fix` and not `undo`. Undoing a match point takes back the result, and any
   theory that Monty has built on it is struck out for good, even if you enter the point again.
+- **A new name:** `rename Anne Ann` mends a player's name in the open match.
 - **A question:** `score`, `odds`, `report`, `theories`, `records`, `matches` or `help`.
 - `quit` leaves. Every point is saved as it's entered, and the next run opens the latest match.
 
@@ -95,6 +96,17 @@ entered. The commentators add nothing about it but Monty's verdicts.
 - After a correction, each later gap ends whichever game or set is then under way. If that would
   make a later `set`'s score impossible, the correction is refused.
 
+### Renaming
+`rename Anne Ann` takes a player's whole name, in any case, and then a name that could start a
+match. It changes only the open match, finished or not.
+- If another match has the new name, its spelling is used. Otherwise it's as you typed it, with a
+  capital first letter, so `rename mcenroe McEnroe` mends just the capitals.
+- The player's points and records go with them, and so do Monty's theories. Lines that the report
+  quotes from the scorebook stay as you typed them.
+- The match now belongs to another rivalry. Ida takes back any figure that this makes false, in
+  later matches too, and Monty strikes out a theory that rested on one.
+- `undo` still takes back the last point. To take back a name, rename again.
+
 ## What's proved, and what's tested
 Proved for every input, provided that the program doesn't panic or run out of memory:
 - **The score.** Games, tiebreaks, sets and matches are won by the rules of tennis, and the right
@@ -125,6 +137,10 @@ Proved for every input, provided that the program doesn't panic or run out of me
   handed on to be withdrawn. Finding the point from the number that you type, judging the other
   figures, checking every later match, naming the lost records, and quoting or counting what's
   withdrawn are only tested.
+- **Renaming.** A rename changes one name in the open match, and no other match's names or points.
+  So long as the two names differ, each player has the same sets, games and points as before, and
+  the same one is serving. Reading and spelling the names, refusing the opponent's, carrying records
+  and theories over, and withdrawing what's now false are only tested.
 - **Theories.** A theory's trials are the next points or gaps that count toward it, which the games
   of a `set` don't, and it fails exactly when those that remain can't save it. When Monty settles
   up, each theory gets the verdict that the points give, with one line for each change. That he
@@ -150,11 +166,14 @@ Tested:
 - Every kind of fact, against a slow recount of random seasons, with and without gaps.
 - Random corrections, against the same recount. Each lost record is named, each figure that's now
   false is quoted or counted once, and no other is withdrawn.
+- Random renames, in the same way. The match's points and its own figures read as they did, but for
+  the name.
 - The record book of a random season, against the recount, with each of its matches open.
 - Random points in a reopened match, which get the commentary that they would in the latest one.
 - Every score that a `set` can end on, from every score in games, against playing it out by points.
 - A season in all twelve formats, first without gaps and then with them, played through the built
   program and checked by a separate scorer (test/season.py): every call, every figure of Ida's, the
-  record book, Monty's verdicts after each point, and the figures in each report.
+  record book, Monty's verdicts after each point, and the figures in each report. One player is then
+  renamed in each of her matches, and keeps her points and records.
 - The reading of points, the wording, and saving through kills, power cuts and a second copy of the
   program.
