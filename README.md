@@ -108,56 +108,59 @@ match. It changes only the open match, finished or not.
 - `undo` still takes back the last point. To take back a name, rename again.
 
 ## What's proved, and what's tested
-Proved for every input, provided that the program doesn't panic or run out of memory:
+The rules below are proved for every input, provided that the program doesn't panic or run out of
+memory. Two jobs are only tested throughout: reading what you type, which includes choosing the
+lines to refuse, and putting scores, figures and theories into words. Ida's *log* is the list of
+figures that she has given in a match and hasn't withdrawn.
 - **The score.** Games, tiebreaks, sets and matches are won by the rules of tennis, and the right
-  player serves each point, in a tiebreak too. The score follows the entered points in order. A
-  point that no longer fits its server loses its ending and nothing else. Reading who won a point,
-  who serves first and the format from what you type is only tested, as are the words of the call.
+  player serves each point, in a tiebreak too. The score follows the entered points in order. If a
+  correction leaves an ace, a double fault, a serve or a return with the wrong player, it becomes a
+  plain point with the same winner and length.
 - **The score after a gap.** `game` gives its winner one game, and whatever that wins. `set` counts
   only with a score that wins the set on its last game and takes no game from either player. The
-  serve changes once for each game. That real points reach the same scores is only tested, as are
-  reading a gap, and refusing a line that would leave an impossible `set`.
+  serve changes once for each game. That real points reach the same scores is only tested.
 - **Ida's counts.** Each tally, running streak and count of aces or double faults that she logs
-  agrees with the points and gaps, including which count toward it. A gap adds nothing to a tally of
-  points, no running streak reaches back past a gap that could have broken it, and a count is logged
-  with `as far as we saw` exactly when that's due. She logs nothing new on a gap. A rivalry's figure
-  goes on from the pair's earlier results. Carrying those through a season is only tested, as are
-  ended streaks, turning points, the last meeting, and putting any figure into words.
+  agrees with the points and gaps. A gap adds nothing to a tally of points, no running streak
+  reaches back past a gap that could have broken it, and a count is logged with `as far as we saw`
+  exactly when that's due. She logs nothing new on a gap. A rivalry's figure goes on from the pair's
+  earlier results, but adding those up is only tested. So are ended streaks, turning points and the
+  last meeting.
 - **Records.** A feat goes in the record book exactly when it's big enough and beats all before it.
   Measuring the feats, around gaps too, carrying the book from match to match, and the records that
   Ida quotes are only tested.
 - **Repeats.** In the commentary on a point, the figures that Ida gives are just those that she
-  logs. She logs none twice in a match, unless something new hangs on it, and she picks the
-  highest-rated candidate that isn't a repeat. Finding and rating the candidates, that she speaks at
-  all, and that her lines reach the screen are only tested. What she says in withdrawing a figure
-  isn't logged, and may restate one.
+  logs. A figure is never in the log twice, unless something new hangs on it, such as a break point.
+  She may restate one to withdraw it, and give it again after that. What hangs on a figure, that she
+  says the most surprising thing or anything at all, and that her lines reach the screen are only
+  tested.
 - **Corrections.** A correction changes only one point or gap. When a match's log is checked again,
-  a tally, a running streak or a count of aces or double faults stays exactly if it still agrees
-  with the points and has any `as far as we saw` that it needs. Every figure that's dropped is
-  handed on to be withdrawn. Finding the point from the number that you type, judging the other
-  figures, checking every later match, naming the lost records, and quoting or counting what's
-  withdrawn are only tested.
-- **Renaming.** A rename changes one name in the open match, and no other match's names or points.
-  So long as the two names differ, each player has the same sets, games and points as before, and
-  the same one is serving. Reading and spelling the names, refusing the opponent's, carrying records
-  and theories over, and withdrawing what's now false are only tested.
-- **Theories.** A theory's trials are the next points or gaps that count toward it, which the games
-  of a `set` don't, and it fails exactly when those that remain can't save it. When Monty settles
-  up, each theory gets the verdict that the points give, with one line for each change. That he
-  settles up after every point, gap and correction, what he says, and striking out a theory with its
-  evidence are only tested.
-- **The report.** Its paragraphs tell all the chosen points and no others, each under its own
-  number. They include three with the biggest swings, or every point if there are fewer, and never a
-  gap. The odds that give the swings, which points are added from other games, the report's other
-  figures and its layout are only tested.
+  a tally, a running streak or a count of aces or double faults stays exactly if it agrees with the
+  points up to where it was given, and has any `as far as we saw` that it needs. The exception is a
+  figure given on a point that now falls after the end of the match, which is dropped even if it's
+  true (see REVIEWS.md). Judging the other figures, checking every later match, and that Ida tells
+  you of each lost record and dropped figure are only tested.
+- **Renaming.** A rename changes at most one name in the open match, and no other match's names or
+  points. So long as the two names differ, each player has the same sets, games and points as
+  before, and the same one is serving. That the right player gets the right name, that each point
+  keeps its shot, length and scorebook line, carrying records and theories over, and withdrawing
+  what's now false are only tested.
+- **Theories.** A theory is tried on the next points or gaps that count toward it, and fails exactly
+  when the trials that remain can't save it. The games that a `set` adds aren't trials. When Monty
+  reviews his theories, each gets the verdict that the points give, with one line for each change.
+  That he does so after every point, gap and correction, and strikes out a theory with its evidence,
+  is only tested.
+- **The report.** It tells all the points that were chosen for it, and no others. They include three
+  with the biggest swings, or every point if there are fewer, and never a gap. The odds that give
+  the swings, which points are added from other games, and the numbers that it prints are only
+  tested.
 - **Saving.** A line that changes the matches has no answer until they've been saved. Only a
   correction takes away a point, and only from the open match. Reading the archive back, and that a
-  save survives a crash, are only tested.
+  save survives a crash, are only tested. Each save overwrites the archive, so quit before you move
+  the folder or replace its file.
 - **Lengths.** No command enters a point that ends in a serve or a return after more than 2 shots,
-  or in an ace or a double fault after more than 1, unless the match already has one just like it.
-  Reading the shot and the length from your words is only tested.
-- **Refusals.** A refused line changes nothing that the box holds. Which lines are refused,
-  including by the rule for a miss, is only tested.
+  or in an ace or a double fault after more than 1. The proof leaves out a point that's just like
+  one the match already has, since an old archive may break this rule.
+- **Refusals.** A refused line changes nothing.
 
 Checked as the program runs: an archive is refused when it's read if its log repeats a figure, or if
 it has a `set` with an impossible score.
@@ -165,7 +168,7 @@ it has a `set` with an impossible score.
 Tested:
 - Every kind of fact, against a slow recount of random seasons, with and without gaps.
 - Random corrections, against the same recount. Each lost record is named, each figure that's now
-  false is quoted or counted once, and no other is withdrawn.
+  false is quoted or counted once, and no other is withdrawn, but for the exception above.
 - Random renames, in the same way. The match's points and its own figures read as they did, but for
   the name.
 - The record book of a random season, against the recount, with each of its matches open.
