@@ -64,3 +64,62 @@ Each of these looks deliberate, but could hurt.
 - **A small correction can wipe out a theory that Monty has eaten.** In bug 4's match, in place of
   the `undo`, type `bob backhand winner` twice and then `fix 13 bob forehand long`. No point changes
   hands, but the theory is struck out and his career goes from 1 eaten to 0.
+
+## 2027-01-09, a second look
+The program hasn't changed since the review above, so its findings stand. Tried on the built
+program, where that review didn't look:
+- Archives from four earlier builds, 300 random seasons each. All opened and read the same, and
+  seasons without gaps were told word for word as they were before gaps and `rename`.
+- `odds` at 67,000 scores in best-of-3 matches, against exact fractions. All agreed.
+- Corrections just before a comeback or a new favorite, against a separate scorer.
+- 400 random sessions with gaps, corrections and reopened matches. No figure was repeated against
+  the rule, and Ida took back nothing that she hadn't said.
+- Points made only of words that the box knows, emoji, a byte order mark, and the longest rally
+  that a number can hold.
+- A save that fails, another program's `matches.json`, odd folder arguments, closed input and
+  output, and Ctrl-C, Ctrl-D and a hangup at a terminal. No acknowledged point was lost.
+- An 18 MB archive of 1,000 matches, which takes 0.1 s to open and about 20 ms a point.
+
+### Bugs, worst first
+1. **Ida takes back a comeback or a new favorite that's still true, if a correction brings it about
+   sooner.** Unlike bug 1 above, this happens in the middle of a match, and every point still counts.
+   - Input: `Ann v Bob; game b; game b; game b; game a; game a; b; a; a; a; a; fix 6 a`.
+   - Right: nothing is withdrawn. After point 10, where Ida said it, Ann has still come from 0-3 to
+     3-all. Rule 3 in NOTES.md withdraws what's false, and "Nothing else". The figure is neither
+     premature nor too small to remark on.
+   - Seen: `Point 6 is now: Ann won the point. [3-all in the first set: 15-love, Ann serving.]`, and
+     then `I take this back, from match 1: "Ann has come from 0-3 down to 3-all."`
+   - Likewise, `Ann v Bob, one set; game b; game b; game a; game a; a; insert 5 a` takes back "Ann is
+     now the favorite, after being down to 25%", though she was, and `odds` now gives her 60%.
+   - It needs no gaps. In random matches, giving the player a point that they'd lately lost withdrew
+     146 of 146 comebacks that were still true, and 225 of 228 new favorites.
+2. **`unforced` without `error` gives the point to the player who made the error.**
+   - Input: `Ann v Bob; bob forehand unforced, 14 shots`. So too `bob unforced`,
+     `bob unforced backhand` and `unforced by bob`.
+   - Right: Ann's point, or a refusal, as `bob sloppy forehand` gets. In tennis only an error is
+     unforced, and nothing in these lines says that Bob won. README.md's warning is about words that
+     the box doesn't know, and it knows this one.
+   - Seen: `1. Bob won it with a forehand (14 shots). [love-15, Ann serving.]`, and
+     `A record for the longest rally: 14 shots, won by Bob.`
+
+### For the owner to decide
+Each of these looks deliberate, but could hurt.
+- **Monty can gloat over a prediction that the score has disproved.** After `Ann v Bob` and `a` 16
+  times, he says at 4-0 that "Ann will win at least 2 of the next 3 games". Type `set bob 6-4`, so
+  Bob won the next six, and then `game a; game a`. Monty says "What did I tell you?" and is marked
+  Right, since the games that a `set` adds aren't trials.
+- **A record can be smaller than a streak that the scores prove.** After `Ann v Bob; set ann 6-0;
+  set ann 6-0; Ann v Bob, one set; game b; game b; game b; b; b; b; b`, Ida says "A record for the
+  most games in a row: 4, by Bob". Ann must have won 12 in a row, and a record has no caveat.
+- **A one-point correction can award a whole set that was never played.** Type `Ann v Bob`, `game a`
+  five times, and `b; a; a; a; set ann 6-0; fix 6 a`. The points now finish the first set, so the gap
+  becomes the second, and the answer is `Ann beat Bob 6-0, 6-0`. Nothing flags the gap as having
+  moved. Inserting the points of a `game` gap ahead of it adds a game in the same way.
+- **`undo` after a mistaken correction takes away another point.** `Ann v Bob; a; b; a; delete 2;
+  undo` leaves one point of the three. It does say which has gone, but nothing brings either back
+  except typing it again.
+- **A few more lines give a point where a refusal would be safer.** With Ann serving, `bob smash into
+  the net cord`, `bob forehand long rally of 12` and `bob to return` are all Bob's winners.
+  `ann v lucky`, meant as "very lucky", starts a match against Lucky.
+- **The Gazette quotes a corrected point without its punctuation.** `fix 1 bob lob, out of reach,
+  winner!` is quoted as "bob lob out of reach winner". A new point is quoted as it was typed.
