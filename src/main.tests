@@ -1,6 +1,7 @@
 // These tests run the real main on a simulated machine.
-import server/scenarios { becomes_true, check_all_or_nothing, read_file, run_command }
-import server/scenarios { start_command, write_file }
+import io
+import server/scenarios { HostProcess, becomes_true, check_all_or_nothing, main_host, read_file }
+import server/scenarios { run_command, start_command, write_file }
 
 fn with_tool(scene: fn()) { scenarios.run(main, autostart: false, scene) }
 
@@ -36,6 +37,48 @@ test "a second box can't overwrite the first one's points" with scenarios {
     first.type_text("a\nquit\n")
     expect first.wait_for_exit(1s) == 0
     expect run_command("", input: "score\n").stdout.contains("15-love")
+  })
+}
+
+const has_changed =
+  "commentary: the archive has changed, so it was left alone and the last line wasn't saved\n"
+
+// A box that has acknowledged Ann's first point, and is waiting for the next.
+fn running_box() -> HostProcess {
+  box = start_command("")
+  box.type_text("Ann v Bob\na\n")
+  expect becomes_true(1s, () => box.stdout().contains("1. Ann won the point."))
+  box
+}
+
+fn move_folder(to: Str) {
+  main_host().run_function(() => io.rename("tennis", "./{to}"))
+}
+
+test "a box whose folder was moved away doesn't overwrite a second one's match" with scenarios {
+  with_tool(() => {
+    first = running_box()
+    move_folder("old")
+    expect run_command("", input: "Cy v Di\nc\nquit\n").exit_code == 0
+
+    answered = first.stdout()
+    first.type_text("b\nquit\n")
+    expect first.wait_for_exit(1s) == 1
+    expect first.stdout() == answered and first.stderr() == has_changed
+    expect run_command("", input: "score\n").stdout.contains("15-love, Cy serving")
+    expect run_command("old", input: "score\n").stdout.contains("15-love, Ann serving")
+  })
+}
+
+test "a backup that's copied in during a run is left alone" with scenarios {
+  with_tool(() => {
+    _ = run_command("backup", input: "Cy v Di\nc\n")
+    backup = read_file("backup/matches.json") else panic("it was just saved")
+    box = running_box()
+    write_file("tennis/matches.json", backup)
+    box.type_text("b\nquit\n")
+    expect box.wait_for_exit(1s) == 1
+    expect read_file("tennis/matches.json") == backup
   })
 }
 
