@@ -1,7 +1,8 @@
 // These tests run the real main on a simulated machine.
 import io
+import sim
 import server/scenarios { HostProcess, becomes_true, check_all_or_nothing, main_host, read_file }
-import server/scenarios { run_command, start_command, write_file }
+import server/scenarios { remove_file, run_command, start_command, write_file }
 
 fn with_tool(scene: fn()) { scenarios.run(main, autostart: false, scene) }
 
@@ -79,6 +80,103 @@ test "a backup that's copied in during a run is left alone" with scenarios {
     box.type_text("b\nquit\n")
     expect box.wait_for_exit(1s) == 1
     expect read_file("tennis/matches.json") == backup
+  })
+}
+
+const archive_file = "tennis/matches.json"
+
+// Moves the folder away and starts a box in a new one, which may have a copy of the archive.
+fn box_in_new_folder(old_folder: Str, has_copy: Bool) -> HostProcess {
+  contents = read_file(archive_file)
+  move_folder(old_folder)
+  if has_copy and contents is some(text) { write_file(archive_file, text) }
+  box = start_command("")
+  expect becomes_true(1s, () => box.stdout() != "")
+  box
+}
+
+// Types a line, and returns whether the box answered it or exited without a word.
+fn is_answered(box: HostProcess, line: Str) -> Bool {
+  before = box.stdout()
+  box.type_text("{line}\n")
+  expect becomes_true(5s, () => box.stdout() != before or box.exit_code() is not none)
+  box.stdout() != before
+}
+
+type Event =
+  | play(box: u8)
+  | ask(box: u8)
+  | move_and_start(has_copy: Bool)
+  | restore(backup: u8)
+  | remove
+
+type Events = List<Event> where it.size <= 16
+
+// A running box, and what the archive held when that box last read it or saved it.
+data Running { box: HostProcess, known: Text? }
+
+test "whatever is done to the folder, a box saves over just what it knows, or nothing" (
+  events: Events,
+) with scenarios {
+  with_tool(() => {
+    var boxes: List<Running> = [Running { box: running_box(), known: read_file(archive_file) }]
+    var backups: List<Text> = ["", read_file(archive_file) else panic("it was just saved")]
+    for number, event in events {
+      had = read_file(archive_file)
+      match event {
+        :play(choice) if not boxes.is_empty() => {
+          at = Int(choice) % boxes.size
+          box = boxes[at].box
+          is_safe = had is none or had == boxes[at].known
+          expect is_answered(box, "Cy v Di{number}") == is_safe
+          if is_safe {
+            saved = read_file(archive_file) else ""
+            expect saved.contains("\"Di{number}\"")
+            boxes[at].known = saved
+            backups.push(saved)
+          } else {
+            expect box.exit_code() == 1 and box.stderr() == has_changed
+            expect read_file(archive_file) == had
+            _ = boxes.remove(at)
+          }
+        }
+        :ask(choice) if not boxes.is_empty() => {
+          expect is_answered(boxes[Int(choice) % boxes.size].box, "matches")
+          expect read_file(archive_file) == had
+        }
+        // No box starts on the empty backup, which can't be read.
+        :move_and_start(has_copy) => boxes.push(Running {
+          box: box_in_new_folder("old{number}", has_copy and had != ""),
+          known: read_file(archive_file),
+        })
+        :restore(choice) => write_file(archive_file, backups[Int(choice) % backups.size])
+        :remove => remove_file(archive_file)
+        :play(_) | :ask(_) => {}
+      }
+    }
+
+    for each in boxes { each.box.signal(:kill) }
+  })
+}
+
+test "of two boxes that save at the same moment, one is answered and kept" with scenarios {
+  with_tool(() => {
+    first = running_box()
+    second = box_in_new_folder("old", has_copy: each(true, false))
+    operation = each(1..=40)
+    (is_first_answered, during) = sim.pause_at_file_operation(
+      operation,
+      1s,
+      () => is_answered(first, "Cy v Di"),
+      _ => is_answered(second, "Ed v Flo"),
+    )
+
+    if operation == 40 { expect during is none }  // So no operation was left out.
+    is_second_answered = during else is_answered(second, "Ed v Flo")
+    saved = read_file(archive_file) else ""
+    expect is_first_answered != is_second_answered
+    expect saved.contains("Di") == is_first_answered and saved.contains("Flo") == is_second_answered
+    for box in [first, second] { box.signal(:kill) }
   })
 }
 
