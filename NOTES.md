@@ -14,7 +14,7 @@
 4. We never hear a statistic twice in a match, unless something new hangs on it.
 5. A theory that fails is eaten, and one that hasn't failed isn't.
 6. The report tells the points that most changed the likely winner.
-7. A point or a gap that the program has acknowledged is never lost.
+7. A point or a gap that the program has acknowledged is never lost, whichever copy took it.
 8. "Net", "long", "wide" and "out" cost a player the point only where README.md's rule for a miss
    says so.
 9. A refused line changes nothing.
@@ -137,3 +137,5 @@ Saving
 - An archive in which a `set` has an impossible score can't be read.
 - Only one copy of the program can use a folder at a time. It exits with 1 if another has it, if
   the archive can't be read, or if a line can't be saved.
+- A missing archive is written again by the next line that needs saving. If its folder is missing
+  too, that line can't be saved.

@@ -107,6 +107,15 @@ match. It changes only the open match, finished or not.
   later matches too, and Monty strikes out a theory that rested on one.
 - `undo` still takes back the last point. To take back a name, rename again.
 
+### If the archive changes during a run
+The matches are in the folder's `matches.json`. If a line needs saving, and that file isn't what
+this copy last read or saved, the box leaves it alone. It doesn't answer the line, says that the
+archive has changed, and exits with 1. Start it again to go on from what's there now.
+
+The box looks just before it saves. Copies of the box on one machine take turns, but a change that
+anything else makes in the instant between the look and the save can still be overwritten. So it's
+safest to quit before you move the folder or copy in a backup.
+
 ## What's proved, and what's tested
 The rules below are proved for every input, provided that the program doesn't panic or run out of
 memory. Two jobs are only tested throughout: reading what you type, which includes choosing the
@@ -154,9 +163,9 @@ figures that she has given in a match and hasn't withdrawn.
   the swings, which points are added from other games, and the numbers that it prints are only
   tested.
 - **Saving.** A line that changes the matches has no answer until they've been saved. Only a
-  correction takes away a point, and only from the open match. Reading the archive back, and that a
-  save survives a crash, are only tested. Each save overwrites the archive, so quit before you move
-  the folder or replace its file.
+  correction takes away a point, and only from the open match. Each save is made on condition that
+  the archive is missing, or is as this copy last knew it. That the condition is enforced, reading
+  the archive back, and that a save survives a crash are only tested.
 - **Lengths.** No command enters a point that ends in a serve or a return after more than 2 shots,
   or in an ace or a double fault after more than 1. The proof leaves out a point that's just like
   one the match already has, since an old archive may break this rule.
@@ -178,5 +187,6 @@ Tested:
   program and checked by a separate scorer (test/season.py): every call, every figure of Ida's, the
   record book, Monty's verdicts after each point, and the figures in each report. One player is then
   renamed in each of her matches, and keeps her points and records.
-- The reading of points, the wording, and saving through kills, power cuts and a second copy of the
-  program.
+- Several copies of the program, while the folder is moved and the archive replaced or removed at
+  random, and two copies that save at the same moment.
+- The reading of points, the wording, and saving through kills and power cuts.

@@ -83,6 +83,18 @@ test "a backup that's copied in during a run is left alone" with scenarios {
   })
 }
 
+test "a missing archive is written again, but not a missing folder" with scenarios {
+  with_tool(() => {
+    box = running_box()
+    remove_file("tennis/matches.json")
+    expect is_answered(box, "b")
+    move_folder("old")
+    expect not is_answered(box, "a") and box.exit_code() == 1
+    expect box.stderr().starts_with("commentary: the last line may not have been saved: ")
+    expect run_command("old", input: "score\n").stdout.contains("15-all")
+  })
+}
+
 const archive_file = "tennis/matches.json"
 
 // Moves the folder away and starts a box in a new one, which may have a copy of the archive.
