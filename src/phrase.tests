@@ -20,6 +20,14 @@ test "the named player hit the last shot" {
   expect heard("ann passes bob") == "Ann: Ann won it with a passing shot"
 }
 
+test "an unforced shot is an error" {
+  expect heard("bob forehand unforced, 14 shots") == "Ann: Bob missed a forehand (14 shots)"
+  expect heard("bob unforced") == "Ann: Bob made an error"
+  expect heard("unforced by ann") == "Bob: Ann made an error"
+  expect heard("bob unforced backhand") == "Ann: Bob missed a backhand"
+  expect heard("bob unforced winner") fails :mixed
+}
+
 test "aces and double faults are the server's" {
   expect heard(each("ace", "ann aces bob", "an ace out wide")) == "Ann: Ann served an ace"
   expect heard(each("df", "Ann double-faults")) == "Bob: Ann double-faulted"
