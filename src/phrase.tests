@@ -621,3 +621,18 @@ test "a length is refused just where the last shot comes too early for it" {
     }
   }
 }
+
+test "every word for an error is read just as error is, wherever it stands" (seed: u32) {
+  words = ["unforced", "Unforced", "unforced error", "ue", "miss", "shank", "whiff", "mishit"]
+  var rng = random.new(seed)
+  for _ in 0..10 {
+    description = random_description(edit rng)
+    for line in ["@ {description}", "{description} @", description.replace("ann", "ann @")] {
+      expected = heard_or_refused(line.replace("@", "error"))
+      expect not "{expected} from {line}".starts_with("Ann")
+      for word in words {
+        expect (line, word, heard_or_refused(line.replace("@", word))) == (line, word, expected)
+      }
+    }
+  }
+}
