@@ -37,7 +37,7 @@ table meaning_of(words: Str) -> Meaning? {
   "df" or "double fault" or "double faults" or "double faulted" => :double_fault
   "winner" or "unreturned" or "putaway"        => :winner
   "error" or "ue" or "miss" or "misses" or "missed" or "shank" => :error(none)
-  "shanks" or "whiff" or "whiffs" or "mishit" or "mishits" => :error(none)
+  "shanks" or "whiff" or "whiffs" or "mishit" or "mishits" or "unforced" => :error(none)
   "nets" or "netted"                           => :error(:net)
   "net"                                        => :maybe_miss(:net)
   "long"                                       => :maybe_miss(:long)
@@ -58,7 +58,7 @@ table meaning_of(words: Str) -> Meaning? {
   "a" or "an" or "the" or "it" or "in" or "into" or "to" or "on" or "of" => :filler
   "with" or "and" or "after" or "by" or "for" or "past" or "over" => :filler
   "hit" or "hits" or "puts" or "point" or "shot" or "shots" or "rally" => :filler
-  "unforced" or "down the line" or "crosscourt" or "cross court" => :filler
+  "down the line" or "crosscourt" or "cross court" => :filler
   "long rally" or "long point" or "at net" or "at the net" or "net cord" => :filler
   "over the net" or "off the net" or "inside-out" => :filler
   else                                         => none
