@@ -122,6 +122,30 @@ test "a result stays when its tiebreak turns out to have been seen, but not when
   )
 }
 
+// Ann wins the match on point 8, and would have on point 7 if point 5 had been hers.
+const near_whitewash = "Ann v Bob, one set, short sets; game a; game a; game a; a; b; a; a; a"
+
+test "a record stays when the match turns out to have ended sooner" {
+  expect answer("", near_whitewash).has("  IDA: A record for the most games in a row: 4, by Ann.")
+  expect answer(near_whitewash, "fix 5 a; undo; records") == [
+    "Point 5 is now: Ann won the point. [Ann beat Bob 4-0.]",
+    "Check point 8, \"Ann won the point\": it comes after the end of the match, and doesn't count.",
+    "Type \"report\" for the Gazette's corrected edition.",
+    "Point 8 is gone: Ann won the point. [Ann beat Bob 4-0.]",
+    "Type \"report\" for the Gazette's corrected edition.",
+    "The record for the most games in a row: 4, by Ann against Bob in match 1.",
+  ]
+}
+
+test "a figure after the end of its match stays until a correction makes it false" {
+  start = "Ann v Bob, one set; set ann 6-3; {near_whitewash}"
+  figure = "Ann has won both matches in this rivalry."
+  expect answer("", start).has("  IDA: {figure}")
+  expect not answer(start, "fix 5 a; fix 5 b").any(text => text.contains("IDA"))
+  expect answer("{start}; fix 5 a; open 1", "fix 1 set bob 6-3")
+    .has("  IDA: I take this back, from match 2: \"{figure}\"")
+}
+
 test "a record goes with a renamed player" {
   expect answer("Anne v Bob; anne forehand winner, 12 shots", "rename anne ann; records") == [
     "Anne is now Ann in match 1. [0-all in the first set: 15-love, Ann serving.]",
