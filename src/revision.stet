@@ -45,11 +45,13 @@ proof fn one_more_point(
 
 // Replays a match into the history, and checks each remark at the moment when it was made.
 fn recheck(edit history: History, edit current: Match) -> List<Retraction> {
-  // A count stays exactly if it agrees with the points that had been played when it was given.
+  // A count stays exactly if it agrees with the points that had been played when it was given,
+  // which is all of them if that's now after the end of the match.
   spec earlier = (old history).rivalry_of((old current).card.players)
   claim every remark in old current.said.all {
     if remark.fact.is_count() {
-      current.said.all.has(remark) == remark.agrees_with(earlier, current.card.played())
+      judged = Remark { ..remark, at: min(remark.at, current.card.played().size) }
+      current.said.all.has(remark) == judged.agrees_with(earlier, current.card.played())
     }
   }
 

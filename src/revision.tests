@@ -218,8 +218,7 @@ fn tapes_until(matches: [Match], index: Size, count: Size) -> List<Tape> {
 }
 
 fn is_true_at(matches: [Match], index: Size, remark: Remark) -> Bool {
-  if remark.at > matches[index].card.played().size { return false }
-
+  // A figure after the end of its match is judged on all of that match.
   tapes = tapes_until(matches, index, remark.at)
   if needs_caveat(remark.fact, tapes) and not remark.has_caveat { return false }
   if remark.fact is not :turn(_) { return agrees(remark.fact, tapes) }
@@ -394,6 +393,41 @@ test "a correction takes back each record, figure and theory that it made false,
     } else {
       check_correction(before, booth.archive.matches, index, line, said)
     }
+  }
+}
+
+// Corrects the one of these points that's drawn, in the open match, and checks the answer.
+fn check_random_correction(
+  edit booth: Booth,
+  edit rng: random.Rng,
+  last_number: Int,
+  reach: Int,
+  has_gaps: Bool,
+) {
+  before = booth.archive.matches
+  number = last_number - rng.below(reach)
+  point = random_point_line(edit rng, if has_gaps { 25 } else { 0 })
+  line = ["fix {number} {point}", "insert {number} {point}", "delete {number}"][rng.below(3)]
+  said = say(edit booth, line)
+  if not said[0].starts_with("? ") {
+    check_correction(before, booth.archive.matches, before.size - 1, line, said)
+  }
+}
+
+test "corrections that move the end of a match take back just what they make false" (
+  seed: u32,
+  has_gaps: Bool,
+) {
+  set_time_limit(120s)
+  var booth = booth_after("Ann v Bob one set; set a 6-3; Bob v Ann one short set no-ad")
+  var rng = random.new(seed)
+  while not booth.archive.matches[1].card.score().is_over() {
+    _ = say(edit booth, random_point_line(edit rng, if has_gaps { 10 } else { 0 }))
+  }
+
+  for _ in 0..8 {
+    last_number = booth.archive.matches[1].card.played().size
+    check_random_correction(edit booth, edit rng, last_number, 10, has_gaps)
   }
 }
 
