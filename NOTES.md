@@ -109,9 +109,11 @@ Corrections
 - Every record that's lost is named. Of other withdrawn figures, five are quoted and the rest
   counted. A sentence that was given twice in a match is one figure, and in two matches it's two.
   With and without "as far as we saw", it's two sentences.
-- A figure is judged at the moment when it was given. A swing, a new favorite or a comeback stays
-  only if it's still big enough to remark on. A comeback runs from the first score at which the
-  player was furthest behind.
+- A figure is judged at the moment when it was given. If that now falls after the end of the match,
+  it's judged as if given on the last point or gap, until its own point counts again. A theory that
+  rests on such a figure stays with it, Untested.
+- A swing, a new favorite or a comeback stays only if it's still big enough to remark on. A comeback
+  runs from the first score at which the player was furthest behind.
 - A figure that a correction makes premature is withdrawn, since it depended on the corrected point.
   If Ann wins the first 7 points and we delete the third, Ida takes back "Ann has won all 5 points".
 - A result that Ida gave as `7-6` stays when a correction shows it as `7-6 (7-4)`. The other way

@@ -144,10 +144,10 @@ figures that she has given in a match and hasn't withdrawn.
   tested.
 - **Corrections.** A correction changes only one point or gap. When a match's log is checked again,
   a tally, a running streak or a count of aces or double faults stays exactly if it agrees with the
-  points up to where it was given, and has any `as far as we saw` that it needs. The exception is a
-  figure given on a point that now falls after the end of the match, which is dropped even if it's
-  true (see REVIEWS.md). Judging the other figures, checking every later match, and that Ida tells
-  you of each lost record and dropped figure are only tested.
+  points up to where it was given, and has any `as far as we saw` that it needs. If it was given on
+  a point that now falls after the end of the match, that's all the points that count. Judging the
+  other figures, checking every later match, and that Ida tells you of each lost record and dropped
+  figure are only tested.
 - **Renaming.** A rename changes at most one name in the open match, and no other match's names or
   points. So long as the two names differ, each player has the same sets, games and points as
   before, and the same one is serving. That the right player gets the right name, that each point
@@ -176,8 +176,9 @@ it has a `set` with an impossible score.
 
 Tested:
 - Every kind of fact, against a slow recount of random seasons, with and without gaps.
-- Random corrections, against the same recount. Each lost record is named, each figure that's now
-  false is quoted or counted once, and no other is withdrawn, but for the exception above.
+- Random corrections, against the same recount, including ones that move the end of a match. Each
+  lost record is named, each figure that's now false is quoted or counted once, and no other is
+  withdrawn.
 - Random renames, in the same way. The match's points and its own figures read as they did, but for
   the name.
 - The record book of a random season, against the recount, with each of its matches open.

@@ -87,6 +87,21 @@ fn recheck(edit history: History, edit current: Match) -> List<Retraction> {
     still_true.append(confirmed(almanac, current.said.all))
   }
 
+  prove almanac.has_counted(earlier, played)
+  prove every remark in current.said.all {
+    if remark.fact.is_count() {
+      remark.is_true(almanac) == Remark { ..remark, at: played.size }.agrees_with(earlier, played)
+    }
+  } by {
+    true_counts_agree(remark.fact, almanac, earlier, played)
+  }
+
+  // A remark that now falls after the end is judged as if made on the last point or gap. It keeps
+  // its place, since another correction may make its point count again.
+  still_true.append(
+    current.said.all.filter(remark => remark.at > played.size and remark.is_true(almanac))
+  )
+
   history.add(almanac)
   current.said.keep_only(still_true).map(remark => {
     Retraction { match_number: almanac.match_number, players: almanac.players, remark }

@@ -146,6 +146,16 @@ test "a figure after the end of its match stays until a correction makes it fals
     .has("  IDA: I take this back, from match 2: \"{figure}\"")
 }
 
+test "a theory stays with its evidence, if that falls after the end and is still true" {
+  start = "Ann v Bob one short set; game b; game b; game a; game a;{points("babababaaab")}"
+    + "b bh out;".repeat(3)
+  expect answer("{start}fix 15 a; insert 15 b bh out", "score; theories")[..3] == [
+    "Ann beat Bob 4-2.",
+    "Before play: Ann is a born winner, so Ann will win this match. Right.",
+    "After point 19: Bob is haunted, so Bob will miss at least 2 of the next 3 point-ending backhands. Untested.",
+  ]
+}
+
 test "a record goes with a renamed player" {
   expect answer("Anne v Bob; anne forehand winner, 12 shots", "rename anne ann; records") == [
     "Anne is now Ann in match 1. [0-all in the first set: 15-love, Ann serving.]",
