@@ -113,6 +113,27 @@ test "a comeback stays when its last point turns out to be unseen" {
   expect answer(start, "fix 10 game a").size == 1
 }
 
+test "a comeback stays when it turns out to have come sooner, until it hasn't come at all" {
+  start = "Ann v Bob;{"game b;".repeat(3)}game a; game a;{points("baaaa")}"
+  expect answer(start, "fix 6 a; undo; undo") == [
+    "Point 6 is now: Ann won the point. [3-all in the first set: 15-love, Ann serving.]",
+    "Point 10 is gone: Ann won the point. [3-all in the first set. Ann to serve.]",
+    "Point 9 is gone: Ann won the point. [3-2 to Bob in the first set: love-40, Bob serving, break point Ann.]",
+    "  IDA: I take this back, from match 1: \"Ann has come from 0-3 down to 3-all.\"",
+  ]
+}
+
+test "a new favorite stays when it turns out to have come sooner, but not at even chances" {
+  start = "Ann v Bob, one set; game b; game b; game a; game a; a"
+  expect answer(start, "insert 5 a; odds; fix 5 b; odds") == [
+    "New point 5: Ann won the point. [2-all in the set: 30-love, Ann serving.]",
+    "Ann 60%, Bob 40%",
+    "Point 5 is now: Bob won the point. [2-all in the set: 15-all, Ann serving.]",
+    "  IDA: I take this back, from match 1: \"Ann is now the favorite, after being down to 25%.\"",
+    "Ann 50%, Bob 50%",
+  ]
+}
+
 test "a result stays when its tiebreak turns out to have been seen, but not when it wasn't" {
   set_point = "Ann v Bob one short set;{"game a; game b;".repeat(4)}{points("a".repeat(6))}"
   expect answer("{set_point}game a; Ann v Bob; open 1", "fix 15 a")
