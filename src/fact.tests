@@ -32,6 +32,25 @@ test "every fact agrees with a slow count of the points" (seed: u32, has_gaps: B
   }
 }
 
+test "a turning point is true at just the moments when the slow count says so" (
+  seed: u32,
+  has_gaps: Bool,
+) {
+  set_time_limit(120s)
+  for card in random_season(seed, has_gaps) {
+    played = card.played()
+    made = List.filled_by(played.size, at => turns(played[..=at])).flat_map(each => each)
+    var almanac = Almanac(History {}, card), tape = Tape { players: card.players, played: [] }
+    for each in played {
+      almanac.add(each)
+      tape.played.push(each)
+      for turn in made {
+        expect Fact.turn(turn).is_true(almanac) == agrees(:turn(turn), [tape])
+      }
+    }
+  }
+}
+
 test "two facts are the same figure exactly when they're given in the same words" (
   seed: u32,
   has_gaps: Bool,

@@ -1,7 +1,7 @@
 // A slow count of the points, which shares none of the almanac's code. Tests judge facts by it.
 import ./contest { Contest }
 import ./fact { Fact }
-import ./odds { certain, chance, even }
+import ./odds { certain, chance, even, percent }
 import ./point { Players }
 import ./records { Category, Mark }
 import ./score { Pair, Side }
@@ -193,6 +193,25 @@ pub fn turns(played: [Played]) -> List<Turn> {
   found
 }
 
+// Whether a turning point is true after the last of these points, whichever one brought it about.
+// A chance is quoted to the nearest percent, and stays true while that does.
+fn has_turned(turn: Turn, played: [Played]) -> Bool {
+  now = played.last()?.after else return false
+  match turn {
+    :swing(side, from, to) => turns(played).any(made => {
+      made is :swing(made_by, before, after)
+        and (made_by, percent(before), percent(after)) == (side, percent(from), percent(to))
+    })
+    :new_favorite(side, quoted) => chance(now, side) > even
+      and played.map(each => chance(each.after, side)).min() is some(lowest)
+      and 10 * lowest <= 3 * certain
+      and percent(lowest) == percent(quoted)
+    :comeback(_, _, level_at) => now.games == Pair { first: level_at, second: level_at }
+      and played.find_last_where(each => wins_game(each)) is some(leveler)
+      and turns(played[..=leveler]).has(turn)
+  }
+}
+
 // The quoted sets may leave out a tiebreak's points.
 fn are_same_sets(quoted: Str, actual: Str) -> Bool {
   var rest = quoted
@@ -259,6 +278,6 @@ pub fn agrees(fact: Fact, tapes: [Tape]) -> Bool {
         and played.last()?.point.winner == meeting.winner
         and are_same_sets(meeting.sets, sets_text(played, meeting.winner))
     }
-    :turn(turn) => turns(now.played).has(turn)
+    :turn(turn) => has_turned(turn, now.played)
   }
 }

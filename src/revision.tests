@@ -4,7 +4,7 @@ import ./archive { Archive }
 import ./booth { Booth }
 import ./helpers { answer, booth_after, points, random_line, random_point_line, say }
 import ./records { Mark }
-import ./recount { Breaker, Tape, agrees, needs_caveat, record_breakers, turns }
+import ./recount { Breaker, Tape, agrees, needs_caveat, record_breakers }
 import ./theory { Theory }
 import ./umpire
 
@@ -251,13 +251,7 @@ fn tapes_until(matches: [Match], index: Size, count: Size) -> List<Tape> {
 fn is_true_at(matches: [Match], index: Size, remark: Remark) -> Bool {
   // A figure after the end of its match is judged on all of that match.
   tapes = tapes_until(matches, index, remark.at)
-  if needs_caveat(remark.fact, tapes) and not remark.has_caveat { return false }
-  if remark.fact is not :turn(_) { return agrees(remark.fact, tapes) }
-
-  // A chance is quoted to the nearest percent, and stays true while that does.
-  Tape { players, played } = tapes[index]
-  turns(played)
-    .any(turn => sentence(:turn(turn), players, false) == sentence(remark.fact, players, false))
+  agrees(remark.fact, tapes) and (remark.has_caveat or not needs_caveat(remark.fact, tapes))
 }
 
 fn expect_all_true(booth: Booth) {
@@ -427,7 +421,7 @@ test "a correction takes back each record, figure and theory that it made false,
   }
 }
 
-// Corrects the one of these points that's drawn, in the open match, and checks the answer.
+// Corrects one of the `reach` points up to this one, in the latest match, and checks the answer.
 fn check_random_correction(
   edit booth: Booth,
   edit rng: random.Rng,
@@ -459,6 +453,25 @@ test "corrections that move the end of a match take back just what they make fal
   for _ in 0..8 {
     last_number = booth.archive.matches[1].card.played().size
     check_random_correction(edit booth, edit rng, last_number, 10, has_gaps)
+  }
+}
+
+test "corrections just before a turning point take back just what they make false" (
+  seed: u32,
+  has_gaps: Bool,
+) {
+  set_time_limit(120s)
+  var booth = booth_after("Ann v Bob one set;{"game b;".repeat(3)}game a; game a")
+  var rng = random.new(seed)
+  for _ in 0..30 {
+    is_pressing = rng.below(2) == 0
+    _ = say(edit booth, if is_pressing { "a" } else { random_point_line(edit rng, 0) })
+  }
+
+  for remark in booth.archive.matches[0].said.all.filter(each => each.fact is :turn(_)) {
+    for _ in 0..3 {
+      check_random_correction(edit booth, edit rng, remark.at, 6, has_gaps)
+    }
   }
 }
 
