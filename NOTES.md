@@ -80,7 +80,6 @@ Gaps
 - The lead of an unfinished match counts the `points that we saw` too.
 - A gap that falls after the end of the match is kept and flagged like a point. Until it counts
   again, its score isn't checked and it puts "as far as we saw" on nothing.
-- If `fix` turns a point into a gap, a comeback or a new favorite that's still true stays.
 
 Commentary
 - Ida gives at most one statistic a point, and two before play, besides the evidence for a theory.
@@ -112,8 +111,11 @@ Corrections
 - A figure is judged at the moment when it was given. If that now falls after the end of the match,
   it's judged as if given on the last point or gap, until its own point counts again. A theory that
   rests on such a figure stays with it, Untested.
-- A swing, a new favorite or a comeback stays only if it's still big enough to remark on. A comeback
-  runs from the first score at which the player was furthest behind.
+- A comeback or a new favorite is judged whichever point or gap brought it about. A comeback stays
+  if the games then stood level as it says, having come level from that score. It runs from the
+  first score at which the player was furthest behind. A new favorite stays if their chance was then
+  over half, as it is once they've won, and their lowest so far rounds to the figure given.
+- A swing, a new favorite or a comeback stays only if it's still big enough to remark on.
 - A figure that a correction makes premature is withdrawn, since it depended on the corrected point.
   If Ann wins the first 7 points and we delete the third, Ida takes back "Ann has won all 5 points".
 - A result that Ida gave as `7-6` stays when a correction shows it as `7-6 (7-4)`. The other way

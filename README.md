@@ -176,9 +176,9 @@ it has a `set` with an impossible score.
 
 Tested:
 - Every kind of fact, against a slow recount of random seasons, with and without gaps.
-- Random corrections, against the same recount, including ones that move the end of a match. Each
-  lost record is named, each figure that's now false is quoted or counted once, and no other is
-  withdrawn.
+- Random corrections, against the same recount, including ones that move a turning point or the end
+  of a match. Each lost record is named, each figure that's now false is quoted or counted once, and
+  no other is withdrawn.
 - Random renames, in the same way. The match's points and its own figures read as they did, but for
   the name.
 - The record book of a random season, against the recount, with each of its matches open.

@@ -113,6 +113,9 @@ fn Almanac.update_records(edit self, played: Played) {
   }
 }
 
+// A swing is true only of its own point, but the other turns go on being true.
+pub fn Almanac.true_turns(self) -> List<Turn> { @new_turns + @tide.standing(@score) }
+
 pub spec fn is_ace_by(side: Side, played: Played) -> Bool {
   played.point.ending is :ace and played.point.winner == side
 }

@@ -1,6 +1,6 @@
 // Spots the turning points of a match as they happen.
 import ./odds { Chance, certain, chance, even }
-import ./score { Pair, Side }
+import ./score { Pair, Score, Side }
 import ./scorecard { Played }
 
 const big_swing = certain / 10
@@ -14,7 +14,12 @@ pub type Turn =
 
 data Trough { chance: Chance = even, games: Pair = Pair {} }
 
-pub type Tide { biggest_swing: Int = 0, first: Trough = Trough {}, second: Trough = Trough {} }
+pub type Tide {
+  biggest_swing: Int = 0,
+  first: Trough = Trough {},
+  second: Trough = Trough {},
+  comeback: Turn? = none,  // the one that the latest game completed
+}
 
 pub fn Tide.new() -> Tide { Tide {} }
 
@@ -25,6 +30,8 @@ fn Tide.trough(self, side: Side) -> edit Trough {
 // Returns the ways in which this point or gap turned the match. Winning it outright isn't one, and
 // only a point has a swing.
 pub fn Tide.add(edit self, played: Played) -> List<Turn> {
+  ends_game = played.prize().ends_game()
+  if ends_game { @comeback = @follow_games(played) }
   if played.after.is_over() { return [] }
 
   side = played.point.winner
@@ -36,19 +43,28 @@ pub fn Tide.add(edit self, played: Played) -> List<Turn> {
     if to - from >= big_swing { turns.push(:swing(side, from, to)) }
   }
 
-  lowest = @trough(side).chance
-  if from <= even < to and lowest <= long_odds { turns.push(:new_favorite(side, lowest)) }
+  if from <= even and @new_favorite(side, to) is some(favorite) { turns.push(favorite) }
   edit opponent = @trough(side.other())
   opponent.chance = min(opponent.chance, certain - to)
 
-  if @follow_games(played) is some(comeback) { turns.push(comeback) }
+  if ends_game and @comeback is some(comeback) { turns.push(comeback) }
   turns
 }
 
-// Keeps each player's worst position since the games were last level.
-fn Tide.follow_games(edit self, played: Played) -> Turn? {
-  if not played.prize().ends_game() { return none }
+// The turns that still hold at this score, which is the latest, whichever point brought them about.
+pub fn Tide.standing(self, score: Score) -> List<Turn> {
+  var turns = Side.all.filter_map(side => @new_favorite(side, chance(score, side)))
+  if @comeback is some(comeback) { turns.push(comeback) }
+  turns
+}
 
+fn Tide.new_favorite(self, side: Side, now: Chance) -> Turn? {
+  lowest = @trough(side).chance
+  if now > even and lowest <= long_odds { :new_favorite(side, lowest) } else { none }
+}
+
+// After each game, keeps each player's worst position since the games were last level.
+fn Tide.follow_games(edit self, played: Played) -> Turn? {
   side = played.point.winner
   games = played.after.games
   if games.leader() is not none {
