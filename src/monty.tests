@@ -51,3 +51,15 @@ test "his pick is judged by the result, and remembered" {
     "Monty's career: 0 right, 1 eaten, 0 untested.",
   ]
 }
+
+// By its end, he has given Ann 2 of the next 3 games.
+fn rout() -> Text { "Ann v Bob;{points("a".repeat(16))}" }
+
+test "he isn't judged on the games that come after an unseen set" {
+  games = each("game a; game a", "game b; game b")
+  expect from_monty(answer(rout(), "set bob 6-4; {games}")) == []
+  expect answer("{rout()}set bob 6-4; {games}", "theories")[1..] == [
+    "After point 16: Bob is a broken spirit, so Ann will win at least 2 of the next 3 games. Untested.",
+    "Monty's career: 0 right, 0 eaten, 2 untested.",
+  ]
+}
