@@ -63,3 +63,11 @@ test "he isn't judged on the games that come after an unseen set" {
     "Monty's career: 0 right, 0 eaten, 2 untested.",
   ]
 }
+
+test "a theory that an unseen set cut off doesn't hold up new ones" {
+  // With his pick and a theory about deuce, he has as many as he can hold at once.
+  start = "{rout()}{points("ab".repeat(7))}a; set bob 6-4"
+  expect answer(start, "theories").last() == "Monty's career: 0 right, 0 eaten, 3 untested."
+  said = answer("{start};{points("aaaabbbbaa")}", "b bh out; b bh out; b bh out")
+  expect from_monty(said).any(text => text.starts_with("Bob is haunted."))
+}

@@ -28,12 +28,18 @@ fn Theory.trials(self) -> Size {
   if @contest() is :matches { 1 } else { 3 }
 }
 
+// Whether it's about games or service games, and a set has ended unseen since it was made.
+spec fn Theory.is_cut_off(self, played: [Played]) -> Bool {
+  @contest() is :games | :service_games(_)
+    and any at in @at..played.size { played[at].point.ending is :unseen_set(_) }
+}
+
 // For each point since the theory that counts toward its contest, whether it went as predicted.
 spec fn Theory.outcomes(self, played: [Played]) -> [Bool] {
   if played.size <= @at { return [] }
   last = played[played.size - 1]
   earlier = played[..played.size - 1]
-  is_trial = counts_toward(@contest(), last, earlier.last()?.point)
+  is_trial = counts_toward(@contest(), last, earlier.last()?.point) and not @is_cut_off(earlier)
   @outcomes(earlier)
     + if is_trial { [(last.point.winner == @about) == @character.is_praise] } else { [] }
 }

@@ -38,7 +38,10 @@ class Theories:
         """Checks that he has owned up to just the verdicts that these points give."""
         for thesis, (name, verb, things, start) in self.predictions.items():
             needed = 1 if things == "matches" else 2
-            trials = outcomes(name, verb, things, points, start)[:3]
+            end = len(points)
+            if things in ("games", "service games"):
+                end = next((at for at in range(start, end) if points[at].gap == "set"), end)
+            trials = outcomes(name, verb, things, points[:end], start)[:3]
             right, wrong = trials.count(True), trials.count(False)
             due = "held" if right >= needed else "failed" if wrong >= needed else "untested"
             assert self.verdicts[-1][thesis] == due, (thesis, trials)
