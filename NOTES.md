@@ -12,7 +12,8 @@
    is a figure that now needs "as far as we saw" and was given without it. Nothing else is.
    The same goes for a `rename`, which moves a match from one rivalry to another.
 4. We never hear a statistic twice in a match, unless something new hangs on it.
-5. A theory that fails is eaten, and one that hasn't failed isn't.
+5. A theory that fails is eaten, and one that hasn't failed isn't. Monty is never judged on games
+   later than those he predicted.
 6. The report tells the points that most changed the likely winner.
 7. A point or a gap that the program has acknowledged is never lost, whichever copy took it.
 8. "Net", "long", "wide" and "out" cost a player the point only where README.md's rule for a miss
@@ -98,6 +99,8 @@ Commentary
   match 1 withdraws match 2's record of 20.
 - Monty picks a winner before play. His other theories are settled by the best of their next three
   trials, and stay untested if the match ends first.
+- A theory that a `set` leaves Untested counts like a settled one for what he says next: he still
+  waits 14 points from when he gave it, and doesn't give it twice in a match.
 - The report tells the three biggest swings, and adds the biggest from other games until it covers
   three games. Among equal swings, one that ended a game comes first, and then the later one.
 

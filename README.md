@@ -91,6 +91,9 @@ entered. The commentators add nothing about it but Monty's verdicts.
   rivalry has had a gap. Tallies of games, tiebreaks, sets and matches never do, and those of
   service games only after `set`. A correction withdraws a figure that now needs those words and
   lacked them.
+- A theory about games or service games that's undecided at a `set` stays Untested, and no longer
+  holds up new theories. A verdict that was saved before this rule stands until Monty next reviews
+  that match, which he does on a point, a gap or a correction in it.
 - Only points have swings, so the report tells only points. Lowest chances and comebacks go by the
   scores that we know.
 - After a correction, each later gap ends whichever game or set is then under way. If that would
@@ -154,10 +157,11 @@ figures that she has given in a match and hasn't withdrawn.
   keeps its shot, length and scorebook line, carrying records and theories over, and withdrawing
   what's now false are only tested.
 - **Theories.** A theory is tried on the next points or gaps that count toward it, and fails exactly
-  when the trials that remain can't save it. The games that a `set` adds aren't trials. When Monty
-  reviews his theories, each gets the verdict that the points give, with one line for each change.
-  That he does so after every point, gap and correction, and strikes out a theory with its evidence,
-  is only tested.
+  when the trials that remain can't save it. One about games or service games is never tried on
+  the games that a later `set` adds, or on any after those. When Monty reviews his theories, each
+  gets the verdict that the points give, with one line for each change. That he does so after every
+  point, gap and correction, when he offers a new theory, and that he strikes one out with its
+  evidence are only tested.
 - **The report.** It tells all the points that were chosen for it, and no others. They include three
   with the biggest swings, or every point if there are fewer, and never a gap. The odds that give
   the swings, which points are added from other games, and the numbers that it prints are only

@@ -113,8 +113,8 @@ fn Almanac.update_records(edit self, played: Played) {
   }
 }
 
-// A swing is true only of its own point, but the other turns go on being true.
-pub fn Almanac.true_turns(self) -> List<Turn> { @new_turns + @tide.standing(@score) }
+// The comeback and the new favorite that are still true. A swing is true only of its own point.
+pub fn Almanac.standing_turns(self) -> List<Turn> { @tide.standing(@score) }
 
 pub spec fn is_ace_by(side: Side, played: Played) -> Bool {
   played.point.ending is :ace and played.point.winner == side

@@ -145,7 +145,8 @@ pub fn Fact.is_true(self, almanac: Almanac) -> Bool {
     :record(mark, beaten) => almanac.book.best(mark.category) == mark
       and (beaten is none or beaten == almanac.book.beaten(mark.category))
     :last_meeting(meeting) => almanac.last_meeting is some(actual) and meeting.is_true_of(actual)
-    :turn(_) => almanac.true_turns().any(turn => @is_same_figure(:turn(turn)))
+    :turn(_) => almanac.new_turns.any(turn => @is_same_figure(:turn(turn)))
+      or almanac.standing_turns().any(turn => @is_same_figure(:turn(turn)))
   }
 }
 

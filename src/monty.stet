@@ -6,6 +6,7 @@ import ./fact { Fact, Series }
 import ./ida
 import ./point { Players }
 import ./score { Side }
+import ./scorecard { Played }
 import ./surprise { surprise }
 import ./theory { Theory, Verdict }
 
@@ -95,21 +96,21 @@ fn hunches_about(almanac: Almanac, character: Character) -> List<Theory> {
   Side.all.filter_map(side => hunch(almanac, character, side))
 }
 
-fn next_theory(almanac: Almanac, held: [Theory]) -> Theory? {
+fn next_theory(almanac: Almanac, held: [Theory], played: [Played]) -> Theory? {
   claim if result is some(theory) { is_supported(theory, almanac) }
 
   if almanac.latest is none { return pick(almanac) }
 
-  untested = held.filter(theory => theory.announced is :untested)
+  pending = held.filter(theory => theory.is_pending(played))
   is_too_soon = held.any(theory => almanac.entry_count - theory.at < points_between_theories)
-  if almanac.score.is_over() or untested.size >= most_at_once or is_too_soon { return none }
+  if almanac.score.is_over() or pending.size >= most_at_once or is_too_soon { return none }
 
   hunches = Character.all
     .filter(character => not held.any(theory => theory.character == character))
     .flat_map(character => hunches_about(almanac, character))
   prove every theory in hunches { is_supported(theory, almanac) }
   hunches
-    .filter(theory => not untested.any(other => other.contest() == theory.contest()))
+    .filter(theory => not pending.any(other => other.contest() == theory.contest()))
     .max_by(
       theory => (
         theory.evidence.map(fact => surprise(almanac, fact)) else 0.0,
@@ -144,7 +145,7 @@ pub fn theorize(almanac: Almanac, edit current: Match, earlier: [Match]) -> List
     result.has(ida.spoken(remark, almanac.players)) and ida.is_sound(remark, almanac)
   }
 
-  theory = next_theory(almanac, current.theories) else return []
+  theory = next_theory(almanac, current.theories, current.card.played()) else return []
   players = almanac.players
   commitment = in_turn(commitments, almanac.match_number, current.theories.size)
   var lines: List<Text> = [

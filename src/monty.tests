@@ -1,4 +1,5 @@
-import ./helpers { answer, points }
+import ./booth { Booth }
+import ./helpers { answer, booth_after, points, say }
 
 fn from_monty(lines: [Text]) -> List<Text> {
   lines.filter_map(text => "{try text.strip_prefix("  MONTY: ")}")
@@ -68,6 +69,16 @@ test "a theory that an unseen set cut off doesn't hold up new ones" {
   // With his pick and a theory about deuce, he has as many as he can hold at once.
   start = "{rout()}{points("ab".repeat(7))}a; set bob 6-4"
   expect answer(start, "theories").last() == "Monty's career: 0 right, 0 eaten, 3 untested."
-  said = answer("{start};{points("aaaabbbbaa")}", "b bh out; b bh out; b bh out")
+  said = answer("{start};{points("aaaabbbbbb")}", "b bh out; b bh out; b bh out")
   expect from_monty(said).any(text => text.starts_with("Bob is haunted."))
+}
+
+test "a verdict that was saved before that rule stands until he next reviews the match" {
+  var archive = copy booth_after("{rout()}set bob 6-4; game a; game a").archive
+  archive.matches[0].theories[1].announced = :held
+  var booth = Booth(archive)
+  expect say(edit booth, "Cy v Di; c; open 1; rename ann Zoe; theories").last()
+    == "Monty's career: 1 right, 0 eaten, 2 untested."
+  expect from_monty(say(edit booth, each("z", "game z", "fix 1 z lob")))
+    == ["I gloated too soon. It's still to be shown that Bob is a broken spirit."]
 }

@@ -44,6 +44,18 @@ spec fn Theory.outcomes(self, played: [Played]) -> [Bool] {
     + if is_trial { [(last.point.winner == @about) == @character.is_praise] } else { [] }
 }
 
+// Whether this is a set whose unseen games may have been the ones that it predicted.
+fn Theory.is_hidden_by(self, each: Played) -> Bool {
+  @contest() is :games | :service_games(_) and each.point.ending is :unseen_set(_)
+}
+
+// Whether it's still waiting for a verdict, and one can still come.
+pub fn Theory.is_pending(self, played: [Played]) -> Bool {
+  claim result == (@announced is :untested and not @is_cut_off(played))
+
+  @announced is :untested and not played[min(@at, played.size)..].any(each => @is_hidden_by(each))
+}
+
 // Whether each of its trials so far went as predicted.
 pub fn Theory.results(self, played: [Played]) -> List<Bool> {
   claim result == @outcomes(played).first_items(@trials())
@@ -52,6 +64,7 @@ pub fn Theory.results(self, played: [Played]) -> List<Bool> {
   for at in @at..played.size {
     invariant results == @outcomes(played.first_items(at)).first_items(@trials())
 
+    if @is_hidden_by(played[at]) { break }
     if results.size < @trials()
         and decided_by(played[at], played.get(at - 1)?.point).has(@contest()) {
       results.push(played[at].point.winner == @expected_winner())
