@@ -81,6 +81,20 @@ test "a serve or a return doesn't end a long rally" {
   expect say(edit booth, "records") == ["Nothing has been worth writing in the record book yet."]
 }
 
+const use_a_gap = "? For play that nobody saw, type \"game ann\" or \"set ann 6-3\"."
+
+test "a line that wins the game or the set isn't scored as one point, unless that point does" {
+  var booth = booth_after("Ann v Bob")
+  expect say(edit booth, "ann wins the game; ann won the game, unseen") == [use_a_gap, use_a_gap]
+  _ = say(edit booth, "a; a; a")
+  expect say(edit booth, "ann won the set; bob wins the game") == [use_a_gap, use_a_gap]
+  expect say(edit booth, "ann wins the game; fix 2 ann wins the game; score") == [
+    "4. Ann won the point. [Game Ann. 1-0 to Ann in the first set. Bob to serve.]",
+    use_a_gap,
+    "1-0 to Ann in the first set. Bob to serve.",
+  ]
+}
+
 test "undo, fix, insert and delete" {
   start = "Ann v Bob; a; b; b"
   expect answer(start, "undo")
