@@ -95,6 +95,51 @@ test "a line that wins the game or the set isn't scored as one point, unless tha
   ]
 }
 
+test "at any score, a line that says what it wins is accepted just if it wins that" (seed: u32) {
+  set_time_limit(120s)
+  var booth = booth_after("Ann v Bob, short sets, no-ad; game a; game b; game a; game b; game a")
+  var rng = random.new(seed)
+  while not booth.card().score().is_over() and booth.card().points.size < 40 {
+    winner = ["ann", "bob"][rng.below(2)]
+    next = "{winner} {["wins", "won", "lob, Wins"][rng.below(3)]}"
+    number = booth.card().points.size + 1
+    var plain = copy booth
+    _ = say(edit plain, next)
+    before = booth.card().score()
+    after = plain.card().score()
+    prizes = [("game", after.points.total() == 0), ("set", after.sets != before.sets)]
+    for (prize, is_won) in prizes {
+      line = "{next} the {prize}{["", "!", " at last", ", 5 shots", "—phew"][rng.below(5)]}"
+      for command in ["", "fix {number} ", "insert {number} "] {
+        start = if command == "" { booth } else { plain }
+        var tried = copy start
+        said = say(edit tried, command + line)
+        if is_won {
+          expect tried.card().played()[number - 1].after == after
+          expect not said[0].starts_with("? ")
+        } else {
+          expect said == [use_a_gap] and tried.archive == start.archive
+        }
+      }
+    }
+
+    booth = plain
+  }
+}
+
+test "other refusals come before the advice to type a gap" {
+  expect answer("Ann v Bob", "wins the game")[0].starts_with("? Name the player")
+  expect answer("Ann v Bob", "ann never wins the game")[0].starts_with("? That could be read two")
+  expect answer("Ann v Bob", "bob ace wins the game") == ["? That can't be, with Ann serving."]
+  expect answer("Ann v Bob; b; b; b; a; set a 6-0", "{each("fix", "insert")} 4 bob wins the set")
+    == ["? That would make point 5 impossible. Fix or delete it first."]
+}
+
+test "a line that only mentions the game or the set is still a point" {
+  line = each("ann wins the game's first point", "ann wins, shot of the game", "ann wins the rally")
+  expect answer("Ann v Bob", line) == ["1. Ann won the point. [15-love, Ann serving.]"]
+}
+
 test "undo, fix, insert and delete" {
   start = "Ann v Bob; a; b; b"
   expect answer(start, "undo")
