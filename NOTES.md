@@ -59,6 +59,8 @@ Entering
   length after one is a number and `shots`, and not `shot` or `strokes`.
 - A rally's length may also be written `12-shot`, `12 strokes`, `rally 12` or `rally of 12`. A line
   with any other number, such as `long rally, 30-all` or `rally of 45 seconds`, is refused.
+- `wins the game` and `wins the set` count with punctuation in or around them, but `the game's` and
+  `the set's` don't. A tiebreak is a game. Every other refusal comes first.
 - A miss doesn't begin a set phrase, so `bob backhand long, rally of 12` is a miss.
 - Punctuation before `net` is ignored, so `bob backhand, net` is a miss.
 - `inside` and `out` aren't a set phrase with punctuation (not a hyphen) or a name between them, so

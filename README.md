@@ -58,6 +58,9 @@ Some words can turn a line round, so a new point, a `fix` or an `insert` is refu
   `bob is beaten by a winner`, or even `ann wins by a lob`. `winner by bob` and
   `bob misses by inches` are fine.
 
+It's also refused if it has `wins` or `won` just before `the game` or `the set`, unless that point
+does win one. For play that nobody saw, type a gap.
+
 The box passes over other words that it doesn't know, so it can still misread a line. It takes
 `bob watches a winner` for Bob's winner. It answers each point with what it understood, so glance at
 that.

@@ -6,7 +6,7 @@ import ./command { Command, Refusal, Request, help, read_command, read_renaming,
 import ./commentary { commentary }
 import ./monty
 import ./odds { chance, percent }
-import ./phrase { Unclear, read_gap, read_point, words_of }
+import ./phrase { Unclear, overstates, read_gap, read_point, words_of }
 import ./point { Players, Point }
 import ./report { report }
 import ./revision { rename, revise }
@@ -105,6 +105,11 @@ fn hear_point(line: Str, players: Players, score: Score) -> Point {
   point
 }
 
+// Every other refusal comes before this one.
+fn check_prize(line: Str, point: Point, before: Score) {
+  if overstates(line, before.prize(point.winner)) { fail refuse(Unclear.not_one_point.advice) }
+}
+
 fn Booth.revise(edit self, change: Change) -> List<Text> {
   index = @index()
   revise(@earlier, edit @archive.matches[index..], change)
@@ -117,6 +122,7 @@ fn Booth.add_point(edit self, line: Str) -> List<Text> {
   }
 
   point = hear_point(line, @card().players, score)
+  check_prize(line, point, score)
   change = Change.insert(@card().points.size, point)
 
   // A new point can't undo what was said in its own match, but it can in a later one.
@@ -157,10 +163,15 @@ fn Booth.corrected_edition(self) -> List<Text> {
   }
 }
 
-fn Booth.correct(edit self, change: Change) -> List<Text> {
+// `line` is what the change's new point was read from, if it has one.
+fn Booth.correct(edit self, change: Change, line: Str = "") -> List<Text> {
   card = @card()
   if card.spoiled_by(change) is some(at) {
     fail refuse("That would make point {at + 1} impossible. Fix or delete it first.")
+  }
+
+  if change is :insert(at, point) | :replace(at, point) {
+    check_prize(line, point, card.played()[at].before)
   }
 
   summary = match change {
@@ -253,11 +264,11 @@ fn Booth.obey(edit self, command: Command, today: time.Date) -> List<Text> {
     :point(line) => @add_point(line)
     :fix(number, line) => {
       at = @index_of(number)
-      @correct(:replace(at, @hear_point_at(at, line)))
+      @correct(:replace(at, @hear_point_at(at, line)), line)
     }
     :insert(number, line) => {
       at = @index_of(number)
-      @correct(:insert(at, @hear_point_at(at, line)))
+      @correct(:insert(at, @hear_point_at(at, line)), line)
     }
     :delete(number) => @correct(:delete(@index_of(number)))
     :open(number) => @open_match(number)

@@ -4,7 +4,7 @@ part phrase_gaps, phrase_players
 
 import unicode
 import ./point { Ending, Miss, Players, Point, RallyLength, Shot, Stroke, Wing }
-import ./score { Pair, Side }
+import ./score { Pair, Prize, Side }
 
 pub table Unclear | advice: Str {
   no_player       | "Name the player who hit the last shot, as in \"ann backhand out\"."
@@ -14,6 +14,7 @@ pub table Unclear | advice: Str {
   bad_number      | "Give a rally's length as in \"12 shots\", and leave the score to us."
   not_a_point     | "A let or a single fault isn't a point. Two faults are \"df\"."
   bad_set_score   | "Give a score that this set can still end on, with the winner's games first."
+  not_one_point   | "For play that nobody saw, type \"game ann\" or \"set ann 6-3\"."
 }
 
 type Meaning =

@@ -1,4 +1,5 @@
-// Reads a gap: "game ann" or "set ann 6-3", with nothing else in the line.
+// Reads a gap: "game ann" or "set ann 6-3", with nothing else in the line. Also spots a point's
+// line that should have been one.
 part of phrase
 
 fn spaced_words(line: Str) -> List<Text> {
@@ -44,4 +45,22 @@ pub fn read_gap(line: Str, players: Players) -> Point? {
 
   [_, _, score] = words else fail Unclear.bad_set_score
   Point { winner, ending: :unseen_set(read_games(score, winner) else fail Unclear.bad_set_score) }
+}
+
+// Whether a line says that its point wins the game or the set, when it only wins this prize.
+pub fn overstates(line: Str, prize: Prize) -> Bool {
+  // "the game's first point" isn't the game.
+  words = split_point(line).flat_map(word => {
+    if without_possessive(word.text) == word.text { word.without_punctuation() } else { [word] }
+  })
+
+  for at in 0..words.size {
+    match words[at..].first_items(3).map(word => word.text) {
+      ["wins" | "won", "the", "game"] if not prize.ends_game() => return true
+      ["wins" | "won", "the", "set"] if not prize.ends_set() => return true
+      else => {}
+    }
+  }
+
+  false
 }
