@@ -167,6 +167,13 @@ test "saying who serves doesn't give them a point" {
   expect heard("ann service winner") == "Ann: Ann won it with a serve"
 }
 
+test "saying who returns doesn't give them a point" {
+  expect heard(each("bob to return", "ann to return")) fails :no_outcome
+  expect heard(each("bob return", "bob to return, winner", "point to bob, return"))
+    == "Bob: Bob won it with a return"
+  expect heard("bob to return, long") == "Ann: Bob put a return long"
+}
+
 test "an initial that both players share names neither" {
   expect read_point("a", Players { first: "Al", second: "Ann" }, :first) fails :no_player
 }
