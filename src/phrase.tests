@@ -174,6 +174,16 @@ test "saying who returns doesn't give them a point" {
   expect heard("bob to return, long") == "Ann: Bob put a return long"
 }
 
+test "a line that only says whose turn it is gives no point, however it's put" {
+  turn = each("to serve", "to return", "To Return", "to-return", "to return of serve", "to receive")
+  for start in ["ann @", "bob @", "b @", "@, bob", "it's bob @", "bob's forehand @", "and bob: @"] {
+    for end in ["", ".", "!", " it", " now", ", 2 shots", " crosscourt", " after a long rally"] {
+      line = start.replace("@", turn) + end
+      expect (line, heard_or_refused(line)) == (line, "? no_outcome")
+    }
+  }
+}
+
 test "an initial that both players share names neither" {
   expect read_point("a", Players { first: "Al", second: "Ann" }, :first) fails :no_player
 }
