@@ -39,6 +39,8 @@ Entering
 - A name that comes after a word such as `over`, `on` or `lost` in its clause isn't the hitter's, so
   `lob over bob` and `lost to bob` are refused, and `on the run, bob wins` needs its comma.
   `winner by bob` and `point to bob` are Bob's.
+- With no outcome given, `ann to serve` and `bob to return` are refused. `bob return` is Bob's
+  winner, and so is `point to bob, return`.
 - `unforced` is read just as `error` is, so no new player can have it for a name.
 - A line that could be either player's point is refused, as is an ace by the receiver.
 - A line that awards a player the point and has a miss in it, as `point to ann, lob long` does, is

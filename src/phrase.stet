@@ -172,6 +172,7 @@ type Reading {
   meanings: List<Meaning> = [],
   shots: RallyLength? = none,
   has_unknown_words: Bool = false,
+  says_to_return: Bool = false,
 }
 
 // Whether a number counts shots. After "rally" it may instead begin a score or a time, as in
@@ -200,9 +201,21 @@ fn leading_phrase(words: [Text]) -> (Meaning, Int)? {
   none
 }
 
-fn read_words(marked: [Word]) -> Reading {
+// A name between the two words parts them, as in "point to bob, return".
+fn has_to_return(words: [Word]) -> Bool {
+  for at in 1..words.size {
+    if words[at].text == "return" and words[at - 1].text == "to" and not words[at - 1].is_name {
+      return true
+    }
+  }
+
+  false
+}
+
+fn read_words(parts: [Word]) -> Reading {
+  marked = parts.filter(part => not part.is_name)
   words: List<Text> = marked.map(word => word.text)
-  var reading = Reading {}, at = 0
+  var reading = Reading { says_to_return: has_to_return(parts) }, at = 0
   while at < words.size {
     // A miss doesn't begin a set phrase: "long, rally of 12" isn't a "long rally".
     end = if marked[at].is_miss { at + 1 } else { words.size }
@@ -273,8 +286,9 @@ fn Reading.ending(self) -> Ending {
   }
 
   if @is_success() {
-    // "ann serves" may only mean that it's her turn.
-    if shot.stroke is some(:serve) and not @meanings.any(meaning => meaning is :wins | :winner) {
+    // "ann serves" or "ann to return" may only mean that it's her turn.
+    may_be_turn = shot.stroke is some(:serve) or @says_to_return
+    if may_be_turn and not @meanings.any(meaning => meaning is :wins | :winner) {
       fail Unclear.no_outcome
     }
 
@@ -296,7 +310,7 @@ pub fn read_point(line: Str, players: Players, server: Side) -> Point {
 
   var parts = join_inside_out(words.flat_map(word => word.split_where(c => c == '-')))
   for at in 0..parts.size { parts[at].is_miss = says_miss(parts, at) }
-  reading = read_words(parts.filter(part => not part.is_name))
+  reading = read_words(parts)
   if reading.meanings.has(:replayed) { fail Unclear.not_a_point }
 
   is_serve = reading.meanings.has(:ace) or reading.meanings.has(:double_fault)
