@@ -103,6 +103,13 @@ test "a match with gaps is told by the points that we saw" {
   ]
 }
 
+test "a winner who won or lost the only point that we saw" {
+  expect report_after("Ann v Bob one set; a; set ann 6-3")
+    .contains("Ann beat Bob 6-3, and won the only point that we saw.")
+  expect report_after("Cy v Di one set; d; set cy 6-3")
+    .contains("Cy beat Di 6-3, despite losing every point that we saw.")
+}
+
 test "the headline goes by all the games of an unseen set" {
   expect report_after("Ann v Bob one set; set ann 6-0").contains("ANN LEAVES BOB WITH NOTHING")
   expect report_after("Ann v Bob one set; game b; set ann 6-2").contains("ANN FLATTENS BOB")
@@ -112,7 +119,7 @@ test "the headline goes by all the games of an unseen set" {
 test "a match point that's saved unseen isn't counted, but the chance at that score is" {
   match_point = "Ann v Bob one short set;{"game b;".repeat(3)}b; b; b"
   expect report_after("{match_point}; game a; set a 5-3").contains(
-    "Ann beat Bob 5-3, from a position where the chance of doing so was 1%, despite winning only 0 of the 3 points that we saw."
+    "Ann beat Bob 5-3, from a position where the chance of doing so was 1%, despite losing every point that we saw."
   )
 }
 
