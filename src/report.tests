@@ -110,6 +110,19 @@ test "a winner who won or lost the only point that we saw" {
     .contains("Cy beat Di 6-3, despite losing every point that we saw.")
 }
 
+test "the lead's count reads properly, however few points the winner won or lost" {
+  won = each(0..=5)
+  lost = each(0..=5)
+  text = report_after("Ann v Bob one set;{points("a".repeat(won) + "b".repeat(lost))}set ann 6-4")
+  expect text.contains(match (won, lost) {
+    (0, 0) => "Ann beat Bob 6-4."
+    (0, _) => ", despite losing every point that we saw."
+    (1, 0) => ", and won the only point that we saw."
+    _ if won < lost => ", despite winning only {won} of the {won + lost} points that we saw."
+    else => ", and won {won} of the {won + lost} points that we saw."
+  })
+}
+
 test "the headline goes by all the games of an unseen set" {
   expect report_after("Ann v Bob one set; set ann 6-0").contains("ANN LEAVES BOB WITH NOTHING")
   expect report_after("Ann v Bob one set; game b; set ann 6-2").contains("ANN FLATTENS BOB")

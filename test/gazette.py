@@ -21,8 +21,13 @@ def lead(points):
     count = len(seen(points))
     won = sum(point.winner == winner for point in seen(points))
     link = "despite winning only" if 2 * won < count else "and won"
+    share = f"{link} {won} of the {count} points"
+    if won == 0:
+        share = "despite losing every point"
+    elif count == 1:
+        share = "and won the only point"
     caveat = " that we saw" * (count < len(points))
-    return f"{text}, {link} {won} of the {count} points{caveat}." if count else f"{text}."
+    return f"{text}, {share}{caveat}." if count else f"{text}."
 
 
 def key_games(points):
