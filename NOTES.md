@@ -105,6 +105,7 @@ Commentary
   trials, and stay untested if the match ends first.
 - A theory that a `set` leaves Untested counts like a settled one for what he says next: he still
   waits 14 points from when he gave it, and doesn't give it twice in a match.
+- The report's lead says `and won the only point` or `despite losing every point` where that's so.
 - The report tells the three biggest swings, and adds the biggest from other games until it covers
   three games. Among equal swings, one that ended a game comes first, and then the later one.
 

@@ -59,6 +59,13 @@ fn Victory.headline(self, players: Players) -> Text {
   if @is_close { "{winner} outlasts {loser}" } else { "{winner} sees off {loser}" }
 }
 
+fn points_won(won: Int, total: Int) -> Text {
+  if won == 0 { return "despite losing every point" }
+  if total == 1 { return "and won the only point" }
+  link = if 2 * won < total { "despite winning only" } else { "and won" }
+  "{link} {won} of the {total} points"
+}
+
 // What follows the lead's count of points.
 fn caveat(played: [Played]) -> Str {
   if played.any(each => each.point.is_gap()) { " that we saw" } else { "" }
@@ -77,8 +84,7 @@ fn Victory.lead(self, played: [Played], players: Players) -> Text {
   if seen.is_empty() { return "{text}." }
 
   won = seen.count(each => each.point.winner == @winner)
-  link = if 2 * won < seen.size { "despite winning only" } else { "and won" }
-  "{text}, {link} {won} of the {seen.size} points{caveat(played)}."
+  "{text}, {points_won(won, seen.size)}{caveat(played)}."
 }
 
 fn unfinished_lead(card: Scorecard, played: [Played]) -> Text {
