@@ -1,15 +1,18 @@
 # Notes
 
 ## Open questions
-- Should a theory survive a `rename` that makes its evidence false? The ticket says that Monty's
-  theories go with the player, but his pick may rest on a last meeting that was somebody else's. For
-  now that pick is struck out, as it is after a correction.
+- Should "Ann has come from 1-4 down to 4-all" stay, if a correction shows that she was 0-4 down
+  first? She did come level from 1-4. For now it's withdrawn, since a comeback runs from the first
+  score at which the player was furthest behind.
+- Should the report word a theory that a `set` left Untested differently? For now Monty says
+  "nothing has disproved it" of any Untested theory, even if the set's score has.
 
 ## Rules that must always hold
 1. The score is the one that the rules of tennis give for the points and gaps we entered.
 2. Every streak, tally and record that's quoted agrees exactly with the points and gaps we entered.
 3. When we correct a point or a gap, whatever it made false is withdrawn, in later matches too. So
-   is a figure that now needs "as far as we saw" and was given without it. Nothing else is.
+   is a figure that now needs "as far as we saw" and was given without it. Nothing else is,
+   so a figure that the rules under Corrections keep is kept.
    The same goes for a `rename`, which moves a match from one rivalry to another.
 4. We never hear a statistic twice in a match, unless something new hangs on it.
 5. A theory that fails is eaten, and one that hasn't failed isn't. Monty is never judged on games
@@ -35,7 +38,8 @@ Entering
 - A player's initial works as a line's first word, if no name is in the line and the initials
   differ.
 - A line that begins with one player may end with the other, by name or initial, after `aces`,
-  `beats`, `passes`, `lobs` or `past`.
+  `beats`, `passes`, `lobs` or `past`. The initial V can't stand there, or after `loses to`, since
+  the line is then taken for the start of a match, and refused.
 - A name that comes after a word such as `over`, `on` or `lost` in its clause isn't the hitter's, so
   `lob over bob` and `lost to bob` are refused, and `on the run, bob wins` needs its comma.
   `winner by bob` and `point to bob` are Bob's.
@@ -129,7 +133,8 @@ Corrections
 - A result that Ida gave as `7-6` stays when a correction shows it as `7-6 (7-4)`. The other way
   round, it's withdrawn.
 - A theory whose evidence is withdrawn is struck out, and a verdict that changes is announced.
-- A theory that's struck out doesn't come back, even if its evidence does.
+- A correction or a rename doesn't bring back a theory that's struck out, even if its evidence comes
+  back. Monty may think of it afresh on a new point, unless it was his pick for the match.
 
 Renaming
 - The refusals come in this order: no match, not two names or no such player, and then the new name.
@@ -138,6 +143,7 @@ Renaming
 - A saved player who's called Rename keeps the name, but a line that begins with it is the command.
   Their initial still works, and so does `rename rename Ren`.
 - A name that comes out just as it was is accepted, as in `Ann is now Ann`.
+- A rename strikes out a pick whose evidence it makes false.
 - A rename brings no new figure, theory or pick. What it withdrew stays withdrawn if we rename back.
 - A figure or a theory that's withdrawn is quoted with the names that its match has now.
 - Where neither player leads, the one whose name sorts first is named first, and a rename can change
