@@ -170,9 +170,8 @@ figures that she has given in a match and hasn't withdrawn.
   the swings, which points are added from other games, and the numbers that it prints are only
   tested.
 - **Saving.** A line that changes the matches has no answer until they've been saved. Only a
-  correction takes away a point, and only from the open match. Each save is made on condition that
-  the archive is missing, or is as this copy last knew it. That the condition is enforced, reading
-  the archive back, and that a save survives a crash are only tested.
+  correction takes away a point, and only from the open match. Reading the archive back, that a
+  changed archive is left alone, and that a save survives a crash are only tested.
 - **Lengths.** No command enters a point that ends in a serve or a return after more than 2 shots,
   or in an ace or a double fault after more than 1. The proof leaves out a point that's just like
   one the match already has, since an old archive may break this rule.
