@@ -140,6 +140,15 @@ test "a line that only mentions the game or the set is still a point" {
   expect answer("Ann v Bob", line) == ["1. Ann won the point. [15-love, Ann serving.]"]
 }
 
+test "a line that wins the match, the tiebreak or just \"game\" is one point" {
+  line = each("ann wins the match", "ann wins the tiebreak", "ann wins game")
+  expect answer("Ann v Bob", line) == ["1. Ann won the point. [15-love, Ann serving.]"]
+}
+
+test "a correction can't say that it wins the set, unless it does" {
+  expect answer("Ann v Bob; b; b; b; a; set a 6-0", "insert 4 ann wins the set") == [use_a_gap]
+}
+
 test "undo, fix, insert and delete" {
   start = "Ann v Bob; a; b; b"
   expect answer(start, "undo")
@@ -222,6 +231,16 @@ test "a correction needs a point to correct" {
 test "a correction that changes who served an ace" {
   expect answer("Ann v Bob; a; a; a; b; ace", "fix 4 a")[1]
     == "Check point 5, \"Ann served an ace\": Bob was serving, so it counts just as a point to Ann."
+}
+
+test "an ace by the wrong server is flagged in the list, until it's the right one again" {
+  expect answer("Ann v Bob, best of 5, no-ad; a; a; a; b; ace; fix 4 a", "points; fix 4 b")[5..]
+    == [
+      "1-0 to Ann in the first set, Bob serving:",
+      "  5. Ann won the point, at love-all.",
+      "Check point 5, \"Ann served an ace\": Bob was serving, so it counts just as a point to Ann.",
+      "Point 4 is now: Bob won the point. [1-0 to Ann in the first set. Bob to serve.]",
+    ]
 }
 
 test "a point that no longer fits its server keeps its rally length" {

@@ -76,6 +76,56 @@ test "the report has the new name, but quotes the scorebook as it was typed" {
   expect not report.contains("Anne") and not report.contains("ANNE")
 }
 
-test "the help lists rename" {
-  expect answer("", "help").any(text => text.starts_with("  rename Anne Ann "))
+test "the help" {
+  expect answer("", "help") == [
+    "  Ann v Bob           start a match, with Ann serving first. It's best of 3, unless you add",
+    "                      one set, best of 5, short sets or no-ad",
+    "  ann                 Ann won the point. So does \"a\"",
+    "  ace, df             an ace or a double fault, by the server",
+    "  bob backhand long   Bob's error, so Ann's point. Name whoever hit the last shot",
+    "  ann lob, 14 shots   Ann's winner, and the length of the rally",
+    "  game ann            Ann won this game or tiebreak, and nobody saw how",
+    "  set ann 6-3         Ann won this set by that score, and nobody saw how",
+    "  fix 12 bob winner   correct point 12",
+    "  insert 12 ace       add a forgotten point before point 12",
+    "  delete 12           remove point 12",
+    "  open 2              go back to match 2, to read it, correct it or finish it",
+    "  rename Anne Ann     change a player's name in this match",
+    "  score               the whole score",
+    "  points              list this match's points, with their numbers",
+    "  odds                who's likely to win, if every point from here is a coin toss",
+    "  undo                take back the last point",
+    "  report              the newspaper report, which also comes out when the match ends",
+    "  theories            Monty's theories about this match, and how they've fared",
+    "  records             the record book",
+    "  matches             list every match",
+    "  help                this list",
+    "  quit                leave the box",
+  ]
+}
+
+test "a V is an initial at the start of a point or in a gap, and anywhere else it's versus" {
+  var booth = booth_after("Vic v Bob")
+  expect say(edit booth, "v passes b; bob passes v; bob passes vic; game v") == [
+    "1. Vic won it with a passing shot. [15-love, Vic serving.]",
+    "? Start a match with a one-word name for each player, as in \"Ann v Bob\".",
+    "2. Bob won it with a passing shot. [15-all, Vic serving.]",
+    "3. Vic won the game, unseen. [Game Vic. 1-0 to Vic in the first set. Bob to serve.]",
+  ]
+  expect say(edit booth, "fix 1 v lob; insert 1 game v; fix 4: game b") == [
+    "Point 1 is now: Vic won it with a lob. [1-0 to Vic in the first set. Bob to serve.]",
+    "New point 1: Vic won the game, unseen. [2-0 to Vic in the first set. Vic to serve.]",
+    "Point 4 is now: Bob won the game, unseen. [1-all in the first set. Vic to serve.]",
+  ]
+  expect say(edit booth, "fix v bob; Rename v Bob") == taken("fix") + taken("Rename")
+  expect say(edit booth, "score") == ["1-all in the first set. Vic to serve."]
+}
+
+test "a command with too much or too little after it says what it takes" {
+  expect answer("Ann v Bob; a", "; fix; fix 1; delete 1 a; undo 1") == [
+    "? \"fix\" needs a number. Try \"help\".",
+    "? Name the player who hit the last shot, as in \"ann backhand out\".",
+    "? \"delete\" takes just a number.",
+    "? \"undo\" goes on a line by itself.",
+  ]
 }

@@ -245,7 +245,9 @@ test "an archive with an impossible set is left alone" with scenarios {
     _ = run_command("", input: "Ann v Bob\nset ann 6-3\n")
     damaged = read_file("tennis/matches.json")?.replace(`"second":3`, `"second":5`) else ""
     write_file("tennis/matches.json", damaged)
-    expect run_command("", input: "a\n").stderr.ends_with("a set with an impossible score\n")
+    refused = run_command("", input: "a\n")
+    expect refused.exit_code == 1 and refused.stdout == ""
+    expect refused.stderr.ends_with("a set with an impossible score\n")
     expect read_file("tennis/matches.json") == damaged
   })
 }

@@ -60,6 +60,11 @@ test "a failed theory gets a printed correction" {
   expect text.contains("CORRECTIONS. Our correspondent stated that Ann is a born winner.")
 }
 
+test "Monty maintains an Untested theory, even if an unseen set's score has disproved it" {
+  expect report_after("Ann v Bob one set;{points("a".repeat(16))}set bob 6-4")
+    .contains("I maintain that Bob is a broken spirit, and nothing has disproved it.")
+}
+
 test "a winner with fewer points" {
   expect report_after(
     "Ann v Bob one short set;{points("bbbbababaa".repeat(3) + "ababaa".repeat(2))}"

@@ -30,6 +30,17 @@ test "correcting an old match withdraws a record from a later one" {
   )
 }
 
+test "a point in a reopened match takes a later record, and undoing it gives that back" {
+  expect answer("Ann v Bob; a 9 shots; Cy v Di; c 12 shots; open 1", "a 15 shots; undo")[1..] == [
+    "  IDA: A record for the longest rally: 15 shots, won by Ann. The old mark was 9 shots, won by Ann against Bob in match 1.",
+    "  IDA: Record withdrawn, for the longest rally: 12 shots, won by Cy against Di in match 2.",
+    "  IDA: The record for the longest rally stands at 15 shots, won by Ann against Bob in match 1.",
+    "Point 2 is gone: Ann won the point (15 shots). [0-all in the first set: 15-love, Ann serving.]",
+    "  IDA: Record withdrawn, for the longest rally: 15 shots, won by Ann against Bob in match 1.",
+    "  IDA: The record for the longest rally stands at 12 shots, won by Cy against Di in match 2.",
+  ]
+}
+
 test "a record that stands is restated, if the one that it beat was misquoted" {
   said = answer("Ann v Bob; a 9 shots; Cy v Di; c 12 shots; open 1", "fix 1 a 10 shots")
   expect said[2..] == [
@@ -121,6 +132,13 @@ test "a comeback stays when it turns out to have come sooner, until it hasn't co
     "Point 9 is gone: Ann won the point. [3-2 to Bob in the first set: love-40, Bob serving, break point Ann.]",
     "  IDA: I take this back, from match 1: \"Ann has come from 0-3 down to 3-all.\"",
   ]
+}
+
+test "a comeback runs from the first score at which the player was furthest behind" {
+  start = "Ann v Bob;{"game b;".repeat(3)}a; a; a; b; game a; game b; game a; game a; a; a; a; a"
+  expect answer("", start).has("  IDA: Ann has come from 0-3 down to 4-all.")
+  expect answer(start, "fix 8 game b")
+    .has("  IDA: I take this back, from match 1: \"Ann has come from 0-3 down to 4-all.\"")
 }
 
 test "a new favorite stays when it turns out to have come sooner, but not at even chances" {
