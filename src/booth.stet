@@ -6,13 +6,14 @@ import ./command { Command, Refusal, Request, help, read_command, read_renaming,
 import ./commentary { commentary }
 import ./monty
 import ./odds { chance, percent }
-import ./phrase { Unclear, overstates, read_gap, read_point, words_of }
+import ./phrase { Unclear, overstates, read_gap, read_point }
 import ./point { Players, Point }
 import ./report { report }
 import ./revision { rename, revise }
 import ./score { Format, Score, Side }
 import ./scorecard { Change, Scorecard }
 import ./umpire
+import ./words { words_of }
 
 pub type Booth {
   pub readonly archive: Archive,

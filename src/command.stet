@@ -1,8 +1,9 @@
 // Tells a command from a point.
 import unicode
-import ./phrase { after_first_word, after_number, is_gap, is_tennis_word, side_called, words_of }
+import ./phrase { is_gap, is_tennis_word, side_called }
 import ./point { Players }
 import ./score { Format, Side }
+import ./words { after_words, words_of }
 
 // A line that changes nothing, and why.
 pub data Refusal { reason: Text }
@@ -147,7 +148,7 @@ pub fn read_renaming(names: [Text], players: Players) -> (Side, Text) {
 fn read_numbered(verb: Str, after_verb: Str) -> Command {
   words = words_of(after_verb)
   number = words.first()?.to_int() else fail refuse("\"{verb}\" needs a number. Try \"help\".")
-  rest = after_number(after_verb, words[0])
+  rest = after_words(after_verb, words[..1])
   match verb {
     "fix" => :fix(number, rest)
     "insert" => :insert(number, rest)
@@ -171,16 +172,12 @@ pub fn read_command(line: Str, players: Players?) -> Command {
   is_correction = words is [_, number, _, ..] and verb is "fix" | "insert" and not is_versus(number)
   rest = if is_correction { words[3..] } else { words[1..] }
   if rest.any(word => is_versus(word)) {
-    entry = if is_correction {
-      after_number(after_first_word(line, words[0]), words[1])
-    } else {
-      line
-    }
+    entry = if is_correction { after_words(line, words[..2]) } else { line }
 
     if not (players is some(pair) and is_gap(entry, pair)) { return read_start(words) }
   }
 
-  if numbered_commands.has(verb) { return read_numbered(verb, after_first_word(line, words[0])) }
+  if numbered_commands.has(verb) { return read_numbered(verb, after_words(line, words[..1])) }
 
   request = Request.from_name(verb) else return :point(line)
   if words.size > 1 { fail refuse("\"{verb}\" goes on a line by itself.") }

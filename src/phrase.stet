@@ -5,6 +5,7 @@ part phrase_gaps, phrase_players
 import unicode
 import ./point { Ending, Miss, Players, Point, RallyLength, Shot, Stroke, Wing }
 import ./score { Pair, Prize, Side }
+import ./words { Word, gap_words, point_words, without_possessive }
 
 pub table Unclear | advice: Str {
   no_player       | "Name the player who hit the last shot, as in \"ann backhand out\"."
@@ -66,61 +67,6 @@ table meaning_of(words: Str) -> Meaning? {
 }
 
 const longest_phrase = 3
-
-fn is_separator(c: Char) -> Bool { c is ',' | '.' | ';' | ':' | '!' | '?' | '(' | ')' }
-
-// Splits a line at its spaces and punctuation.
-pub fn words_of(line: Str) -> List<Text> {
-  unicode
-    .split_where(line, c => c.is_space() or is_separator(c))
-    .filter(word => not word.is_empty())
-    .map(word => "{word}")
-}
-
-// What follows a line's first word, with its punctuation.
-pub fn after_first_word(line: Str, word: Str) -> Str {
-  line.cut_text(word).1 else panic("the word came from this line")
-}
-
-// What follows a correction's number, without the command's own punctuation, as in "fix 3: ann".
-pub fn after_number(line: Str, number: Str) -> Str {
-  rest = after_first_word(line, number)
-  first = words_of(rest).first() else return ""
-  rest[rest.size - after_first_word(rest, first).size - first.size..]
-}
-
-type Word {
-  text: Text,
-  ends_clause: Bool,      // whether it ends the line, or comes just before punctuation
-  is_name: Bool = false,  // or an initial
-  is_miss: Bool = false,
-}
-
-fn split_point(line: Str) -> List<Word> {
-  var words = List<Word>(), rest = line
-  for word in words_of(line) {
-    rest = after_first_word(rest, word)
-    ends_clause = match rest.chars.first_where(c => not c.is_space()) {
-      none | some('–' | '—' | '…') => true
-      some(next) => is_separator(next)
-    }
-
-    words.push(Word { text: unicode.name_key(word), ends_clause })
-  }
-
-  words
-}
-
-fn Word.split_where(self, is_break: fn(Char) -> Bool) -> List<Word> {
-  parts = unicode.split_where(@text, is_break)
-  List
-    .filled_by(parts.size, at => Word {
-      text: parts[at],
-      ends_clause: @ends_clause and at == parts.size - 1,
-      is_name: @is_name,
-    })
-    .filter(part => part.text != "")
-}
 
 // Makes one word of each "inside out". Unlike the other set phrases, it can't be looked up across
 // punctuation or a name, since "from inside, out" is a miss.
@@ -303,12 +249,12 @@ fn Reading.ending(self) -> Ending {
 pub fn read_point(line: Str, players: Players, server: Side) -> Point {
   claim if succeeds { result.has_possible_length() }
 
-  var words = split_point(line)
+  var words = point_words(line)
   named = mark_hitter(edit words, players)
   if has_word(words, ["he", "she", "they"], players) { fail Unclear.both_players }
   if has_word(words, ["cannot"], players) { fail Unclear.mixed }
 
-  var parts = join_inside_out(words.flat_map(word => word.split_where(c => c == '-')))
+  var parts = join_inside_out(words.flat_map(word => word.cut_at_hyphens()))
   for at in 0..parts.size { parts[at].is_miss = says_miss(parts, at) }
   reading = read_words(parts)
   if reading.meanings.has(:replayed) { fail Unclear.not_a_point }

@@ -2,13 +2,6 @@
 // line that should have been one.
 part of phrase
 
-fn spaced_words(line: Str) -> List<Text> {
-  unicode
-    .split_where(line, c => c.is_space())
-    .filter(word => not word.is_empty())
-    .map(word => unicode.name_key(word))
-}
-
 fn looks_like_score(word: Str) -> Bool { word.bytes.all(byte => byte.is_digit() or byte == '-') }
 
 // Who wins the gap, if these words are one. A set's score may still be missing or impossible.
@@ -23,7 +16,7 @@ fn gap_winner(words: [Text], players: Players) -> Side? {
 }
 
 pub fn is_gap(line: Str, players: Players) -> Bool {
-  gap_winner(spaced_words(line), players) is not none
+  gap_winner(gap_words(line), players) is not none
 }
 
 fn read_games(score: Str, winner: Side) -> Pair? {
@@ -39,7 +32,7 @@ fn read_games(score: Str, winner: Side) -> Pair? {
 
 // Returns none for a line that isn't a gap.
 pub fn read_gap(line: Str, players: Players) -> Point? {
-  words = spaced_words(line)
+  words = gap_words(line)
   winner = try gap_winner(words, players)
   if words[0] == "game" { return Point { winner, ending: :unseen_game } }
 
@@ -50,8 +43,8 @@ pub fn read_gap(line: Str, players: Players) -> Point? {
 // Whether a line says that its point wins the game or the set, when it only wins this prize.
 pub fn overstates(line: Str, prize: Prize) -> Bool {
   // "the game's first point" isn't the game.
-  words = split_point(line).flat_map(word => {
-    if without_possessive(word.text) == word.text { word.without_punctuation() } else { [word] }
+  words = point_words(line).flat_map(word => {
+    if word.is_possessive() { [word] } else { word.cut_at_punctuation() }
   })
 
   for at in 0..words.size {

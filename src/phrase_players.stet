@@ -11,8 +11,6 @@ const words_before_target: List<Text> = words_before_opponent + [
   "around", "behind", "beyond", "toward", "towards",
 ]
 
-fn without_possessive(word: Str) -> Str { word.trim_suffix("'s").trim_suffix("’s") }
-
 pub fn side_called(word: Str, players: Players) -> Side? {
   Side.all.first_where(side => unicode.name_key(players.of(side)) == word)
 }
@@ -80,7 +78,7 @@ fn is_awarded(words: [Word]) -> Bool {
   name = words[at]
   leads_to_winner(words[..at])
     or (words.get(at - 1)?.text == "point" and name.ends_clause)
-    or (without_possessive(name.text) != name.text and words.get(at + 1)?.text == "point")
+    or (name.is_possessive() and words.get(at + 1)?.text == "point")
 }
 
 // Whether an "a" is just the article.
@@ -115,17 +113,12 @@ fn is_victor(words: [Word], at: Int) -> Bool {
     and words[..at].any(word => meaning_of(word.text) is some(:loses))
 }
 
-fn Word.without_punctuation(self) -> List<Word> {
-  bare = Word { ..self, text: without_possessive(@text) }
-  bare.split_where(unicode.is_punctuation_or_symbol)
-}
-
 // Whether a player is in the line without being marked as a name: by an initial, by a part of
 // their name, or with punctuation attached, as in "ann lob/bob misses".
 fn alludes_to(side: Side, words: [Word], players: Players) -> Bool {
   name = unicode.name_key(players.of(side))
   name_parts = unicode.split_where(name, unicode.is_punctuation_or_symbol)
-  parts = words.flat_map(word => word.without_punctuation())
+  parts = words.flat_map(word => word.cut_at_punctuation())
   for at, part in parts {
     is_player = (name_parts.has(part.text) and meaning_of(part.text) is none)
       or (side_with_initial(part.text, players) == side and can_be_initial(parts, at))
@@ -138,7 +131,7 @@ fn alludes_to(side: Side, words: [Word], players: Players) -> Bool {
 // Whether one of these is in the line, as in "he's" or "lob/he", and isn't a player's name.
 fn has_word(words: [Word], wanted: [Text], players: Players) -> Bool {
   words
-    .flat_map(word => word.without_punctuation())
+    .flat_map(word => word.cut_at_punctuation())
     .any(
       part => wanted.has(part.text) and not part.is_name and side_named(part.text, players) is none
     )
