@@ -58,12 +58,9 @@ pub fn help() -> List<Text> {
 
 fn is_versus(word: Str) -> Bool { word.lower_ascii() is "v" | "vs" | "versus" }
 
-const numbered_commands: List<Text> = ["fix", "insert", "delete", "open"]
-
 fn is_command_word(word: Str) -> Bool {
-  Request.from_name(word) is not none
-    or numbered_commands.has(word)
-    or word == "rename"
+  word is "fix" | "insert" | "delete" | "open" | "rename"
+    or Request.from_name(word) is not none
     or is_versus(word)
 }
 
@@ -145,41 +142,53 @@ pub fn read_renaming(names: [Text], players: Players) -> (Side, Text) {
   (side, name)
 }
 
-fn read_numbered(verb: Str, after_verb: Str) -> Command {
-  words = words_of(after_verb)
-  number = words.first()?.to_int() else fail refuse("\"{verb}\" needs a number. Try \"help\".")
-  rest = after_words(after_verb, words[..1])
+fn read_number(verb: Str, operands: [Text]) -> Int {
+  operands.first()?.to_int() else fail refuse("\"{verb}\" needs a number. Try \"help\".")
+}
+
+fn read_lone_number(verb: Str, operands: [Text]) -> Int {
+  number = read_number(verb, operands)
+  if operands.size > 1 { fail refuse("\"{verb}\" takes just a number.") }
+  number
+}
+
+// Whether what might have been a point or a gap has a "v" that stands for versus. It's the initial
+// V if it's the first word, as in "v lob", or names a gap's winner, as in "game v".
+fn has_versus(entry: Str, players: Players?) -> Bool {
+  words_of(entry).find_last_where(word => is_versus(word)) is some(at)
+    and at > 0
+    and not (players is some(pair) and is_gap(entry, pair))
+}
+
+// Whether a line tries to start a match, even one that's then refused, as "Rename v Bob" is.
+fn tries_to_start(verb: Str, operands: [Text], entry: Str, players: Players?) -> Bool {
   match verb {
-    "fix" => :fix(number, rest)
-    "insert" => :insert(number, rest)
-    "delete" if words.size == 1 => :delete(number)
-    "open" if words.size == 1 => :open(number)
-    else => fail refuse("\"{verb}\" takes just a number.")
+    "rename" => operands is [old_name, _, ..] and is_versus(old_name)
+    "fix" | "insert" if operands is [number, ..] and is_versus(number) => true
+    else => has_versus(entry, players)
   }
 }
 
-// `players` are those of the open match. "game v" is a gap only if V is the initial of one of them.
+// `players` are those of the open match.
 pub fn read_command(line: Str, players: Players?) -> Command {
   words = words_of(line)
   verb = words.first()?.lower_ascii() else return :point(line)
+  operands = words[1..]
 
-  // "Rename v Bob" tries to start a match, and is refused for its first name.
-  if verb == "rename" and not (words.size >= 3 and is_versus(words[1])) {
-    return :rename(words[1..])
+  // The part of the line that would give a point or a gap.
+  entry = if verb is "fix" | "insert" { after_words(line, words.first_items(2)) } else { line }
+  if tries_to_start(verb, operands, entry, players) { return read_start(words) }
+
+  match verb {
+    "fix" => :fix(read_number(verb, operands), entry)
+    "insert" => :insert(read_number(verb, operands), entry)
+    "delete" => :delete(read_lone_number(verb, operands))
+    "open" => :open(read_lone_number(verb, operands))
+    "rename" => :rename(operands)
+    else => {
+      request = Request.from_name(verb) else return :point(entry)
+      if not operands.is_empty() { fail refuse("\"{verb}\" goes on a line by itself.") }
+      :request(request)
+    }
   }
-
-  // A point's first word may be the initial V, in a correction too.
-  is_correction = words is [_, number, _, ..] and verb is "fix" | "insert" and not is_versus(number)
-  rest = if is_correction { words[3..] } else { words[1..] }
-  if rest.any(word => is_versus(word)) {
-    entry = if is_correction { after_words(line, words[..2]) } else { line }
-
-    if not (players is some(pair) and is_gap(entry, pair)) { return read_start(words) }
-  }
-
-  if numbered_commands.has(verb) { return read_numbered(verb, after_words(line, words[..1])) }
-
-  request = Request.from_name(verb) else return :point(line)
-  if words.size > 1 { fail refuse("\"{verb}\" goes on a line by itself.") }
-  :request(request)
 }

@@ -118,6 +118,7 @@ test "a V is an initial at the start of a point or in a gap, and anywhere else i
     "Point 4 is now: Bob won the game, unseen. [1-all in the first set. Vic to serve.]",
   ]
   expect say(edit booth, "fix v bob; Rename v Bob") == taken("fix") + taken("Rename")
+  expect say(edit booth, "fix v game v") == taken("fix")
   expect say(edit booth, "score") == ["1-all in the first set. Vic to serve."]
 }
 
