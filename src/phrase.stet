@@ -1,5 +1,6 @@
 // Reads a point from a few words, such as "bob backhand into the net". The player who's named hit
-// the last shot. A line that could mean either player's point is refused, and never guessed at.
+// the last shot. A line is refused if the words that we know could mean either player's point.
+// Other words are passed over, so a line can still be misread, as "bob watches a winner" is.
 part phrase_gaps, phrase_players
 
 import unicode
@@ -113,12 +114,19 @@ fn says_miss(words: [Word], at: Int) -> Bool {
     and (miss is not :net or leads_into_net(words[..at]))
 }
 
-// What the words of one line have said so far.
+// Cuts a point's words into those that `meaning_of` looks up, and marks the misses among them.
+fn tennis_words(words: [Word]) -> List<Word> {
+  var parts = join_inside_out(words.flat_map(word => word.cut_at_hyphens()))
+  for at in 0..parts.size { parts[at].is_miss = says_miss(parts, at) }
+  parts
+}
+
+// What a line says about its last shot, whoever hit it.
 type Reading {
   meanings: List<Meaning> = [],
   shots: RallyLength? = none,
   has_unknown_words: Bool = false,
-  says_to_return: Bool = false,
+  may_be_turn: Bool = false,  // whether it may only say whose turn it is
 }
 
 // Whether a number counts shots. After "rally" it may instead begin a score or a time, as in
@@ -147,28 +155,30 @@ fn leading_phrase(words: [Text]) -> (Meaning, Int)? {
   none
 }
 
-// A name between the two words parts them, as in "point to bob, return".
-fn has_to_return(words: [Word]) -> Bool {
+// Whether a line may only say whose turn it is, as "ann serves" and "bob to return" do. A name
+// between "to" and "return" parts them, as in "point to bob, return".
+fn may_be_turn(words: [Word], meanings: [Meaning]) -> Bool {
+  if meanings.any(meaning => meaning is :wins | :winner) { return false }
   for at in 1..words.size {
     if words[at].text == "return" and words[at - 1].text == "to" and not words[at - 1].is_name {
       return true
     }
   }
 
-  false
+  meanings.has(:stroke(:serve))
 }
 
-fn read_words(parts: [Word]) -> Reading {
-  marked = parts.filter(part => not part.is_name)
-  words: List<Text> = marked.map(word => word.text)
-  var reading = Reading { says_to_return: has_to_return(parts) }, at = 0
-  while at < words.size {
+fn read_words(words: [Word]) -> Reading {
+  unnamed = words.filter(word => not word.is_name)
+  texts: List<Text> = unnamed.map(word => word.text)
+  var reading = Reading {}, at = 0
+  while at < texts.size {
     // A miss doesn't begin a set phrase: "long, rally of 12" isn't a "long rally".
-    end = if marked[at].is_miss { at + 1 } else { words.size }
-    if leading_phrase(words[at..end]) is some((meaning, size)) {
+    end = if unnamed[at].is_miss { at + 1 } else { texts.size }
+    if leading_phrase(texts[at..end]) is some((meaning, size)) {
       at += size
       match meaning {
-        :maybe_miss(miss) if marked[at - 1].is_miss => reading.meanings.push_unique(:error(miss))
+        :maybe_miss(miss) if unnamed[at - 1].is_miss => reading.meanings.push_unique(:error(miss))
         :maybe_miss(_) => reading.has_unknown_words = true
         else => reading.meanings.push_unique(meaning)
       }
@@ -176,10 +186,10 @@ fn read_words(parts: [Word]) -> Reading {
       continue
     }
 
-    if words[at].bytes.any(byte => byte.is_digit()) {
+    if texts[at].bytes.any(byte => byte.is_digit()) {
       if reading.shots is not none { fail Unclear.bad_number }
-      reading.shots = rally_length(marked, at)
-    } else if words[at].ends_with("n't") or words[at].ends_with("n’t") {
+      reading.shots = rally_length(unnamed, at)
+    } else if texts[at].ends_with("n't") or texts[at].ends_with("n’t") {
       reading.meanings.push(:doubtful)
     } else {
       reading.has_unknown_words = true
@@ -188,7 +198,20 @@ fn read_words(parts: [Word]) -> Reading {
     at += 1
   }
 
+  if reading.meanings.has(:replayed) { fail Unclear.not_a_point }
+  reading.may_be_turn = may_be_turn(words, reading.meanings)
   reading
+}
+
+fn Reading.is_ace_or_double_fault(self) -> Bool {
+  @meanings.has(:ace) or @meanings.has(:double_fault)
+}
+
+// An ace or a double fault needs no name, since it's the server's. But an unknown word beside it
+// may be a misspelled one.
+fn Reading.implied_hitter(self, server: Side) -> Side {
+  if not @is_ace_or_double_fault() or @has_unknown_words { fail Unclear.no_player }
+  server
 }
 
 fn Reading.shot(self) -> Shot {
@@ -221,7 +244,7 @@ fn Reading.ending(self) -> Ending {
   if not @is_success() and not is_mistake { return :untold }
 
   shot = @shot()
-  if @meanings.has(:ace) or @meanings.has(:double_fault) {
+  if @is_ace_or_double_fault() {
     is_serve = shot.stroke is none | some(:serve) and shot.wing is none and @shots is none | some(1)
     if not is_serve { fail Unclear.mixed }
     return if @is_success() { :ace } else { :double_fault }
@@ -232,12 +255,7 @@ fn Reading.ending(self) -> Ending {
   }
 
   if @is_success() {
-    // "ann serves" or "ann to return" may only mean that it's her turn.
-    may_be_turn = shot.stroke is some(:serve) or @says_to_return
-    if may_be_turn and not @meanings.any(meaning => meaning is :wins | :winner) {
-      fail Unclear.no_outcome
-    }
-
+    if @may_be_turn { fail Unclear.no_outcome }
     return if shot != Shot {} or @meanings.has(:winner) { :winner(shot) } else { :untold }
   }
 
@@ -245,31 +263,40 @@ fn Reading.ending(self) -> Ending {
   :error(shot, Miss.all.first_where(miss => @meanings.has(:error(miss))))
 }
 
-// An ace or a double fault needs no name, since it's the server's.
+// Each step can refuse the line, so their order decides which advice it gets.
 pub fn read_point(line: Str, players: Players, server: Side) -> Point {
   claim if succeeds { result.has_possible_length() }
 
   var words = point_words(line)
   named = mark_hitter(edit words, players)
-  if has_word(words, ["he", "she", "they"], players) { fail Unclear.both_players }
-  if has_word(words, ["cannot"], players) { fail Unclear.mixed }
-
-  var parts = join_inside_out(words.flat_map(word => word.cut_at_hyphens()))
-  for at in 0..parts.size { parts[at].is_miss = says_miss(parts, at) }
-  reading = read_words(parts)
-  if reading.meanings.has(:replayed) { fail Unclear.not_a_point }
-
-  is_serve = reading.meanings.has(:ace) or reading.meanings.has(:double_fault)
-  if named is none and (not is_serve or reading.has_unknown_words) { fail Unclear.no_player }
-
-  hitter = named else server
-  if alludes_to(hitter.other(), words, players) { fail Unclear.both_players }
-  if is_awarded(words) and not reading.is_success() { fail Unclear.mixed }
-  if may_be_passive(words, players) and reading.is_success() { fail Unclear.mixed }
+  check_turning_words(words, players)
+  reading = read_words(tennis_words(words))
+  hitter = named else reading.implied_hitter(server)
+  check_not_mentioned(hitter.other(), words, players)
+  is_success = reading.is_success()
+  check_outcome(is_success, words, players)
   Point {
-    winner: if reading.is_success() { hitter } else { hitter.other() },
+    winner: if is_success { hitter } else { hitter.other() },
     ending: reading.ending(),
     shots: reading.shots,
     note: if reading.has_unknown_words { "{line.trim()}" } else { none },
   }
+}
+
+// Whether a line says that its point wins the game or the set, when it only wins this prize.
+pub fn overstates(line: Str, prize: Prize) -> Bool {
+  // "the game's first point" isn't the game.
+  words = point_words(line).flat_map(word => {
+    if word.is_possessive() { [word] } else { word.cut_at_punctuation() }
+  })
+
+  for at in 0..words.size {
+    match words[at..].first_items(3).map(word => word.text) {
+      ["wins" | "won", "the", "game"] if not prize.ends_game() => return true
+      ["wins" | "won", "the", "set"] if not prize.ends_set() => return true
+      else => {}
+    }
+  }
+
+  false
 }

@@ -1,5 +1,4 @@
-// Reads a gap: "game ann" or "set ann 6-3", with nothing else in the line. Also spots a point's
-// line that should have been one.
+// Reads a gap: "game ann" or "set ann 6-3", with nothing else in the line.
 part of phrase
 
 fn looks_like_score(word: Str) -> Bool { word.bytes.all(byte => byte.is_digit() or byte == '-') }
@@ -38,22 +37,4 @@ pub fn read_gap(line: Str, players: Players) -> Point? {
 
   [_, _, score] = words else fail Unclear.bad_set_score
   Point { winner, ending: :unseen_set(read_games(score, winner) else fail Unclear.bad_set_score) }
-}
-
-// Whether a line says that its point wins the game or the set, when it only wins this prize.
-pub fn overstates(line: Str, prize: Prize) -> Bool {
-  // "the game's first point" isn't the game.
-  words = point_words(line).flat_map(word => {
-    if word.is_possessive() { [word] } else { word.cut_at_punctuation() }
-  })
-
-  for at in 0..words.size {
-    match words[at..].first_items(3).map(word => word.text) {
-      ["wins" | "won", "the", "game"] if not prize.ends_game() => return true
-      ["wins" | "won", "the", "set"] if not prize.ends_set() => return true
-      else => {}
-    }
-  }
-
-  false
 }

@@ -113,19 +113,17 @@ fn is_victor(words: [Word], at: Int) -> Bool {
     and words[..at].any(word => meaning_of(word.text) is some(:loses))
 }
 
-// Whether a player is in the line without being marked as a name: by an initial, by a part of
-// their name, or with punctuation attached, as in "ann lob/bob misses".
-fn alludes_to(side: Side, words: [Word], players: Players) -> Bool {
+// Refuses a line that has the other player in it without being marked as a name: by an initial, by
+// a part of their name, or with punctuation attached, as in "ann lob/bob misses".
+fn check_not_mentioned(side: Side, words: [Word], players: Players) {
   name = unicode.name_key(players.of(side))
   name_parts = unicode.split_where(name, unicode.is_punctuation_or_symbol)
   parts = words.flat_map(word => word.cut_at_punctuation())
   for at, part in parts {
     is_player = (name_parts.has(part.text) and meaning_of(part.text) is none)
       or (side_with_initial(part.text, players) == side and can_be_initial(parts, at))
-    if is_player and not part.is_name and not is_victor(parts, at) { return true }
+    if is_player and not part.is_name and not is_victor(parts, at) { fail Unclear.both_players }
   }
-
-  false
 }
 
 // Whether one of these is in the line, as in "he's" or "lob/he", and isn't a player's name.
@@ -145,4 +143,16 @@ fn may_be_passive(words: [Word], players: Players) -> Bool {
   first = words[0].text
   opens_with_initial = first is not "a" | "i" and side_with_initial(first, players) is not none
   has_word(words[if opens_with_initial { 0 } else { name_at }..], ["by"], players)
+}
+
+// Refuses the words that can turn a line round, as in "ann lob, he misses".
+fn check_turning_words(words: [Word], players: Players) {
+  if has_word(words, ["he", "she", "they"], players) { fail Unclear.both_players }
+  if has_word(words, ["cannot"], players) { fail Unclear.mixed }
+}
+
+// Refuses an outcome that may not be the named player's, going by where the name stands.
+fn check_outcome(is_success: Bool, words: [Word], players: Players) {
+  is_doubtful = if is_success { may_be_passive(words, players) } else { is_awarded(words) }
+  if is_doubtful { fail Unclear.mixed }
 }
