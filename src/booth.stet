@@ -2,7 +2,9 @@
 import time
 import ./almanac { Almanac, History }
 import ./archive { Archive, Match }
-import ./command { Command, Refusal, Request, help, read_command, read_renaming, refuse }
+import ./command {
+  Command, Correction, Refusal, Request, help, read_command, read_renaming, refuse,
+}
 import ./commentary { commentary }
 import ./monty
 import ./odds { chance, percent }
@@ -188,6 +190,21 @@ fn Booth.correct(edit self, change: Change, line: Str = "") -> List<Text> {
     + @corrected_edition()
 }
 
+fn Booth.make(edit self, correction: Correction) -> List<Text> {
+  match correction {
+    :fix(number, line) => {
+      at = @index_of(number)
+      @correct(:replace(at, @hear_point_at(at, line)), line)
+    }
+    :insert(number, line) => {
+      at = @index_of(number)
+      @correct(:insert(at, @hear_point_at(at, line)), line)
+    }
+    :delete(number) => @correct(:delete(@index_of(number)))
+    :undo => @correct(:delete(@index_of(@card().points.size)))
+  }
+}
+
 fn Booth.rename(edit self, names: [Text]) -> List<Text> {
   // Just one name changes, in the open match. Its score and its server stay as they were.
   spec had = old @archive.matches
@@ -222,7 +239,6 @@ fn Booth.answer(edit self, request: Request) -> List<Text> {
     :score => [umpire.standing(@card())]
     :odds => [odds_text(@card())]
     :points => umpire.list_points(@card())
-    :undo => @correct(:delete(@index_of(@card().points.size)))
     :theories => monty.list_theories(@archive.matches[@index()], @archive.matches)
     :report => @report()
     :records => History {}.through(@archive.matches).book.lines()
@@ -238,9 +254,8 @@ fn Booth.answer(edit self, request: Request) -> List<Text> {
 fn Booth.obey(edit self, command: Command, today: time.Date) -> List<Text> {
   // Only a correction takes away or alters a point, and only in the open match. A rename may move
   // all of that match's points to the other side of the card, along with their players.
-  spec is_correction = command is :fix(_, _) | :insert(_, _) | :delete(_) | :request(:undo)
   claim every index, each in old @archive.matches {
-    if not each.card.points.is_empty() and not (is_correction and old @open == index) {
+    if not each.card.points.is_empty() and not (command is :correct(_) and old @open == index) {
       index < @archive.matches.size
         and (each.card.points.is_prefix_of(@archive.matches[index].card.points)
           or (command is :rename(_)
@@ -262,16 +277,8 @@ fn Booth.obey(edit self, command: Command, today: time.Date) -> List<Text> {
 
   match command {
     :start(server, receiver, format) => @start(server, receiver, format, today)
-    :point(line) => @add_point(line)
-    :fix(number, line) => {
-      at = @index_of(number)
-      @correct(:replace(at, @hear_point_at(at, line)), line)
-    }
-    :insert(number, line) => {
-      at = @index_of(number)
-      @correct(:insert(at, @hear_point_at(at, line)), line)
-    }
-    :delete(number) => @correct(:delete(@index_of(number)))
+    :enter(entry) => @add_point(entry)
+    :correct(correction) => @make(correction)
     :open(number) => @open_match(number)
     :rename(names) => @rename(names)
     :request(request) => @answer(request)
@@ -280,9 +287,8 @@ fn Booth.obey(edit self, command: Command, today: time.Date) -> List<Text> {
 
 fn is_change(command: Command) -> Bool {
   match command {
-    :start(_, _, _) | :point(_) | :fix(_, _) | :insert(_, _) | :delete(_) | :rename(_) => true
-    :open(_) => false
-    :request(request) => request is :undo
+    :start(_, _, _) | :enter(_) | :correct(_) | :rename(_) => true
+    :open(_) | :request(_) => false
   }
 }
 

@@ -1,4 +1,4 @@
-// Tells a command from a point.
+// Tells a command from a point or a gap.
 import unicode
 import ./phrase { is_gap, is_tennis_word, side_called }
 import ./point { Players }
@@ -10,26 +10,21 @@ pub data Refusal { reason: Text }
 
 pub fn refuse(reason: Str) -> Refusal { Refusal { reason } }
 
-// The commands that are a single word.
-pub table Request | meaning: Str {
-  score           | "the whole score"
-  points          | "list this match's points, with their numbers"
-  odds            | "who's likely to win, if every point from here is a coin toss"
-  undo            | "take back the last point"
-  report          | "the newspaper report, which also comes out when the match ends"
-  theories        | "Monty's theories about this match, and how they've fared"
-  records         | "the record book"
-  matches         | "list every match"
-  help            | "this list"
-  quit            | "leave the box"
-}
+// The commands that are a single word, and leave the matches as they are.
+pub type Request = score | points | odds | report | theories | records | matches | help | quit
 
+// A correction as it was typed, with the number of the point or gap that it's about.
+pub type Correction =
+  | fix(number: Int, entry: Text)
+  | insert(number: Int, entry: Text)
+  | delete(number: Int)
+  | undo
+
+// An entry is a point or a gap, which can't be read until we know the score before it.
 pub type Command =
   | start(server: Text, receiver: Text, format: Format)
-  | point(Text)
-  | fix(number: Int, Text)
-  | insert(number: Int, Text)
-  | delete(number: Int)
+  | enter(entry: Text)
+  | correct(Correction)
   | open(number: Int)
   | rename(names: List<Text>)
   | request(Request)
@@ -49,17 +44,25 @@ pub fn help() -> List<Text> {
     ("delete 12", "remove point 12"),
     ("open 2", "go back to match 2, to read it, correct it or finish it"),
     ("rename Anne Ann", "change a player's name in this match"),
+    ("score", "the whole score"),
+    ("points", "list this match's points, with their numbers"),
+    ("odds", "who's likely to win, if every point from here is a coin toss"),
+    ("undo", "take back the last point"),
+    ("report", "the newspaper report, which also comes out when the match ends"),
+    ("theories", "Monty's theories about this match, and how they've fared"),
+    ("records", "the record book"),
+    ("matches", "list every match"),
+    ("help", "this list"),
+    ("quit", "leave the box"),
   ]
 
-  (rows + Request.all.map(request => ("{request.name}", "{request.meaning}"))).map(
-    ((typed, meaning)) => "  {typed.pad_end(20)}{meaning}"
-  )
+  rows.map(((typed, meaning)) => "  {typed.pad_end(20)}{meaning}")
 }
 
 fn is_versus(word: Str) -> Bool { word.lower_ascii() is "v" | "vs" | "versus" }
 
 fn is_command_word(word: Str) -> Bool {
-  word is "fix" | "insert" | "delete" | "open" | "rename"
+  word is "fix" | "insert" | "delete" | "undo" | "open" | "rename"
     or Request.from_name(word) is not none
     or is_versus(word)
 }
@@ -152,6 +155,11 @@ fn read_lone_number(verb: Str, operands: [Text]) -> Int {
   number
 }
 
+fn alone(command: Command, verb: Str, operands: [Text]) -> Command {
+  if not operands.is_empty() { fail refuse("\"{verb}\" goes on a line by itself.") }
+  command
+}
+
 // Whether what might have been a point or a gap has a "v" that stands for versus. It's the initial
 // V if it's the first word, as in "v lob", or names a gap's winner, as in "game v".
 fn has_versus(entry: Str, players: Players?) -> Bool {
@@ -172,7 +180,7 @@ fn tries_to_start(verb: Str, operands: [Text], entry: Str, players: Players?) ->
 // `players` are those of the open match.
 pub fn read_command(line: Str, players: Players?) -> Command {
   words = words_of(line)
-  verb = words.first()?.lower_ascii() else return :point(line)
+  verb = words.first()?.lower_ascii() else return :enter(line)
   operands = words[1..]
 
   // The part of the line that would give a point or a gap.
@@ -180,15 +188,13 @@ pub fn read_command(line: Str, players: Players?) -> Command {
   if tries_to_start(verb, operands, entry, players) { return read_start(words) }
 
   match verb {
-    "fix" => :fix(read_number(verb, operands), entry)
-    "insert" => :insert(read_number(verb, operands), entry)
-    "delete" => :delete(read_lone_number(verb, operands))
+    "fix" => :correct(:fix(read_number(verb, operands), entry))
+    "insert" => :correct(:insert(read_number(verb, operands), entry))
+    "delete" => :correct(:delete(read_lone_number(verb, operands)))
+    "undo" => alone(:correct(:undo), verb, operands)
     "open" => :open(read_lone_number(verb, operands))
     "rename" => :rename(operands)
-    else => {
-      request = Request.from_name(verb) else return :point(entry)
-      if not operands.is_empty() { fail refuse("\"{verb}\" goes on a line by itself.") }
-      :request(request)
-    }
+    _ if Request.from_name(verb) is some(request) => alone(:request(request), verb, operands)
+    else => :enter(entry)
   }
 }

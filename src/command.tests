@@ -104,6 +104,16 @@ test "the help" {
   ]
 }
 
+test "the help lists every request" {
+  request = each(Request.all)
+  expect help().any(text => text.starts_with("  {request.name} "))
+}
+
+test "nobody new can be called by a command's name" {
+  word = each("Fix", "Insert", "Delete", "Undo", "Open", "Rename", "Score", "Quit", "Versus")
+  expect answer("", "Ann v {word}") == taken(word)
+}
+
 test "a V is an initial at the start of a point or in a gap, and anywhere else it's versus" {
   var booth = booth_after("Vic v Bob")
   expect say(edit booth, "v passes b; bob passes v; bob passes vic; game v") == [
