@@ -6,16 +6,15 @@ import ./command {
   Command, Correction, Refusal, Request, help, read_command, read_renaming, refuse,
 }
 import ./commentary { commentary }
+import ./hearing { hear_correction, hear_entry }
 import ./monty
 import ./odds { chance, percent }
-import ./phrase { Unclear, overstates, read_gap, read_point }
-import ./point { Players, Point }
+import ./point { Players }
 import ./report { report }
 import ./revision { rename, revise }
-import ./score { Format, Score, Side }
+import ./score { Format, Side }
 import ./scorecard { Change, Scorecard }
 import ./umpire
-import ./words { words_of }
 
 pub type Booth {
   pub readonly archive: Archive,
@@ -94,41 +93,15 @@ fn Booth.list_matches(self) -> List<Text> {
   List.filled_by(@archive.matches.size, index => @heading(index))
 }
 
-fn hear_point(line: Str, players: Players, score: Score) -> Point {
-  server = score.server()
-  point = (read_gap(line, players) else read_point(line, players, server)) catch unclear {
-    fail refuse(unclear.advice)
-  }
-
-  if not point.can_follow(score) { fail refuse(Unclear.bad_set_score.advice) }
-  if not point.fits(server) {
-    fail refuse("That can't be, with {players.of(server)} serving.")
-  }
-
-  point
-}
-
-// Every other refusal comes before this one.
-fn check_prize(line: Str, point: Point, before: Score) {
-  if overstates(line, before.prize(point.winner)) { fail refuse(Unclear.not_one_point.advice) }
-}
-
 fn Booth.revise(edit self, change: Change) -> List<Text> {
   index = @index()
   revise(@earlier, edit @archive.matches[index..], change)
 }
 
-fn Booth.add_point(edit self, line: Str) -> List<Text> {
-  score = @card().score()
-  if score.is_over() {
-    fail refuse("This match is over. Start another, or ask for the \"report\".")
-  }
+fn Booth.enter(edit self, entry: Str) -> List<Text> {
+  change = hear_entry(@card(), entry)
 
-  point = hear_point(line, @card().players, score)
-  check_prize(line, point, score)
-  change = Change.insert(@card().points.size, point)
-
-  // A new point can't undo what was said in its own match, but it can in a later one.
+  // A new point or gap can't undo what was said in its own match, but it can in a later one.
   var withdrawn = List<Text>()
   if @index() + 1 < @archive.matches.size {
     withdrawn = @revise(change)
@@ -136,26 +109,11 @@ fn Booth.add_point(edit self, line: Str) -> List<Text> {
     @archive.matches[@index()].apply(change)
   }
 
-  call = "{@card().points.size}. {point.story(@card().players)}. [{umpire.call(@card())}]"
+  number = @card().points.size
+  story = @card().points[number - 1].story(@card().players)
+  call = "{number}. {story}. [{umpire.call(@card())}]"
   lines = [call] + @commentary() + withdrawn
   if @card().score().is_over() { lines + [""] + @report() } else { lines }
-}
-
-fn Booth.index_of(self, number: Int) -> Size {
-  count = @card().points.size
-  if count == 0 { fail refuse("There are no points yet.") }
-  if not 1 <= number <= count { fail refuse("The points are numbered from 1 to {count}.") }
-  number - 1
-}
-
-// Reads a point that's to be played in place of the one at this index, or before it.
-fn Booth.hear_point_at(self, at: Size, line: Str) -> Point {
-  before = @card().played().get(at)?.before
-    else fail refuse("The match was over by then. That point can only be deleted.")
-  point = hear_point(line, @card().players, before)
-
-  // The punctuation stays out of the note, since it may be the command's, as in "fix 3: ann".
-  Point { ..point, note: point.note.map(note => words_of(note).join(" ")) }
 }
 
 fn Booth.corrected_edition(self) -> List<Text> {
@@ -166,17 +124,9 @@ fn Booth.corrected_edition(self) -> List<Text> {
   }
 }
 
-// `line` is what the change's new point was read from, if it has one.
-fn Booth.correct(edit self, change: Change, line: Str = "") -> List<Text> {
+fn Booth.correct(edit self, correction: Correction) -> List<Text> {
   card = @card()
-  if card.spoiled_by(change) is some(at) {
-    fail refuse("That would make point {at + 1} impossible. Fix or delete it first.")
-  }
-
-  if change is :insert(at, point) | :replace(at, point) {
-    check_prize(line, point, card.played()[at].before)
-  }
-
+  change = hear_correction(card, correction)
   summary = match change {
     :insert(at, point) => "New point {at + 1}: {point.story(card.players)}."
     :replace(at, point) => "Point {at + 1} is now: {point.story(card.players)}."
@@ -188,21 +138,6 @@ fn Booth.correct(edit self, change: Change, line: Str = "") -> List<Text> {
     + umpire.objections(@card())
     + withdrawn
     + @corrected_edition()
-}
-
-fn Booth.make(edit self, correction: Correction) -> List<Text> {
-  match correction {
-    :fix(number, line) => {
-      at = @index_of(number)
-      @correct(:replace(at, @hear_point_at(at, line)), line)
-    }
-    :insert(number, line) => {
-      at = @index_of(number)
-      @correct(:insert(at, @hear_point_at(at, line)), line)
-    }
-    :delete(number) => @correct(:delete(@index_of(number)))
-    :undo => @correct(:delete(@index_of(@card().points.size)))
-  }
 }
 
 fn Booth.rename(edit self, names: [Text]) -> List<Text> {
@@ -277,8 +212,8 @@ fn Booth.obey(edit self, command: Command, today: time.Date) -> List<Text> {
 
   match command {
     :start(server, receiver, format) => @start(server, receiver, format, today)
-    :enter(entry) => @add_point(entry)
-    :correct(correction) => @make(correction)
+    :enter(entry) => @enter(entry)
+    :correct(correction) => @correct(correction)
     :open(number) => @open_match(number)
     :rename(names) => @rename(names)
     :request(request) => @answer(request)

@@ -193,7 +193,7 @@ test "fix and insert read a point just as a new one is read, or change nothing" 
       var corrected = copy before
       correction = corrected.respond(command + line, today)
       if typed.card().points is [_, point] {
-        expect Point { ..corrected.card().points[0], note: point.note } == point
+        expect point.Point { ..corrected.card().points[0], note: point.note } == point
       } else {
         expect correction == reply and not reply.needs_saving
         expect [typed, corrected].all(
