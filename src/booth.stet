@@ -93,9 +93,9 @@ fn Booth.list_matches(self) -> List<Text> {
   List.filled_by(@archive.matches.size, index => @heading(index))
 }
 
-fn Booth.revise(edit self, change: Change) -> List<Text> {
+fn Booth.revise(edit self, change: Change, is_correction: Bool) -> List<Text> {
   index = @index()
-  revise(@earlier, edit @archive.matches[index..], change)
+  revise(@earlier, edit @archive.matches[index..], change, is_correction)
 }
 
 fn Booth.enter(edit self, entry: Str) -> List<Text> {
@@ -104,7 +104,7 @@ fn Booth.enter(edit self, entry: Str) -> List<Text> {
   // A new point or gap can't undo what was said in its own match, but it can in a later one.
   var withdrawn = List<Text>()
   if @index() + 1 < @archive.matches.size {
-    withdrawn = @revise(change)
+    withdrawn = @revise(change, is_correction: false)
   } else {
     @archive.matches[@index()].apply(change)
   }
@@ -133,7 +133,7 @@ fn Booth.correct(edit self, correction: Correction) -> List<Text> {
     :delete(at) => "Point {at + 1} is gone: {card.points[at].story(card.players)}."
   }
 
-  withdrawn = @revise(change)
+  withdrawn = @revise(change, is_correction: true)
   ["{summary} [{umpire.standing(@card())}]"]
     + umpire.objections(@card())
     + withdrawn

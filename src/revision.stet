@@ -170,13 +170,17 @@ fn retraction_lines(retractions: [Retraction], lost: [Entry]) -> List<Text> {
 }
 
 // Applies the change to the first of these matches. `earlier` covers all the matches before them.
-pub fn revise(earlier: History, edit matches: [Match], change: Change) -> List<Text> {
+// Unless it's a correction, the records and verdicts that it brings are left to the commentary.
+pub fn revise(
+  earlier: History,
+  edit matches: [Match],
+  change: Change,
+  is_correction: Bool,
+) -> List<Text> {
   claim matches.size > 0
     and change.turns((old matches)[0].card.points, into: matches[0].card.points)
   claim every index in 1..matches.size { matches[index].card == (old matches)[index].card }
 
-  // The records and verdicts that a new point brings are left to the commentary on it.
-  is_correction = not (change is :insert(at, _) and at == matches[0].card.points.size)
   before = earlier.through(matches).book
   matches[0].apply(change)
 
