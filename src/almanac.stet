@@ -1,6 +1,7 @@
 // All that's known at one moment: what has happened in a match so far, and in those before it.
 import ./archive { Match }
-import ./contest { Contest, Forms, carried_on, decided_by, unbroken_in, wins_from, wins_in }
+import ./contest { Contest, carried_on, decided_by, unbroken_in, wins_from, wins_in }
+import ./form { Forms }
 import ./point { Players, Point }
 import ./records { Book, Category, Entry, Mark }
 import ./score { Pair, Score, Side }

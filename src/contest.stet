@@ -1,8 +1,7 @@
 // The things that the commentators count. Each is won by one player or the other, so no statistic
 // has a mirror image that could be passed off as news.
-import ./form { Form }
 import ./point { Point, Shot }
-import ./score { Pair, Side }
+import ./score { Side }
 import ./scorecard { Played }
 
 pub const long_rally = 9
@@ -209,94 +208,6 @@ fn add_if(edit contests: List<Contest>, contest: Contest, is_decided: Bool) {
   if is_decided { contests.push(contest) }
 }
 
-// The form in each contest that has been decided at least once.
-pub data Forms {
-  by_contest: Map<Contest, Form> = Map(),
-  has_gap: Bool = false,
-  has_unseen_set: Bool = false,
-}
-
-pub fn Forms.of(self, contest: Contest) -> Form { @by_contest.get(contest) else Form() }
-
-fn Forms.add(edit self, contests: [Contest], winner: Side) {
-  claim @has_gap == old @has_gap and @has_unseen_set == old @has_unseen_set
-  claim every contest: Contest {
-    if contests.count_of(contest) <= 1 {
-      had = (old self).of(contest)
-      @of(contest).unbroken == had.unbroken + if contests.has(contest) { [winner] } else { [] }
-    }
-  }
-
-  claim every contest: Contest {
-    every side: Side {
-      won = if side == winner { contests.count_of(contest) } else { 0 }
-      @of(contest).wins.of(side) == (old self).of(contest).wins.of(side) + won
-    }
-  }
-
-  for contest in contests { @by_contest.get_or_insert(contest, Form()).add(winner) }
-}
-
-fn Contest.is_of_points(self) -> Bool {
+pub fn Contest.is_of_points(self) -> Bool {
   self is not :games | :service_games(_) | :tiebreaks | :sets | :matches
-}
-
-// Whether a gap may have hidden some of this contest from its tally.
-pub fn Forms.is_partial(self, contest: Contest) -> Bool {
-  if contest is :service_games(_) { @has_unseen_set } else { @has_gap and contest.is_of_points() }
-}
-
-// Starts again the streaks that a gap could have broken, and adds the games of a set.
-fn Forms.add_unseen(edit self, gap: Played) {
-  require gap.point.is_gap()
-  claim @has_gap and @has_unseen_set == (old @has_unseen_set or gap.point.ending is :unseen_set(_))
-  claim every contest: Contest {
-    had = (old self).of(contest)
-    @of(contest).unbroken == if interrupts(gap.point, contest) { [] } else { had.unbroken }
-  }
-
-  claim every contest: Contest {
-    every side: Side {
-      is_added = contest is :games and gap.point.ending is :unseen_set(_)
-      @of(contest).wins.of(side)
-        == (old self).of(contest).wins.of(side)
-          + if is_added { wins_from(:games, side, gap, none) } else { 0 }
-    }
-  }
-
-  is_set = gap.point.ending is :unseen_set(_)
-  @has_gap = true
-  if is_set { @has_unseen_set = true }
-  for contest, edit form in @by_contest {
-    if contest.is_of_points() or (is_set and contest is :service_games(_)) {
-      form.add_unseen(Pair {})
-    }
-  }
-
-  if is_set {
-    @by_contest.get_or_insert(:games, Form()).add_unseen(gap.games_won())
-  }
-}
-
-// Counts one more point or gap, given the contests that it `decided`.
-pub fn Forms.count(edit self, played: Played, decided: [Contest], previous: ProofOnly<Point?>) {
-  proved require every contest: Contest {
-    decided.count_of(contest) == if counts_toward(contest, played, previous) { 1 } else { 0 }
-  }
-
-  claim @has_gap == (old @has_gap or played.point.is_gap())
-  claim @has_unseen_set == (old @has_unseen_set or played.point.ending is :unseen_set(_))
-  claim every contest: Contest {
-    every side: Side {
-      @of(contest).wins.of(side)
-        == (old self).of(contest).wins.of(side) + wins_from(contest, side, played, previous)
-    }
-  }
-
-  claim every contest: Contest {
-    @of(contest).unbroken == carried_on(contest, (old self).of(contest).unbroken, played, previous)
-  }
-
-  @add(decided, played.point.winner)
-  if played.point.is_gap() { @add_unseen(played) }
 }

@@ -1,8 +1,8 @@
 // A fact is a statistic together with its numbers, so it's a different fact once they change.
 // Every figure that a commentator gives comes from `true_facts`.
 import ./almanac { Almanac, Meeting, has_gap, has_unseen_set, is_ace_by, is_double_fault_by }
-import ./contest { Contest, Forms, unbroken_in, wins_in }
-import ./form { Form, is_whole_run }
+import ./contest { Contest, unbroken_in, wins_in }
+import ./form { Form, Forms, is_whole_run }
 import ./odds { rounded }
 import ./records { Mark, Renaming }
 import ./score { Pair, Side }

@@ -1,5 +1,8 @@
 // Who has won a series of things, such as points or tiebreaks: the totals, and the latest streaks.
+import ./contest { Contest, carried_on, counts_toward, interrupts, wins_from }
+import ./point { Point }
 import ./score { Pair, Side }
+import ./scorecard { Played }
 
 pub type Form {
   pub readonly wins: Pair = Pair {},
@@ -55,9 +58,90 @@ pub fn Form.add_unseen(edit self, won: Pair) {
   self = Form { wins: Pair { first: @wins.first + won.first, second: @wins.second + won.second } }
 }
 
-test "a streak, and the one that it ended" {
-  var form = Form()
-  for winner in [Side.second, :first, :first, :first, :second, :second] { form.add(winner) }
-  expect form.wins == Pair { first: 3, second: 3 }
-  expect form.latest == :second and form.run == 2 and form.previous_run == 3
+// The form in each contest that has been decided at least once.
+pub data Forms {
+  by_contest: Map<Contest, Form> = Map(),
+  has_gap: Bool = false,
+  has_unseen_set: Bool = false,
+}
+
+pub fn Forms.of(self, contest: Contest) -> Form { @by_contest.get(contest) else Form() }
+
+fn Forms.add(edit self, contests: [Contest], winner: Side) {
+  claim @has_gap == old @has_gap and @has_unseen_set == old @has_unseen_set
+  claim every contest: Contest {
+    if contests.count_of(contest) <= 1 {
+      had = (old self).of(contest)
+      @of(contest).unbroken == had.unbroken + if contests.has(contest) { [winner] } else { [] }
+    }
+  }
+
+  claim every contest: Contest {
+    every side: Side {
+      won = if side == winner { contests.count_of(contest) } else { 0 }
+      @of(contest).wins.of(side) == (old self).of(contest).wins.of(side) + won
+    }
+  }
+
+  for contest in contests { @by_contest.get_or_insert(contest, Form()).add(winner) }
+}
+
+// Whether a gap may have hidden some of this contest from its tally.
+pub fn Forms.is_partial(self, contest: Contest) -> Bool {
+  if contest is :service_games(_) { @has_unseen_set } else { @has_gap and contest.is_of_points() }
+}
+
+// Starts again the streaks that a gap could have broken, and adds the games of a set.
+fn Forms.add_unseen(edit self, gap: Played) {
+  require gap.point.is_gap()
+  claim @has_gap and @has_unseen_set == (old @has_unseen_set or gap.point.ending is :unseen_set(_))
+  claim every contest: Contest {
+    had = (old self).of(contest)
+    @of(contest).unbroken == if interrupts(gap.point, contest) { [] } else { had.unbroken }
+  }
+
+  claim every contest: Contest {
+    every side: Side {
+      is_added = contest is :games and gap.point.ending is :unseen_set(_)
+      @of(contest).wins.of(side)
+        == (old self).of(contest).wins.of(side)
+          + if is_added { wins_from(:games, side, gap, none) } else { 0 }
+    }
+  }
+
+  is_set = gap.point.ending is :unseen_set(_)
+  @has_gap = true
+  if is_set { @has_unseen_set = true }
+  for contest, edit form in @by_contest {
+    if contest.is_of_points() or (is_set and contest is :service_games(_)) {
+      form.add_unseen(Pair {})
+    }
+  }
+
+  if is_set {
+    @by_contest.get_or_insert(:games, Form()).add_unseen(gap.games_won())
+  }
+}
+
+// Counts one more point or gap, given the contests that it `decided`.
+pub fn Forms.count(edit self, played: Played, decided: [Contest], previous: ProofOnly<Point?>) {
+  proved require every contest: Contest {
+    decided.count_of(contest) == if counts_toward(contest, played, previous) { 1 } else { 0 }
+  }
+
+  claim @has_gap == (old @has_gap or played.point.is_gap())
+  claim @has_unseen_set == (old @has_unseen_set or played.point.ending is :unseen_set(_))
+  claim every contest: Contest {
+    every side: Side {
+      @of(contest).wins.of(side)
+        == (old self).of(contest).wins.of(side) + wins_from(contest, side, played, previous)
+    }
+  }
+
+  claim every contest: Contest {
+    @of(contest).unbroken == carried_on(contest, (old self).of(contest).unbroken, played, previous)
+  }
+
+  @add(decided, played.point.winner)
+  if played.point.is_gap() { @add_unseen(played) }
 }

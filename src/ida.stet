@@ -1,8 +1,9 @@
 // Ida, who favors numbers. She says the most surprising true thing that bears on the moment, or
 // nothing at all.
 import ./almanac { Almanac }
-import ./contest { Contest, Forms }
+import ./contest { Contest }
 import ./fact { Fact, true_counts_agree, true_facts }
+import ./form { Forms }
 import ./point { Players }
 import ./records { Category }
 import ./remarks { Remark, Remarks, Stake }

@@ -1,8 +1,8 @@
 // The statistics that have been given in a match, and the rule against repeating them.
 import json { Json }
 import ./almanac { Almanac }
-import ./contest { Forms }
 import ./fact { Fact, swaps_back }
+import ./form { Forms }
 import ./records { Renaming }
 import ./scorecard { Change, Played }
 

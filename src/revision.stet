@@ -2,8 +2,8 @@
 // later ones.
 import ./almanac { Almanac, History }
 import ./archive { Match }
-import ./contest { Forms }
 import ./fact { Fact, true_counts_agree }
+import ./form { Forms }
 import ./ida
 import ./monty
 import ./point { Players }
