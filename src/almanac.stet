@@ -152,10 +152,10 @@ pub fn Almanac.add(edit self, played: Played) {
         == carried_on(contest, (old @rivalry).of(contest).unbroken, played, previous)
   }
 
-  claim @today.has_gap == (old @today.has_gap or played.point.is_gap())
-  claim @rivalry.has_gap == (old @rivalry.has_gap or played.point.is_gap())
-  claim @today.has_unseen_set == (old @today.has_unseen_set or is_set)
-  claim @rivalry.has_unseen_set == (old @rivalry.has_unseen_set or is_set)
+  claim @today.has_gap() == ((old @today).has_gap() or played.point.is_gap())
+  claim @rivalry.has_gap() == ((old @rivalry).has_gap() or played.point.is_gap())
+  claim @today.has_unseen_set() == ((old @today).has_unseen_set() or is_set)
+  claim @rivalry.has_unseen_set() == ((old @rivalry).has_unseen_set() or is_set)
   claim every side: Side {
     @aces.of(side) == (old @aces).of(side) + (if is_ace_by(side, played) { 1 } else { 0 })
       and @double_faults.of(side)
@@ -180,10 +180,10 @@ pub fn Almanac.add(edit self, played: Played) {
 pub spec fn Almanac.has_counted(self, earlier: Forms, played: [Played]) -> Bool {
   @latest == played.last()
     and @entry_count == played.size
-    and @today.has_gap == has_gap(played)
-    and @today.has_unseen_set == has_unseen_set(played)
-    and @rivalry.has_gap == (earlier.has_gap or has_gap(played))
-    and @rivalry.has_unseen_set == (earlier.has_unseen_set or has_unseen_set(played))
+    and @today.has_gap() == has_gap(played)
+    and @today.has_unseen_set() == has_unseen_set(played)
+    and @rivalry.has_gap() == (earlier.has_gap() or has_gap(played))
+    and @rivalry.has_unseen_set() == (earlier.has_unseen_set() or has_unseen_set(played))
     and (every contest: Contest {
       every side: Side {
         @today.of(contest).wins.of(side) == wins_in(contest, side, played)

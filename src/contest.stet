@@ -1,6 +1,6 @@
 // The things that the commentators count. Each is won by one player or the other, so no statistic
 // has a mirror image that could be passed off as news.
-import ./point { Point, Shot }
+import ./point { Gap, Point, Shot }
 import ./score { Side }
 import ./scorecard { Played }
 
@@ -37,6 +37,27 @@ pub fn Contest.swapped(self) -> Contest {
     :backhands(side) => :backhands(side.other())
     :net_shots(side) => :net_shots(side.other())
     :drop_shots(side) => :drop_shots(side.other())
+  }
+}
+
+// What a contest counts. A tiebreak goes with the sets, since a set's score says who won it.
+pub type Level = points | games | sets
+
+pub fn Contest.level(self) -> Level {
+  match self {
+    :tiebreaks | :sets | :matches => :sets
+    :games | :service_games(_) => :games
+    else => :points
+  }
+}
+
+// Whether a gap may hide some of a contest's results, or the order that they came in. Streaks,
+// caveats and theories all go by this.
+pub fn Contest.is_hidden_by(self, gap: Gap) -> Bool {
+  match @level() {
+    :points => true
+    :games => gap is :set
+    :sets => false
   }
 }
 
@@ -125,6 +146,10 @@ pub spec fn unbroken_in(contest: Contest, had: [Side], played: [Played]) -> [Sid
   carried_on(contest, unbroken_in(contest, had, earlier), last, earlier.last()?.point)
 }
 
+spec fn Contest.is_of_points(self) -> Bool {
+  self is not :games | :service_games(_) | :tiebreaks | :sets | :matches
+}
+
 // No tally of points, rallies or shots counts one that nobody entered.
 pub proof fn gaps_add_no_points(contest: Contest, played: [Played]) {
   spec total = wins_in(contest, :first, played) + wins_in(contest, :second, played)
@@ -206,8 +231,4 @@ fn add_if(edit contests: List<Contest>, contest: Contest, is_decided: Bool) {
   }
 
   if is_decided { contests.push(contest) }
-}
-
-pub fn Contest.is_of_points(self) -> Bool {
-  self is not :games | :service_games(_) | :tiebreaks | :sets | :matches
 }

@@ -105,8 +105,8 @@ pub spec fn Fact.covers_gap(self, earlier: Forms, played: [Played]) -> Bool {
     :tally(series, _) => match series.contest {
       :games | :tiebreaks | :sets | :matches => false
       :service_games(_) =>
-        has_unseen_set(played) or (series.scope is :rivalry and earlier.has_unseen_set)
-      else => has_gap(played) or (series.scope is :rivalry and earlier.has_gap)
+        has_unseen_set(played) or (series.scope is :rivalry and earlier.has_unseen_set())
+      else => has_gap(played) or (series.scope is :rivalry and earlier.has_gap())
     }
     :aces(_, _) | :double_faults(_, _) => has_gap(played)
     else => false
@@ -155,7 +155,7 @@ pub fn Fact.needs_caveat(self, almanac: Almanac) -> Bool {
   match self {
     :tally(series, _) if series.scope is :today => almanac.today.is_partial(series.contest)
     :tally(series, _) => almanac.rivalry.is_partial(series.contest)
-    :aces(_, _) | :double_faults(_, _) => almanac.today.has_gap
+    :aces(_, _) | :double_faults(_, _) => almanac.today.has_gap()
     :run(_, _, _) | :run_ended(_, _, _) | :record(_, _) | :last_meeting(_) | :turn(_) => false
   }
 }

@@ -1,6 +1,6 @@
 // Who has won a series of things, such as points or tiebreaks: the totals, and the latest streaks.
 import ./contest { Contest, carried_on, counts_toward, interrupts, wins_from }
-import ./point { Point }
+import ./point { Gap, Point }
 import ./score { Pair, Side }
 import ./scorecard { Played }
 
@@ -50,7 +50,13 @@ pub fn Form.add(edit self, winner: Side) {
   @unbroken = proof_only(@unbroken + [winner])
 }
 
-// Adds those that a gap is known to have had, in an unknown order, and starts the streaks again.
+pub fn Form.restart_streaks(edit self) {
+  claim @wins == old @wins and @unbroken.size == 0
+
+  self = Form { wins: @wins }
+}
+
+// Adds wins that came in an unknown order, and so are part of no streak.
 pub fn Form.add_unseen(edit self, won: Pair) {
   claim every side: Side { @wins.of(side) == (old @wins).of(side) + won.of(side) }
   claim @unbroken.size == 0
@@ -61,14 +67,17 @@ pub fn Form.add_unseen(edit self, won: Pair) {
 // The form in each contest that has been decided at least once.
 pub data Forms {
   by_contest: Map<Contest, Form> = Map(),
-  has_gap: Bool = false,
-  has_unseen_set: Bool = false,
+  widest_gap: Gap? = none,  // A set hides all that a game does.
 }
+
+pub fn Forms.has_gap(self) -> Bool { @widest_gap is not none }
+
+pub spec fn Forms.has_unseen_set(self) -> Bool { @widest_gap is some(:set) }
 
 pub fn Forms.of(self, contest: Contest) -> Form { @by_contest.get(contest) else Form() }
 
 fn Forms.add(edit self, contests: [Contest], winner: Side) {
-  claim @has_gap == old @has_gap and @has_unseen_set == old @has_unseen_set
+  claim @widest_gap == old @widest_gap
   claim every contest: Contest {
     if contests.count_of(contest) <= 1 {
       had = (old self).of(contest)
@@ -86,40 +95,37 @@ fn Forms.add(edit self, contests: [Contest], winner: Side) {
   for contest in contests { @by_contest.get_or_insert(contest, Form()).add(winner) }
 }
 
-// Whether a gap may have hidden some of this contest from its tally.
+// Whether a gap may have left this contest's tally short. A set's score gives all of its games.
 pub fn Forms.is_partial(self, contest: Contest) -> Bool {
-  if contest is :service_games(_) { @has_unseen_set } else { @has_gap and contest.is_of_points() }
+  @widest_gap is some(gap) and contest.is_hidden_by(gap) and contest is not :games
 }
 
 // Starts again the streaks that a gap could have broken, and adds the games of a set.
-fn Forms.add_unseen(edit self, gap: Played) {
-  require gap.point.is_gap()
-  claim @has_gap and @has_unseen_set == (old @has_unseen_set or gap.point.ending is :unseen_set(_))
+fn Forms.add_gap(edit self, played: Played, gap: Gap) {
+  require played.point.gap() == gap
+  claim @has_gap()
+    and @has_unseen_set() == ((old self).has_unseen_set() or played.point.ending is :unseen_set(_))
   claim every contest: Contest {
     had = (old self).of(contest)
-    @of(contest).unbroken == if interrupts(gap.point, contest) { [] } else { had.unbroken }
+    @of(contest).unbroken == if interrupts(played.point, contest) { [] } else { had.unbroken }
   }
 
   claim every contest: Contest {
     every side: Side {
-      is_added = contest is :games and gap.point.ending is :unseen_set(_)
+      is_added = contest is :games and played.point.ending is :unseen_set(_)
       @of(contest).wins.of(side)
         == (old self).of(contest).wins.of(side)
-          + if is_added { wins_from(:games, side, gap, none) } else { 0 }
+          + if is_added { wins_from(:games, side, played, none) } else { 0 }
     }
   }
 
-  is_set = gap.point.ending is :unseen_set(_)
-  @has_gap = true
-  if is_set { @has_unseen_set = true }
+  if @widest_gap is not some(:set) { @widest_gap = gap }
   for contest, edit form in @by_contest {
-    if contest.is_of_points() or (is_set and contest is :service_games(_)) {
-      form.add_unseen(Pair {})
-    }
+    if contest.is_hidden_by(gap) { form.restart_streaks() }
   }
 
-  if is_set {
-    @by_contest.get_or_insert(:games, Form()).add_unseen(gap.games_won())
+  if gap is :set {
+    @by_contest.get_or_insert(:games, Form()).add_unseen(played.games_won())
   }
 }
 
@@ -129,8 +135,8 @@ pub fn Forms.count(edit self, played: Played, decided: [Contest], previous: Proo
     decided.count_of(contest) == if counts_toward(contest, played, previous) { 1 } else { 0 }
   }
 
-  claim @has_gap == (old @has_gap or played.point.is_gap())
-  claim @has_unseen_set == (old @has_unseen_set or played.point.ending is :unseen_set(_))
+  claim @has_gap() == ((old self).has_gap() or played.point.is_gap())
+  claim @has_unseen_set() == ((old self).has_unseen_set() or played.point.ending is :unseen_set(_))
   claim every contest: Contest {
     every side: Side {
       @of(contest).wins.of(side)
@@ -143,5 +149,5 @@ pub fn Forms.count(edit self, played: Played, decided: [Contest], previous: Proo
   }
 
   @add(decided, played.point.winner)
-  if played.point.is_gap() { @add_unseen(played) }
+  if played.point.gap() is some(gap) { @add_gap(played, gap) }
 }

@@ -51,6 +51,17 @@ pub data Point {
 
 pub fn Point.is_gap(self) -> Bool { @ending is :unseen_game | :unseen_set(_) }
 
+// What ended unseen.
+pub type Gap = game | set
+
+pub fn Point.gap(self) -> Gap? {
+  match @ending {
+    :unseen_game => :game
+    :unseen_set(_) => :set
+    else => none
+  }
+}
+
 pub fn Point.is_mistake(self) -> Bool { @ending is :double_fault | :error(_, _) }
 
 // Who hit the last shot.

@@ -44,9 +44,10 @@ spec fn Theory.outcomes(self, played: [Played]) -> [Bool] {
     + if is_trial { [(last.point.winner == @about) == @character.is_praise] } else { [] }
 }
 
-// Whether this is a set whose unseen games may have been the ones that it predicted.
+// Whether this is a gap that hid games, which may have been the ones that it predicted. A theory
+// about points just goes on with the next ones that are seen.
 fn Theory.is_hidden_by(self, each: Played) -> Bool {
-  @contest() is :games | :service_games(_) and each.point.ending is :unseen_set(_)
+  each.point.gap() is some(gap) and @contest().is_hidden_by(gap) and @contest().level() is :games
 }
 
 // Whether it's still waiting for a verdict, and one can still come.
