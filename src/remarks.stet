@@ -34,6 +34,12 @@ pub spec fn Remark.agrees_with(self, earlier: Forms, played: [Played]) -> Bool {
     and (@has_caveat or not @fact.covers_gap(earlier, played[..@at]))
 }
 
+// Whether it's a count that stays in the log of a match with these points and gaps. If it now falls
+// after the end, it has to agree with all of them.
+pub spec fn Remark.stands(self, earlier: Forms, played: [Played]) -> Bool {
+  Remark { ..self, at: min(@at, played.size) }.agrees_with(earlier, played)
+}
+
 // Whether it agrees with these points, and has a caveat only if it needs one.
 pub spec fn Remark.is_exact(self, earlier: Forms, played: [Played]) -> Bool {
   opaque

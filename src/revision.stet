@@ -18,40 +18,61 @@ const most_listed = 5
 
 data Retraction { match_number: Int, players: Players, remark: Remark }
 
-// The remarks about the latest point that are true of it.
-fn confirmed(almanac: Almanac, remarks: [Remark]) -> List<Remark> {
+// The true remarks among those that are judged at this moment. One that now falls after the end of
+// the match is judged on the last point or gap. It keeps its own place in the log, since another
+// correction may make that count again.
+fn confirmed(almanac: Almanac, remarks: [Remark], end: Size) -> List<Remark> {
   claim every remark in remarks {
-    result.has(remark) == (remark.at == almanac.entry_count and remark.is_true(almanac))
+    result.has(remark) == (min(remark.at, end) == almanac.entry_count and remark.is_true(almanac))
   }
 
-  count = almanac.entry_count
-  remarks.filter(remark => remark.at == count and remark.is_true(almanac))
+  remarks.filter(remark => min(remark.at, end) == almanac.entry_count and remark.is_true(almanac))
 }
 
-proof fn one_more_point(
-  remark: Remark,
-  almanac: Almanac,
-  earlier: Forms,
-  played: [Played],
-  at: Size,
-) {
-  require at < played.size, almanac.has_counted(earlier, played[..at + 1]), remark.fact.is_count()
-  claim remark.agrees_with(earlier, played[..at + 1])
-    == (remark.agrees_with(earlier, played[..at])
-      or (remark.at == at + 1 and remark.is_true(almanac)))
+// Plays a match into a new almanac, and returns the remarks that were true when they were made.
+fn replay(edit almanac: Almanac, played: [Played], remarks: [Remark]) -> List<Remark> {
+  spec earlier = (old almanac).rivalry
+  proved require almanac.has_counted(almanac.rivalry, [])
+  claim every remark in remarks {
+    if remark.fact.is_count() { result.has(remark) == remark.stands(earlier, played) }
+  }
 
-  true_counts_agree(remark.fact, almanac, earlier, played[..at + 1])
+  var still_true = confirmed(almanac, remarks, played.size)
+  for at, each in played {
+    invariant almanac.has_counted(earlier, played[..at])
+    invariant every remark in remarks {
+      if remark.fact.is_count() {
+        still_true.has(remark)
+          == (min(remark.at, played.size) <= at and remark.stands(earlier, played))
+      }
+    }
+
+    almanac.add(each)
+    proof counts_stand(almanac, earlier, played, at + 1)
+    still_true.append(confirmed(almanac, remarks, played.size))
+  }
+
+  still_true
 }
 
-// Replays a match into the history, and checks each remark at the moment when it was made.
+// A count that's judged at this moment stands exactly if the almanac says that it's true.
+proof fn counts_stand(almanac: Almanac, earlier: Forms, played: [Played], count: Size) {
+  require count <= played.size, almanac.has_counted(earlier, played[..count])
+  claim every remark: Remark {
+    if remark.fact.is_count() and min(remark.at, played.size) == count {
+      remark.is_true(almanac) == remark.stands(earlier, played)
+    }
+  } by {
+    true_counts_agree(remark.fact, almanac, earlier, played[..count])
+  }
+}
+
+// Adds a match to the history, and withdraws the remarks in its log that are now false.
 fn recheck(edit history: History, edit current: Match) -> List<Retraction> {
-  // A count stays exactly if it agrees with the points that had been played when it was given,
-  // which is all of them if that's now after the end of the match.
   spec earlier = (old history).rivalry_of((old current).card.players)
   claim every remark in old current.said.all {
     if remark.fact.is_count() {
-      judged = Remark { ..remark, at: min(remark.at, current.card.played().size) }
-      current.said.all.has(remark) == judged.agrees_with(earlier, current.card.played())
+      current.said.all.has(remark) == remark.stands(earlier, current.card.played())
     }
   }
 
@@ -61,47 +82,8 @@ fn recheck(edit history: History, edit current: Match) -> List<Retraction> {
   claim result.map(each => each.remark)
     == (old current.said.all).filter(remark => not current.said.all.has(remark))
 
-  var almanac = Almanac(history, current.card), still_true = confirmed(almanac, current.said.all)
-  played = current.card.played()
-  for at, each in played {
-    invariant almanac.has_counted(earlier, played[..at])
-    invariant every remark in current.said.all {
-      if remark.fact.is_count() {
-        still_true.has(remark) == remark.agrees_with(earlier, played[..at])
-      }
-    }
-
-    almanac.add(each)
-    prove almanac.has_counted(earlier, played[..at + 1])
-    prove almanac.entry_count == at + 1
-    prove every remark in current.said.all {
-      if remark.fact.is_count() {
-        remark.agrees_with(earlier, played[..at + 1])
-          == (remark.agrees_with(earlier, played[..at])
-            or (remark.at == at + 1 and remark.is_true(almanac)))
-      }
-    } by {
-      one_more_point(remark, almanac, earlier, played, at)
-    }
-
-    still_true.append(confirmed(almanac, current.said.all))
-  }
-
-  prove almanac.has_counted(earlier, played)
-  prove every remark in current.said.all {
-    if remark.fact.is_count() {
-      remark.is_true(almanac) == Remark { ..remark, at: played.size }.agrees_with(earlier, played)
-    }
-  } by {
-    true_counts_agree(remark.fact, almanac, earlier, played)
-  }
-
-  // A remark that now falls after the end is judged as if made on the last point or gap. It keeps
-  // its place, since another correction may make its point count again.
-  still_true.append(
-    current.said.all.filter(remark => remark.at > played.size and remark.is_true(almanac))
-  )
-
+  var almanac = Almanac(history, current.card)
+  still_true = replay(edit almanac, current.card.played(), current.said.all)
   history.add(almanac)
   current.said.keep_only(still_true).map(remark => {
     Retraction { match_number: almanac.match_number, players: almanac.players, remark }
