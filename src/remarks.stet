@@ -111,15 +111,8 @@ pub fn Remarks.rename(edit self, renaming: Renaming) {
 
 // Forgets the other remarks, and returns them.
 pub fn Remarks.keep_only(edit self, still_true: [Remark]) -> List<Remark> {
-  claim @all.all(remark => still_true.has(remark))
-  claim every remark in old @all {
-    if still_true.has(remark) { @all.has(remark) } else { result.has(remark) }
-  }
-
-  // Nothing is withdrawn that's still true or was never said, and nothing is made up or doubled.
-  claim every remark in result { (old @all).has(remark) and not still_true.has(remark) }
-  claim is_permutation(@all + result, old @all)
-  claim result == (old @all).filter(remark => not @all.has(remark))
+  claim @all == (old @all).filter(remark => still_true.has(remark))
+  claim result == (old @all).filter(remark => not still_true.has(remark))
 
   withdrawn = @all.filter(remark => not still_true.has(remark))
   @all.retain(remark => still_true.has(remark))

@@ -84,10 +84,9 @@ pub fn Scorecard.played(self) -> List<Played> {
       }
   }
 
-  claim every at, each in result {
-    @points[at].score_after(each.before) returns _
-      and @points[at].score_after(each.before) == each.after
-  }
+  // The claim above gives `after` by the rules. This one says that the step to it didn't overflow,
+  // which `plays_alike` needs in order to take that step again.
+  claim every at, each in result { @points[at].score_after(each.before) returns _ }
 
   var played = List<Played>(), before = @opening_score()
   for point in @points {
