@@ -1,5 +1,6 @@
 // A fact is a statistic together with its numbers, so it's a different fact once they change.
-// Every figure that a commentator gives comes from `true_facts`.
+// Ida picks her own figures from `true_facts`. Monty's `hunch` and `pick` make the evidence for his
+// theories, and `Fact.is_true` judges both kinds.
 import ./almanac { Almanac, Meeting, has_gap, has_unseen_set, is_ace_by, is_double_fault_by }
 import ./contest { Contest, unbroken_in, wins_in }
 import ./form { Form, Forms, is_whole_run }
