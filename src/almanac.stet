@@ -50,13 +50,13 @@ pub type Almanac {
   pub readonly double_faults: Pair = Pair {},
   pub readonly latest: Played? = none,
   pub readonly just_decided: List<Contest> = [],
-  pub readonly new_records: List<Mark> = [],  // those that the latest point set
+  pub readonly new_records: List<Mark> = [],  // those that the latest entry set
   pub readonly new_turns: List<Turn> = [],
   set_ends: List<Played> = [],
   tide: Tide = Tide(),
 }
 
-// The almanac before the first point of the match that follows this history.
+// The almanac before the first entry of the match that follows this history.
 pub fn Almanac.new(history: History, card: Scorecard) -> Almanac {
   Almanac {
     match_number: history.match_count + 1,
@@ -69,7 +69,7 @@ pub fn Almanac.new(history: History, card: Scorecard) -> Almanac {
 }
 
 fn Almanac.offer(edit self, category: Category, value: Int, side: Side, began: Int) {
-  if value < category.least { return }  // Most points end here, without copying any names.
+  if value < category.least { return }  // Most entries end here, without copying any names.
 
   holder = @players.of(side)
   mark = Mark {
@@ -176,7 +176,7 @@ pub fn Almanac.add(edit self, played: Played) {
   @update_records(played)
 }
 
-// Whether the counts are exactly those of these points, with the rivalry going on from `earlier`.
+// Whether the counts are exactly those of these entries, with the rivalry going on from `earlier`.
 pub spec fn Almanac.has_counted(self, earlier: Forms, played: [Played]) -> Bool {
   @latest == played.last()
     and @entry_count == played.size
@@ -202,7 +202,7 @@ pub spec fn Almanac.has_counted(self, earlier: Forms, played: [Played]) -> Bool 
     }
 }
 
-// The almanac after the last point of the match that follows this history.
+// The almanac after the last entry of the match that follows this history.
 pub fn Almanac.at_end(history: History, card: Scorecard) -> Almanac {
   claim result.players == card.players
   claim result.has_counted(history.rivalry_of(card.players), card.played())

@@ -43,7 +43,7 @@ test "swapping sides leaves the points and the theories reading as they did" (se
   before = booth.archive.matches[0]
   var after = copy before
   after.swap_sides()
-  expect umpire.list_points(after.card) == umpire.list_points(before.card)
+  expect umpire.list_entries(after.card) == umpire.list_entries(before.card)
   expect monty.list_theories(after, []) == monty.list_theories(before, [])
   expect monty.drop_unfounded(edit after, 1) == [] and monty.settle(edit after, 1) == []
 

@@ -18,7 +18,7 @@ import ./umpire
 
 pub type Booth {
   pub readonly archive: Archive,
-  open: Size?,                    // the index of the match that points and corrections go to
+  open: Size?,                    // the index of the match that entries and corrections go to
   earlier: History = History {},  // the matches before that one, which can't change while it's open
   pub readonly is_closed: Bool = false,
 }
@@ -66,7 +66,7 @@ fn Booth.start(
   format: Format,
   date: time.Date,
 ) -> List<Text> {
-  // A match with no points was a false start.
+  // A match with no points or gaps was a false start.
   if @archive.matches.last() is some(last) and last.card.points.is_empty() {
     _ = @archive.matches.pop()
   }
@@ -98,8 +98,8 @@ fn Booth.revise(edit self, change: Change, is_correction: Bool) -> List<Text> {
   revise(@earlier, edit @archive.matches[index..], change, is_correction)
 }
 
-fn Booth.enter(edit self, entry: Str) -> List<Text> {
-  change = hear_entry(@card(), entry)
+fn Booth.enter(edit self, line: Str) -> List<Text> {
+  change = hear_entry(@card(), line)
 
   // A new point or gap can't undo what was said in its own match, but it can in a later one.
   var withdrawn = List<Text>()
@@ -128,8 +128,8 @@ fn Booth.correct(edit self, correction: Correction) -> List<Text> {
   card = @card()
   change = hear_correction(card, correction)
   summary = match change {
-    :insert(at, point) => "New point {at + 1}: {point.story(card.players)}."
-    :replace(at, point) => "Point {at + 1} is now: {point.story(card.players)}."
+    :insert(at, entry) => "New point {at + 1}: {entry.story(card.players)}."
+    :replace(at, entry) => "Point {at + 1} is now: {entry.story(card.players)}."
     :delete(at) => "Point {at + 1} is gone: {card.points[at].story(card.players)}."
   }
 
@@ -173,7 +173,7 @@ fn Booth.answer(edit self, request: Request) -> List<Text> {
   match request {
     :score => [umpire.standing(@card())]
     :odds => [odds_text(@card())]
-    :points => umpire.list_points(@card())
+    :points => umpire.list_entries(@card())
     :theories => monty.list_theories(@archive.matches[@index()], @archive.matches)
     :report => @report()
     :records => History {}.through(@archive.matches).book.lines()
@@ -187,8 +187,8 @@ fn Booth.answer(edit self, request: Request) -> List<Text> {
 }
 
 fn Booth.obey(edit self, command: Command, today: time.Date) -> List<Text> {
-  // Only a correction takes away or alters a point, and only in the open match. A rename may move
-  // all of that match's points to the other side of the card, along with their players.
+  // Only a correction takes away or alters an entry, and only in the open match. A rename may move
+  // all of that match's entries to the other side of the card, along with their players.
   claim every index, each in old @archive.matches {
     if not each.card.points.is_empty() and not (command is :correct(_) and old @open == index) {
       index < @archive.matches.size
@@ -212,7 +212,7 @@ fn Booth.obey(edit self, command: Command, today: time.Date) -> List<Text> {
 
   match command {
     :start(server, receiver, format) => @start(server, receiver, format, today)
-    :enter(entry) => @enter(entry)
+    :enter(line) => @enter(line)
     :correct(correction) => @correct(correction)
     :open(number) => @open_match(number)
     :rename(names) => @rename(names)

@@ -1,4 +1,4 @@
-// Decides who speaks after a point, and in what order.
+// Decides who speaks after a point or a gap, and in what order.
 import ./almanac { Almanac, History }
 import ./archive { Match }
 import ./asides
@@ -11,14 +11,14 @@ fn meal_count(current: Match) -> Int {
   current.theories.count(theory => theory.announced is :failed)
 }
 
-// What's said about the latest point, or before the first. `history` covers the `earlier` matches.
+// What's said about the latest entry, or before the first. `history` covers the `earlier` matches.
 pub fn commentary(edit current: Match, earlier: [Match], history: History) -> List<Text> {
   // No figure is put into words, or into the log, except by the function that does both.
   claim never uses wording.sentence except [ida.air]
   claim never uses Remarks.add except [ida.air]
 
-  // All that goes into the log is said, and each count agrees with the points. It has "as far as we
-  // saw" just if it needs to.
+  // All that goes into the log is said, and each count agrees with the entries. It has "as far as
+  // we saw" just if it needs to.
   spec logged = old current.said.all
   claim current.card == old current.card and logged.is_prefix_of(current.said.all)
   claim every remark in current.said.all[logged.size..] {

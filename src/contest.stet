@@ -61,7 +61,7 @@ pub fn Contest.is_hidden_by(self, gap: Gap) -> Bool {
   }
 }
 
-// What each statistic means, for the claims. `previous` is the point before, in the same match.
+// What each statistic means, for the claims. `previous` is the entry before, in the same match.
 pub spec fn counts_toward(contest: Contest, played: Played, previous: Point?) -> Bool {
   if played.point.is_gap() { return gap_counts_toward(contest, played) }
 
@@ -109,11 +109,11 @@ spec fn gap_counts_toward(contest: Contest, played: Played) -> Bool {
 }
 
 // Whether it's a gap that could have broken a streak in this contest.
-pub spec fn interrupts(point: Point, contest: Contest) -> Bool {
+pub spec fn interrupts(entry: Point, contest: Contest) -> Bool {
   match contest {
     :tiebreaks | :sets | :matches => false
-    :games | :service_games(_) => point.ending is :unseen_set(_)
-    else => point.ending is :unseen_game | :unseen_set(_)
+    :games | :service_games(_) => entry.ending is :unseen_set(_)
+    else => entry.ending is :unseen_game | :unseen_set(_)
   }
 }
 

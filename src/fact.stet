@@ -85,7 +85,7 @@ spec fn Series.unbroken(self, earlier: Forms, played: [Played]) -> [Side] {
   unbroken_in(@contest, if @scope is :today { [] } else { earlier.of(@contest).unbroken }, played)
 }
 
-// Whether such a count agrees with a match's points, and the pair's `earlier` results.
+// Whether such a count agrees with a match's entries, and the pair's `earlier` results.
 pub spec fn Fact.agrees_with(self, earlier: Forms, played: [Played]) -> Bool {
   match self {
     :tally(series, wins) => wins.first == series.wins(:first, earlier, played)

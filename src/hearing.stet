@@ -31,8 +31,8 @@ fn score_at(card: Scorecard, place: Place) -> Score {
 }
 
 // A correction's note has no punctuation, since that may be the command's, as in "fix 3: ann".
-fn as_corrected(point: Point) -> Point {
-  Point { ..point, note: point.note.map(note => words_of(note).join(" ")) }
+fn as_corrected(entry: Point) -> Point {
+  Point { ..entry, note: entry.note.map(note => words_of(note).join(" ")) }
 }
 
 fn check_later_sets(card: Scorecard, change: Change) {
@@ -42,27 +42,27 @@ fn check_later_sets(card: Scorecard, change: Change) {
 }
 
 // Reads a point or a gap for this place. Its refusals are in the order in which they're given.
-fn placement(card: Scorecard, entry: Str, place: Place) -> Change {
+fn placement(card: Scorecard, line: Str, place: Place) -> Change {
   score = score_at(card, place)
   players = card.players
   server = score.server()
-  point = (read_gap(entry, players) else read_point(entry, players, server)) catch unclear {
+  entry = (read_gap(line, players) else read_point(line, players, server)) catch unclear {
     fail refuse(unclear.advice)
   }
 
-  if not point.can_follow(score) { fail refuse(Unclear.bad_set_score.advice) }
-  if not point.fits(server) {
+  if not entry.can_follow(score) { fail refuse(Unclear.bad_set_score.advice) }
+  if not entry.fits(server) {
     fail refuse("That can't be, with {players.of(server)} serving.")
   }
 
   change: Change = match place {
-    :next => :insert(card.points.size, point)
-    :instead_of(at) => :replace(at, as_corrected(point))
-    :before(at) => :insert(at, as_corrected(point))
+    :next => :insert(card.points.size, entry)
+    :instead_of(at) => :replace(at, as_corrected(entry))
+    :before(at) => :insert(at, as_corrected(entry))
   }
 
   if place is not :next { check_later_sets(card, change) }
-  if overstates(entry, score.prize(point.winner)) { fail refuse(Unclear.not_one_point.advice) }
+  if overstates(line, score.prize(entry.winner)) { fail refuse(Unclear.not_one_point.advice) }
   change
 }
 
@@ -72,12 +72,12 @@ fn deletion(card: Scorecard, number: Int) -> Change {
   change
 }
 
-pub fn hear_entry(card: Scorecard, entry: Str) -> Change { placement(card, entry, :next) }
+pub fn hear_entry(card: Scorecard, line: Str) -> Change { placement(card, line, :next) }
 
 pub fn hear_correction(card: Scorecard, correction: Correction) -> Change {
   match correction {
-    :fix(number, entry) => placement(card, entry, :instead_of(index_of(card, number)))
-    :insert(number, entry) => placement(card, entry, :before(index_of(card, number)))
+    :fix(number, line) => placement(card, line, :instead_of(index_of(card, number)))
+    :insert(number, line) => placement(card, line, :before(index_of(card, number)))
     :delete(number) => deletion(card, number)
     :undo => deletion(card, card.points.size)
   }

@@ -15,7 +15,7 @@ import ./wording { sentence }
 // In hundredths of a bit, the least that's worth breaking the silence for.
 const least_interest = 350
 
-// Ida tires of a subject, and takes this many points to come round to it again.
+// Ida tires of a subject, and takes this many points or gaps to come round to it again.
 const attention_span = 16
 
 // What the next point is being played for, and the contests that bear on it.

@@ -36,7 +36,7 @@ fn print_lines(lines: [Text]) {
 
 // `known` is what the file held when this copy last read or saved it. The folder's lock doesn't
 // stop anyone from moving the folder or replacing the file, so anything else there may be their
-// points.
+// matches.
 fn save(file: Path, edit known: Snapshot, contents: [u8]) {
   claim never uses files except [Snapshot.replace_if_unchanged]
   claim before Snapshot.replace_if_unchanged(expected, _, _, _) {
@@ -58,7 +58,7 @@ fn save(file: Path, edit known: Snapshot, contents: [u8]) {
   known = Snapshot { bytes: copy contents }
 }
 
-// A point is saved before it's acknowledged: there's no answer to print until it has been.
+// A change is saved before it's acknowledged: there's no answer to print until it has been.
 fn answer(
   edit booth: Booth,
   line: [u8],

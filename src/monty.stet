@@ -10,7 +10,7 @@ import ./scorecard { Played }
 import ./surprise { surprise }
 import ./theory { Theory, Verdict }
 
-const points_between_theories = 14
+const entries_between_theories = 14
 const most_at_once = 3  // including his pick for the match
 
 const commitments: List<Text> = [
@@ -51,7 +51,7 @@ spec fn is_supported(theory: Theory, almanac: Almanac) -> Bool {
   if theory.evidence is some(fact) { fact.is_true(almanac) }
 }
 
-// Before the first point, he picks a winner.
+// Before play, he picks a winner.
 fn pick(almanac: Almanac) -> Theory {
   meeting = almanac.last_meeting else return Theory {
     at: 0,
@@ -102,7 +102,7 @@ fn next_theory(almanac: Almanac, held: [Theory], played: [Played]) -> Theory? {
   if almanac.latest is none { return pick(almanac) }
 
   pending = held.filter(theory => theory.is_pending(played))
-  is_too_soon = held.any(theory => almanac.entry_count - theory.at < points_between_theories)
+  is_too_soon = held.any(theory => almanac.entry_count - theory.at < entries_between_theories)
   if almanac.score.is_over() or pending.size >= most_at_once or is_too_soon { return none }
 
   hunches = Character.all
@@ -180,9 +180,9 @@ fn announcement(
   }
 }
 
-// Owns up to each verdict that has changed, through a new point or a corrected one.
+// Owns up to each verdict that has changed, through a new entry or a corrected one.
 pub fn settle(edit current: Match, match_number: Int) -> List<Text> {
-  // Each theory ends up with the verdict that the points give, and each change gets a line.
+  // Each theory ends up with the verdict that the entries give, and each change gets a line.
   spec had = (old current).theories
   claim current == Match { ..old current, theories: current.theories }
   claim current.theories.size == had.size

@@ -1,5 +1,6 @@
-// One point as the players reported it, or a gap: a game or a set whose end nobody saw. A gap is
-// numbered, saved and corrected like a point, but it's never counted as one.
+// An entry is one point as the players reported it, or a gap: a game or a set whose end nobody saw.
+// A gap is numbered, saved and corrected like a point, but it's never counted as one. So the type
+// `Point` and a scorecard's `points` hold both kinds, as the archive does.
 import ./score { Pair, Score, Side }
 
 pub data Players { first: Text, second: Text }
@@ -69,7 +70,7 @@ pub fn Point.hitter(self) -> Side {
   if @is_mistake() { @winner.other() } else { @winner }
 }
 
-// The same point, once the players have swapped sides on the scorecard.
+// The same entry, once the players have swapped sides on the scorecard.
 pub fn Point.swapped(self) -> Point {
   ending: Ending = if @ending is :unseen_set(games) {
     :unseen_set(games.swapped())
@@ -99,7 +100,7 @@ pub spec fn Point.has_possible_length(self) -> Bool {
   }
 }
 
-// Whether the point can have ended this way with this player serving.
+// Whether it can have ended this way with this player serving.
 pub fn Point.fits(self, server: Side) -> Bool {
   spec is_held = @winner == server
   claim result == match @ending {

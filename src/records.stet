@@ -1,4 +1,4 @@
-// The record book. It's never saved, and is always worked out again from the points.
+// The record book. It's never saved, and is always worked out again from the scorecards.
 
 // Anything less than `least` is too ordinary to go in the book.
 pub table Category | title: Str                          | least: Int {

@@ -26,8 +26,8 @@ pub fn Remark.is_true(self, almanac: Almanac) -> Bool {
   @fact.is_true(almanac) and (@has_caveat or not @fact.needs_caveat(almanac))
 }
 
-// Whether it's a count that agrees with the points that had been played when it was given, and owns
-// up to any gap among them.
+// Whether it's a count that agrees with the entries that had been played when it was given, and
+// owns up to any gap among them.
 pub spec fn Remark.agrees_with(self, earlier: Forms, played: [Played]) -> Bool {
   @at <= played.size
     and @fact.agrees_with(earlier, played[..@at])
@@ -40,7 +40,7 @@ pub spec fn Remark.stands(self, earlier: Forms, played: [Played]) -> Bool {
   Remark { ..self, at: min(@at, played.size) }.agrees_with(earlier, played)
 }
 
-// Whether it agrees with these points, and has a caveat only if it needs one.
+// Whether it agrees with these entries, and has a caveat only if it needs one.
 pub spec fn Remark.is_exact(self, earlier: Forms, played: [Played]) -> Bool {
   opaque
   @agrees_with(earlier, played) and @has_caveat == @fact.covers_gap(earlier, played)
@@ -86,7 +86,7 @@ pub fn Remarks.add(edit self, remark: Remark) -> Bool {
   true
 }
 
-// Keeps each remark with the point that it followed.
+// Keeps each remark with the point or gap that it followed.
 pub fn Remarks.renumber(edit self, change: Change) {
   claim @all.size == (old @all).size
   claim every index, remark in old @all {

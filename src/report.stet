@@ -1,4 +1,4 @@
-// The newspaper report. It's written afresh from the points each time that it's asked for.
+// The newspaper report. It's written afresh from the scorecard each time that it's asked for.
 import unicode
 import zone
 import unicode/wrapping

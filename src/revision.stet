@@ -1,5 +1,5 @@
-// Changes a point or a name, and withdraws whatever that makes untrue, in its own match and in
-// later ones.
+// Changes a point, a gap or a name, and withdraws whatever that makes untrue, in its own match and
+// in later ones.
 import ./almanac { Almanac, History }
 import ./archive { Match }
 import ./fact { Fact, true_counts_agree }
@@ -13,7 +13,7 @@ import ./score { Side }
 import ./scorecard { Change, Played }
 import ./wording { sentence }
 
-// One early point can put dozens of totals out by one. Beyond this many, Ida just counts them.
+// One early change can put dozens of totals out by one. Beyond this many, Ida just counts them.
 const most_listed = 5
 
 data Retraction { match_number: Int, players: Players, remark: Remark }

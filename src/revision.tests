@@ -615,8 +615,8 @@ fn check_rename(edit booth: Booth, index: Size, side: Side, name: Str) {
   }
 
   // The match reads as it did but for the name, and no other card is touched.
-  expect umpire.list_points(after[index].card)
-    == umpire.list_points(before[index].card).map(text => text.replace(from, name))
+  expect umpire.list_entries(after[index].card)
+    == umpire.list_entries(before[index].card).map(text => text.replace(from, name))
   expect umpire.call(after[index].card) == umpire.call(before[index].card).replace(from, name)
   expect own_sentences(after[index])
     == own_sentences(before[index]).map(text => text.replace(from, name))

@@ -1,4 +1,4 @@
-// A match as it was entered. Everything else about it is worked out from its points.
+// A match as it was entered. Everything else about it is worked out from its points and gaps.
 import time
 import ./point { Players, Point }
 import ./score { Format, Pair, Prize, Score, Side }
@@ -9,7 +9,7 @@ pub data Scorecard {
   players: Players,
   format: Format,
   first_server: Side,
-  points: List<Point> = [],
+  points: List<Point> = [],  // and gaps
 }
 
 // A point or a gap that counts, with the score on either side of it.
@@ -35,7 +35,7 @@ pub fn Played.games_won(self) -> Pair {
   if @prize().ends_game() { Pair {}.plus_one(@point.winner) } else { Pair {} }
 }
 
-// The games of the set that this point ends, as in "7-6" or "7-6 (7-4)".
+// The games of the set that this point or gap ends, as in "7-6" or "7-6 (7-4)".
 fn Played.set_text_for(self, side: Side) -> Text {
   if @point.ending is :unseen_set(games) { return games.text_for(side) }
 
@@ -56,13 +56,13 @@ pub fn Scorecard.opening_score(self) -> Score {
   Score(@format, @first_server)
 }
 
-// A point counts just as it was entered, or loses its ending and nothing else.
+// An entry counts just as it was entered, or loses its ending and nothing else.
 spec fn counts_as(entered: Point, counted: Point, server: Side) -> Bool {
   counted == Point { ..entered, ending: counted.ending }
     and counted.ending == if entered.fits(server) { entered.ending } else { :untold }
 }
 
-// Plays the points in order, until they run out or the match is won. A correction can change who
+// Plays the entries in order, until they run out or the match is won. A correction can change who
 // served later points. An ace by the receiver is then still that player's point, but not an ace.
 // It also stops at a set with an impossible score, which the box never lets into a match.
 pub fn Scorecard.played(self) -> List<Played> {
@@ -89,10 +89,10 @@ pub fn Scorecard.played(self) -> List<Played> {
   claim every at, each in result { @points[at].score_after(each.before) returns _ }
 
   var played = List<Played>(), before = @opening_score()
-  for point in @points {
-    if before.is_over() or not point.can_follow(before) { break }
-    after = point.score_after(before)
-    counted = if point.fits(before.server()) { point } else { Point { ..point, ending: :untold } }
+  for entry in @points {
+    if before.is_over() or not entry.can_follow(before) { break }
+    after = entry.score_after(before)
+    counted = if entry.fits(before.server()) { entry } else { Point { ..entry, ending: :untold } }
     played.push(Played { point: counted, before, after })
     before = after
   }
@@ -115,7 +115,7 @@ pub fn Scorecard.swapped(self) -> Scorecard {
     ..self,
     players: Players { first: @players.second, second: @players.first },
     first_server: @first_server.other(),
-    points: @points.map(point => point.swapped()),
+    points: @points.map(entry => entry.swapped()),
   }
 }
 
@@ -156,11 +156,11 @@ pub proof fn renaming_keeps_score(had: Scorecard, now: Scorecard, side: Side, na
 }
 
 // The rules of tennis don't care which side of the card a player is on.
-proof fn steps_alike(point: Point, score: Score, mirrored: Score) {
-  require mirrored.mirrors(score), not score.is_over(), point.can_follow(score)
-  claim not mirrored.is_over() and point.swapped().can_follow(mirrored)
-  claim if point.score_after(score) returns next
-      and point.swapped().score_after(mirrored) returns mirrored_next {
+proof fn steps_alike(entry: Point, score: Score, mirrored: Score) {
+  require mirrored.mirrors(score), not score.is_over(), entry.can_follow(score)
+  claim not mirrored.is_over() and entry.swapped().can_follow(mirrored)
+  claim if entry.score_after(score) returns next
+      and entry.swapped().score_after(mirrored) returns mirrored_next {
     mirrored_next.mirrors(next)
   }
 }
@@ -185,10 +185,10 @@ proof fn plays_alike(had: Scorecard, now: Scorecard, is_swapped: Bool, count: Si
   }
 }
 
-// A change to the points. Each has the index of the point that it's about.
+// A change to the points and gaps. Each has the index of the entry that it's about.
 pub type Change = insert(Size, Point) | replace(Size, Point) | delete(Size)
 
-// Where the moment after this many points is, once the change has been made.
+// Where the moment after this many entries is, once the change has been made.
 pub fn Change.moved(self, count: Size) -> Size {
   match self {
     :insert(at, _) if at < count => count + 1
@@ -199,32 +199,32 @@ pub fn Change.moved(self, count: Size) -> Size {
 
 pub spec fn Change.turns(self, had: [Point], into: [Point]) -> Bool {
   match self {
-    :insert(at, point) => at <= had.size and into == had[..at] + [point] + had[at..]
-    :replace(at, point) => at < had.size and into == had.with_item_at(at, point)
+    :insert(at, entry) => at <= had.size and into == had[..at] + [entry] + had[at..]
+    :replace(at, entry) => at < had.size and into == had.with_item_at(at, entry)
     :delete(at) => at < had.size and into == had.without(at)
   }
 }
 
 pub fn Scorecard.apply(edit self, change: Change) {
-  // A correction touches only the point that it names.
+  // A correction touches only the entry that it names.
   spec had = old @points
   claim self == Scorecard { ..old self, points: @points }
   claim change.turns(had, into: @points)
 
-  // Every other point is where `moved` says that it is.
-  claim every index, point in had {
+  // Every other entry is where `moved` says that it is.
+  claim every index, entry in had {
     (change is :replace(at, _) | :delete(at) and at == index)
-      or @points[change.moved(index + 1) - 1] == point
+      or @points[change.moved(index + 1) - 1] == entry
   }
 
   match change {
-    :insert(at, point) => @points.insert(at, point)
-    :replace(at, point) => @points[at] = point
+    :insert(at, entry) => @points.insert(at, entry)
+    :replace(at, entry) => @points[at] = entry
     :delete(at) => _ = @points.remove(at)
   }
 }
 
-// The present index of the first set that a change to an earlier point would make impossible.
+// The present index of the first set that a change to an earlier entry would make impossible.
 pub fn Scorecard.spoiled_by(self, change: Change) -> Int? {
   var changed = copy self
   changed.apply(change)

@@ -1,4 +1,4 @@
-// A theory comes with a prediction, which the points then bear out or don't.
+// A theory comes with a prediction, which the points and gaps then bear out or don't.
 import ./character { Character }
 import ./contest { Contest, counts_toward, decided_by }
 import ./fact { Fact }
@@ -34,7 +34,7 @@ spec fn Theory.is_cut_off(self, played: [Played]) -> Bool {
     and any at in @at..played.size { played[at].point.ending is :unseen_set(_) }
 }
 
-// For each point since the theory that counts toward its contest, whether it went as predicted.
+// For each entry since the theory that counts toward its contest, whether it went as predicted.
 spec fn Theory.outcomes(self, played: [Played]) -> [Bool] {
   if played.size <= @at { return [] }
   last = played[played.size - 1]

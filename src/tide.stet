@@ -51,7 +51,7 @@ pub fn Tide.add(edit self, played: Played) -> List<Turn> {
   turns
 }
 
-// The turns that still hold at this score, which is the latest, whichever point brought them about.
+// The turns that still hold at this score, which is the latest, whichever entry brought them about.
 pub fn Tide.standing(self, score: Score) -> List<Turn> {
   var turns = Side.all.filter_map(side => @new_favorite(side, chance(score, side)))
   if @comeback is some(comeback) { turns.push(comeback) }

@@ -64,7 +64,7 @@ fn game_call(score: Score, players: Players) -> Text {
   "{call}."
 }
 
-// The call after the latest point.
+// The call after the latest point or gap.
 pub fn call(card: Scorecard) -> Text {
   played = card.played()
   latest = played.last() else return "{card.players.of(card.first_server)} to serve."
@@ -97,7 +97,7 @@ pub fn standing(card: Scorecard) -> Text {
   line + game_call(score, players)
 }
 
-// What's wrong with a point as it was entered, which only a correction can have caused.
+// What's wrong with a point or a gap as it was entered, which only a correction can have caused.
 fn objection(card: Scorecard, played: [Played], at: Size) -> Text? {
   counted = played.get(at) else return "it comes after the end of the match, and doesn't count"
   if counted.point == card.points[at] { return none }
@@ -107,16 +107,16 @@ fn objection(card: Scorecard, played: [Played], at: Size) -> Text? {
 pub fn objections(card: Scorecard) -> List<Text> {
   played = card.played()
   var lines = List<Text>()
-  for at, point in card.points {
+  for at, entry in card.points {
     if objection(card, played, at) is some(reason) {
-      lines.push("Check point {at + 1}, \"{point.story(card.players)}\": {reason}.")
+      lines.push("Check point {at + 1}, \"{entry.story(card.players)}\": {reason}.")
     }
   }
 
   lines
 }
 
-pub fn list_points(card: Scorecard) -> List<Text> {
+pub fn list_entries(card: Scorecard) -> List<Text> {
   if card.points.is_empty() { return ["No points yet."] }
 
   var lines = List<Text>()
