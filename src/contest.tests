@@ -1,8 +1,8 @@
-import ./helpers { booth_after, points }
+import ./helpers { played_after, points }
 
 // What the last of these lines decides, with Ann serving first.
 fn all_decided(lines: Str) -> List<Contest> {
-  played = booth_after("Ann v Bob one set;{lines}").archive.matches[0].card.played()
+  played = played_after("Ann v Bob one set;{lines}")
   decided_by(played[played.size - 1], played.get(played.size - 2)?.point)
 }
 

@@ -5,9 +5,11 @@ import ./archive { Archive }
 import ./booth { Booth }
 import ./point { Players, Point, Shot, Stroke, Wing }
 import ./score { Format, Pair, Side }
-import ./scorecard { Scorecard }
+import ./scorecard { Played, Scorecard }
 
 pub const today = time.Date { year: 2027, month: 1, day: 8 }
+
+pub const ann_and_bob = Players { first: "Ann", second: "Bob" }
 
 // Types lines that are separated by semicolons, and returns all that's said in answer.
 pub fn say(edit booth: Booth, lines: Str) -> List<Text> {
@@ -26,6 +28,16 @@ pub fn booth_after(lines: Str) -> Booth {
 pub fn answer(earlier: Str, last: Str) -> List<Text> {
   var booth = booth_after(earlier)
   say(edit booth, last)
+}
+
+// The points and gaps that count in the first match, after these lines.
+pub fn played_after(lines: Str) -> List<Played> {
+  booth_after(lines).archive.matches[0].card.played()
+}
+
+// What "IDA" or "MONTY" says among these lines.
+pub fn said_by(speaker: Str, lines: [Text]) -> List<Text> {
+  lines.filter_map(text => "{try text.strip_prefix("  {speaker}: ")}")
 }
 
 // Points that are written as a for Ann's and b for Bob's, as lines for `say`.
@@ -138,16 +150,16 @@ pub fn random_description(edit rng: random.Rng) -> Text {
     "net", "net", "long", "wide", "out", "lob", "backhand", "drop", "shot", "in", "into", "the",
     "at", "off", "of", "rally", "reach", "9 shots", "inside", "inside out",
   ]
-  gaps = [" ", " ", " ", ", ", "-"]
+  separators = [" ", " ", " ", ", ", "-"]
   count = 1 + rng.below(5)
   name_at = if rng.below(2) == 0 { 0 } else { rng.below(count + 1) }
   var line = ""
   for at in 0..=count {
-    gap = gaps[rng.below(gaps.size)]
+    separator = separators[rng.below(separators.size)]
 
     // A hyphen would make the name a part of a longer word.
     if at > 0 {
-      line.add(if gap == "-" and name_at <= at <= name_at + 1 { " " } else { gap })
+      line.add(if separator == "-" and name_at <= at <= name_at + 1 { " " } else { separator })
     }
 
     line.add(if at == name_at { "ann" } else { pieces[rng.below(pieces.size)] })

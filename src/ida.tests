@@ -1,35 +1,32 @@
 import random
 import ./asides
-import ./helpers { answer, booth_after, points, random_point_line, say }
-
-fn from_ida(lines: [Text]) -> List<Text> {
-  lines.filter_map(text => "{try text.strip_prefix("  IDA: ")}")
-}
+import ./helpers { answer, booth_after, points, random_point_line, said_by, say }
 
 const short_match = "Ann v Bob one short set;"
 
 test "Ida keeps quiet when nothing is surprising" {
-  expect from_ida(answer("", "Ann v Bob;{points("ababab")}")) == []
+  expect said_by("IDA", answer("", "Ann v Bob;{points("ababab")}")) == []
 }
 
 test "a record beats the streak and the tally that come with it" {
-  expect from_ida(answer("Ann v Bob; a 9 shots; Ann v Bob;{points("baaaa")}", "a 12 shots")) == [
-    "A record for the longest rally: 12 shots, won by Ann. The old mark was 9 shots, won by Ann against Bob in match 1.",
-  ]
+  expect said_by("IDA", answer("Ann v Bob; a 9 shots; Ann v Bob;{points("baaaa")}", "a 12 shots"))
+    == [
+      "A record for the longest rally: 12 shots, won by Ann. The old mark was 9 shots, won by Ann against Bob in match 1.",
+    ]
 }
 
 test "a match opens with the rivalry" {
   earlier = "{short_match}{points("a".repeat(16))}".repeat(2)
-  expect from_ida(answer(earlier, "Bob v Ann")) == [
+  expect said_by("IDA", answer(earlier, "Bob v Ann")) == [
     "Ann won the last one they finished, 4-0, in match 2.",
     "Ann has won both matches in this rivalry.",
   ]
-  expect from_ida(answer(earlier, "Cy v Ann")) == []
+  expect said_by("IDA", answer(earlier, "Cy v Ann")) == []
 }
 
 test "an unchanged statistic comes back once, when the match hangs on it" {
   earlier = "{short_match}{points("a".repeat(16))}".repeat(3)
-  said = from_ida(answer(earlier, short_match + points("aaaabbbb".repeat(3) + "bbbbabbbaa")))
+  said = said_by("IDA", answer(earlier, short_match + points("aaaabbbb".repeat(3) + "bbbbabbbaa")))
   expect said.filter(text => text.contains("all 3 matches")) == [
     "Ann has won all 3 matches in this rivalry.",
     "With the match on the line: Ann has won all 3 matches in this rivalry.",
@@ -38,12 +35,12 @@ test "an unchanged statistic comes back once, when the match hangs on it" {
 
 test "two chances that round to the same percentage are the same figure" {
   letters = "abbaabaaabaababababbaabbbbaaaaabbbaabaaaabbbbaaababbabaabb"
-  said = from_ida(answer("Ann v Bob one set no-ad", points(letters)))
+  said = said_by("IDA", answer("Ann v Bob one set no-ad", points(letters)))
   expect said.count(text => text == "Bob is now the favorite, after being down to 25%.") == 1
 }
 
 test "the end of a streak is news, even straight after the streak was" {
-  expect from_ida(answer("Ann v Bob;{points("b".repeat(12))}", "a"))
+  expect said_by("IDA", answer("Ann v Bob;{points("b".repeat(12))}", "a"))
     == ["That ends a streak: Bob had won 12 straight points."]
 }
 
@@ -71,8 +68,8 @@ test "the figures that are printed in a match are those in its log, and none twi
 }
 
 test "a count of aces has a caveat after a gap in its match, and not after one in an earlier match" {
-  expect from_ida(answer("Ann v Bob; ace; ace; ace; game a; Ann v Bob", "ace; b; ace; b"))
+  expect said_by("IDA", answer("Ann v Bob; ace; ace; ace; game a; Ann v Bob", "ace; b; ace; b"))
     == ["That's 2 aces for Ann."]
-  expect from_ida(answer("Ann v Bob; game a; game b", "ace; b; ace; b"))
+  expect said_by("IDA", answer("Ann v Bob; game a; game b", "ace; b; ace; b"))
     == ["That's 2 aces for Ann, as far as we saw."]
 }

@@ -1,4 +1,4 @@
-import ./helpers { booth_after, points, random_season }
+import ./helpers { played_after, points, random_season }
 import ./odds { chance }
 
 fn move(each: Played) -> Int {
@@ -20,7 +20,7 @@ test "no point that's left out moved the odds more than the first three" (
 
 test "a tiebreak has the three biggest, and two more games fill out the story" {
   lines = "Ann v Bob one set;{points("aaaabbbb".repeat(6) + "ab".repeat(6) + "aa")}"
-  chosen = key_points(booth_after(lines).archive.matches[0].card.played())
+  chosen = key_points(played_after(lines))
   expect chosen.map(point => point.game) == [12, 12, 12, 11, 10]
   expect chosen[0].index == 61
 }

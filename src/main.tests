@@ -4,6 +4,8 @@ import sim
 import server/scenarios { HostProcess, becomes_true, check_all_or_nothing, main_host, read_file }
 import server/scenarios { remove_file, run_command, start_command, write_file }
 
+const archive_file = "tennis/matches.json"
+
 fn with_tool(scene: fn()) { scenarios.run(main, autostart: false, scene) }
 
 test "a match goes on where it was left" with scenarios {
@@ -76,17 +78,17 @@ test "a backup that's copied in during a run is left alone" with scenarios {
     _ = run_command("backup", input: "Cy v Di\nc\n")
     backup = read_file("backup/matches.json") else panic("it was just saved")
     box = running_box()
-    write_file("tennis/matches.json", backup)
+    write_file(archive_file, backup)
     box.type_text("b\nquit\n")
     expect box.wait_for_exit(1s) == 1
-    expect read_file("tennis/matches.json") == backup
+    expect read_file(archive_file) == backup
   })
 }
 
 test "a missing archive is written again, but not a missing folder" with scenarios {
   with_tool(() => {
     box = running_box()
-    remove_file("tennis/matches.json")
+    remove_file(archive_file)
     expect is_answered(box, "b")
     move_folder("old")
     expect not is_answered(box, "a") and box.exit_code() == 1
@@ -94,8 +96,6 @@ test "a missing archive is written again, but not a missing folder" with scenari
     expect run_command("old", input: "score\n").stdout.contains("15-all")
   })
 }
-
-const archive_file = "tennis/matches.json"
 
 // Moves the folder away and starts a box in a new one, which may have a copy of the archive.
 fn box_in_new_folder(old_folder: Str, has_copy: Bool) -> HostProcess {
@@ -194,9 +194,9 @@ test "of two boxes that save at the same moment, one is answered and kept" with 
 
 test "a damaged archive is left alone" with scenarios {
   with_tool(() => {
-    write_file("tennis/matches.json", "[1, 2")
+    write_file(archive_file, "[1, 2")
     expect run_command("", input: "Ann v Bob\n").exit_code == 1
-    expect read_file("tennis/matches.json") == "[1, 2"
+    expect read_file(archive_file) == "[1, 2"
   })
 }
 
@@ -207,18 +207,37 @@ test "a crash or a failing disk leaves the archive whole" with scenarios {
   })
 }
 
+// A saved match whose first player served, and was Monty's pick.
+fn saved_match(
+  date: Str,
+  first: Str,
+  second: Str,
+  points: Str,
+  sets_to_win: Int = 2,
+  verdict: Str = "untested",
+  remarks: Str = "",
+) -> Text {
+  """
+    \{"card":\{"date":"{date}","players":\{"first":"{first}","second":"{second}"},
+    "format":\{"sets_to_win":{sets_to_win},"has_short_sets":false,"has_advantage":true},
+    "first_server":"first","points":[{points}]},"said":\{"all":[{remarks}]},
+    "theories":[\{"at":0,"character":"born_winner","about":"first","announced":"{verdict}"}]}
+    """
+}
+
+fn write_archive(matches: [Text]) {
+  write_file(archive_file, `{"matches":[` + matches.join(",") + "]}")
+}
+
+const to_first = `{"winner":"first","ending":"untold"}`
+const to_second = `{"winner":"second","ending":"untold"}`
+
 test "a saved point keeps its meaning, even if it would now be refused" with scenarios {
   with_tool(() => {
-    write_file(
-      "tennis/matches.json",
-      `{"matches":[{"card":{"date":"2026-06-06","players":{"first":"Ann","second":"Bob"},`
-        + `"format":{"sets_to_win":2,"has_short_sets":false,"has_advantage":true},`
-        + `"first_server":"first","points":[{"winner":"first",`
-        + `"ending":{"winner":{"stroke":"serve"}},"shots":30}]},"said":{"all":[{"at":1,`
-        + `"fact":{"record":[{"category":"rally","value":30,"holder":"Ann","opponent":"Bob",`
-        + `"match_number":1},null]}}]},"theories":[{"at":0,"character":"born_winner",`
-        + `"about":"first","announced":"untested"}]}]}`,
-    )
+    serve = `{"winner":"first","ending":{"winner":{"stroke":"serve"}},"shots":30}`
+    record = `{"at":1,"fact":{"record":[{"category":"rally","value":30,"holder":"Ann",`
+      + `"opponent":"Bob","match_number":1},null]}}`
+    write_archive([saved_match("2026-06-06", "Ann", "Bob", serve, remarks: record)])
 
     said = run_command("", input: "points\nrecords\nfix 1 ann serve winner\nrecords\n").stdout
     expect said.lines()[3..] == [
@@ -243,25 +262,18 @@ test "gaps are saved like points" with scenarios {
 test "an archive with an impossible set is left alone" with scenarios {
   with_tool(() => {
     _ = run_command("", input: "Ann v Bob\nset ann 6-3\n")
-    damaged = read_file("tennis/matches.json")?.replace(`"second":3`, `"second":5`) else ""
-    write_file("tennis/matches.json", damaged)
+    damaged = read_file(archive_file)?.replace(`"second":3`, `"second":5`) else ""
+    write_file(archive_file, damaged)
     refused = run_command("", input: "a\n")
     expect refused.exit_code == 1 and refused.stdout == ""
     expect refused.stderr.ends_with("a set with an impossible score\n")
-    expect read_file("tennis/matches.json") == damaged
+    expect read_file(archive_file) == damaged
   })
 }
 
 test "a match that was saved before there were gaps can be finished by one" with scenarios {
   with_tool(() => {
-    write_file(
-      "tennis/matches.json",
-      `{"matches":[{"card":{"date":"2026-06-06","players":{"first":"Ann","second":"Bob"},`
-        + `"format":{"sets_to_win":1,"has_short_sets":false,"has_advantage":true},`
-        + `"first_server":"first","points":[]},"said":{"all":[]},"theories":[{"at":0,`
-        + `"character":"born_winner","about":"first","announced":"untested"}]}]}`,
-    )
-
+    write_archive([saved_match("2026-06-06", "Ann", "Bob", points: "", sets_to_win: 1)])
     said = run_command("", input: "set ann 6-3\ngame bob\nBob v Ann\n").stdout.lines()
     expect said[2..4] == [
       "1. Ann won the set 6-3, unseen. [Game, set and match Ann: 6-3.]",
@@ -274,30 +286,6 @@ test "a match that was saved before there were gaps can be finished by one" with
     ]
   })
 }
-
-// A saved match whose first player served, and was Monty's pick.
-fn saved_match(
-  date: Str,
-  first: Str,
-  second: Str,
-  point: Str,
-  sets_to_win: Int = 2,
-  verdict: Str = "untested",
-) -> Text {
-  """
-    \{"card":\{"date":"{date}","players":\{"first":"{first}","second":"{second}"},
-    "format":\{"sets_to_win":{sets_to_win},"has_short_sets":false,"has_advantage":true},
-    "first_server":"first","points":[{point}]},"said":\{"all":[]},
-    "theories":[\{"at":0,"character":"born_winner","about":"first","announced":"{verdict}"}]}
-    """
-}
-
-fn write_archive(matches: [Text]) {
-  write_file("tennis/matches.json", `{"matches":[` + matches.join(",") + "]}")
-}
-
-const to_first = `{"winner":"first","ending":"untold"}`
-const to_second = `{"winner":"second","ending":"untold"}`
 
 test "a new name is there in the next run, and other matches keep theirs" with scenarios {
   with_tool(() => {

@@ -1,11 +1,10 @@
 import random
-import ./helpers { random_description }
+import ./helpers { ann_and_bob, random_description }
 
 // Reads a line with Ann serving to Bob, and says whose point it is and why.
 fn heard(line: Str) -> Text {
-  players = Players { first: "Ann", second: "Bob" }
-  point = read_point(line, players, :first)
-  "{players.of(point.winner)}: {point.story(players)}"
+  point = read_point(line, ann_and_bob, :first)
+  "{ann_and_bob.of(point.winner)}: {point.story(ann_and_bob)}"
 }
 
 test "the named player hit the last shot" {
@@ -232,7 +231,6 @@ test "a word is a miss where the rule says so, and anywhere else it's like an un
     " 9 shot rally", " 9-shot rally", " after 9 shots", " winner", " error", " of reach, lost",
   ]
 
-  players = Players { first: "Ann", second: "Bob" }
   (word, miss) = each(miss_words)
   for start in net_starts + other_starts {
     for end in miss_ends + other_ends {
@@ -240,7 +238,7 @@ test "a word is a miss where the rule says so, and anywhere else it's like an un
       if start.has('9') and end.has('9') {
         expect heard(line) fails :bad_number
       } else if miss_ends.has(end) and (miss != :net or net_starts.has(start)) {
-        point = read_point(line, players, :first)
+        point = read_point(line, ann_and_bob, :first)
         expect (line, point.winner, point.ending)
           == (line, :second, :error(point.last_shot(), miss))
       } else {
@@ -313,9 +311,9 @@ test "saying which way a shot was hit changes nothing, wherever it's said" {
 
 test "inside-out is read as down the line is, with punctuation attached too" {
   phrase = each("inside-out", "inside out")
-  for gap in gaps {
+  for separator in separators {
     for end in ["", ", winner", " out"] {
-      line = "ann hits a forehand{gap}@{end}"
+      line = "ann hits a forehand{separator}@{end}"
       expect (line, heard_or_refused(line.replace("@", phrase)))
         == (line, heard_or_refused(line.replace("@", "down the line")))
     }
@@ -332,16 +330,15 @@ test "whatever shots are named, a line that only says who lost gives a plain poi
     "", "forehand", "bh", "serve", "return", "volley", "smash", "lob", "drop shot", "pass",
     "tweener",
   ]
-  players = Players { first: "Ann", second: "Bob" }
   loser = each(Side.all)
-  start = "{players.of(loser)} {each("loses to a", "lost with a long")}"
+  start = "{ann_and_bob.of(loser)} {each("loses to a", "lost with a long")}"
   for first in shots {
     for second in shots {
       line = "{start} {first} and a {second}"
-      point = read_point(line, players, :first)
+      point = read_point(line, ann_and_bob, :first)
       expect point == Point { winner: loser.other(), note: point.note }
 
-      rally = read_point("{line}, 7 shots", players, :first)
+      rally = read_point("{line}, 7 shots", ann_and_bob, :first)
       expect rally == Point { winner: loser.other(), shots: 7, note: rally.note }
     }
   }
@@ -393,28 +390,26 @@ const deeds: List<(Text, Bool)> = [
 fn ways_to_name(name: Str) -> List<Text> { [name, name.lower_ascii(), name[..1].lower_ascii()] }
 
 test "what one player does to the other is scored for the right player, or refused" {
-  players = Players { first: "Ann", second: "Bob" }
   doer = each(Side.all)
   server = each(Side.all)
   for (deed, is_won) in deeds {
     winner = if is_won { doer } else { doer.other() }
-    for subject in ways_to_name(players.of(doer)) + [""] {
-      for object in ways_to_name(players.of(doer.other())) {
+    for subject in ways_to_name(ann_and_bob.of(doer)) + [""] {
+      for object in ways_to_name(ann_and_bob.of(doer.other())) {
         line = "{subject} {deed.replace("@", object)}"
-        expect (line, winner_of(line, players, server) else winner) == (line, winner)
+        expect (line, winner_of(line, ann_and_bob, server) else winner) == (line, winner)
       }
     }
   }
 }
 
 test "a line that says who beat whom is accepted, with names or initials" {
-  players = Players { first: "Ann", second: "Bob" }
   doer = each(Side.all)
   for deed in ["aces", "beats", "passes", "lobs", "forehand past"] {
-    for subject in ways_to_name(players.of(doer)) {
-      for object in ways_to_name(players.of(doer.other())) {
+    for subject in ways_to_name(ann_and_bob.of(doer)) {
+      for object in ways_to_name(ann_and_bob.of(doer.other())) {
         line = "{subject} {deed} {object}"
-        expect (line, winner_of(line, players, doer)) == (line, doer)
+        expect (line, winner_of(line, ann_and_bob, doer)) == (line, doer)
       }
     }
   }
@@ -437,7 +432,7 @@ test "the hitter may be named after the shot" {
 
 test "a line with a shot by each player is refused, however the second player is written" {
   players = each(
-    Players { first: "Ann", second: "Bob" },
+    ann_and_bob,
     Players { first: "James", second: "Mary-Jo" },
     Players { first: "Ann&Cy", second: "Éva&Di" },
   )
@@ -446,14 +441,14 @@ test "a line with a shot by each player is refused, however the second player is
   name = players.of(side.other())
   initial = unicode.first_graphemes(name, 1)
   partner = name.cut('&').0
-  for gap in [" ", ", ", " - ", " -", "-", "—", "…", "/", " & ", " and ", " then "] {
+  for separator in [" ", ", ", " - ", " -", "-", "—", "…", "/", " & ", " and ", " then "] {
     for second in [name, initial, partner, "{name}'", "\"{name}\"", "*{name}*"] {
       for ending in ["misses", "nets it", "wins", "loses", "smashes, winner"] {
         for first in [players.of(side), unicode.first_graphemes(players.of(side), 1)] {
           // "A forehand Bob misses" is plain English for one shot of Bob's.
-          if first == "A" and not gap.has(',') { continue }
+          if first == "A" and not separator.has(',') { continue }
 
-          line = "{first} forehand{gap}{second} {ending}"
+          line = "{first} forehand{separator}{second} {ending}"
           expect (line, winner_of(line, players, :first)) == (line, none)
         }
       }
@@ -461,15 +456,15 @@ test "a line with a shot by each player is refused, however the second player is
   }
 }
 
-const gaps: List<Text> = [" ", ", ", " - ", " -", "-", "—", "…", "/", " and ", " (", " \""]
+const separators: List<Text> = [" ", ", ", " - ", " -", "-", "—", "…", "/", " and ", " (", " \""]
 
 test "a line with a pronoun for a player is refused, however it's written" {
   pronoun = each("he", "she", "they", "He", "SHE")
   for start in ["ann lob", "b forehand", "winner by bob, smash"] {
-    for gap in gaps {
+    for separator in separators {
       for suffix in ["", "'s", "’s", "'d", "'ll", "’re", "'ve"] {
         for end in ["", " misses", " nets it", " out", " wins", " loses"] {
-          line = "{start}{gap}{pronoun}{suffix}{end}"
+          line = "{start}{separator}{pronoun}{suffix}{end}"
           expect (line, heard_or_refused(line)) == (line, "? both_players")
         }
       }
@@ -480,9 +475,9 @@ test "a line with a pronoun for a player is refused, however it's written" {
 test "a line that says what a player can't do is refused, however it's spelled" {
   word = each("can't", "can’t", "can not", "cannot", "Cannot")
   for start in ["bob just", "b runs", "ann lob"] {
-    for gap in gaps {
+    for separator in separators {
       for end in ["", " reach a winner", " miss", " win", " get it in, error"] {
-        line = "{start}{gap}{word}{end}"
+        line = "{start}{separator}{word}{end}"
         expect (line, heard_or_refused(line)) == (line, "? mixed")
       }
     }
@@ -491,12 +486,12 @@ test "a line that says what a player can't do is refused, however it's spelled" 
 
 test "a player is never given the point for what's done to them" {
   side = each(Side.all)
-  name = Players { first: "Ann", second: "Bob" }.of(side)
+  name = ann_and_bob.of(side)
   for subject in ways_to_name(name) + ["poor {name}", "9 shots, {name}", "{name}'s lob"] {
     for deed in ["is beaten", "passed", "hit", "gets wrong-footed", "undone at the net"] {
-      for gap in gaps {
+      for separator in separators {
         for shot in ["a winner", "a forehand winner", "an ace", "a lob that wins"] {
-          line = "{subject} {deed}{gap}by {shot}"
+          line = "{subject} {deed}{separator}by {shot}"
           expect (line, heard_or_refused(line)) == (line, "? mixed")
         }
       }
@@ -549,7 +544,7 @@ test "an \"a\" that may be Ann is refused in Bob's line, and the article isn't" 
     "a winner, bob stranded",
   )
   expect heard(line) fails :both_players
-  expect read_point("ace, a", Players { first: "Ann", second: "Bob" }, :second) fails :both_players
+  expect read_point("ace, a", ann_and_bob, :second) fails :both_players
 
   winner = each(
     "b hits a winner",
@@ -576,17 +571,16 @@ test "a letter or a word that only resembles the other player isn't that player"
 }
 
 test "however a line says that a player won, no ending gives the other the point" {
-  players = Players { first: "Ann", second: "Bob" }
   side = each(Side.all)
   server = each(Side.all)
   wins = ["@ wins", "won by @", "point to @", "point for @", "point @", "@'s point", "rally to @"]
   endings = ["backhand into the net", "lob long", "error", "missed volley", "df", "netted", "lost"]
   for win in wins {
-    award = win.replace("@", players.of(side))
-    expect (award, winner_of("{award}, lob", players, server)) == (award, side)
+    award = win.replace("@", ann_and_bob.of(side))
+    expect (award, winner_of("{award}, lob", ann_and_bob, server)) == (award, side)
     for ending in endings {
       for line in ["{award}, {ending}", "{ending}, {award}"] {
-        expect (line, winner_of(line, players, server) else side) == (line, side)
+        expect (line, winner_of(line, ann_and_bob, server) else side) == (line, side)
       }
     }
   }
@@ -596,10 +590,10 @@ test "a number that counts something else is never a rally's length" {
   start = each("ann wins", "ann wins the rally", "ann wins a long rally")
   scores: List<Text> = ["30-all", "30 all", "15-love", "love-15", "40 to love", "40-30"]
   counts: List<Text> = ["45 seconds", "of 45 seconds", "2 lobs", "8 in a row", "10 volley winners"]
-  for gap in [" ", ", ", ": ", " (", " - "] {
+  for separator in [" ", ", ", ": ", " (", " - "] {
     for other in scores + counts {
       for end in ["", ".", ", shot of the day", ". Shots like that!"] {
-        line = "{start}{gap}{other}{end}"
+        line = "{start}{separator}{other}{end}"
         expect (line, heard_or_refused(line)) == (line, "? bad_number")
       }
     }

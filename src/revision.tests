@@ -2,7 +2,7 @@ import json
 import random
 import ./archive { Archive }
 import ./booth { Booth }
-import ./helpers { answer, booth_after, points, random_line, random_point_line, say }
+import ./helpers { ann_and_bob, answer, booth_after, points, random_line, random_point_line, say }
 import ./records { Mark }
 import ./recount { Breaker, Tape, agrees, needs_caveat, record_breakers }
 import ./theory { Theory }
@@ -509,10 +509,9 @@ type AceCount = Int where 2 <= it <= 6
 test "however often a sentence is withdrawn, it's quoted or counted once for its match" (
   figures: List<(MatchNumber, AceCount)>,
 ) {
-  players = Players { first: "Ann", second: "Bob" }
   retractions = figures.map(((match_number, count)) => Retraction {
     match_number,
-    players,
+    players: ann_and_bob,
     remark: Remark { at: count, fact: :aces(:first, count) },
   })
 

@@ -1,12 +1,12 @@
 import random
-import ./helpers { booth_after, today }
+import ./helpers { ann_and_bob, played_after, today }
 import ./point { Point }
 import ./score { Format }
 import ./scorecard { Scorecard }
 
 // The verdict on the theory, made after one point, that Bob's backhand will go on missing.
 fn verdict_after(lines: Str) -> Verdict {
-  played = booth_after("Ann v Bob; b backhand out; {lines}").archive.matches[0].card.played()
+  played = played_after("Ann v Bob; b backhand out; {lines}")
   Theory { at: 1, character: :haunted, about: :second, evidence: none }.verdict(played)
 }
 
@@ -21,16 +21,16 @@ test "a verdict isn't changed by later points" {
 }
 
 test "a prediction names what's counted" {
-  players = Players { first: "Ann", second: "Bob" }
   theory = Theory { at: 0, character: :self_saboteur, about: :second, evidence: none }
-  expect theory.thesis(players) == "Bob is afraid of happiness"
-  expect theory.prediction(players) == "Ann will save at least 2 of the next 3 break points"
-  expect Theory { ..theory, character: :avenger }.prediction(players) == "Bob will win this match"
+  expect theory.thesis(ann_and_bob) == "Bob is afraid of happiness"
+  expect theory.prediction(ann_and_bob) == "Ann will save at least 2 of the next 3 break points"
+  expect Theory { ..theory, character: :avenger }.prediction(ann_and_bob)
+    == "Bob will win this match"
 }
 
 test "an unseen game is a trial, and no game in an unseen set or after one is" {
   theory = Theory { at: 0, character: each(Character.broken, :host), about: :first, evidence: none }
-  played = booth_after("Ann v Bob; game b; set b 6-0; game b").archive.matches[0].card.played()
+  played = played_after("Ann v Bob; game b; set b 6-0; game b")
   expect theory.results(played) == [true] and theory.verdict(played) == :untested
   expect Theory { ..theory, at: 2 }.results(played) == [true]
 }
@@ -39,7 +39,7 @@ test "a verdict on games is the real one or none, when the end of a set goes uns
   var rng = random.new(seed)
   var card = Scorecard {
     date: today,
-    players: Players { first: "Ann", second: "Bob" },
+    players: ann_and_bob,
     format: Format { has_short_sets: true },
     first_server: :first,
   }

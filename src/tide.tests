@@ -1,11 +1,9 @@
-import ./helpers { booth_after, points }
+import ./helpers { played_after, points }
 
 // The turns on the last of these lines, in a match of this format.
 fn turns_after(format: Str, lines: Str) -> List<Turn> {
   var tide = Tide(), turns = List<Turn>()
-  for played in booth_after("Ann v Bob {format};{lines}").archive.matches[0].card.played() {
-    turns = tide.add(played)
-  }
+  for played in played_after("Ann v Bob {format};{lines}") { turns = tide.add(played) }
 
   turns
 }

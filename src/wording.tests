@@ -1,12 +1,11 @@
 import ./almanac { Meeting }
 import ./fact { Series }
+import ./helpers { ann_and_bob }
 import ./odds { certain, even }
 import ./records { Mark }
 import ./score { Pair }
 
-fn said(fact: Fact, has_caveat: Bool = false) -> Text {
-  sentence(fact, Players { first: "Ann", second: "Bob" }, has_caveat)
-}
+fn said(fact: Fact, has_caveat: Bool = false) -> Text { sentence(fact, ann_and_bob, has_caveat) }
 
 // A tally in which Bob has won 3 and Ann 1.
 fn tally(contest: Contest) -> Text {
