@@ -1,11 +1,23 @@
+// What a point's words say about the shot. Who hit it is in phrase_players.tests.
 import random
 import ./helpers { ann_and_bob, random_description }
 
 // Reads a line with Ann serving to Bob, and says whose point it is and why.
-fn heard(line: Str) -> Text {
+pub fn heard(line: Str) -> Text {
   point = read_point(line, ann_and_bob, :first)
   "{ann_and_bob.of(point.winner)}: {point.story(ann_and_bob)}"
 }
+
+pub fn heard_or_refused(line: Str) -> Text {
+  heard(line) catch unclear { "? {unclear.name}" }
+}
+
+// What may come between two words.
+pub const separators: List<Text> = [
+  " ", ", ", " - ", " -", "-", "—", "…", "/", " and ", " (", " \"",
+]
+
+// ---- The last shot and its outcome ----
 
 test "the named player hit the last shot" {
   expect heard("bob") == "Bob: Bob won the point"
@@ -19,6 +31,11 @@ test "the named player hit the last shot" {
   expect heard("ann passes bob") == "Ann: Ann won it with a passing shot"
 }
 
+test "aces and double faults are the server's" {
+  expect heard(each("ace", "ann aces bob", "an ace out wide")) == "Ann: Ann served an ace"
+  expect heard(each("df", "Ann double-faults")) == "Bob: Ann double-faulted"
+}
+
 test "an unforced shot is an error" {
   expect heard("bob forehand unforced, 14 shots") == "Ann: Bob missed a forehand (14 shots)"
   expect heard("bob unforced") == "Ann: Bob made an error"
@@ -27,77 +44,19 @@ test "an unforced shot is an error" {
   expect heard("bob unforced winner") fails :mixed
 }
 
-test "aces and double faults are the server's" {
-  expect heard(each("ace", "ann aces bob", "an ace out wide")) == "Ann: Ann served an ace"
-  expect heard(each("df", "Ann double-faults")) == "Bob: Ann double-faulted"
-}
-
-test "a rally's length" {
-  expect heard(each("bob wins a 12-shot rally", "bob 12 shots", "bob, rally of 12"))
-    == "Bob: Bob won the point (12 shots)"
-  expect heard(each("bob 15-30", "bob 0 shots", "bob 99999999999999999999 shots")) fails :bad_number
-}
-
-test "a score or a time isn't a rally's length" {
-  line = each(
-    "ann wins a long rally, 30-all",
-    "ann wins a rally of 45 seconds",
-    "ann winner for love-15, shot of the day",
-  )
-
-  expect heard(line) fails :bad_number
-}
-
-test "long and net aren't always errors" {
-  expect heard("bob wins long rally") == "Bob: Bob won the point"
-  expect heard("bob volley at the net") == "Bob: Bob won it with a volley"
-  phrase = each("long point", "at net", "net cord", "over the net", "off the net", "long-rally")
-  expect heard("bob lob {phrase}") == "Bob: Bob won it with a lob"
-  expect heard(each("ace wide", "ace, out wide", "ace ann out wide")) == "Ann: Ann served an ace"
-}
-
-test "an inside-out shot isn't out" {
-  expect heard("ann forehand inside-out") == "Ann: Ann won it with a forehand"
-  expect heard("bob inside out forehand, 5 shots") == "Bob: Bob won it with a forehand (5 shots)"
-  expect heard("bob forehand winner inside-out") == "Bob: Bob won it with a forehand"
-  expect heard("bob inside-out forehand out") == "Ann: Bob put a forehand out"
-  expect heard("bob backhand long, rally of 7") == "Ann: Bob put a backhand long (7 shots)"
-}
-
-test "nets and netted are misses wherever they stand" {
-  expect heard(each("bob nets a lob", "netted lob by bob")) == "Ann: Bob put a lob into the net"
-}
-
-test "a good shot isn't taken for a miss" {
-  line = each(
-    "ann lob out of reach",
-    "ann volley from the net",
-    "ann comes to the net and volleys",
-    "ann drop shot clips the net",
-    "ann net volley",
-    "ann long 20 shot rally",
-    "bob wide forehand",
-  )
-
-  expect heard(line) fails :no_outcome
-}
-
-test heard {
-  "ann lob out of reach, winner"   => "Ann: Ann won it with a lob"
-  "ann volley winner from the net" => "Ann: Ann won it with a volley"
-  "bob misses a wide forehand"     => "Ann: Bob missed a forehand"
-  "bob backhand long 6 shots"      => "Ann: Bob put a backhand long (6 shots)"
-  "ann lob out, into the hedge"    => "Bob: Ann put a lob out"
-  "ann forehand out wide"          => "Bob: Ann put a forehand wide"
-  "b net"                          => "Ann: Bob put a ball into the net"
-  "ann drop shot net"              => "Bob: Ann put a drop shot into the net"
-  "bob dumps a volley in the net!" => "Ann: Bob put a volley into the net"
-}
-
-test "the loser isn't charged with the winner's shot" {
-  expect heard("bob loses to a drop shot") == "Ann: Ann won the point"
-  expect heard("ann lost to a forehand, 5 shots") == "Bob: Bob won the point (5 shots)"
-  expect heard("bob loses with a backhand into the net") == "Ann: Bob put a backhand into the net"
+test "every word for an error is read just as error is, wherever it stands" (seed: u32) {
+  words = ["unforced", "Unforced", "unforced error", "ue", "miss", "shank", "whiff", "mishit"]
+  var rng = random.new(seed)
+  for _ in 0..10 {
+    description = random_description(edit rng)
+    for line in ["@ {description}", "{description} @", description.replace("ann", "ann @")] {
+      expected = heard_or_refused(line.replace("@", "error"))
+      expect not "{expected} from {line}".starts_with("Ann")
+      for word in words {
+        expect (line, word, heard_or_refused(line.replace("@", word))) == (line, word, expected)
+      }
+    }
+  }
 }
 
 test "other words are kept as a note, once it's clear who won" {
@@ -117,49 +76,42 @@ test "what could be either player's point is refused" {
   expect heard(each("let", "ann fault", "ann serve long")) fails :not_a_point
 }
 
-test "the player who's on the receiving end isn't taken for the hitter" {
-  expect heard("a passes bob") == "Ann: Ann won it with a passing shot"
-  expect heard("b beats ann") == "Bob: Bob won the point"
-  line = each("forehand past bob", "lob over bob", "lost to bob", "winner off bob's lob")
-  expect heard(line) fails :no_player
+test "the loser isn't charged with the winner's shot" {
+  expect heard("bob loses to a drop shot") == "Ann: Ann won the point"
+  expect heard("ann lost to a forehand, 5 shots") == "Bob: Bob won the point (5 shots)"
+  expect heard("bob loses with a backhand into the net") == "Ann: Bob put a backhand into the net"
 }
 
-test "the other player counts as named, by an initial too, or with punctuation attached" {
-  line = each("a lob, b misses", "b forehand, a nets", "ann lob—bob misses", "ann lob/bob misses")
-  expect heard(line) fails :both_players
+test "whatever shots are named, a line that only says who lost gives a plain point" {
+  shots = [
+    "", "forehand", "bh", "serve", "return", "volley", "smash", "lob", "drop shot", "pass",
+    "tweener",
+  ]
+  loser = each(Side.all)
+  start = "{ann_and_bob.of(loser)} {each("loses to a", "lost with a long")}"
+  for first in shots {
+    for second in shots {
+      line = "{start} {first} and a {second}"
+      point = read_point(line, ann_and_bob, :first)
+      expect point == Point { winner: loser.other(), note: point.note }
+
+      rally = read_point("{line}, 7 shots", ann_and_bob, :first)
+      expect rally == Point { winner: loser.other(), shots: 7, note: rally.note }
+    }
+  }
 }
 
-test "a pronoun doesn't charge one player with the other's miss" {
-  line = each(
-    "ann lob, he misses",
-    "bob smash and she nets it",
-    "ann drop shot and they miss",
-    "ann lob and he's out",
-  )
-
-  expect heard(line) fails :both_players
-  expect heard("ann wins with her backhand") == "Ann: Ann won it with a backhand"
-  expect heard("ann winner past him") == "Ann: Ann hit a winner"
+test "a line that says more than who lost isn't a plain point" {
+  expect heard("ann loses, df") == "Bob: Ann double-faulted"
+  expect heard("ann lost on a missed lob") == "Bob: Ann missed a lob"
+  expect heard(each("bob loses to an ace", "bob lost to a winner", "bob nearly lost")) fails :mixed
 }
 
-test "a player who's beaten by a winner isn't given it" {
-  line = each(
-    "bob cannot reach a winner",
-    "bob is beaten by a winner",
-    "bob hit by smash",
-    "b passed by a forehand winner",
-    "ann wins by a lob",
-  )
-
-  expect heard(line) fails :mixed
-  expect heard("winner by bob") == "Bob: Bob hit a winner"
-  expect heard("bob misses by inches") == "Ann: Bob made an error"
-  expect heard("ann screaming forehand winner") == "Ann: Ann won it with a forehand"
+test "any line is read or refused" (line: Text) {
+  _ = heard(line) catch _ { "" }
 }
 
-test "a point that's awarded to a player doesn't go to the other" {
-  expect heard("point to ann, backhand into the net") fails :mixed
-}
+// ---- Whose turn it is ----
 
 test "saying who serves doesn't give them a point" {
   expect heard("ann serves") fails :no_outcome
@@ -183,16 +135,44 @@ test "a line that only says whose turn it is gives no point, however it's put" {
   }
 }
 
-test "an initial that both players share names neither" {
-  expect read_point("a", Players { first: "Al", second: "Ann" }, :first) fails :no_player
+// ---- Misses ----
+
+test heard {
+  "ann lob out of reach, winner"   => "Ann: Ann won it with a lob"
+  "ann volley winner from the net" => "Ann: Ann won it with a volley"
+  "bob misses a wide forehand"     => "Ann: Bob missed a forehand"
+  "bob backhand long 6 shots"      => "Ann: Bob put a backhand long (6 shots)"
+  "ann lob out, into the hedge"    => "Bob: Ann put a lob out"
+  "ann forehand out wide"          => "Bob: Ann put a forehand wide"
+  "b net"                          => "Ann: Bob put a ball into the net"
+  "ann drop shot net"              => "Bob: Ann put a drop shot into the net"
+  "bob dumps a volley in the net!" => "Ann: Bob put a volley into the net"
 }
 
-test "any line is read or refused" (line: Text) {
-  _ = heard(line) catch _ { "" }
+test "long and net aren't always errors" {
+  expect heard("bob wins long rally") == "Bob: Bob won the point"
+  expect heard("bob volley at the net") == "Bob: Bob won it with a volley"
+  phrase = each("long point", "at net", "net cord", "over the net", "off the net", "long-rally")
+  expect heard("bob lob {phrase}") == "Bob: Bob won it with a lob"
+  expect heard(each("ace wide", "ace, out wide", "ace ann out wide")) == "Ann: Ann served an ace"
 }
 
-fn heard_or_refused(line: Str) -> Text {
-  heard(line) catch unclear { "? {unclear.name}" }
+test "nets and netted are misses wherever they stand" {
+  expect heard(each("bob nets a lob", "netted lob by bob")) == "Ann: Bob put a lob into the net"
+}
+
+test "a good shot isn't taken for a miss" {
+  line = each(
+    "ann lob out of reach",
+    "ann volley from the net",
+    "ann comes to the net and volleys",
+    "ann drop shot clips the net",
+    "ann net volley",
+    "ann long 20 shot rally",
+    "bob wide forehand",
+  )
+
+  expect heard(line) fails :no_outcome
 }
 
 const miss_words: List<(Text, Miss)> = [
@@ -278,6 +258,21 @@ test "no jumble of words costs the hitter the point, unless it has a miss" (seed
   }
 }
 
+// ---- Directions, which aren't misses ----
+
+test "an inside-out shot isn't out" {
+  expect heard("ann forehand inside-out") == "Ann: Ann won it with a forehand"
+  expect heard("bob inside out forehand, 5 shots") == "Bob: Bob won it with a forehand (5 shots)"
+  expect heard("bob forehand winner inside-out") == "Bob: Bob won it with a forehand"
+  expect heard("bob inside-out forehand out") == "Ann: Bob put a forehand out"
+  expect heard("bob backhand long, rally of 7") == "Ann: Bob put a backhand long (7 shots)"
+}
+
+test "an out that's parted from inside is still a miss" {
+  line = each("ann lob from inside, out", "ann lob (inside) out", "lob from inside ann out")
+  expect heard(line) == "Bob: Ann put a lob out"
+}
+
 test "saying which way a shot was hit changes nothing, wherever it's said" {
   direction = each("down the line", "cross-court", "inside-out", "inside out", "Inside-Out")
   lines: List<Text> = [
@@ -320,270 +315,29 @@ test "inside-out is read as down the line is, with punctuation attached too" {
   }
 }
 
-test "an out that's parted from inside is still a miss" {
-  line = each("ann lob from inside, out", "ann lob (inside) out", "lob from inside ann out")
-  expect heard(line) == "Bob: Ann put a lob out"
+// ---- A rally's length ----
+
+test "a rally's length" {
+  expect heard(each("bob wins a 12-shot rally", "bob 12 shots", "bob, rally of 12"))
+    == "Bob: Bob won the point (12 shots)"
+  expect heard(each("bob 15-30", "bob 0 shots", "bob 99999999999999999999 shots")) fails :bad_number
 }
 
-test "whatever shots are named, a line that only says who lost gives a plain point" {
-  shots = [
-    "", "forehand", "bh", "serve", "return", "volley", "smash", "lob", "drop shot", "pass",
-    "tweener",
-  ]
-  loser = each(Side.all)
-  start = "{ann_and_bob.of(loser)} {each("loses to a", "lost with a long")}"
-  for first in shots {
-    for second in shots {
-      line = "{start} {first} and a {second}"
-      point = read_point(line, ann_and_bob, :first)
-      expect point == Point { winner: loser.other(), note: point.note }
-
-      rally = read_point("{line}, 7 shots", ann_and_bob, :first)
-      expect rally == Point { winner: loser.other(), shots: 7, note: rally.note }
-    }
-  }
+test "a rally's length is read wherever it stands" {
+  length = each("12 shots", "12-shot rally", "12 strokes", "rally 12", "rally: 12", "rally of 12")
+  line = each("bob lob winner, {length}", "{length}, bob lob winner", "bob ({length}) lob winner")
+  expect heard(line) == "Bob: Bob won it with a lob (12 shots)"
+  expect heard("bob wins a rally of 12 with a lob") == "Bob: Bob won it with a lob (12 shots)"
 }
 
-test "a line that says more than who lost isn't a plain point" {
-  expect heard("ann loses, df") == "Bob: Ann double-faulted"
-  expect heard("ann lost on a missed lob") == "Bob: Ann missed a lob"
-  expect heard(each("bob loses to an ace", "bob lost to a winner", "bob nearly lost")) fails :mixed
-}
-
-// The winner of a line's point, or none if it's refused.
-fn winner_of(line: Str, players: Players, server: Side) -> Side? {
-  point = read_point(line, players, server) catch _ { return none }
-  point.winner
-}
-
-// Things that one player does to the other, who is @, and whether each wins the point.
-const deeds: List<(Text, Bool)> = [
-  ("aces @", true),
-  ("aced @, winner", true),
-  ("beats @", true),
-  ("beat @ with a winner", true),
-  ("passes @", true),
-  ("passes @ at the net", true),
-  ("lobs @, 9 shots", true),
-  ("drop shot beats @", true),
-  ("forehand past @", true),
-  ("winner past a diving @", true),
-  ("lob over @", true),
-  ("lob over @'s head, winner", true),
-  ("lob over the head of @, winner", true),
-  ("smash at @, winner", true),
-  ("winner through @’s legs", true),
-  ("winner to @'s backhand", true),
-  ("winner off @'s lob", true),
-  ("winner behind @", true),
-  ("wins on @'s serve", true),
-  ("wins against @", true),
-  ("returns @'s smash for a winner", true),
-  ("loses to @", false),
-  ("lost the point to @", false),
-  ("lost a long rally to @, 12 shots", false),
-  ("misses @'s lob", false),
-  ("nets @'s drop shot", false),
-  ("error off @'s forehand", false),
-]
-
-fn ways_to_name(name: Str) -> List<Text> { [name, name.lower_ascii(), name[..1].lower_ascii()] }
-
-test "what one player does to the other is scored for the right player, or refused" {
-  doer = each(Side.all)
-  server = each(Side.all)
-  for (deed, is_won) in deeds {
-    winner = if is_won { doer } else { doer.other() }
-    for subject in ways_to_name(ann_and_bob.of(doer)) + [""] {
-      for object in ways_to_name(ann_and_bob.of(doer.other())) {
-        line = "{subject} {deed.replace("@", object)}"
-        expect (line, winner_of(line, ann_and_bob, server) else winner) == (line, winner)
-      }
-    }
-  }
-}
-
-test "a line that says who beat whom is accepted, with names or initials" {
-  doer = each(Side.all)
-  for deed in ["aces", "beats", "passes", "lobs", "forehand past"] {
-    for subject in ways_to_name(ann_and_bob.of(doer)) {
-      for object in ways_to_name(ann_and_bob.of(doer.other())) {
-        line = "{subject} {deed} {object}"
-        expect (line, winner_of(line, ann_and_bob, doer)) == (line, doer)
-      }
-    }
-  }
-}
-
-test "the hitter may be named after the shot" {
+test "a score or a time isn't a rally's length" {
   line = each(
-    "winner bob",
-    "point to bob",
-    "long rally to bob",
-    "a lob winner by bob",
-    "volley at the net by bob",
-    "winner on the line from bob",
-    "lob over the net, bob",
-    "then bob wins",
+    "ann wins a long rally, 30-all",
+    "ann wins a rally of 45 seconds",
+    "ann winner for love-15, shot of the day",
   )
 
-  expect heard(line).starts_with("Bob: ")
-}
-
-test "a line with a shot by each player is refused, however the second player is written" {
-  players = each(
-    ann_and_bob,
-    Players { first: "James", second: "Mary-Jo" },
-    Players { first: "Ann&Cy", second: "Éva&Di" },
-  )
-
-  side = each(Side.all)
-  name = players.of(side.other())
-  initial = unicode.first_graphemes(name, 1)
-  partner = name.cut('&').0
-  for separator in [" ", ", ", " - ", " -", "-", "—", "…", "/", " & ", " and ", " then "] {
-    for second in [name, initial, partner, "{name}'", "\"{name}\"", "*{name}*"] {
-      for ending in ["misses", "nets it", "wins", "loses", "smashes, winner"] {
-        for first in [players.of(side), unicode.first_graphemes(players.of(side), 1)] {
-          // "A forehand Bob misses" is plain English for one shot of Bob's.
-          if first == "A" and not separator.has(',') { continue }
-
-          line = "{first} forehand{separator}{second} {ending}"
-          expect (line, winner_of(line, players, :first)) == (line, none)
-        }
-      }
-    }
-  }
-}
-
-const separators: List<Text> = [" ", ", ", " - ", " -", "-", "—", "…", "/", " and ", " (", " \""]
-
-test "a line with a pronoun for a player is refused, however it's written" {
-  pronoun = each("he", "she", "they", "He", "SHE")
-  for start in ["ann lob", "b forehand", "winner by bob, smash"] {
-    for separator in separators {
-      for suffix in ["", "'s", "’s", "'d", "'ll", "’re", "'ve"] {
-        for end in ["", " misses", " nets it", " out", " wins", " loses"] {
-          line = "{start}{separator}{pronoun}{suffix}{end}"
-          expect (line, heard_or_refused(line)) == (line, "? both_players")
-        }
-      }
-    }
-  }
-}
-
-test "a line that says what a player can't do is refused, however it's spelled" {
-  word = each("can't", "can’t", "can not", "cannot", "Cannot")
-  for start in ["bob just", "b runs", "ann lob"] {
-    for separator in separators {
-      for end in ["", " reach a winner", " miss", " win", " get it in, error"] {
-        line = "{start}{separator}{word}{end}"
-        expect (line, heard_or_refused(line)) == (line, "? mixed")
-      }
-    }
-  }
-}
-
-test "a player is never given the point for what's done to them" {
-  side = each(Side.all)
-  name = ann_and_bob.of(side)
-  for subject in ways_to_name(name) + ["poor {name}", "9 shots, {name}", "{name}'s lob"] {
-    for deed in ["is beaten", "passed", "hit", "gets wrong-footed", "undone at the net"] {
-      for separator in separators {
-        for shot in ["a winner", "a forehand winner", "an ace", "a lob that wins"] {
-          line = "{subject} {deed}{separator}by {shot}"
-          expect (line, heard_or_refused(line)) == (line, "? mixed")
-        }
-      }
-    }
-  }
-
-  expect heard(each("b beaten by a winner, poor bob", "winner by bob, by a mile")) fails :mixed
-}
-
-test "a by that comes before the player, or in a line that they lose, changes nothing" {
-  for name in ["ann", "bob", "ian"] {
-    players = Players { first: name, second: "Cy" }
-    wins = ["winner by @", "a lob winner by @", "a lob, won by @", "I make it a winner by @"]
-    losses = ["@ misses by inches", "@ loses by a mile", "error by @, by a whisker", "df by @"]
-    for words in wins[..] + losses {
-      line = words.replace("@", name)
-      winner: Side = if wins.has(words) { :first } else { :second }
-      expect (line, winner_of(line, players, :first)) == (line, winner)
-    }
-  }
-}
-
-test "a word that only resembles a refused one is allowed" {
-  word = each("her", "him", "them", "their", "shed", "heave", "cannon", "nearby", "bye")
-  expect heard("ann winner, {word}") == "Ann: Ann hit a winner"
-}
-
-test "a player whose name is a refused word still works" {
-  name = each("He", "She", "They", "He-Man", "He&Cy", "Cannot", "By", "Stand-By")
-  expect not is_tennis_word(name)
-
-  players = Players { first: "Ann", second: name }
-  for words in ["@", "@ lob", "@'s point", "winner by @", "@ passes ann", "@ wins, good old @"] {
-    line = words.replace("@", name)
-    expect (line, winner_of(line, players, :first)) == (line, :second)
-  }
-
-  for words in ["@ misses", "@'s lob out", "ann passes @", "ann winner"] {
-    line = words.replace("@", name)
-    expect (line, winner_of(line, players, :first)) == (line, :first)
-  }
-}
-
-test "an \"a\" that may be Ann is refused in Bob's line, and the article isn't" {
-  line = each(
-    "b lob, a forehand long",
-    "b lob, a winner",
-    "bob lob, error by a",
-    "a wins, bob lob",
-    "a winner, bob stranded",
-  )
-  expect heard(line) fails :both_players
-  expect read_point("ace, a", ann_and_bob, :second) fails :both_players
-
-  winner = each(
-    "b hits a winner",
-    "b winner, a beauty",
-    "b wins, a long rally",
-    "bob lob, a winner",
-    "a long rally, bob wins",
-    "a forehand winner from bob",
-    "bob winner, a once-in-a-lifetime shot",
-  )
-  expect heard(winner).starts_with("Bob: ")
-  expect heard(each("b lob, a bit long", "b misses a pass", "b loses to a")).starts_with("Ann: ")
-}
-
-test "a letter or a word that only resembles the other player isn't that player" {
-  (opponent, line) = each(
-    ("Tom", "ann ace down the T"),
-    ("Sam", "ann winner, that's it"),
-    ("Bob", "ann winner that bobbles"),
-    ("Lob-Master", "ann lob"),
-  )
-
-  expect winner_of(line, Players { first: "Ann", second: opponent }, :first) == :first
-}
-
-test "however a line says that a player won, no ending gives the other the point" {
-  side = each(Side.all)
-  server = each(Side.all)
-  wins = ["@ wins", "won by @", "point to @", "point for @", "point @", "@'s point", "rally to @"]
-  endings = ["backhand into the net", "lob long", "error", "missed volley", "df", "netted", "lost"]
-  for win in wins {
-    award = win.replace("@", ann_and_bob.of(side))
-    expect (award, winner_of("{award}, lob", ann_and_bob, server)) == (award, side)
-    for ending in endings {
-      for line in ["{award}, {ending}", "{ending}, {award}"] {
-        expect (line, winner_of(line, ann_and_bob, server) else side) == (line, side)
-      }
-    }
-  }
+  expect heard(line) fails :bad_number
 }
 
 test "a number that counts something else is never a rally's length" {
@@ -598,13 +352,6 @@ test "a number that counts something else is never a rally's length" {
       }
     }
   }
-}
-
-test "a rally's length is read wherever it stands" {
-  length = each("12 shots", "12-shot rally", "12 strokes", "rally 12", "rally: 12", "rally of 12")
-  line = each("bob lob winner, {length}", "{length}, bob lob winner", "bob ({length}) lob winner")
-  expect heard(line) == "Bob: Bob won it with a lob (12 shots)"
-  expect heard("bob wins a rally of 12 with a lob") == "Bob: Bob won it with a lob (12 shots)"
 }
 
 test "a length is refused just where the last shot comes too early for it" {
@@ -629,21 +376,6 @@ test "a length is refused just where the last shot comes too early for it" {
       line = "{words}, {length}"
       told = "{heard(words)} ({shots.with_noun("shot", "shots")})"
       expect (line, heard_or_refused(line)) == (line, if shots <= most { told } else { "? mixed" })
-    }
-  }
-}
-
-test "every word for an error is read just as error is, wherever it stands" (seed: u32) {
-  words = ["unforced", "Unforced", "unforced error", "ue", "miss", "shank", "whiff", "mishit"]
-  var rng = random.new(seed)
-  for _ in 0..10 {
-    description = random_description(edit rng)
-    for line in ["@ {description}", "{description} @", description.replace("ann", "ann @")] {
-      expected = heard_or_refused(line.replace("@", "error"))
-      expect not "{expected} from {line}".starts_with("Ann")
-      for word in words {
-        expect (line, word, heard_or_refused(line.replace("@", word))) == (line, word, expected)
-      }
     }
   }
 }
