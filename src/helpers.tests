@@ -167,3 +167,7 @@ pub fn random_description(edit rng: random.Rng) -> Text {
 
   line
 }
+
+// Ida says that Ann has saved all 4 break points after point 16, and again after point 26.
+pub const break_point_saga = "Ann v Bob, one set, short sets; bob error; a; b; b; b; a; b; a; b;"
+  + "bob error; bob error; b; bob error; b; b; a; a; a; b; b; b; b; b; b; a; b"
