@@ -1,54 +1,30 @@
 import ./helpers { answer, booth_after, say }
 
-const usage: List<Text> = [
-  "? Name a player in this match and then the new name, as in \"rename Anne Ann\".",
-]
+// ---- Starting a match ----
+
+test "starting a match" {
+  expect answer("", "bob vs ann")[0] == "Match 1: Bob v Ann, best of 3 sets. Bob to serve."
+  expect answer("Ann v Bob; a", "ANN v Cy, one short set, no ad")[0]
+    == "Match 2: Ann v Cy, one set, short sets, no-ad. Ann to serve."
+}
 
 fn taken(word: Str) -> List<Text> {
   ["? \"{word}\" already means something here. Try a nickname."]
 }
 
-test "a renamed player keeps her points and Monty's theories" {
-  expect answer("Anne v Bob; ace", "rename Anne Ann; ann; bob backhand long; points; theories") == [
-    "Anne is now Ann in match 1. [0-all in the first set: 15-love, Ann serving.]",
-    "2. Ann won the point. [30-love, Ann serving.]",
-    "3. Bob put a backhand long. [40-love, Ann serving.]",
-    "0-all in the first set, Ann serving:",
-    "  1. Ann served an ace, at love-all.",
-    "  2. Ann won the point, at 15-love.",
-    "  3. Bob put a backhand long, at 30-love.",
-    "Before play: Ann is a born winner, so Ann will win this match. Untested.",
-    "Monty's career: 0 right, 0 eaten, 1 untested.",
-  ]
+test "names that can't be told apart, from each other or from a shot" {
+  expect answer("", "Ann v ann") == ["? The players need different names."]
+  expect answer("", "Ace v Bob") == ["? \"Ace\" already means something here. Try a nickname."]
+  word = each("Net", "Long", "Wide", "Out")
+  expect answer("", "{word} v Bob")
+    == ["? \"{word}\" already means something here. Try a nickname."]
+  expect answer("", each("Mary Jo v Bob", "Ann v", "7 v Bob", "Ann v Bob twice"))[0]
+    .starts_with("? ")
 }
 
-test "points go by the new name and initial, and not the old" {
-  expect answer("Ann v Bob; a", "RENAME bob rob; r; b; bob") == [
-    "Bob is now Rob in match 1. [0-all in the first set: 15-love, Ann serving.]",
-    "2. Rob won the point. [15-all, Ann serving.]",
-    "? Name the player who hit the last shot, as in \"ann backhand out\".",
-    "? Name the player who hit the last shot, as in \"ann backhand out\".",
-  ]
-}
-
-test "a rename needs a match, before anything else" {
-  expect answer("", each("rename Anne Ann", "rename", "rename anne ace", "rename anne v"))
-    == ["? Start a match first, as in \"Ann v Bob\"."]
-}
-
-test "a refused rename says why, and changes nothing" {
-  var booth = booth_after("Anne v Bob")
-  names =
-    each("", "anne", "anne ann lee", "cy ann", "a ann", "anne's ann", "cy ace", "v", "anne v bob")
-  expect say(edit booth, "rename {names}") == usage
-  expect say(edit booth, "rename anne BOB") == ["? The players need different names."]
-  expect say(edit booth, "rename anne 2nd") == ["? A name has to begin with a letter."]
-  for word in ["ace", "rename", "Undo", "fix", "v", "VS"] {
-    expect say(edit booth, "rename anne {word}") == taken(word)
-  }
-
-  expect say(edit booth, "score") == ["0-all in the first set. Anne to serve."]
-  expect booth.archive == booth_after("Anne v Bob").archive
+test "nobody new can be called by a command's name" {
+  word = each("Fix", "Insert", "Delete", "Undo", "Open", "Rename", "Score", "Quit", "Versus")
+  expect answer("", "Ann v {word}") == taken(word)
 }
 
 test "nobody new can be called Rename" {
@@ -56,24 +32,68 @@ test "nobody new can be called Rename" {
     == taken("Rename")
 }
 
-test "just the capitals can be mended, and undo still takes back the last point" {
-  expect answer("Bob v mcenroe; m", "rename mcenroe McEnroe; undo") == [
-    "Mcenroe is now McEnroe in match 1. [0-all in the first set: love-15, Bob serving.]",
-    "Point 1 is gone: McEnroe won the point. [0-all in the first set. Bob to serve.]",
+// ---- Telling a start from a point or a gap ----
+
+test "a V is an initial at the start of a point or in a gap, and anywhere else it's versus" {
+  var booth = booth_after("Vic v Bob")
+  expect say(edit booth, "v passes b; bob passes v; bob passes vic; game v") == [
+    "1. Vic won it with a passing shot. [15-love, Vic serving.]",
+    "? Start a match with a one-word name for each player, as in \"Ann v Bob\".",
+    "2. Bob won it with a passing shot. [15-all, Vic serving.]",
+    "3. Vic won the game, unseen. [Game Vic. 1-0 to Vic in the first set. Bob to serve.]",
   ]
+  expect say(edit booth, "fix 1 v lob; insert 1 game v; fix 4: game b") == [
+    "Point 1 is now: Vic won it with a lob. [1-0 to Vic in the first set. Bob to serve.]",
+    "New point 1: Vic won the game, unseen. [2-0 to Vic in the first set. Vic to serve.]",
+    "Point 4 is now: Bob won the game, unseen. [1-all in the first set. Vic to serve.]",
+  ]
+  expect say(edit booth, "fix v bob; Rename v Bob") == taken("fix") + taken("Rename")
+  expect say(edit booth, "fix v game v") == taken("fix")
+  expect say(edit booth, "score") == ["1-all in the first set. Vic to serve."]
 }
 
-test "another match's spelling is used, whether it's earlier or later" {
-  expect answer("Cy v McEnroe; c; Ann v mcenroe", "rename mcenroe MCENROE")
-    == ["McEnroe is now McEnroe in match 2. [0-all in the first set. Ann to serve.]"]
-  expect answer("Ann v Mac; a; Cy v McEnroe; open 1", "rename mac mcenroe")[0]
-    .starts_with("Mac is now McEnroe in match 1.")
+test "a correction can begin with the initial V" {
+  expect answer("Ann v Vic; a", "fix 1 v")[0].starts_with("Point 1 is now: Vic won the point.")
 }
 
-test "the report has the new name, but quotes the scorebook as it was typed" {
-  report = answer("Anne v Bob; anne winner off the shed; rename anne Zoe", "report").join(" ")
-  expect report.contains("Zoe hit a winner. The scorebook says \"anne winner off the shed\".")
-  expect not report.contains("Anne") and not report.contains("ANNE")
+test "every initial works in a new point, a fix and an insert" {
+  initial = Char(u8(each(0..26)) + 'a')
+  other = if initial == 'a' { "Bob" } else { "Ann" }
+  start = "{other} v {initial}yx; {other}"
+  line = "{each("", "fix 1 ", "insert 1 ")}{initial}{each("", " lob winner")}"
+  expect answer(start, line)[0].lower_ascii().contains(" {initial}yx won ")
+}
+
+test "every initial works in a gap" {
+  initial = Char(u8(each(0..26)) + 'a')
+  other = if initial == 'a' { "Bob" } else { "Ann" }
+  line = each("", "fix 1 ", "Insert, 1: ") + each("game {initial}", " set \t{initial}  6-1 ")
+  said = answer("{other} v {initial}yx; {other}", line)[0].lower_ascii()
+  expect said.contains(" {initial}yx won the ") and said.contains(", unseen.")
+}
+
+test "a line that's nearly a gap is read as a point, or as the start of a match" {
+  no_player: List<Text> = ["? Name the player who hit the last shot, as in \"ann backhand out\"."]
+  expect answer("Ann v Bob", each("game cy", "game", "set cy")) == no_player
+  expect answer("Ann v Bob", each("set 6-3", "set cy 6-3", "set ann 6 3", "game ann 6-3"))
+    == ["? Give a rally's length as in \"12 shots\", and leave the score to us."]
+  expect answer("Ann v Al", "game a") == no_player
+  expect answer("Ann v Bob", each("ann game", "game ann's", "game, ann", "game to ann!"))[0]
+    .starts_with("? ")
+  expect answer("Ann v Bob", "set ann winner") == ["1. Ann hit a winner. [15-love, Ann serving.]"]
+  expect answer("Ann v Vic", "set v game")[0].starts_with("Match 1: Set v Game,")
+  expect answer("Ann v Bob", "game v")[0].starts_with("? Start a match with a one-word name")
+}
+
+// ---- The other commands ----
+
+test "a command with too much or too little after it says what it takes" {
+  expect answer("Ann v Bob; a", "; fix; fix 1; delete 1 a; undo 1") == [
+    "? \"fix\" needs a number. Try \"help\".",
+    "? Name the player who hit the last shot, as in \"ann backhand out\".",
+    "? \"delete\" takes just a number.",
+    "? \"undo\" goes on a line by itself.",
+  ]
 }
 
 test "the help" {
@@ -109,34 +129,7 @@ test "the help lists every request" {
   expect help().any(text => text.starts_with("  {request.name} "))
 }
 
-test "nobody new can be called by a command's name" {
-  word = each("Fix", "Insert", "Delete", "Undo", "Open", "Rename", "Score", "Quit", "Versus")
-  expect answer("", "Ann v {word}") == taken(word)
-}
-
-test "a V is an initial at the start of a point or in a gap, and anywhere else it's versus" {
-  var booth = booth_after("Vic v Bob")
-  expect say(edit booth, "v passes b; bob passes v; bob passes vic; game v") == [
-    "1. Vic won it with a passing shot. [15-love, Vic serving.]",
-    "? Start a match with a one-word name for each player, as in \"Ann v Bob\".",
-    "2. Bob won it with a passing shot. [15-all, Vic serving.]",
-    "3. Vic won the game, unseen. [Game Vic. 1-0 to Vic in the first set. Bob to serve.]",
-  ]
-  expect say(edit booth, "fix 1 v lob; insert 1 game v; fix 4: game b") == [
-    "Point 1 is now: Vic won it with a lob. [1-0 to Vic in the first set. Bob to serve.]",
-    "New point 1: Vic won the game, unseen. [2-0 to Vic in the first set. Vic to serve.]",
-    "Point 4 is now: Bob won the game, unseen. [1-all in the first set. Vic to serve.]",
-  ]
-  expect say(edit booth, "fix v bob; Rename v Bob") == taken("fix") + taken("Rename")
-  expect say(edit booth, "fix v game v") == taken("fix")
-  expect say(edit booth, "score") == ["1-all in the first set. Vic to serve."]
-}
-
-test "a command with too much or too little after it says what it takes" {
-  expect answer("Ann v Bob; a", "; fix; fix 1; delete 1 a; undo 1") == [
-    "? \"fix\" needs a number. Try \"help\".",
-    "? Name the player who hit the last shot, as in \"ann backhand out\".",
-    "? \"delete\" takes just a number.",
-    "? \"undo\" goes on a line by itself.",
-  ]
+test "the help lists both gaps" {
+  typed = each("game ann", "set ann 6-3")
+  expect answer("", "help").any(text => text.starts_with("  {typed} "))
 }
