@@ -91,7 +91,6 @@
 - What can newly hang on an unchanged statistic is a break point, a set point, a match point, a
   tiebreak, the start of a match or a theory, each once in a match. Two chances that round to the
   same percentage are the same figure. The report, a correction and an answer may restate a figure.
-- The odds treat each point still to play as a coin toss, whoever the players are.
 - A comeback runs from the first score at which the player was furthest behind. So "from 1-4 down to
   4-all" is withdrawn if a correction shows that the player was 0-3 or 0-4 down first.
 - A record takes at least 8 shots, 6 points or 4 games in a row, a game of 12 points, 3 aces or 3

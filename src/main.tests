@@ -8,6 +8,21 @@ const archive_file = "tennis/matches.json"
 
 fn with_tool(scene: fn()) { scenarios.run(main, autostart: false, scene) }
 
+const readme: [u8] = embed "../README.md"
+
+test "the example in README.md runs as shown" with scenarios {
+  with_tool(() => {
+    lines = (readme.utf8() else panic("README.md is text")).lines()
+    first = lines.find_where(line => line.starts_with("    The Backyard"))
+      else panic("the example begins with the greeting")
+    last = lines.find_where(line => line == "    > quit") else panic("the example ends with quit")
+    example = lines[first..=last].map(line => "{line.trim_prefix("    ")}\n")
+    typed = example.filter_map(line => line.strip_prefix("> ")).join("")
+    shown = example.filter(line => not line.starts_with("> ")).join("")
+    expect run_command("", input: typed).stdout == shown
+  })
+}
+
 test "a match goes on where it was left" with scenarios {
   with_tool(() => {
     expect run_command("", input: "Ann v Bob\nace\nquit\nace\n").exit_code == 0
