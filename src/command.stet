@@ -160,20 +160,16 @@ fn alone(command: Command, verb: Str, operands: [Text]) -> Command {
   command
 }
 
-// Whether what might have been a point or a gap has a "v" that stands for versus. It's the initial
-// V if it's the first word, as in "v lob", or names a gap's winner, as in "game v".
-fn has_versus(entry: Str, players: Players?) -> Bool {
-  words_of(entry).find_last_where(word => is_versus(word)) is some(at)
-    and at > 0
-    and not (players is some(pair) and is_gap(entry, pair))
-}
-
-// Whether a line tries to start a match, even one that's then refused, as "Rename v Bob" is.
+// Whether a line tries to start a match, even one that's then refused, as "Rename v Bob" is. A "v"
+// after the first word says so, unless it's a name in a rename, the initial that begins a
+// correction's entry, as in "fix 3 v lob", or the initial in a gap, as in "game v".
 fn tries_to_start(verb: Str, operands: [Text], entry: Str, players: Players?) -> Bool {
+  last_versus = operands.find_last_where(word => is_versus(word)) else return false
   match verb {
-    "rename" => operands is [old_name, _, ..] and is_versus(old_name)
-    "fix" | "insert" if operands is [number, ..] and is_versus(number) => true
-    else => has_versus(entry, players)
+    "rename" => is_versus(operands[0]) and operands.size > 1
+    "fix" | "insert" if is_versus(operands[0]) => true
+    "fix" | "insert" if last_versus == 1 => false
+    else => not (players is some(pair) and is_gap(entry, pair))
   }
 }
 
